@@ -1,0 +1,125 @@
+// What a child can know of its parent's clock, given that both clocks drift.
+
+// The arithmetic needs some bound to stay exact. This one is a thousand years.
+pub const end_of_time = 24h * 365_250
+
+// A reading of one device's own clock, counted from any start that it likes, such as its boot.
+pub type Time = Duration where 0s <= it <= end_of_time
+
+// A length of time that's more than nothing.
+pub type Length = Duration where 0s < it <= end_of_time
+
+// How fast or slow a clock may run, in parts per million. The limit is half of the true rate.
+pub type Ppm = Int where 0 <= it <= 500_000
+
+const million = 1_000_000
+
+// From `start` up to, but not including, `end`.
+pub data Span { start: Duration, end: Duration }
+
+// All that keeps a child from knowing its parent's time exactly.
+pub data Tolerance { parent_ppm: Ppm, child_ppm: Ppm, jitter: Time, transit: Time }
+
+// A frame that left when the parent's clock read `sent` arrived when the child's read `heard`.
+pub data Sync { sent: Time, heard: Time, tolerance: Tolerance }
+
+// Whether the parent's clock could read `parent` at an instant when the child's reads `local`. One
+// bound has the parent slow, the child fast and the frame instant, and the other has the opposite.
+pub spec fn Sync.could_read(self, local: Time, parent: Time) -> Bool {
+  Tolerance { parent_ppm, child_ppm, jitter, transit } = @tolerance
+  counted = local.micros() - @heard.micros()
+  passed = parent.micros() - @sent.micros()
+  passed * (million + child_ppm) >= (counted - jitter.micros()) * (million - parent_ppm)
+    and (passed - transit.micros()) * (million - child_ppm)
+      <= (counted + jitter.micros()) * (million + parent_ppm)
+}
+
+// The least that the parent's clock can read from when the child's reads `now`.
+pub fn Sync.parent_at_least(self, now: Time) -> Duration {
+  claim every local: Time {
+    every parent: Time {
+      if local >= now and @could_read(local, parent) { result <= parent }
+    }
+  }
+
+  Tolerance { parent_ppm, child_ppm, jitter, .. } = @tolerance
+  @sent + scale_down(now - @heard - jitter, million - parent_ppm, million + child_ppm)
+}
+
+// The most that the parent's clock can read when the child's reads `now`.
+pub fn Sync.parent_at_most(self, now: Time) -> Duration {
+  claim every parent: Time {
+    if @could_read(now, parent) { parent <= result }
+  }
+
+  Tolerance { parent_ppm, child_ppm, jitter, transit } = @tolerance
+  @sent + transit + scale_up(now - @heard + jitter, million + parent_ppm, million - child_ppm)
+}
+
+// The soonest, on the child's clock, that the parent's can reach `time`.
+pub fn Sync.earliest(self, time: Time) -> Duration {
+  claim every local: Time {
+    every parent: Time {
+      if parent >= time and @could_read(local, parent) { result <= local }
+    }
+  }
+
+  Tolerance { parent_ppm, child_ppm, jitter, transit } = @tolerance
+  @heard - jitter + scale_down(time - @sent - transit, million - child_ppm, million + parent_ppm)
+}
+
+// When, on the child's clock, the parent's has surely reached `time`.
+pub fn Sync.latest(self, time: Time) -> Duration {
+  claim every now: Time { (result <= now) == (@parent_at_least(now) >= time) }
+
+  @heard + @tolerance.outlast(time - @sent)
+}
+
+// How long the child has to count to be sure that the parent has counted `length`.
+pub fn Tolerance.outlast(self, length: Difference) -> Duration {
+  scale_up(length, million + @child_ppm, million - @parent_ppm) + @jitter
+}
+
+// A few Times, added and subtracted.
+pub type Difference = Duration where -2 * end_of_time <= it <= 2 * end_of_time
+
+type Rate = Int where million / 2 <= it <= million * 3 / 2
+
+fn scale_down(length: Difference, numerator: Rate, denominator: Rate) -> Duration {
+  claim result.micros() * denominator <= length.micros() * numerator
+  claim length.micros() * numerator < (result.micros() + 1) * denominator
+  claim -6 * end_of_time <= result <= 6 * end_of_time
+
+  (length.micros().mul_div(numerator, denominator, :floor) else never) * 1us
+}
+
+fn scale_up(length: Difference, numerator: Rate, denominator: Rate) -> Duration {
+  claim (result.micros() - 1) * denominator < length.micros() * numerator
+  claim length.micros() * numerator <= result.micros() * denominator
+  claim -6 * end_of_time <= result <= 6 * end_of_time
+
+  (length.micros().mul_div(numerator, denominator, :ceiling) else never) * 1us
+}
+
+// Ties could_read to clocks in the world. Over `real` true microseconds since the frame arrived,
+// each clock counts at a rate within its tolerance, and the child's reading is off by its jitter at
+// most. The frame had taken `flight` on the parent's clock.
+pub proof fn real_clocks_are_covered(
+  sync: Sync,
+  local: Time,
+  parent: Time,
+  real: Size,
+  flight: Time,
+) {
+  spec tolerance = sync.tolerance
+  spec by_parent = parent.micros() - sync.sent.micros() - flight.micros()
+  spec by_child = local.micros() - sync.heard.micros()
+
+  require flight <= tolerance.transit
+  require by_parent * million >= real * (million - tolerance.parent_ppm)
+  require by_parent * million <= real * (million + tolerance.parent_ppm)
+  require (by_child + tolerance.jitter.micros()) * million >= real * (million - tolerance.child_ppm)
+  require (by_child - tolerance.jitter.micros()) * million <= real * (million + tolerance.child_ppm)
+
+  claim sync.could_read(local, parent)
+}
