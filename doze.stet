@@ -3,7 +3,9 @@
 pub module
 
 import ./src/clocks
+import ./src/schedules
 
 pub type Time = clocks.Time
 pub type Length = clocks.Length
 pub type Ppm = clocks.Ppm
+pub type Schedule = schedules.Schedule

@@ -14,9 +14,6 @@ pub type Ppm = Int where 0 <= it <= 500_000
 
 const million = 1_000_000
 
-// From `start` up to, but not including, `end`.
-pub data Span { start: Duration, end: Duration }
-
 // All that keeps a child from knowing its parent's time exactly.
 pub data Tolerance { parent_ppm: Ppm, child_ppm: Ppm, jitter: Time, transit: Time }
 
