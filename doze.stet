@@ -3,9 +3,29 @@
 pub module
 
 import ./src/clocks
+import ./src/frames
 import ./src/schedules
+import ./src/wire
 
 pub type Time = clocks.Time
 pub type Length = clocks.Length
 pub type Ppm = clocks.Ppm
 pub type Schedule = schedules.Schedule
+pub type Promise = schedules.Promise
+
+pub type ChildId = frames.ChildId
+pub type MessageId = frames.MessageId
+pub type Boot = frames.Boot
+pub type Frame = frames.Frame
+pub type Beacon = frames.Beacon
+pub type Poll = frames.Poll
+pub type Reply = frames.Reply
+pub type Mail = frames.Mail
+pub type Body = frames.Body
+pub type Malformed = wire.Malformed
+
+// The bytes to give the radio.
+pub fn encode(frame: Frame) -> List<u8> { wire.encode(frame) }
+
+// Reads what the radio heard. The radio has to have checked that it's whole, and who it's from.
+pub fn decode(bytes: [u8]) -> Frame fails Malformed { wire.decode(bytes) }

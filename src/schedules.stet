@@ -21,7 +21,7 @@ pub data Window { start: Time, end: Time } where start < end
 
 // The promised window that's open at `from`, or else the next one. It's cut short where the promise
 // ends.
-pub fn Promise.next_window(self, from: Time) -> Window? {
+internal fn Promise.next_window(self, from: Time) -> Window? {
   claim if result is some(window) {
     from < window.end and every time: Time {
       if window.start <= time < window.end { @covers(time) }
@@ -41,7 +41,7 @@ pub fn Promise.next_window(self, from: Time) -> Window? {
 
 // The next chance, at `from` or later, to send a frame that arrives in the window that it left in,
 // even if it takes all of `transit`. Returns the time to send it and the end of that window.
-pub fn Promise.next_chance(self, from: Time, transit: Time) -> Window? {
+internal fn Promise.next_chance(self, from: Time, transit: Time) -> Window? {
   claim if result is some(chance) {
     from <= chance.start and chance.start + transit < chance.end and every time: Time {
       if chance.start <= time < chance.end { @covers(time) }
