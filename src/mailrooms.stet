@@ -1,0 +1,141 @@
+// A parent's messages, from when it's given them until each has ended.
+
+import sorted { SortedMap }
+
+import ./clocks { Time }
+import ./frames { Body, ChildId, Mail, MessageId }
+
+pub type Ending = acknowledged | replaced | expired
+
+// How a message ended. One that was replaced or expired after it `was_sent` may have reached the
+// child all the same. One that wasn't sent didn't.
+pub data Outcome { id: MessageId, child: ChildId, ending: Ending, was_sent: Bool }
+
+// A message replaces the one that's waiting for the same child on the same topic.
+pub type Topic = named(Text) | schedule
+
+pub data Message { child: ChildId, body: Body, deadline: Time, topic: Topic? = none }
+
+data Waiting { message: Message, was_sent: Bool = false }
+
+pub type Mailroom {
+  pub readonly next_id: MessageId = 0,
+  waiting: Map<MessageId, Waiting> = Map(),
+  ended: List<Outcome> = [],  // These haven't been taken yet.
+  taken: ProofOnly<List<Outcome>> = proof_only([]),
+  by_child: SortedMap<(ChildId, MessageId), ()> = SortedMap.new(),
+  by_deadline: SortedMap<(Time, MessageId), ()> = SortedMap.new(),
+  by_topic: Map<(ChildId, Topic), MessageId> = Map(),
+}
+  // Each message that was ever posted is either still waiting, or has exactly one outcome.
+  claim every id: MessageId {
+    (@taken + @ended).count(outcome => outcome.id == id)
+      == if id < @next_id and not @waiting.has(id) { 1 } else { 0 }
+  }
+  claim every id, _ in @waiting { id < @next_id }
+
+  // The indexes agree with what's waiting.
+  claim @by_child.is_valid() and @by_deadline.is_valid()
+  claim every id, waiting in @waiting {
+    @by_child.has((waiting.message.child, id)) and @by_deadline.has((waiting.message.deadline, id))
+  }
+  claim every entry in @by_child.entries() {
+    @waiting.get(entry.key.1)?.message.child == entry.key.0
+  }
+  claim every entry in @by_deadline.entries() {
+    @waiting.get(entry.key.1)?.message.deadline == entry.key.0
+  }
+
+pub fn Mailroom.new() -> Mailroom { Mailroom {} }
+
+pub fn Mailroom.post(edit self, take message: Message) -> MessageId {
+  claim result == old @next_id and @next_id == result + 1
+  claim @waiting.get(result) == Waiting { message: old message }
+
+  id = @next_id
+  if message.topic is some(topic) {
+    if @by_topic.get((message.child, topic)) is some(earlier) { @end(earlier, :replaced) }
+    @by_topic[(message.child, topic)] = id
+  }
+
+  _ = @by_child.put((message.child, id), ())
+  _ = @by_deadline.put((message.deadline, id), ())
+  @waiting[id] = Waiting { message }
+  @next_id += 1
+  id
+}
+
+// Takes a child's word that it has a message. That counts only for one that it was sent.
+pub fn Mailroom.acknowledge(edit self, child: ChildId, id: MessageId) {
+  claim if (old @waiting).get(id) is some(sent) and sent.was_sent and sent.message.child == child {
+    @ended == old @ended + [Outcome { id, child, ending: :acknowledged, was_sent: true }]
+  } else {
+    identical(self, old self)
+  }
+
+  waiting = @waiting.get(id) else return
+  if waiting.message.child == child and waiting.was_sent { @end(id, :acknowledged) }
+}
+
+// Ends each message whose deadline has come.
+pub fn Mailroom.expire(edit self, now: Time) {
+  claim every _, waiting in @waiting { now < waiting.message.deadline }
+  claim every id, waiting in old @waiting {
+    if now < waiting.message.deadline { @waiting.get(id) == waiting }
+  }
+
+  while @by_deadline.first() is some(entry) and entry.key.0 <= now {
+    invariant every id, waiting in old @waiting {
+      if now < waiting.message.deadline { @waiting.get(id) == waiting }
+    }
+
+    @end(entry.key.1, :expired)
+  }
+}
+
+pub fn Mailroom.next_deadline(self) -> Time? { @by_deadline.first()?.key.0 }
+
+// A child's oldest message, from the id `from` on, that would be in time if it came at `arrival`.
+pub fn Mailroom.next_for(
+  self,
+  child: ChildId,
+  arrival: Duration,
+  from: MessageId = 0,
+) -> MessageId? {
+  claim if result is some(id) {
+    @waiting.get(id) is some(found)
+      and found.message.child == child
+      and arrival < found.message.deadline
+  }
+
+  for entry in @by_child.iter().at_least((child, from)) {
+    (owner, id) = entry.key
+    if owner != child { break }
+    if arrival < @waiting[id].message.deadline { return id }
+  }
+
+  none
+}
+
+// Copies a message for sending. It goes on waiting, in case the copy is lost.
+pub fn Mailroom.dispatch(edit self, id: MessageId) -> Mail {
+  edit waiting = @waiting[id]
+  waiting.was_sent = true
+  Mail { id, body: waiting.message.body }
+}
+
+// The outcomes since the last call, oldest first.
+pub fn Mailroom.take_outcomes(edit self) -> List<Outcome> {
+  claim @taken == old @taken + result and @ended.is_empty()
+
+  @taken = proof_only(@taken + @ended)
+  replace(edit @ended, [])
+}
+
+fn Mailroom.end(edit self, id: MessageId, ending: Ending) {
+  Waiting { message, was_sent } = @waiting.swap_remove(id) else panic("only waiting mail can end")
+  _ = @by_child.remove((message.child, id))
+  _ = @by_deadline.remove((message.deadline, id))
+  if message.topic is some(topic) { _ = @by_topic.swap_remove((message.child, topic)) }
+  @ended.push(Outcome { id, child: message.child, ending, was_sent })
+}

@@ -1,0 +1,124 @@
+fn note(child: ChildId, deadline: Time, topic: Topic? = none) -> Message {
+  Message { child, body: :payload("hello".bytes), deadline, topic }
+}
+
+test "a message waits until its child acknowledges it" {
+  var room = Mailroom()
+  id = room.post(note(1, 10s))
+  expect room.dispatch(id) == Mail { id, body: :payload("hello".bytes) }
+  expect room.next_for(1, 0s) == id and room.take_outcomes() == []
+
+  room.acknowledge(1, id)
+  room.acknowledge(1, id)
+  room.expire(10s)
+  expect room.take_outcomes() == [Outcome { id, child: 1, ending: :acknowledged, was_sent: true }]
+  expect room.next_for(1, 0s) is none and room.next_deadline() is none
+}
+
+test "an acknowledgment counts only from a child that was sent the message" {
+  var room = Mailroom()
+  id = room.post(note(1, 10s))
+  room.acknowledge(1, id)
+  _ = room.dispatch(id)
+  room.acknowledge(2, id)
+  expect room.take_outcomes() == []
+}
+
+test "a message expires at its deadline, and isn't offered if it could come that late" {
+  var room = Mailroom()
+  hasty = room.post(note(1, 10s))
+  patient = room.post(note(1, 20s))
+  expect room.next_for(1, 10s - 1us) == hasty and room.next_for(1, 10s) == patient
+
+  room.expire(10s - 1us)
+  expect room.take_outcomes() == []
+  room.expire(10s)
+  expect room.take_outcomes()
+    == [Outcome { id: hasty, child: 1, ending: :expired, was_sent: false }]
+}
+
+test "a message replaces only the one for the same child and topic" {
+  var room = Mailroom()
+  first = room.post(note(1, 10s, :named("heat")))
+  _ = room.post(note(2, 10s, :named("heat")))
+  _ = room.post(note(1, 10s, :named("schedule")))
+  _ = room.post(note(1, 10s, :schedule))
+  _ = room.post(note(1, 10s))
+  _ = room.post(note(1, 10s))
+  expect room.take_outcomes() == []
+
+  _ = room.dispatch(first)
+  _ = room.post(note(1, 10s, :named("heat")))
+  room.acknowledge(1, first)
+  expect room.take_outcomes()
+    == [Outcome { id: first, child: 1, ending: :replaced, was_sent: true }]
+}
+
+type Few = Int where 0 <= it <= 2
+type Second = Int where 0 <= it <= 9
+
+type Action =
+  | post(Few, Second, Few?)
+  | dispatch(Few, Second)
+  | acknowledge(Few, Second)
+  | expire(Second)
+
+// The model keeps every message for ever, and searches them all.
+data Entry {
+  child: Int,
+  deadline: Int,
+  topic: Int?,
+  was_sent: Bool = false,
+  ending: Ending? = none,
+}
+
+test "a mailroom ends its messages as a plain list of them would" (actions: List<Action>) {
+  var room = Mailroom(), model = List<Entry>(), outcomes = List<Outcome>()
+  for action in actions + [:expire(9)] {
+    match action {
+      :post(child, deadline, topic) => {
+        for edit entry in model {
+          is_same = entry.child == child and topic is not none and entry.topic == topic
+          if entry.ending is none and is_same { entry.ending = :replaced }
+        }
+
+        message = note(u16(child), deadline * 1s, topic.map(n => Topic.named("{n}")))
+        expect room.post(message) == model.size
+        model.push(Entry { child, deadline, topic })
+      }
+      :dispatch(child, arrival) => {
+        next = model.find_where(e => e.ending is none and e.child == child and arrival < e.deadline)
+        expect room.next_for(u16(child), arrival * 1s) == next
+        if next is some(id) {
+          _ = room.dispatch(id)
+          model[id].was_sent = true
+        }
+      }
+      :acknowledge(child, id) => {
+        room.acknowledge(u16(child), id)
+        if edit model.get(id) is some(e) and e.ending is none and e.child == child and e.was_sent {
+          e.ending = :acknowledged
+        }
+      }
+      :expire(now) => {
+        room.expire(now * 1s)
+        for edit entry in model {
+          if entry.ending is none and entry.deadline <= now { entry.ending = :expired }
+        }
+      }
+    }
+
+    outcomes += room.take_outcomes()
+    for id, entry in model {
+      told = outcomes.filter(outcome => outcome.id == id)
+      ending = entry.ending else {
+        expect told == []
+        continue
+      }
+
+      expect told == [Outcome { id, child: u16(entry.child), ending, was_sent: entry.was_sent }]
+    }
+  }
+
+  expect outcomes.size == model.size
+}
