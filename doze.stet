@@ -4,6 +4,9 @@ pub module
 
 import ./src/clocks
 import ./src/frames
+import ./src/mailrooms
+import ./src/networks
+import ./src/parents
 import ./src/schedules
 import ./src/wire
 
@@ -12,6 +15,16 @@ pub type Length = clocks.Length
 pub type Ppm = clocks.Ppm
 pub type Schedule = schedules.Schedule
 pub type Promise = schedules.Promise
+
+pub type Network = networks.Network
+pub type FrameSize = networks.FrameSize
+pub type Refusal = networks.Refusal
+
+pub type Parent = parents.Parent
+pub type ParentStep = parents.ParentStep
+pub type Transmission = parents.Transmission
+pub type Outcome = mailrooms.Outcome
+pub type Ending = mailrooms.Ending
 
 pub type ChildId = frames.ChildId
 pub type MessageId = frames.MessageId

@@ -1,0 +1,33 @@
+// What a parent and all of its children have to agree on.
+
+import ./clocks { Length, Ppm, Time }
+import ./wire
+
+// Every frame but a beacon or a payload has to fit whole, and the largest is a poll.
+pub type FrameSize = Size where it >= wire.poll_size
+
+pub data Network {
+  // The longest that a frame takes, from the `now` at which one side's `step` returns it to the
+  // `now` at which the other's `receive` is given it. It may be lost, doubled or overtaken.
+  transit: Time,
+  // How long a child waits for a reply. What's left after two transits is the parent's to use.
+  reply_wait: Length,
+  parent_ppm: Ppm,
+  // The most bytes that the radio takes at once. IEEE 802.15.4 leaves 116 with short addresses.
+  max_frame: FrameSize = 116,
+} where reply_wait > 2 * transit
+
+// The most bytes in one message.
+pub fn Network.max_payload(self) -> Size { @max_frame - wire.reply_header_size }
+
+// Why a call was refused. It changed nothing.
+pub type Refusal = time_went_back | too_large(Size)
+
+Refusal is Shown {
+  fn text(self) -> Text {
+    match self {
+      :time_went_back => "the time is earlier than in the last call"
+      :too_large(limit) => "a message can have at most {limit} bytes, given the network's max_frame"
+    }
+  }
+}

@@ -1,0 +1,96 @@
+// The device that's always listening, and holds mail for its children.
+
+import ./clocks { Time }
+import ./frames { Body, Boot, ChildId, Frame, MessageId, Poll, Reply }
+import ./links { Link }
+import ./mailrooms { Mailroom, Message, Outcome, Topic }
+import ./networks { Network, Refusal }
+
+pub type Parent {
+  network: Network,
+  boot: Boot,
+  now: Time = 0s,
+  mailroom: Mailroom = Mailroom(),
+  links: Map<ChildId, Link> = Map(),
+  callers: Deque<ChildId> = Deque(),  // Those whose polls are still to be answered.
+}
+
+// A frame to send at once, and the children that it's for. All of them are listening.
+pub data Transmission { to: List<ChildId>, frame: Frame }
+
+pub data ParentStep {
+  transmission: Transmission?,
+  outcomes: List<Outcome>,
+  // When to step again, if no other call comes first. It's now if there's more to send.
+  due: Time?,
+}
+
+// `boot` has to differ each time that the parent starts, so count its starts or draw it at random.
+pub fn Parent.new(network: Network, boot: Boot) -> Parent { Parent { network, boot } }
+
+// Holds a message for a child, attached or not, until `deadline`. If it has a topic, it replaces
+// the message that's waiting for that child on that topic.
+pub fn Parent.send(
+  edit self,
+  now: Time,
+  child: ChildId,
+  payload: [u8],
+  deadline: Time,
+  topic: Str? = none,
+) -> MessageId fails Refusal {
+  claim fails == (now < old @now or payload.size > @network.max_payload())
+  claim if fails { identical(self, old self) }
+  claim identical(@links, old @links)
+
+  if payload.size > @network.max_payload() { fail :too_large(@network.max_payload()) }
+  @advance(now)
+  body = Body.payload(payload)
+  @mailroom.post(Message { child, body, deadline, topic: topic.map(name => Topic.named(name)) })
+}
+
+// Takes a frame from the radio. Call `step` next.
+pub fn Parent.receive(edit self, now: Time, frame: Frame) fails Refusal {
+  @advance(now)
+  if frame is :poll(poll) { @hear(poll) }
+}
+
+// Does what's due. It returns one frame at most, so call it when the radio is free to send.
+pub fn Parent.step(edit self, now: Time) -> ParentStep fails Refusal {
+  claim fails == (now < old @now)
+
+  @advance(now)
+  transmission = @reply()
+  due = if @callers.is_empty() { @mailroom.next_deadline() } else { now }
+  ParentStep { transmission, outcomes: @mailroom.take_outcomes(), due }
+}
+
+fn Parent.advance(edit self, now: Time) fails Refusal {
+  if now < @now { fail :time_went_back }
+  @now = now
+  @mailroom.expire(now)
+}
+
+fn Parent.hear(edit self, poll: Poll) {
+  edit link = @links.get_or_insert(poll.child, Link())
+  if not link.is_news(@now, poll, @network.transit) { return }
+  link.hear(@now, poll, @network.transit)
+  if poll.listens_for > 0s { @callers.push_back(poll.child) }
+  if poll.boot == @boot and poll.received is some(id) { @mailroom.acknowledge(poll.child, id) }
+}
+
+// Answers the earliest caller that's still waiting.
+fn Parent.reply(edit self) -> Transmission? {
+  while @callers.pop_front() is some(child) {
+    if not @links[child].take_turn_to_reply(@now, @network.transit) { continue }
+    var reply = Reply { child, serial: @links[child].serial, boot: @boot, sent: @now }
+    arrival = @now + @network.transit
+    if @mailroom.next_for(child, arrival) is some(id) {
+      reply.mail = @mailroom.dispatch(id)
+      reply.more = @mailroom.next_for(child, arrival, from: id + 1) is not none
+    }
+
+    return Transmission { to: [child], frame: :reply(reply) }
+  }
+
+  none
+}
