@@ -23,6 +23,7 @@ pub type Refusal = networks.Refusal
 pub type Parent = parents.Parent
 pub type ParentStep = parents.ParentStep
 pub type Transmission = parents.Transmission
+pub type Change = parents.Change
 pub type Outcome = mailrooms.Outcome
 pub type Ending = mailrooms.Ending
 

@@ -2,17 +2,25 @@
 
 import ./clocks { Time }
 import ./frames { Poll }
+import ./schedules { Promise }
 
 pub type Link {
   pub readonly serial: Size = 0,
+  pub readonly promise: Promise? = none,
   heard: Time? = none,
   awaits_reply_until: Duration = 0s,
+  served_until: Time = 0s,  // The end of the last window that had its beacon.
 }
 
 pub fn Link.new() -> Link { Link {} }
 
 // Whether the child has said that it's listening for a reply at `time`.
 pub spec fn Link.awaits_reply(self, time: Time) -> Bool { time < @awaits_reply_until }
+
+// Whether `time` is in a window that the child has promised.
+pub spec fn Link.is_in_window(self, time: Time) -> Bool {
+  @promise is some(promise) and promise.covers(time)
+}
 
 // Whether a poll left the child after the last one that was heard. Serials start again when a child
 // restarts, but an older frame can't arrive more than one transit behind a newer one.
@@ -30,6 +38,34 @@ pub fn Link.hear(edit self, now: Time, poll: Poll, transit: Time) {
   @serial = poll.serial
   @heard = now
   @awaits_reply_until = now - transit + poll.listens_for
+}
+
+// Replaces the child's promise. The child may have dropped any but the one in its newest poll.
+pub fn Link.hold(edit self, promise: Promise?) {
+  if promise?.schedule != @promise?.schedule { @served_until = 0s }
+  @promise = promise
+}
+
+// When the child's next beacon is due, or else when its promise runs out.
+pub fn Link.next_due(self, now: Time, transit: Time) -> Time? {
+  promise = try @promise
+  promise.next_chance(max(now, @served_until), transit)?.start else promise.until
+}
+
+// Whether a beacon that leaves now is sure to arrive in a window that hasn't had one yet.
+pub fn Link.take_turn_for_beacon(edit self, now: Time, transit: Time) -> Bool {
+  claim if result {
+    every time: Time {
+      if now <= time <= now + transit { @is_in_window(time) }
+    }
+  }
+
+  claim identical(self, Link { ..old self, served_until: @served_until })
+
+  chance = @promise?.next_chance(max(now, @served_until), transit) else return false
+  if chance.start > now { return false }
+  @served_until = chance.end
+  true
 }
 
 // Whether a reply that leaves now is sure to find the child waiting. A child sleeps once it has its

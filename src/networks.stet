@@ -20,6 +20,9 @@ pub data Network {
 // The most bytes in one message.
 pub fn Network.max_payload(self) -> Size { @max_frame - wire.reply_header_size }
 
+// The most children that one beacon can name.
+internal fn Network.max_pending(self) -> Size { (@max_frame - wire.beacon_header_size) / 2 }
+
 // Why a call was refused. It changed nothing.
 pub type Refusal = time_went_back | too_large(Size)
 

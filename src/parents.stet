@@ -1,10 +1,12 @@
 // The device that's always listening, and holds mail for its children.
 
+import ./agendas { Agenda }
 import ./clocks { Time }
-import ./frames { Body, Boot, ChildId, Frame, MessageId, Poll, Reply }
+import ./frames { Beacon, Body, Boot, ChildId, Frame, MessageId, Poll, Reply }
 import ./links { Link }
 import ./mailrooms { Mailroom, Message, Outcome, Topic }
 import ./networks { Network, Refusal }
+import ./schedules { Promise, Schedule }
 
 pub type Parent {
   network: Network,
@@ -13,7 +15,12 @@ pub type Parent {
   mailroom: Mailroom = Mailroom(),
   links: Map<ChildId, Link> = Map(),
   callers: Deque<ChildId> = Deque(),  // Those whose polls are still to be answered.
+  agenda: Agenda = Agenda(),          // When each attached child next needs a beacon, or is lost.
+  changes: List<Change> = [],
 }
+
+// A child is attached for as long as the parent holds a promise from it.
+pub type Change = attached(ChildId, Schedule) | rescheduled(ChildId, Schedule) | lost(ChildId)
 
 // A frame to send at once, and the children that it's for. All of them are listening.
 pub data Transmission { to: List<ChildId>, frame: Frame }
@@ -21,6 +28,7 @@ pub data Transmission { to: List<ChildId>, frame: Frame }
 pub data ParentStep {
   transmission: Transmission?,
   outcomes: List<Outcome>,
+  changes: List<Change>,
   // When to step again, if no other call comes first. It's now if there's more to send.
   due: Time?,
 }
@@ -59,9 +67,22 @@ pub fn Parent.step(edit self, now: Time) -> ParentStep fails Refusal {
   claim fails == (now < old @now)
 
   @advance(now)
-  transmission = @reply()
-  due = if @callers.is_empty() { @mailroom.next_deadline() } else { now }
-  ParentStep { transmission, outcomes: @mailroom.take_outcomes(), due }
+
+  // A missed beacon costs a whole period, and a missed reply only a retry.
+  transmission = @beacon() else @reply()
+  outcomes = @mailroom.take_outcomes()
+  ParentStep { transmission, outcomes, changes: replace(edit @changes, []), due: @next_due() }
+}
+
+// The schedule that the parent is following for a child, or none if that isn't attached.
+pub fn Parent.schedule_of(self, child: ChildId) -> Schedule? {
+  @links.get(child)?.promise?.schedule
+}
+
+fn Parent.next_due(self) -> Time? {
+  if not @callers.is_empty() { return @now }
+  soonest = try [@agenda.next_time(), @mailroom.next_deadline()].filter_map(time => time).min()
+  max(soonest, @now)
 }
 
 fn Parent.advance(edit self, now: Time) fails Refusal {
@@ -75,7 +96,48 @@ fn Parent.hear(edit self, poll: Poll) {
   if not link.is_news(@now, poll, @network.transit) { return }
   link.hear(@now, poll, @network.transit)
   if poll.listens_for > 0s { @callers.push_back(poll.child) }
-  if poll.boot == @boot and poll.received is some(id) { @mailroom.acknowledge(poll.child, id) }
+
+  // Times and ids from before a restart mean nothing now. The reply will tell the child so.
+  is_current = poll.boot == @boot
+  if is_current and poll.received is some(id) { @mailroom.acknowledge(poll.child, id) }
+  @hold(poll.child, if is_current { poll.promise } else { none })
+}
+
+fn Parent.hold(edit self, child: ChildId, promise: Promise?) {
+  edit link = @links[child]
+  match (link.promise?.schedule, promise?.schedule) {
+    (none, some(new)) => @changes.push(:attached(child, new))
+    (some(held), some(new)) if held != new => @changes.push(:rescheduled(child, new))
+    (some(_), none) => @changes.push(:lost(child))
+    else => {}
+  }
+
+  link.hold(promise)
+  @agenda.set(child, link.next_due(@now, @network.transit))
+}
+
+// One beacon serves all the children whose windows are open, unless too many of them have mail.
+// Then the rest stay due.
+fn Parent.beacon(edit self) -> Transmission? {
+  transit = @network.transit
+  var to = List<ChildId>(), pending = List<ChildId>()
+  while pending.size < @network.max_pending() and @agenda.first_due(@now) is some(child) {
+    edit link = @links[child]
+    if link.promise is some(promise) and promise.until <= @now {
+      @hold(child, none)
+      continue
+    }
+
+    if link.take_turn_for_beacon(@now, transit) {
+      to.push(child)
+      if @mailroom.next_for(child, @now + transit) is not none { pending.push(child) }
+    }
+
+    @agenda.set(child, link.next_due(@now, transit))
+  }
+
+  if to.is_empty() { return none }
+  Transmission { to, frame: :beacon(Beacon { boot: @boot, sent: @now, pending }) }
 }
 
 // Answers the earliest caller that's still waiting.

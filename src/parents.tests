@@ -104,3 +104,98 @@ test "time can't go back" {
   expect parent.send(1s, 1, "hello", deadline: 1h) fails :time_went_back
   expect parent.receive(1s, :poll(poll(1, 0))) fails :time_went_back
 }
+
+const every_minute = Schedule { period: 1m, width: 20ms, lease: 10m, offset: 5s }
+
+// Has the parent hear a promise, in a poll that wants no reply.
+fn promise(edit parent: Parent, now: Time, child: ChildId, schedule: Schedule, until: Time) {
+  quiet = Poll { ..poll(child, now.ms()), listens_for: 0s }
+  parent.receive(now, :poll(Poll { ..quiet, promise: Promise { schedule, until } }))
+}
+
+fn beacon(sent: Time, to: List<ChildId>, pending: List<ChildId>) -> Transmission {
+  Transmission { to, frame: :beacon(Beacon { boot, sent, pending }) }
+}
+
+test "each window gets one beacon, until the promise runs out" {
+  var parent = Parent(network, boot)
+  promise(edit parent, 1s, 1, every_minute, until: 2m)
+  first = parent.step(1s)
+  expect first.changes == [:attached(1, every_minute)] and first.due == 5s
+  expect parent.schedule_of(1) == every_minute
+
+  expect parent.step(5s).transmission == beacon(5s, to: [1], pending: [])
+  again = parent.step(5s + 1ms)
+  expect again.transmission is none and again.due == 65s
+  expect parent.step(65s).due == 2m
+
+  last = parent.step(2m)
+  expect last.changes == [:lost(1)] and last.due is none and parent.schedule_of(1) is none
+}
+
+test "a beacon names the children that have mail, among those that are listening" {
+  var parent = Parent(network, boot)
+  for child in 1..=3 {
+    promise(edit parent, 1s, u16(child), every_minute, until: 1h)
+  }
+
+  promise(edit parent, 1s, 4, Schedule { ..every_minute, offset: 6s }, until: 1h)
+  _ = parent.send(1s, 2, "in time", deadline: 1h)
+  _ = parent.send(1s, 3, "too late", deadline: 5s + 5ms)
+  _ = parent.send(1s, 4, "asleep", deadline: 1h)
+  expect parent.step(5s).transmission == beacon(5s, to: [1, 2, 3], pending: [2])
+}
+
+test "a step that comes too late in a window leaves the child for its next" {
+  var parent = Parent(network, boot)
+  promise(edit parent, 1s, 1, every_minute, until: 1h)
+  late = parent.step(each(5s + 15ms, 30s))
+  expect late.transmission is none and late.due == 65s
+}
+
+test "more children with mail than a frame can name get a second beacon" {
+  var parent = Parent(network, boot)
+  children = List.filled_by(60, index => u16(index))
+  for child in children {
+    promise(edit parent, 1s, child, every_minute, until: 1h)
+    _ = parent.send(1s, child, "hello", deadline: 1h)
+  }
+
+  first = parent.step(5s)
+  expect first.transmission == beacon(5s, children[..51], children[..51]) and first.due == 5s
+  expect parent.step(5s + 4ms).transmission == beacon(5s + 4ms, children[51..], children[51..])
+}
+
+test "a new schedule replaces the old one when it's heard, and a renewal changes nothing" {
+  var parent = Parent(network, boot)
+  promise(edit parent, 1s, 1, every_minute, until: 1h)
+  _ = parent.step(5s)
+  promise(edit parent, 5s + 1ms, 1, every_minute, until: 2h)
+  renewed = parent.step(5s + 1ms)
+  expect renewed.changes == [] and renewed.transmission is none
+
+  brisk = Schedule { ..every_minute, period: 10s }
+  promise(edit parent, 6s, 1, brisk, until: 1h)
+  changed = parent.step(6s)
+  expect changed.changes == [:rescheduled(1, brisk)] and changed.due == 15s
+}
+
+test "a poll without a promise for this run of the parent ends the one that was held" {
+  var parent = Parent(network, boot)
+  promise(edit parent, 1s, 1, every_minute, until: 1h)
+  _ = parent.step(1s)
+  stale = Poll {
+    ..poll(1, 1),
+    boot: boot - 1,
+    promise: Promise { schedule: every_minute, until: 1h },
+  }
+
+  step = exchange(edit parent, 2s, each(poll(1, 1), stale))
+  expect step.changes == [:lost(1)] and reply_in(step)?.boot == boot and step.due is none
+}
+
+test "a window that no frame can fit in gets no beacon" {
+  var parent = Parent(network, boot)
+  promise(edit parent, 1s, 1, Schedule { ..every_minute, width: 5ms }, until: 1h)
+  expect parent.step(1s).due == 1h
+}
