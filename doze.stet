@@ -2,6 +2,7 @@
 
 pub module
 
+import ./src/children
 import ./src/clocks
 import ./src/frames
 import ./src/mailrooms
@@ -26,6 +27,12 @@ pub type Transmission = parents.Transmission
 pub type Change = parents.Change
 pub type Outcome = mailrooms.Outcome
 pub type Ending = mailrooms.Ending
+
+pub type Child = children.Child
+pub type Device = children.Device
+pub type ChildStep = children.ChildStep
+pub type Event = children.Event
+pub type Radio = children.Radio
 
 pub type ChildId = frames.ChildId
 pub type MessageId = frames.MessageId

@@ -1,6 +1,7 @@
 // What a parent and all of its children have to agree on.
 
 import ./clocks { Length, Ppm, Time }
+import ./schedules { Schedule }
 import ./wire
 
 // Every frame but a beacon or a payload has to fit whole, and the largest is a poll.
@@ -23,14 +24,23 @@ pub fn Network.max_payload(self) -> Size { @max_frame - wire.reply_header_size }
 // The most children that one beacon can name.
 internal fn Network.max_pending(self) -> Size { (@max_frame - wire.beacon_header_size) / 2 }
 
+// Refuses a schedule that couldn't work here. A frame has to fit in a window, and a renewal in the
+// second half of a lease.
+internal fn Network.check(self, schedule: Schedule) fails Refusal {
+  if schedule.width <= @transit { fail :narrow_window }
+  if schedule.lease <= 2 * @reply_wait { fail :short_lease }
+}
+
 // Why a call was refused. It changed nothing.
-pub type Refusal = time_went_back | too_large(Size)
+pub type Refusal = time_went_back | too_large(Size) | narrow_window | short_lease
 
 Refusal is Shown {
   fn text(self) -> Text {
     match self {
       :time_went_back => "the time is earlier than in the last call"
       :too_large(limit) => "a message can have at most {limit} bytes, given the network's max_frame"
+      :narrow_window => "a window has to be wider than the network's transit"
+      :short_lease => "a lease has to be more than twice the network's reply_wait"
     }
   }
 }

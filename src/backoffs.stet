@@ -1,0 +1,23 @@
+// The pauses between polls that get no reply. Each may be twice as long as the last, and they're
+// scattered so that children whose polls collided don't collide again.
+
+import random
+
+import ./clocks { Length }
+
+pub type Backoff { rng: random.Rng, longest: Length, last: Duration? = none }
+
+pub fn Backoff.new(seed: Int, longest: Length) -> Backoff {
+  Backoff { rng: random.new(seed), longest }
+}
+
+pub fn Backoff.reset(edit self) { @last = none }
+
+pub fn Backoff.is_retrying(self) -> Bool { @last is not none }
+
+// From half of a limit to all of it. The limit starts at `first`.
+pub fn Backoff.next_pause(edit self, first: Length) -> Duration {
+  limit = min(@last.map(last => 2 * last) else first, @longest)
+  @last = limit
+  limit - @rng.below(limit.micros() / 2 + 1) * 1us
+}

@@ -1,0 +1,172 @@
+// A device that sleeps. Times here are on its own clock, unless they're in a frame or a promise.
+
+import ./backoffs { Backoff }
+import ./clocks { Length, Ppm, Sync, Time, Tolerance, end_of_time }
+import ./frames { Beacon, Boot, ChildId, Frame, Mail, MessageId, Poll, Reply }
+import ./networks { Network, Refusal }
+import ./schedules { Promise, Schedule }
+import ./wakes { Promises }
+
+pub data Device {
+  id: ChildId,
+  ppm: Ppm,
+  // How far off a measured length of time can be apart from drift, by the clock's tick for one.
+  jitter: Time = 1ms,
+  longest_retry: Length = 15m,  // The longest pause between polls that get no reply.
+}
+
+pub type Event = attached(Schedule) | mail(MessageId, List<u8>)
+
+// What to do with the receiver, and when to step again if no other call comes first.
+pub type Radio = on_until(Duration) | off_until(Duration)
+
+// Deal with the events, then send the frame, and then set the radio.
+pub data ChildStep { events: List<Event>, frame: Frame?, radio: Radio }
+
+pub type Child {
+  network: Network,
+  device: Device,
+  wanted: Schedule,
+  backoff: Backoff,
+  now: Time = 0s,
+  contact: Contact? = none,
+  polls_sent: Size = 0,
+  call: Call? = none,
+  next_call: Duration = 0s,
+  owes_acknowledgment: Bool = false,
+  events: List<Event> = [],
+}
+
+// All that a child knows of one run of its parent.
+data Contact {
+  boot: Boot,
+  sync: Sync,
+  agreed: Promise? = none,  // The last promise that the parent confirmed.
+  promises: Promises = Promises(),
+  received: MessageId? = none,
+}
+
+// The last poll, while it's waiting for its reply.
+data Call { serial: Size, promise: Promise?, until: Duration }
+
+// The child starts to look for its parent at its first step.
+pub fn Child.new(network: Network, device: Device, schedule: Schedule) -> Child fails Refusal {
+  network.check(schedule)
+  Child { network, device, wanted: schedule, backoff: Backoff(device.id, device.longest_retry) }
+}
+
+// The schedule that the parent last confirmed, or none if the child isn't attached.
+pub fn Child.schedule(self) -> Schedule? { @contact?.agreed?.schedule }
+
+// Takes a frame from the radio, whoever it was for. Call `step` next.
+pub fn Child.receive(edit self, now: Time, frame: Frame) fails Refusal {
+  @advance(now)
+  match frame {
+    :beacon(beacon) => @hear_beacon(beacon)
+    :reply(reply) => @hear_reply(reply)
+    :poll(_) => {}
+  }
+}
+
+// Does what's due.
+pub fn Child.step(edit self, now: Time) -> ChildStep fails Refusal {
+  @advance(now)
+  if edit @contact is some(contact) {
+    contact.promises.drop_ended(contact.sync.parent_at_least(now))
+  }
+
+  if @call is some(call) and call.until <= now {
+    @call = none
+    @next_call = now + @backoff.next_pause(@network.reply_wait)
+  }
+
+  frame = @poll().map(poll => Frame.poll(poll))
+  ChildStep { events: replace(edit @events, []), frame, radio: @radio() }
+}
+
+fn Child.advance(edit self, now: Time) fails Refusal {
+  if now < @now { fail :time_went_back }
+  @now = now
+}
+
+fn Child.tolerance(self) -> Tolerance {
+  Network { parent_ppm, transit, .. } = @network
+  Tolerance { parent_ppm, child_ppm: @device.ppm, jitter: @device.jitter, transit }
+}
+
+fn Child.sync_with(self, sent: Time) -> Sync { Sync { sent, heard: @now, tolerance: @tolerance() } }
+
+fn Child.hear_beacon(edit self, beacon: Beacon) {
+  sync = @sync_with(beacon.sent)
+  edit contact = @contact else return
+  if contact.boot != beacon.boot { return }
+  contact.sync = sync
+
+  // A beacon shows that the parent is in range, so it's also a good time to retry a renewal.
+  if beacon.pending.has(@device.id) or @backoff.is_retrying() { @next_call = @now }
+}
+
+fn Child.hear_reply(edit self, reply: Reply) {
+  call = @call else return
+  if reply.child != @device.id or reply.serial != call.serial { return }
+  @call = none
+  @backoff.reset()
+
+  // The parent has heard the last poll, so it holds that promise and no other.
+  var contact = Contact { boot: reply.boot, sync: @sync_with(reply.sent), agreed: call.promise }
+  if call.promise is some(promise) {
+    contact.promises.add(promise)
+    if @schedule() is none { @events.push(:attached(promise.schedule)) }
+  }
+
+  is_fresh = if reply.mail is some(mail) { @open(mail) } else { false }
+  contact.received = if is_fresh { reply.mail?.id } else { @contact?.received }
+  @contact = contact
+  @owes_acknowledgment = is_fresh
+  is_done = @schedule() == @wanted and not (is_fresh and reply.more)
+  @next_call = if is_done { @now + @wanted.lease / 2 } else { @now }
+}
+
+// Hands mail over, unless it was handed over before. A parent sends it in the order of its ids.
+fn Child.open(edit self, mail: Mail) -> Bool {
+  if @contact?.received is some(last) and mail.id <= last { return false }
+  if mail.body is :payload(bytes) { @events.push(:mail(mail.id, bytes)) }
+  true
+}
+
+// The poll that's due, if there is one. The last message of a burst is acknowledged by a poll that
+// wants no reply, so that the child can sleep at once.
+fn Child.poll(edit self) -> Poll? {
+  is_calling = @next_call <= @now
+  if @call is not none or not (is_calling or @owes_acknowledgment) { return none }
+
+  serial = @polls_sent
+  promise = if is_calling { @renewal() } else { @contact?.agreed }
+  listens_for = if is_calling { @network.reply_wait } else { 0s }
+  if is_calling {
+    @call = Call { serial, promise, until: @now + @tolerance().outlast(listens_for) }
+  }
+
+  if edit @contact is some(contact) and promise is some(made) { contact.promises.add(made) }
+  @polls_sent += 1
+  @owes_acknowledgment = false
+  boot = @contact?.boot
+  Poll { child: @device.id, serial, listens_for, boot, received: @contact?.received, promise }
+}
+
+// A promise of the wanted schedule for a whole lease. A child has to know the time to make one.
+fn Child.renewal(self) -> Promise? {
+  sync = (try @contact).sync
+  Promise { schedule: @wanted, until: min(sync.parent_at_most(@now) + @wanted.lease, end_of_time) }
+}
+
+fn Child.radio(self) -> Radio {
+  if @call is some(call) { return :on_until(call.until) }
+  contact = @contact else return :off_until(@next_call)
+  wake = contact.promises.next_wake(contact.sync, @now) else return :off_until(@next_call)
+  if wake.start <= @now {
+    :on_until(min(wake.end, @next_call))
+  } else {
+    :off_until(min(wake.start, @next_call))
+  }
+}

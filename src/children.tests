@@ -1,0 +1,117 @@
+// The clocks here are exact, and the parent's is 1000 s ahead, so that every time can be stated.
+const network = Network { transit: 5ms, reply_wait: 30ms, parent_ppm: 0 }
+const device = Device { id: 1, ppm: 0, jitter: 0s }
+const every_minute = Schedule { period: 1m, width: 20ms, lease: 10m }
+const boot: Boot = 7
+const ahead = 1000s
+
+// What a child promises when it attaches at its time 0.
+const first_promise = Promise { schedule: every_minute, until: ahead + 5ms + 10m }
+
+fn poll_in(step: ChildStep) -> Poll? {
+  if step.frame is some(:poll(poll)) { poll } else { none }
+}
+
+fn hear(edit child: Child, now: Time, frame: Frame) -> ChildStep {
+  child.receive(now, frame)
+  child.step(now)
+}
+
+fn reply(now: Time, serial: Size) -> Reply { Reply { child: 1, serial, boot, sent: ahead + now } }
+
+fn beacon(now: Time, pending: List<ChildId>) -> Frame {
+  :beacon(Beacon { boot, sent: ahead + now, pending })
+}
+
+fn letter(id: MessageId) -> Mail { Mail { id, body: :payload("hello".bytes) } }
+
+// Its next poll has the serial 2, and its first window opens at its time 20 s.
+fn attached_child() -> Child {
+  var child = Child(network, device, every_minute)
+  _ = child.step(0s)
+  _ = hear(edit child, 0s, :reply(reply(0s, 0)))
+  _ = hear(edit child, 0s, :reply(reply(0s, 1)))
+  child
+}
+
+test "a child asks for the time, makes a promise, and sleeps once that's confirmed" {
+  var child = Child(network, device, every_minute)
+  hello = child.step(0s)
+  expect poll_in(hello) == Poll { child: 1, serial: 0, listens_for: 30ms }
+  expect hello.radio == :on_until(30ms)
+
+  offer = hear(edit child, 0s, :reply(reply(0s, 0)))
+  expect poll_in(offer)?.promise == first_promise and poll_in(offer)?.boot == boot
+  expect child.schedule() is none
+
+  done = hear(edit child, 0s, :reply(reply(0s, 1)))
+  expect done
+    == ChildStep { events: [:attached(every_minute)], frame: none, radio: :off_until(20s - 5ms) }
+  expect child.schedule() == every_minute
+}
+
+test "with no mail, a child listens for its window and sends nothing" {
+  var child = attached_child()
+  expect child.step(20s - 5ms).radio == :on_until(20s + 20ms)
+  expect hear(edit child, 20s, beacon(20s, pending: [2, 3])).frame is none
+  expect child.step(20s + 20ms).radio == :off_until(80s - 5ms)
+}
+
+test "a beacon sets the child's idea of the time" {
+  var child = attached_child()
+  expect hear(edit child, 20s, beacon(20s + 3ms, pending: [])).radio == :on_until(20s + 17ms)
+}
+
+test "a child stays awake past its window while more is coming" {
+  var child = attached_child()
+  expect poll_in(hear(edit child, 20s, beacon(20s, pending: [1])))?.serial == 2
+
+  now = 20s + 25ms
+  first = hear(edit child, now, :reply(Reply { ..reply(now, 2), mail: letter(4), more: true }))
+  expect first.events == [:mail(4, "hello".bytes)] and poll_in(first)?.received == 4
+  expect first.radio == :on_until(now + 30ms)
+
+  last = hear(edit child, now, :reply(Reply { ..reply(now, 3), mail: letter(9) }))
+  expect poll_in(last)?.received == 9 and poll_in(last)?.listens_for == 0s
+  expect poll_in(last)?.promise == poll_in(first)?.promise
+  expect last.radio == :off_until(80s - 5ms)
+}
+
+test "a message that comes again isn't handed over again" {
+  var child = attached_child()
+  _ = hear(edit child, 20s, beacon(20s, pending: [1]))
+  _ = hear(edit child, 20s, :reply(Reply { ..reply(20s, 2), mail: letter(4), more: true }))
+  again = Reply { ..reply(20s, each(2, 3)), mail: letter(4), more: true }
+  step = hear(edit child, 20s, :reply(again))
+  expect step.events == [] and step.frame is none
+}
+
+test "a reply to another child or another poll is ignored" {
+  var child = attached_child()
+  _ = hear(edit child, 20s, beacon(20s, pending: [1]))
+  stray = each(Reply { ..reply(20s, 2), child: 2 }, reply(20s, 1))
+  step = hear(edit child, 20s, :reply(Reply { ..stray, mail: letter(4) }))
+  expect step == ChildStep { events: [], frame: none, radio: :on_until(20s + 30ms) }
+}
+
+test "a child renews halfway through its lease, and tries again if it gets no reply" {
+  var child = attached_child()
+  expect child.step(270s).radio == :off_until(5m)
+  expect poll_in(child.step(5m))?.promise?.until == first_promise.until + 5m
+
+  :off_until(retry) = child.step(5m + 30ms).radio else panic("the radio stayed on")
+  expect 5m + 45ms <= retry <= 5m + 60ms
+  expect poll_in(child.step(retry))?.serial == 3
+}
+
+test "a schedule that can't work on the network is refused" {
+  expect Child(network, device, Schedule { ..every_minute, width: 5ms }) fails :narrow_window
+  expect Child(network, device, Schedule { ..every_minute, lease: 60ms }) fails :short_lease
+}
+
+test "time can't go back" {
+  var child = attached_child()
+  _ = child.step(2s)
+  expect child.step(1s) fails :time_went_back
+  expect child.receive(1s, beacon(1s, pending: [])) fails :time_went_back
+}
