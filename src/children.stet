@@ -15,7 +15,7 @@ pub data Device {
   longest_retry: Length = 15m,  // The longest pause between polls that get no reply.
 }
 
-pub type Event = attached(Schedule) | mail(MessageId, List<u8>)
+pub type Event = attached(Schedule) | lost | mail(MessageId, List<u8>)
 
 // What to do with the receiver, and when to step again if no other call comes first.
 pub type Radio = on_until(Duration) | off_until(Duration)
@@ -41,10 +41,13 @@ pub type Child {
 data Contact {
   boot: Boot,
   sync: Sync,
-  agreed: Promise? = none,  // The last promise that the parent confirmed.
+  lasts_until: Time,        // Contact is lost when the parent's clock has surely reached this.
+  agreed: Promise? = none,  // The last promise that the parent confirmed, until contact is lost.
   promises: Promises = Promises(),
   received: MessageId? = none,
 }
+
+fn Contact.is_lost(self, now: Time) -> Bool { @sync.latest(@lasts_until) <= now }
 
 // The last poll, while it's waiting for its reply.
 data Call { serial: Size, promise: Promise?, until: Duration }
@@ -73,6 +76,7 @@ pub fn Child.step(edit self, now: Time) -> ChildStep fails Refusal {
   @advance(now)
   if edit @contact is some(contact) {
     contact.promises.drop_ended(contact.sync.parent_at_least(now))
+    if contact.is_lost(now) and contact.agreed.take() is not none { @events.push(:lost) }
   }
 
   if @call is some(call) and call.until <= now {
@@ -103,7 +107,8 @@ fn Child.hear_beacon(edit self, beacon: Beacon) {
   contact.sync = sync
 
   // A beacon shows that the parent is in range, so it's also a good time to retry a renewal.
-  if beacon.pending.has(@device.id) or @backoff.is_retrying() { @next_call = @now }
+  is_overdue = @backoff.is_retrying() and contact.agreed is not none
+  if beacon.pending.has(@device.id) or is_overdue { @next_call = @now }
 }
 
 fn Child.hear_reply(edit self, reply: Reply) {
@@ -112,9 +117,15 @@ fn Child.hear_reply(edit self, reply: Reply) {
   @call = none
   @backoff.reset()
 
+  // A parent that has restarted knows nothing of the child, and took no promise from its poll.
+  is_known = @contact?.boot == reply.boot
+  if not is_known and @contact.take()?.agreed is not none { @events.push(:lost) }
+  agreed = if is_known { call.promise } else { none }
+
   // The parent has heard the last poll, so it holds that promise and no other.
-  var contact = Contact { boot: reply.boot, sync: @sync_with(reply.sent), agreed: call.promise }
-  if call.promise is some(promise) {
+  lasts_until = agreed?.until else @lease_from(reply.sent)
+  var contact = Contact { boot: reply.boot, sync: @sync_with(reply.sent), lasts_until, agreed }
+  if agreed is some(promise) {
     contact.promises.add(promise)
     if @schedule() is none { @events.push(:attached(promise.schedule)) }
   }
@@ -154,19 +165,21 @@ fn Child.poll(edit self) -> Poll? {
   Poll { child: @device.id, serial, listens_for, boot, received: @contact?.received, promise }
 }
 
-// A promise of the wanted schedule for a whole lease. A child has to know the time to make one.
+// A promise of the wanted schedule for a whole lease. A child that has lost contact makes none,
+// since its windows would widen until it never slept. It asks for the time first.
 fn Child.renewal(self) -> Promise? {
-  sync = (try @contact).sync
-  Promise { schedule: @wanted, until: min(sync.parent_at_most(@now) + @wanted.lease, end_of_time) }
+  contact = try @contact
+  if contact.is_lost(@now) { return none }
+  Promise { schedule: @wanted, until: @lease_from(contact.sync.parent_at_most(@now)) }
 }
+
+fn Child.lease_from(self, start: Duration) -> Time { min(start + @wanted.lease, end_of_time) }
 
 fn Child.radio(self) -> Radio {
   if @call is some(call) { return :on_until(call.until) }
   contact = @contact else return :off_until(@next_call)
-  wake = contact.promises.next_wake(contact.sync, @now) else return :off_until(@next_call)
-  if wake.start <= @now {
-    :on_until(min(wake.end, @next_call))
-  } else {
-    :off_until(min(wake.start, @next_call))
-  }
+  var due = @next_call
+  if contact.agreed is not none { due = min(due, contact.sync.latest(contact.lasts_until)) }
+  wake = contact.promises.next_wake(contact.sync, @now) else return :off_until(due)
+  if wake.start <= @now { :on_until(min(wake.end, due)) } else { :off_until(min(wake.start, due)) }
 }

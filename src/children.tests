@@ -104,6 +104,73 @@ test "a child renews halfway through its lease, and tries again if it gets no re
   expect poll_in(child.step(retry))?.serial == 3
 }
 
+data Silence { now: Time, last_poll: Poll?, events: List<(Time, Event)>, radio_on: Duration }
+
+// Steps a child that hears nothing, up to the first poll that it sends at `until` or later.
+fn silence(edit child: Child, from: Time, until: Time) -> Silence {
+  var log = Silence { now: from, last_poll: none, events: [], radio_on: 0s }
+  loop {
+    step = child.step(log.now)
+    for event in step.events { log.events.push((log.now, event)) }
+    log.last_poll = poll_in(step)
+    if log.now >= until and log.last_poll is not none { return log }
+    (:on_until(next) | :off_until(next)) = step.radio
+    if step.radio is :on_until(_) { log.radio_on += next - log.now }
+    log.now = next
+  }
+}
+
+test "a beacon brings a retry forward" {
+  var child = attached_child()
+  _ = child.step(319.96s)
+  _ = child.step(320s - 1us)
+  expect hear(edit child, 320s, beacon(320s, pending: [])).frame is not none
+}
+
+test "a child is lost when its lease runs out, and then sleeps nearly always" {
+  var child = attached_child()
+  first_hour = silence(edit child, 0s, until: 1h)
+  expect first_hour.events == [(10m + 5ms, :lost)] and child.schedule() is none
+
+  year = silence(edit child, first_hour.now, until: 24h * 365)
+  expect year.last_poll?.promise is none
+  expect year.radio_on < 30ms * (24h * 365 / 7.5m)
+}
+
+test "a lost child attaches again, and still knows what it has received" {
+  var child = attached_child()
+  _ = hear(edit child, 20s, beacon(20s, pending: [1]))
+  _ = hear(edit child, 20s, :reply(Reply { ..reply(20s, 2), mail: letter(4) }))
+  Silence { now, last_poll, .. } = silence(edit child, 20s, until: 24h)
+  hello = last_poll else panic("no poll")
+  expect hello.boot == boot and hello.received == 4
+
+  offer = hear(edit child, now, :reply(reply(now, hello.serial)))
+  expect poll_in(offer)?.promise?.until == ahead + now + 5ms + 10m
+  expect hear(edit child, now, :reply(reply(now, hello.serial + 1))).events
+    == [:attached(every_minute)]
+}
+
+test "a child starts afresh with a parent that has restarted" {
+  var child = attached_child()
+  _ = hear(edit child, 20s, beacon(20s, pending: [1]))
+  _ = hear(edit child, 20s, :reply(Reply { ..reply(20s, 2), mail: letter(4), more: true }))
+
+  restarted = Reply { child: 1, serial: 3, boot: boot + 1, sent: 2s, mail: letter(0) }
+  offer = hear(edit child, 20s, :reply(restarted))
+  expect offer.events == [:lost, :mail(0, "hello".bytes)] and child.schedule() is none
+  expect poll_in(offer)?.boot == boot + 1 and poll_in(offer)?.promise?.until == 2s + 5ms + 10m
+
+  done = hear(edit child, 20s, :reply(Reply { ..restarted, serial: 4, mail: none }))
+  expect done.events == [:attached(every_minute)] and done.radio == :off_until(78s - 5ms)
+}
+
+test "a beacon from another run of the parent doesn't set the time" {
+  var child = attached_child()
+  step = hear(edit child, 20s, :beacon(Beacon { boot: boot + 1, sent: 2s, pending: [] }))
+  expect step.radio == :on_until(20s + 20ms)
+}
+
 test "a schedule that can't work on the network is refused" {
   expect Child(network, device, Schedule { ..every_minute, width: 5ms }) fails :narrow_window
   expect Child(network, device, Schedule { ..every_minute, lease: 60ms }) fails :short_lease
