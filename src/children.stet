@@ -15,7 +15,12 @@ pub data Device {
   longest_retry: Length = 15m,  // The longest pause between polls that get no reply.
 }
 
-pub type Event = attached(Schedule) | lost | mail(MessageId, List<u8>)
+pub type Event =
+  | attached(Schedule)
+  | rescheduled(Schedule)
+  | lost
+  | mail(MessageId, List<u8>)
+  | proposed(Schedule)  // The parent would like this schedule. To agree, call `reschedule`.
 
 // What to do with the receiver, and when to step again if no other call comes first.
 pub type Radio = on_until(Duration) | off_until(Duration)
@@ -60,6 +65,15 @@ pub fn Child.new(network: Network, device: Device, schedule: Schedule) -> Child 
 
 // The schedule that the parent last confirmed, or none if the child isn't attached.
 pub fn Child.schedule(self) -> Schedule? { @contact?.agreed?.schedule }
+
+// Asks for another schedule. Until the parent confirms it, the child wakes for both. Call `step`
+// next.
+pub fn Child.reschedule(edit self, schedule: Schedule) fails Refusal {
+  @network.check(schedule)
+  if schedule == @wanted { return }
+  @wanted = schedule
+  @next_call = @now
+}
 
 // Takes a frame from the radio, whoever it was for. Call `step` next.
 pub fn Child.receive(edit self, now: Time, frame: Frame) fails Refusal {
@@ -127,7 +141,11 @@ fn Child.hear_reply(edit self, reply: Reply) {
   var contact = Contact { boot: reply.boot, sync: @sync_with(reply.sent), lasts_until, agreed }
   if agreed is some(promise) {
     contact.promises.add(promise)
-    if @schedule() is none { @events.push(:attached(promise.schedule)) }
+    match @schedule() {
+      none => @events.push(:attached(promise.schedule))
+      some(before) if before != promise.schedule => @events.push(:rescheduled(promise.schedule))
+      some(_) => {}
+    }
   }
 
   is_fresh = if reply.mail is some(mail) { @open(mail) } else { false }
@@ -141,7 +159,11 @@ fn Child.hear_reply(edit self, reply: Reply) {
 // Hands mail over, unless it was handed over before. A parent sends it in the order of its ids.
 fn Child.open(edit self, mail: Mail) -> Bool {
   if @contact?.received is some(last) and mail.id <= last { return false }
-  if mail.body is :payload(bytes) { @events.push(:mail(mail.id, bytes)) }
+  @events.push(match mail.body {
+    :payload(bytes) => :mail(mail.id, bytes)
+    :proposal(schedule) => :proposed(schedule)
+  })
+
   true
 }
 

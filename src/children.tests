@@ -104,6 +104,58 @@ test "a child renews halfway through its lease, and tries again if it gets no re
   expect poll_in(child.step(retry))?.serial == 3
 }
 
+// Its first window opens at the child's time 50 s.
+const later = Schedule { ..every_minute, offset: 30s }
+
+test "the old schedule is honored beside the new one, until that's confirmed" {
+  var child = attached_child()
+  child.reschedule(later)
+  expect poll_in(child.step(1s))?.promise?.schedule == later
+
+  // No reply comes, so the parent could be following either.
+  var now = 1s, heard = List<Int>()
+  while now < 100s {
+    step = child.step(now)
+    (:on_until(next) | :off_until(next)) = step.radio
+    if step.radio is :on_until(_) {
+      heard.extend([20, 50, 80].filter(at => now <= at * 1s < next))
+    }
+
+    now = next
+  }
+
+  expect heard == [20, 50, 80] and child.schedule() == every_minute
+
+  serial = poll_in(hear(edit child, 110s, beacon(110s, pending: [1])))?.serial else panic("no poll")
+  expect hear(edit child, 110s, :reply(reply(110s, serial))).events == [:rescheduled(later)]
+  expect child.step(111s).radio == :off_until(170s - 5ms)
+}
+
+test "a reply to an earlier poll doesn't confirm a schedule that was asked for since" {
+  var child = attached_child()
+  _ = hear(edit child, 20s, beacon(20s, pending: [1]))
+  child.reschedule(later)
+  step = hear(edit child, 20s, :reply(reply(20s, 2)))
+  expect step.events == [] and poll_in(step)?.promise?.schedule == later
+}
+
+test "a child that changes its mind back still tells its parent" {
+  var child = attached_child()
+  child.reschedule(later)
+  _ = child.step(1s)
+  _ = child.step(2s)
+  child.reschedule(every_minute)
+  expect poll_in(child.step(2s))?.promise?.schedule == every_minute
+}
+
+test "a proposal is passed on, and changes nothing by itself" {
+  var child = attached_child()
+  _ = hear(edit child, 20s, beacon(20s, pending: [1]))
+  proposal = Mail { id: 0, body: :proposal(later) }
+  step = hear(edit child, 20s, :reply(Reply { ..reply(20s, 2), mail: proposal }))
+  expect step.events == [:proposed(later)] and poll_in(step)?.promise?.schedule == every_minute
+}
+
 data Silence { now: Time, last_poll: Poll?, events: List<(Time, Event)>, radio_on: Duration }
 
 // Steps a child that hears nothing, up to the first poll that it sends at `until` or later.
@@ -174,6 +226,8 @@ test "a beacon from another run of the parent doesn't set the time" {
 test "a schedule that can't work on the network is refused" {
   expect Child(network, device, Schedule { ..every_minute, width: 5ms }) fails :narrow_window
   expect Child(network, device, Schedule { ..every_minute, lease: 60ms }) fails :short_lease
+  var child = attached_child()
+  expect child.reschedule(Schedule { ..every_minute, width: 5ms }) fails :narrow_window
 }
 
 test "time can't go back" {

@@ -37,7 +37,7 @@ pub data ParentStep {
 pub fn Parent.new(network: Network, boot: Boot) -> Parent { Parent { network, boot } }
 
 // Holds a message for a child, attached or not, until `deadline`. If it has a topic, it replaces
-// the message that's waiting for that child on that topic.
+// the message that's waiting for that child on that topic. Call `step` next.
 pub fn Parent.send(
   edit self,
   now: Time,
@@ -54,6 +54,23 @@ pub fn Parent.send(
   @advance(now)
   body = Body.payload(payload)
   @mailroom.post(Message { child, body, deadline, topic: topic.map(name => Topic.named(name)) })
+}
+
+// Sends a child a schedule to consider, as a message that replaces any earlier proposal. Its being
+// acknowledged means that it arrived. If the child takes it up, a `rescheduled` change follows.
+pub fn Parent.propose(
+  edit self,
+  now: Time,
+  child: ChildId,
+  schedule: Schedule,
+  deadline: Time,
+) -> MessageId fails Refusal {
+  claim if fails { identical(self, old self) }
+  claim identical(@links, old @links)
+
+  @network.check(schedule)
+  @advance(now)
+  @mailroom.post(Message { child, body: :proposal(schedule), deadline, topic: :schedule })
 }
 
 // Takes a frame from the radio. Call `step` next.

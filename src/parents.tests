@@ -180,6 +180,21 @@ test "a new schedule replaces the old one when it's heard, and a renewal changes
   expect changed.changes == [:rescheduled(1, brisk)] and changed.due == 15s
 }
 
+test "a proposal travels as mail, replaces the last one, and moves no window" {
+  var parent = Parent(network, boot)
+  promise(edit parent, 1s, 1, every_minute, until: 1h)
+  expect parent.propose(1s, 1, Schedule { ..every_minute, width: 5ms }, 1h) fails :narrow_window
+  first = parent.propose(1s, 1, Schedule { ..every_minute, period: 1s }, deadline: 1h)
+  brisk = Schedule { ..every_minute, period: 2s }
+  second = parent.propose(1s, 1, brisk, deadline: 1h)
+
+  step = parent.step(1s)
+  expect step.outcomes == [Outcome { id: first, child: 1, ending: :replaced, was_sent: false }]
+  expect step.due == 5s and parent.schedule_of(1) == every_minute
+  expect reply_in(exchange(edit parent, 2s, poll(1, 1)))?.mail
+    == Mail { id: second, body: :proposal(brisk) }
+}
+
 test "a poll without a promise for this run of the parent ends the one that was held" {
   var parent = Parent(network, boot)
   promise(edit parent, 1s, 1, every_minute, until: 1h)
