@@ -1,0 +1,134 @@
+// The rules in NOTES.md, for a parent and several children at once. The World checks them.
+
+import doze { Schedule }
+
+import ./worlds { World, longest_retry }
+
+// Two share their windows, one never sleeps, and one has a lease that's shorter than its period.
+const schedules: List<Schedule> = [
+  Schedule { period: 2s, width: 20ms, lease: 20s },
+  Schedule { period: 4s, width: 6ms, lease: 30s },
+  Schedule { period: 1s, width: 1s, lease: 10s, offset: 300ms },
+  Schedule { period: 10s, width: 50ms, lease: 3s, offset: 7s },
+]
+
+type Four = u16 where it < 4
+type Loss = none_lost | some_lost | all_lost
+type Pause = instant | short | long
+
+type Action =
+  | send(Four, Pause, Bool)
+  | propose(Four, Four)
+  | reschedule(Four, Four)
+  | weather(Four, Loss, Loss)
+  | change_temperature
+  | sluggish(Bool)
+  | restart_child(Four)
+  | restart_parent
+
+table share(loss: Loss) -> F64 {
+  :none_lost => 0.0
+  :some_lost => 0.4
+  :all_lost  => 1.0
+}
+
+table length(pause: Pause) -> Duration {
+  :instant => 7ms
+  :short   => 2s
+  :long    => 25s
+}
+
+fn act(edit world: World, action: Action) {
+  match action {
+    :send(child, patience, has_topic) => {
+      _ = world.send(child, length(patience), if has_topic { "heat" } else { none })
+    }
+    :propose(child, choice) => _ = world.propose(child, 20s, schedules[choice])
+    :reschedule(child, choice) => world.reschedule(child, schedules[choice])
+    :weather(child, up, down) => {
+      world.nodes[child].uplink_loss = share(up)
+      world.nodes[child].downlink_loss = share(down)
+    }
+    :change_temperature => world.change_temperature()
+    :sluggish(is_sluggish) => world.is_parent_sluggish = is_sluggish
+    :restart_child(child) => world.restart_child(child)
+    :restart_parent => world.restart_parent()
+  }
+}
+
+// Rule 6. Once frames get through, every child is attached on the schedule that it wants, every
+// message has ended, and a new one is acknowledged by the child's next window.
+fn expect_recovery(edit world: World) {
+  world.is_parent_sluggish = false
+  for child in 0..4 {
+    act(edit world, :weather(u16(child), :none_lost, :none_lost))
+  }
+
+  world.run(longest_retry + 20s)
+  expect world.letters.all(letter => letter.outcome is not none)
+
+  for child, node in world.nodes {
+    expect node.child.schedule() == node.wanted
+      and world.schedule_at_parent(u16(child)) == node.wanted
+  }
+
+  sent =
+    [0, 1, 2, 3].map(child => world.send(u16(child), world.nodes[child].wanted.period * 11 / 10))
+  world.run(12s)
+  for id in sent { expect world.letters[id].outcome?.ending == :acknowledged }
+}
+
+test "the rules hold whatever happens" (seed: u16, script: List<(Action, Pause)>) {
+  set_time_limit(120s)
+  var world = World(seed, ppm: [0, 100, 20_000][seed % 3], schedules)
+  for (action, pause) in script {
+    act(edit world, action)
+    world.run(length(pause))
+  }
+
+  expect_recovery(edit world)
+}
+
+test "the rules hold for a busy hour in bad weather" {
+  set_time_limit(120s)
+  var world = World(1, ppm: each(100, 20_000), schedules)
+  for child in 0..4 {
+    act(edit world, :weather(u16(child), :some_lost, :some_lost))
+  }
+
+  for round in 0..1200 {
+    child = u16(round % 4)
+    for _ in 0..=round % 3 { act(edit world, :send(child, :long, round % 5 == 0)) }
+    if round % 7 == 0 { act(edit world, :reschedule(child, u16(round / 7 % 4))) }
+    if round % 11 == 0 { act(edit world, :propose(child, u16(round / 11 % 4))) }
+    if round % 50 == 0 { world.change_temperature() }
+    world.run(3s)
+  }
+
+  expect_recovery(edit world)
+  for ending in doze.Ending.all {
+    expect world.letters.any(letter => letter.outcome?.ending == ending)
+  }
+}
+
+test "a sensor's radio is on for under a thousandth of the day, and mail still reaches it" {
+  var world = World(1, ppm: 100, [Schedule { period: 1m, width: 20ms, lease: 1h }])
+  for _ in 0..24 {
+    _ = world.send(0, patience: 61s)
+    world.run(1h)
+  }
+
+  expect world.letters.all(letter => letter.outcome?.ending == :acknowledged)
+  expect world.nodes[0].time_on < 24h / 1000
+}
+
+test "a child that misses every beacon for most of a day still catches the next" {
+  var world = World(each(1..9), ppm: 100, [Schedule { period: 1m, width: 20ms, lease: 48h }])
+  world.run(1s)
+  world.nodes[0].downlink_loss = 1.0
+  world.run(23h)
+  world.nodes[0].downlink_loss = 0.0
+  id = world.send(0, patience: 61s)
+  world.run(61s)
+  expect world.letters[id].outcome?.ending == :acknowledged
+}

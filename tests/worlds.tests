@@ -1,0 +1,328 @@
+// A parent, its children and the air between them, seen in true time. It uses only what the package
+// makes public, and checks the rules in NOTES.md as it runs.
+
+import doze {
+  Child, ChildId, Device, Event, Frame, MessageId, Network, Outcome, Parent, Poll, Promise, Radio,
+  Schedule,
+}
+import random
+
+import ./oscillators { Oscillator }
+
+pub const transit = 5ms
+pub const longest_retry = 20s
+
+pub type World {
+  network: Network,
+  rng: random.Rng,
+  now: Int = 0,
+  parent: Parent,
+  boot: u32 = 0,
+  clock: Oscillator = Oscillator(0, start: 0s, tick: 1us),
+  parent_due: Int? = none,
+  pub is_parent_sluggish: Bool = false,  // If so, it steps up to 30 ms late.
+  pub nodes: List<Node> = [],
+  air: List<Flight> = [],
+  pub readonly letters: List<Letter> = [],  // By id, for this run of the parent.
+}
+
+pub type Node {
+  pub readonly child: Child,
+  device: Device,
+  clock: Oscillator,
+  radio: Radio = :off_until(0s),
+  pub readonly wanted: Schedule,
+  pub uplink_loss: F64 = 0.0,
+  pub downlink_loss: F64 = 0.0,
+  pub readonly time_on: Duration = 0s,
+  last_poll: Poll? = none,
+  answered: Set<Size> = Set(),    // The serials of the polls that it has had replies to.
+  held: Poll? = none,             // The newest poll that the parent has heard.
+  confirmed: Promise? = none,     // The promise in the last poll that the child had a reply to.
+  changes: Int = 0,               // How often the parent has reported a change of this child.
+  is_owed_nothing: Bool = false,  // It has restarted, and the parent hasn't heard from it since.
+  last_handed: MessageId? = none,
+}
+
+pub data Letter {
+  child: ChildId,
+  text: Text,
+  deadline: Duration,
+  topic: Text?,
+  was_handed: Bool = false,
+  outcome: Outcome? = none,
+}
+
+// A copy of a frame on its way to one child, or else to the parent.
+data Flight { arrives: Int, to: ChildId?, bytes: List<u8>, changes: Int }
+
+pub fn World.new(seed: Int, ppm: Int, schedules: [Schedule]) -> World {
+  network = Network { transit, reply_wait: 30ms, parent_ppm: ppm / 2 }
+  var world = World { network, rng: random.new(seed), parent: Parent(network, 0) }
+  for id, wanted in schedules {
+    device = Device { id: u16(id), ppm, jitter: 35us, longest_retry }
+    clock = Oscillator(0, start: world.rng.below(1000) * 1s, tick: 30us)
+    world.nodes.push(Node { child: Child(network, device, wanted), device, clock, wanted })
+  }
+
+  world.change_temperature()
+  world
+}
+
+// Gives each clock a new error, which is mostly as large as its tolerance allows.
+pub fn World.change_temperature(edit self) {
+  @clock.set_error(@now, extreme(edit @rng, -@network.parent_ppm, @network.parent_ppm))
+  for edit node in @nodes {
+    node.clock.set_error(@now, extreme(edit @rng, -node.device.ppm, node.device.ppm))
+  }
+
+  @step_parent()
+}
+
+fn extreme(edit rng: random.Rng, low: Int, high: Int) -> Int {
+  [low, high, rng.between(low, high)][rng.below(3)]
+}
+
+pub fn World.send(edit self, child: ChildId, patience: Duration, topic: Text? = none) -> MessageId {
+  now = @clock.read(@now)
+  letter = Letter { child, text: "{@boot}/{@letters.size}", deadline: now + patience, topic }
+  @post(letter, @parent.send(now, child, letter.text, letter.deadline, topic))
+}
+
+pub fn World.propose(
+  edit self,
+  child: ChildId,
+  patience: Duration,
+  schedule: Schedule,
+) -> MessageId {
+  now = @clock.read(@now)
+  letter = Letter { child, text: "{schedule}", deadline: now + patience, topic: "(proposal)" }
+  @post(letter, @parent.propose(now, child, schedule, letter.deadline))
+}
+
+fn World.post(edit self, letter: Letter, id: MessageId) -> MessageId {
+  expect id == @letters.size
+  @letters.push(letter)
+  @step_parent()
+  id
+}
+
+pub fn World.reschedule(edit self, id: ChildId, schedule: Schedule) {
+  @nodes[id].child.reschedule(schedule)
+  @nodes[id].wanted = schedule
+  @step_child(id)
+}
+
+pub fn World.schedule_at_parent(self, id: ChildId) -> Schedule? { @parent.schedule_of(id) }
+
+// A restart takes longer than a frame lives, so none is left in the air.
+pub fn World.restart_parent(edit self) {
+  @air.clear()
+  @boot += 1
+  @parent = Parent(@network, @boot)
+  @clock = Oscillator(@now, start: 0s, tick: 1us)
+  @parent_due = none
+  @letters.clear()
+  for edit node in @nodes {
+    node.held = none
+    node.confirmed = none
+    node.last_handed = none
+  }
+}
+
+pub fn World.restart_child(edit self, id: ChildId) {
+  @air.clear()
+  Node { device, wanted, uplink_loss, downlink_loss, .. } = @nodes[id]
+  clock = Oscillator(@now, start: 0s, tick: 30us)
+  child = Child(@network, device, wanted)
+  radio = Radio.off_until(100ms)
+  @nodes[id] = Node {
+    child,
+    device,
+    clock,
+    radio,
+    wanted,
+    uplink_loss,
+    downlink_loss,
+    is_owed_nothing: true,
+  }
+}
+
+pub fn World.run(edit self, length: Duration) {
+  end = @now + length.micros()
+  while @now < end {
+    var next = min(end, @parent_due else end)
+    for flight in @air { next = min(next, flight.arrives) }
+    for node in @nodes { next = min(next, node.due()) }
+    @pass_time(max(next, @now))
+
+    if @nodes.find_where(node => node.due() <= @now) is some(id) {
+      @step_child(u16(id))
+    } else if @air.find_where(flight => flight.arrives <= @now) is some(at) {
+      @land(@air.remove(at))
+    } else if @parent_due is some(due) and due <= @now {
+      @step_parent()
+    }
+  }
+}
+
+fn Node.due(self) -> Int {
+  (:on_until(time) | :off_until(time)) = @radio
+  @clock.reaches(time)
+}
+
+fn Node.is_listening(self) -> Bool { @radio is :on_until(_) }
+
+// Rules 2 and 3. No child sleeps through any of a window that the parent holds it to, or any of the
+// schedule that it last had confirmed.
+fn World.pass_time(edit self, until: Int) {
+  if until == @now { return }
+  (first, last) = (@clock.read(@now), @clock.read(until - 1))
+  for edit node in @nodes {
+    if node.is_listening() {
+      node.time_on += (until - @now) * 1us
+      continue
+    }
+
+    held = if node.held?.boot == @boot { node.held?.promise } else { none }
+    if held is some(promise) { expect not is_promised(promise, first, last) }
+    if node.confirmed is some(promise) { expect not is_promised(promise, first, last) }
+  }
+
+  @now = until
+}
+
+// Whether a promise takes in any moment from `first` to `last`.
+fn is_promised(promise: Promise, first: Duration, last: Duration) -> Bool {
+  Schedule { period, width, offset, .. } = promise.schedule
+  opened = offset + (first - offset).round_down(period)
+  soonest = if first < opened + width { first } else { opened + period }
+  soonest <= last and soonest < promise.until
+}
+
+fn World.launch(edit self, frame: Frame, to: ChildId?, loss: F64) {
+  bytes = doze.encode(frame)
+  expect bytes.size <= @network.max_frame
+  if @rng.chance(loss) { return }
+  slowest = transit.micros() * 1_000_000 / (1_000_000 + @network.parent_ppm) - 1
+  changes = to.map(id => @nodes[id].changes) else 0
+  for _ in 0..(if @rng.chance(0.1) { 2 } else { 1 }) {
+    arrives = @now + extreme(edit @rng, 1, slowest)
+    @air.push(Flight { arrives, to, bytes, changes })
+  }
+}
+
+fn World.land(edit self, flight: Flight) {
+  frame = doze.decode(flight.bytes)
+  id = flight.to else {
+    :poll(poll) = frame else panic("children send only polls")
+    edit node = @nodes[poll.child]
+    if poll.serial > (node.held?.serial else -1) { node.held = poll }
+    node.is_owed_nothing = false
+    @parent.receive(@clock.read(@now), frame)
+    @wake_parent(@now)
+    return
+  }
+
+  edit node = @nodes[id]
+  if not node.is_listening() {
+    // Rule 1, where the frame lands. A child may sleep through a second copy of a reply, or through
+    // a beacon that was overtaken by the confirmation of its new schedule.
+    is_stale = if frame is :reply(reply) {
+      node.answered.has(reply.serial)
+    } else {
+      flight.changes != node.changes
+    }
+
+    expect is_stale or node.is_owed_nothing
+    return
+  }
+
+  if frame is :reply(reply) and node.last_poll is some(poll) and poll.serial == reply.serial {
+    _ = node.answered.add(reply.serial)
+    node.confirmed = if poll.boot == @boot { poll.promise } else { none }
+  }
+
+  node.child.receive(node.clock.read(@now), frame)
+  @step_child(id)
+}
+
+fn World.wake_parent(edit self, time: Int) {
+  late = time + if @is_parent_sluggish { @rng.below(30_000) } else { 0 }
+  @parent_due = min(late, @parent_due else late)
+}
+
+fn World.step_parent(edit self) {
+  now = @clock.read(@now)
+  step = @parent.step(now)
+  for outcome in step.outcomes { @record(outcome, now) }
+
+  // Rule 4. Nothing outlives its deadline.
+  expect @letters.all(letter => letter.outcome is not none or now < letter.deadline)
+
+  for change in step.changes {
+    (:attached(id, _) | :rescheduled(id, _) | :lost(id)) = change
+    @nodes[id].changes += 1
+  }
+
+  if step.transmission is some(transmission) {
+    for id in transmission.to {
+      // Rule 1, where the frame leaves.
+      expect @nodes[id].is_listening() or @nodes[id].is_owed_nothing
+      @launch(transmission.frame, id, @nodes[id].downlink_loss)
+    }
+  }
+
+  @parent_due = none
+  if step.due is some(due) { @wake_parent(max(@clock.reaches(due), @now)) }
+}
+
+// Rules 4 and 5. Each message ends once, and for a true reason.
+fn World.record(edit self, outcome: Outcome, now: Duration) {
+  letter = @letters[outcome.id]
+  expect letter.outcome is none and letter.child == outcome.child
+  expect outcome.was_sent or not letter.was_handed
+  expect match outcome.ending {
+    :acknowledged => letter.was_handed
+    :expired => letter.deadline <= now
+    :replaced => letter.topic is not none
+      and @letters[outcome.id + 1..].any(
+        later => later.child == letter.child and later.topic == letter.topic
+      )
+  }
+
+  @letters[outcome.id].outcome = outcome
+}
+
+fn World.step_child(edit self, id: ChildId) {
+  edit node = @nodes[id]
+  now = node.clock.read(@now)
+  step = node.child.step(now)
+  node.radio = step.radio
+  expect node.due() > @now
+  if step.frame is some(:poll(poll)) { node.last_poll = poll }
+  if step.frame is some(frame) { @launch(frame, none, @nodes[id].uplink_loss) }
+  for event in step.events { @handle(id, event) }
+}
+
+fn World.handle(edit self, id: ChildId, event: Event) {
+  match event {
+    :mail(message, bytes) => @hand_over(id, message, bytes)
+    :proposed(schedule) => {
+      message = @nodes[id].last_poll?.received else panic("a proposal wasn't acknowledged")
+      @hand_over(id, message, "{schedule}")
+      @reschedule(id, schedule)
+    }
+    else => {}
+  }
+}
+
+// Rule 5. A child gets its own messages, whole, in order, in time, and once each.
+fn World.hand_over(edit self, id: ChildId, message: MessageId, bytes: [u8]) {
+  edit letter = @letters[message]
+  expect letter.child == id and bytes == letter.text.bytes
+  expect message > (@nodes[id].last_handed else -1) and @clock.read(@now) < letter.deadline
+  expect letter.outcome is none or letter.outcome?.was_sent == true
+  letter.was_handed = true
+  @nodes[id].last_handed = message
+}
