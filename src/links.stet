@@ -22,6 +22,13 @@ pub spec fn Link.is_in_window(self, time: Time) -> Bool {
   @promise is some(promise) and promise.covers(time)
 }
 
+// Whether it holds the child to no more than `before` did, and to the same windows until they end.
+pub spec fn Link.keeps_to(self, before: Link, now: Time) -> Bool {
+  has_run_out = before.promise is some(promise) and promise.until <= now
+  @awaits_reply_until <= max(before.awaits_reply_until, 0s)
+    and (@promise == before.promise or (has_run_out and @promise is none))
+}
+
 // Whether a poll left the child after the last one that was heard. Serials start again when a child
 // restarts, but an older frame can't arrive more than one transit behind a newer one.
 pub fn Link.is_news(self, now: Time, poll: Poll, transit: Time) -> Bool {

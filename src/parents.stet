@@ -25,6 +25,15 @@ pub type Change = attached(ChildId, Schedule) | rescheduled(ChildId, Schedule) |
 // A frame to send at once, and the children that it's for. All of them are listening.
 pub data Transmission { to: List<ChildId>, frame: Frame }
 
+// Whether `to` has every child that the frame names.
+spec fn Transmission.is_addressed(self) -> Bool {
+  match @frame {
+    :beacon(beacon) => every child in beacon.pending { @to.has(child) }
+    :reply(reply) => @to == [reply.child]
+    :poll(_) => false
+  }
+}
+
 pub data ParentStep {
   transmission: Transmission?,
   outcomes: List<Outcome>,
@@ -34,7 +43,34 @@ pub data ParentStep {
 }
 
 // `boot` has to differ each time that the parent starts, so count its starts or draw it at random.
-pub fn Parent.new(network: Network, boot: Boot) -> Parent { Parent { network, boot } }
+pub fn Parent.new(network: Network, boot: Boot) -> Parent {
+  claim result.links.is_empty()
+
+  Parent { network, boot }
+}
+
+// Whether the parent has a child's word that it's listening at `time`.
+spec fn Parent.has_word(self, child: ChildId, time: Time) -> Bool {
+  @links.get(child) is some(link) and (link.is_in_window(time) or link.awaits_reply(time))
+}
+
+// Whether a child's word covers the whole flight of a frame that leaves at `now`.
+spec fn Parent.can_reach(self, child: ChildId, now: Time) -> Bool {
+  every time: Time {
+    if now <= time <= now + @network.transit { @has_word(child, time) }
+  }
+}
+
+// Whether the parent has made up no promise since `before`, and dropped none that's still running.
+spec fn Parent.keeps_to(self, before: Parent, now: Time) -> Bool {
+  @network == before.network and every child: ChildId {
+    match (before.links.get(child), @links.get(child)) {
+      (some(was), some(link)) => link.keeps_to(was, now)
+      (none, none) => true
+      else => false
+    }
+  }
+}
 
 // Holds a message for a child, attached or not, until `deadline`. If it has a topic, it replaces
 // the message that's waiting for that child on that topic. Call `step` next.
@@ -75,6 +111,16 @@ pub fn Parent.propose(
 
 // Takes a frame from the radio. Call `step` next.
 pub fn Parent.receive(edit self, now: Time, frame: Frame) fails Refusal {
+  // A child's word comes only from its own poll, and a new poll replaces all that it said before.
+  claim every child: ChildId {
+    identical(@links.get(child), (old @links).get(child))
+      or (frame is :poll(poll) and poll.child == child and every time: Time {
+        @has_word(child, time)
+          == (time < now - @network.transit + poll.listens_for
+            or (poll.boot == @boot and poll.promise is some(promise) and promise.covers(time)))
+      })
+  }
+
   @advance(now)
   if frame is :poll(poll) { @hear(poll) }
 }
@@ -82,6 +128,13 @@ pub fn Parent.receive(edit self, now: Time, frame: Frame) fails Refusal {
 // Does what's due. It returns one frame at most, so call it when the radio is free to send.
 pub fn Parent.step(edit self, now: Time) -> ParentStep fails Refusal {
   claim fails == (now < old @now)
+
+  // The parent transmits to a child only while that child has promised to listen.
+  claim if succeeds and result.transmission is some(sent) {
+    sent.is_addressed() and every child in sent.to { (old self).can_reach(child, now) }
+  }
+
+  claim @keeps_to(old self, now)
 
   @advance(now)
 
@@ -136,9 +189,18 @@ fn Parent.hold(edit self, child: ChildId, promise: Promise?) {
 // One beacon serves all the children whose windows are open, unless too many of them have mail.
 // Then the rest stay due.
 fn Parent.beacon(edit self) -> Transmission? {
+  claim @now == old @now and @keeps_to(old self, @now)
+  claim if result is some(sent) {
+    sent.is_addressed() and every child in sent.to { (old self).can_reach(child, @now) }
+  }
+
   transit = @network.transit
   var to = List<ChildId>(), pending = List<ChildId>()
   while pending.size < @network.max_pending() and @agenda.first_due(@now) is some(child) {
+    invariant @now == old @now and @keeps_to(old self, @now)
+    invariant every served in to { (old self).can_reach(served, @now) }
+    invariant every named in pending { to.has(named) }
+
     edit link = @links[child]
     if link.promise is some(promise) and promise.until <= @now {
       @hold(child, none)
@@ -159,7 +221,14 @@ fn Parent.beacon(edit self) -> Transmission? {
 
 // Answers the earliest caller that's still waiting.
 fn Parent.reply(edit self) -> Transmission? {
+  claim @now == old @now and @keeps_to(old self, @now)
+  claim if result is some(sent) {
+    sent.is_addressed() and every child in sent.to { (old self).can_reach(child, @now) }
+  }
+
   while @callers.pop_front() is some(child) {
+    invariant @now == old @now and @keeps_to(old self, @now)
+
     if not @links[child].take_turn_to_reply(@now, @network.transit) { continue }
     var reply = Reply { child, serial: @links[child].serial, boot: @boot, sent: @now }
     arrival = @now + @network.transit
