@@ -63,12 +63,42 @@ pub fn Child.new(network: Network, device: Device, schedule: Schedule) -> Child 
   Child { network, device, wanted: schedule, backoff: Backoff(device.id, device.longest_retry) }
 }
 
+// Whether the child holds itself to listening at `parent_time`.
+spec fn Child.has_promised(self, parent_time: Time) -> Bool {
+  @contact is some(contact) and contact.promises.cover(parent_time)
+}
+
+// Whether the parent's clock could read `parent_time` when the child's reads `local`.
+spec fn Child.could_read(self, local: Time, parent_time: Time) -> Bool {
+  @contact is some(contact) and contact.sync.could_read(local, parent_time)
+}
+
+// The run of the parent that sent a frame, and the time at which it did.
+spec fn stamp_of(frame: Frame) -> (Boot, Time)? {
+  match frame {
+    :beacon(beacon) => (beacon.boot, beacon.sent)
+    :reply(reply) => (reply.boot, reply.sent)
+    :poll(_) => none
+  }
+}
+
+spec fn Child.is_answered_by(self, reply: Reply) -> Bool {
+  reply.child == @device.id and @call?.serial == reply.serial
+}
+
+// Whether a message is later than any that's been handed over from that run of the parent.
+spec fn Child.is_new(self, boot: Boot?, id: MessageId) -> Bool {
+  @contact?.boot != boot or id > (@contact?.received else -1)
+}
+
 // The schedule that the parent last confirmed, or none if the child isn't attached.
 pub fn Child.schedule(self) -> Schedule? { @contact?.agreed?.schedule }
 
 // Asks for another schedule. Until the parent confirms it, the child wakes for both. Call `step`
 // next.
 pub fn Child.reschedule(edit self, schedule: Schedule) fails Refusal {
+  claim identical(@contact, old @contact) and @call == old @call
+
   @network.check(schedule)
   if schedule == @wanted { return }
   @wanted = schedule
@@ -77,6 +107,44 @@ pub fn Child.reschedule(edit self, schedule: Schedule) fails Refusal {
 
 // Takes a frame from the radio, whoever it was for. Call `step` next.
 pub fn Child.receive(edit self, now: Time, frame: Frame) fails Refusal {
+  // The old schedule is honored until the reply to the last poll. That leaves the poll's promise,
+  // unless the parent has restarted.
+  claim every time: Time {
+    if succeeds and frame is :reply(reply) and (old self).is_answered_by(reply) {
+      @has_promised(time)
+        == (old @contact?.boot == reply.boot
+          and old @call?.promise is some(promise)
+          and promise.covers(time))
+    } else {
+      @has_promised(time) == (old self).has_promised(time)
+    }
+  }
+
+  // Its idea of the time comes from a frame of that same run, with the tolerances that it was
+  // given.
+  claim if @contact is some(contact) {
+    Sync { sent, heard, tolerance } = contact.sync
+    is_unchanged = old @contact?.sync == contact.sync and old @contact?.boot == contact.boot
+    is_unchanged
+      or (stamp_of(frame) == (contact.boot, sent)
+        and heard == now
+        and tolerance.parent_ppm == @network.parent_ppm
+        and tolerance.child_ppm == @device.ppm
+        and tolerance.transit == @network.transit
+        and tolerance.jitter == @device.jitter)
+  }
+
+  // In one run of a parent, each message that's handed over has a higher id than the last.
+  claim every event in @events[(old @events).size..] {
+    if event is :mail(id, _) {
+      @contact?.received == id and (old self).is_new(@contact?.boot, id)
+    }
+  }
+
+  claim if old @contact?.boot == @contact?.boot and old @contact?.received is some(last) {
+    @contact?.received is some(id) and id >= last
+  }
+
   @advance(now)
   match frame {
     :beacon(beacon) => @hear_beacon(beacon)
@@ -87,6 +155,37 @@ pub fn Child.receive(edit self, now: Time, frame: Frame) fails Refusal {
 
 // Does what's due.
 pub fn Child.step(edit self, now: Time) -> ChildStep fails Refusal {
+  // The child keeps each promise that it sends, and drops none that could still be running.
+  claim if succeeds and result.frame is some(:poll(poll)) and poll.promise is some(promise) {
+    every time: Time {
+      if promise.covers(time) { @has_promised(time) }
+    }
+  }
+
+  claim every local: Time {
+    every parent: Time {
+      if local >= now and @could_read(local, parent) and (old self).has_promised(parent) {
+        @has_promised(parent)
+      }
+    }
+  }
+
+  // Whatever the clocks really read, it sleeps through no moment that it has promised.
+  claim if succeeds and result.radio is :off_until(wake) {
+    @call is none and every local: Time {
+      every parent: Time {
+        if now <= local < wake and @could_read(local, parent) { not @has_promised(parent) }
+      }
+    }
+  }
+
+  // A poll that wants a reply is the one that a reply will be matched with.
+  claim if succeeds and result.frame is some(:poll(poll)) and poll.listens_for > 0s {
+    @call?.serial == poll.serial and @call?.promise == poll.promise
+  }
+
+  claim @contact?.sync == old @contact?.sync and @contact?.received == old @contact?.received
+
   @advance(now)
   if edit @contact is some(contact) {
     contact.promises.drop_ended(contact.sync.parent_at_least(now))
