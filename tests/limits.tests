@@ -1,0 +1,81 @@
+// The most children that there can be, and frames, settings and times that make no sense.
+
+import doze { Child, Device, Frame, Network, Parent, Schedule, Time }
+
+const network = Network { transit: 5ms, reply_wait: 30ms, parent_ppm: 20 }
+
+// Passes frames both ways at one instant, until the parent has no more to send. Returns how many
+// messages were acknowledged.
+fn converse(edit parent: Parent, edit children: [Child], now: Time) -> Int {
+  for edit child in children {
+    if child.step(now).frame is some(poll) { parent.receive(now, poll) }
+  }
+
+  var acknowledged = 0
+  loop {
+    step = parent.step(now)
+    acknowledged += step.outcomes.count(outcome => outcome.ending is :acknowledged)
+    transmission = step.transmission else return acknowledged
+    for id in transmission.to {
+      children[id].receive(now, transmission.frame)
+      if children[id].step(now).frame is some(poll) { parent.receive(now, poll) }
+    }
+  }
+}
+
+test "every child that there can be gets its mail in one shared window" {
+  set_time_limit(120s)
+  schedule = Schedule { period: 1m, width: 20ms, lease: 1h }
+  var parent = Parent(network, boot: 1), children = List<Child>()
+  for id in 0..65_536 {
+    children.push(Child(network, Device { id: u16(id), ppm: 100 }, schedule))
+  }
+
+  expect converse(edit parent, edit children, 1s) == 0
+
+  for id in 0..65_536 {
+    for text in ["one", "two"] { _ = parent.send(2s, u16(id), text, deadline: 1h) }
+  }
+
+  expect converse(edit parent, edit children, 1m) == 2 * 65_536
+}
+
+test "a parent takes any frames at any times" (any_network: Network, heard: List<(Time, Frame)>) {
+  var parent = Parent(any_network, boot: 0)
+  for (now, frame) in heard.sorted_by(item => item.0) {
+    if frame is :poll(poll) {
+      _ = parent.send(now, poll.child, "hello", deadline: poll.listens_for)
+      parent.receive(now, :poll(doze.Poll { ..poll, boot: 0 }))
+    }
+
+    parent.receive(now, frame)
+
+    // It has at most a beacon and a reply to send, and then it rests.
+    for _ in 0..2 { _ = parent.step(now) }
+    step = parent.step(now)
+    expect step.transmission is none and (step.due is none or step.due is some(due) and due > now)
+  }
+}
+
+test "a child takes any frames at any times" (
+  any_network: Network,
+  device: Device,
+  schedule: Schedule,
+  heard: List<(Time, Frame)>,
+) {
+  var child = Child(any_network, device, schedule) catch _ { return }
+  var serial = 0
+  for (now, frame) in heard.sorted_by(item => item.0) {
+    child.receive(now, match frame {
+      :beacon(beacon) => :beacon(doze.Beacon { ..beacon, boot: 0 })
+      :reply(reply) =>
+        :reply(doze.Reply { ..reply, child: device.id, serial, boot: reply.boot % 2 })
+      :poll(_) => frame
+    })
+
+    step = child.step(now)
+    if step.frame is some(:poll(poll)) { serial = poll.serial }
+    (:on_until(due) | :off_until(due)) = step.radio
+    expect due > now
+  }
+}
