@@ -16,3 +16,18 @@ SPEC.md is a short brief. These are the readings that were chosen.
 4. Every message ends exactly once, as acknowledged, replaced or expired.
 5. An acknowledged message has reached its child, and a child is never handed a message twice.
 6. A child that lost contact finds its parent again once frames get through, and its radio stays off nearly always meanwhile.
+
+## Other rules
+- A child gets its messages oldest first. A replacement goes to the back of its queue.
+- A message isn't sent if it could arrive at its deadline or later. One whose deadline has passed when it's given is accepted, replaces as usual, and expires at the next step.
+- Mail is held for any id, attached or not, and any child that polls is attached. There's no limit on how much mail waits.
+- Mail that's given after a window's beacon waits for the next window, or for the child's next poll if that's sooner.
+- A payload can have `max_frame` less 33 bytes, which is 83 by default. `max_frame` is at least 73.
+- A beacon names as many children as fit, which is 51 by default. The rest get another if the window has time left.
+- When both are due, the parent sends a beacon before a reply.
+- A schedule is refused unless its width is more than `transit`, and its lease more than twice `reply_wait`.
+- A call is refused, and changes nothing, if its time is earlier than the last call's. Times run from 0 to a thousand years.
+- After a poll with no reply, a child pauses for half to all of a limit, which doubles from `reply_wait` up to `longest_retry`. A beacon that names it, or any beacon while it's attached, ends the pause.
+- Contact is lost when the last confirmed promise runs out, even if beacons still come or a new schedule is waiting to be confirmed. The child then promises no more windows until it has a reply.
+- A child finds out that its parent has restarted at its next poll, which is within half a lease. It reports `lost`, and then `attached`.
+- A proposal replaces the last one for that child. Its being acknowledged means that it arrived, and not that the child agreed.

@@ -97,7 +97,7 @@ pub fn Child.schedule(self) -> Schedule? { @contact?.agreed?.schedule }
 // Asks for another schedule. Until the parent confirms it, the child wakes for both. Call `step`
 // next.
 pub fn Child.reschedule(edit self, schedule: Schedule) fails Refusal {
-  claim identical(@contact, old @contact) and @call == old @call
+  claim identical(@contact, old @contact) and @call == old @call and @events == old @events
 
   @network.check(schedule)
   if schedule == @wanted { return }
@@ -135,6 +135,8 @@ pub fn Child.receive(edit self, now: Time, frame: Frame) fails Refusal {
   }
 
   // In one run of a parent, each message that's handed over has a higher id than the last.
+  claim @events.starts_with(old @events)
+  claim @events[(old @events).size..].count(event => event is :mail(_, _)) <= 1
   claim every event in @events[(old @events).size..] {
     if event is :mail(id, _) {
       @contact?.received == id and (old self).is_new(@contact?.boot, id)
@@ -144,6 +146,10 @@ pub fn Child.receive(edit self, now: Time, frame: Frame) fails Refusal {
   claim if old @contact?.boot == @contact?.boot and old @contact?.received is some(last) {
     @contact?.received is some(id) and id >= last
   }
+
+  claim @contact?.boot == old @contact?.boot
+    or (frame is :reply(reply) and @contact?.boot == reply.boot)
+  claim @call is none or @call == old @call
 
   @advance(now)
   match frame {
@@ -179,12 +185,22 @@ pub fn Child.step(edit self, now: Time) -> ChildStep fails Refusal {
     }
   }
 
-  // A poll that wants a reply is the one that a reply will be matched with.
-  claim if succeeds and result.frame is some(:poll(poll)) and poll.listens_for > 0s {
-    @call?.serial == poll.serial and @call?.promise == poll.promise
+  // A reply can be matched only with the last poll.
+  claim if succeeds and @call is some(call) {
+    if result.frame is some(frame) {
+      frame is :poll(poll) and call.serial == poll.serial and call.promise == poll.promise
+    } else {
+      call == old @call
+    }
   }
 
-  claim @contact?.sync == old @contact?.sync and @contact?.received == old @contact?.received
+  // Each event is handed over once, and what the child has heard stays as it was.
+  claim if succeeds {
+    @events == [] and (result.events == old @events or result.events == old @events + [:lost])
+  }
+
+  claim @contact?.boot == old @contact?.boot and @contact?.sync == old @contact?.sync
+  claim @contact?.received == old @contact?.received
 
   @advance(now)
   if edit @contact is some(contact) {

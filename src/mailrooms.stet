@@ -48,8 +48,32 @@ pub type Mailroom {
 
 pub fn Mailroom.new() -> Mailroom { Mailroom {} }
 
+// Every outcome that's been taken so far.
+pub spec fn Mailroom.reported(self) -> [Outcome] { @taken }
+
+// Whether each message has had just one outcome taken, or else none and still has time.
+pub spec fn Mailroom.is_settled(self, now: Time) -> Bool {
+  every id: MessageId {
+    times = @taken.count(outcome => outcome.id == id)
+    if @waiting.get(id) is some(waiting) {
+      times == 0 and now < waiting.message.deadline
+    } else {
+      times == if id < @next_id { 1 } else { 0 }
+    }
+  }
+}
+
+// Whether it has been given the same messages as `before`, and had the same outcomes taken.
+pub spec fn Mailroom.is_level_with(self, before: Mailroom) -> Bool {
+  @next_id == before.next_id and @taken == before.taken
+}
+
+pub spec fn Mailroom.is_in_time(self, now: Time) -> Bool {
+  every _, waiting in @waiting { now < waiting.message.deadline }
+}
+
 pub fn Mailroom.post(edit self, take message: Message) -> MessageId {
-  claim result == old @next_id and @next_id == result + 1
+  claim result == old @next_id and @next_id == result + 1 and @taken == old @taken
   claim @waiting.get(result) == Waiting { message: old message }
 
   id = @next_id
@@ -79,12 +103,13 @@ pub fn Mailroom.acknowledge(edit self, child: ChildId, id: MessageId) {
 
 // Ends each message whose deadline has come.
 pub fn Mailroom.expire(edit self, now: Time) {
-  claim every _, waiting in @waiting { now < waiting.message.deadline }
+  claim @is_in_time(now) and @is_level_with(old self)
   claim every id, waiting in old @waiting {
     if now < waiting.message.deadline { @waiting.get(id) == waiting }
   }
 
   while @by_deadline.first() is some(entry) and entry.key.0 <= now {
+    invariant @is_level_with(old self)
     invariant every id, waiting in old @waiting {
       if now < waiting.message.deadline { @waiting.get(id) == waiting }
     }

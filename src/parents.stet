@@ -72,6 +72,14 @@ spec fn Parent.keeps_to(self, before: Parent, now: Time) -> Bool {
   }
 }
 
+// Whether the message `id` is the only one that's new since `before`, and no outcome has been
+// taken.
+spec fn Parent.has_posted(self, id: MessageId, before: Parent) -> Bool {
+  id == before.mailroom.next_id
+    and @mailroom.next_id == id + 1
+    and @mailroom.reported() == before.mailroom.reported()
+}
+
 // Holds a message for a child, attached or not, until `deadline`. If it has a topic, it replaces
 // the message that's waiting for that child on that topic. Call `step` next.
 pub fn Parent.send(
@@ -85,6 +93,7 @@ pub fn Parent.send(
   claim fails == (now < old @now or payload.size > @network.max_payload())
   claim if fails { identical(self, old self) }
   claim identical(@links, old @links)
+  claim if succeeds { @has_posted(result, old self) }
 
   if payload.size > @network.max_payload() { fail :too_large(@network.max_payload()) }
   @advance(now)
@@ -103,6 +112,7 @@ pub fn Parent.propose(
 ) -> MessageId fails Refusal {
   claim if fails { identical(self, old self) }
   claim identical(@links, old @links)
+  claim if succeeds { @has_posted(result, old self) }
 
   @network.check(schedule)
   @advance(now)
@@ -111,6 +121,8 @@ pub fn Parent.propose(
 
 // Takes a frame from the radio. Call `step` next.
 pub fn Parent.receive(edit self, now: Time, frame: Frame) fails Refusal {
+  claim @mailroom.is_level_with(old @mailroom)
+
   // A child's word comes only from its own poll, and a new poll replaces all that it said before.
   claim every child: ChildId {
     identical(@links.get(child), (old @links).get(child))
@@ -135,6 +147,13 @@ pub fn Parent.step(edit self, now: Time) -> ParentStep fails Refusal {
   }
 
   claim @keeps_to(old self, now)
+
+  // Every message ends exactly once, and the caller hears of it by its deadline.
+  claim @mailroom.next_id == old @mailroom.next_id
+  claim if succeeds {
+    @mailroom.reported() == (old @mailroom).reported() + result.outcomes
+      and @mailroom.is_settled(now)
+  }
 
   @advance(now)
 
@@ -189,7 +208,7 @@ fn Parent.hold(edit self, child: ChildId, promise: Promise?) {
 // One beacon serves all the children whose windows are open, unless too many of them have mail.
 // Then the rest stay due.
 fn Parent.beacon(edit self) -> Transmission? {
-  claim @now == old @now and @keeps_to(old self, @now)
+  claim @now == old @now and @keeps_to(old self, @now) and identical(@mailroom, old @mailroom)
   claim if result is some(sent) {
     sent.is_addressed() and every child in sent.to { (old self).can_reach(child, @now) }
   }
@@ -197,7 +216,7 @@ fn Parent.beacon(edit self) -> Transmission? {
   transit = @network.transit
   var to = List<ChildId>(), pending = List<ChildId>()
   while pending.size < @network.max_pending() and @agenda.first_due(@now) is some(child) {
-    invariant @now == old @now and @keeps_to(old self, @now)
+    invariant @now == old @now and @keeps_to(old self, @now) and identical(@mailroom, old @mailroom)
     invariant every served in to { (old self).can_reach(served, @now) }
     invariant every named in pending { to.has(named) }
 
@@ -221,13 +240,14 @@ fn Parent.beacon(edit self) -> Transmission? {
 
 // Answers the earliest caller that's still waiting.
 fn Parent.reply(edit self) -> Transmission? {
-  claim @now == old @now and @keeps_to(old self, @now)
+  claim @now == old @now and @keeps_to(old self, @now) and @mailroom.is_level_with(old @mailroom)
+  claim if (old @mailroom).is_in_time(@now) { @mailroom.is_in_time(@now) }
   claim if result is some(sent) {
     sent.is_addressed() and every child in sent.to { (old self).can_reach(child, @now) }
   }
 
   while @callers.pop_front() is some(child) {
-    invariant @now == old @now and @keeps_to(old self, @now)
+    invariant @now == old @now and @keeps_to(old self, @now) and identical(@mailroom, old @mailroom)
 
     if not @links[child].take_turn_to_reply(@now, @network.transit) { continue }
     var reply = Reply { child, serial: @links[child].serial, boot: @boot, sent: @now }
