@@ -108,14 +108,7 @@ pub fn Mailroom.expire(edit self, now: Time) {
     if now < waiting.message.deadline { @waiting.get(id) == waiting }
   }
 
-  while @by_deadline.first() is some(entry) and entry.key.0 <= now {
-    invariant @is_level_with(old self)
-    invariant every id, waiting in old @waiting {
-      if now < waiting.message.deadline { @waiting.get(id) == waiting }
-    }
-
-    @end(entry.key.1, :expired)
-  }
+  while @by_deadline.first() is some(entry) and entry.key.0 <= now { @end(entry.key.1, :expired) }
 }
 
 pub fn Mailroom.next_deadline(self) -> Time? { @by_deadline.first()?.key.0 }

@@ -218,7 +218,6 @@ fn Parent.beacon(edit self) -> Transmission? {
   while pending.size < @network.max_pending() and @agenda.first_due(@now) is some(child) {
     invariant @now == old @now and @keeps_to(old self, @now) and identical(@mailroom, old @mailroom)
     invariant every served in to { (old self).can_reach(served, @now) }
-    invariant every named in pending { to.has(named) }
 
     edit link = @links[child]
     if link.promise is some(promise) and promise.until <= @now {
