@@ -7,7 +7,7 @@ SPEC.md is a short brief. These are the readings that were chosen.
 - **The brief names "delivered or expired", and then "acknowledged, replaced or expired".** The three are used, and delivered means acknowledged.
 - **What replaces a message?** A later one for the same child with the same topic. A message with no topic is never replaced.
 - **What if a message arrives, but its acknowledgment isn't back by the deadline?** It's expired, and the outcome says that it was sent, and so may have arrived.
-- **What survives a restart?** Nothing is saved. Mail that a parent held when it lost power gets no outcome, and a child that restarts before its acknowledgment is heard gets that message again.
+- **What survives a restart?** Nothing is saved. Mail that a parent held when it lost power gets no outcome, and a child that restarts before its acknowledgment is heard gets that message again. A child also forgets its promises, so it may sleep through beacons until it has attached again.
 
 ## Rules that must always hold
 1. The parent transmits to a child only while that child has promised to listen.
