@@ -2,8 +2,8 @@
 // makes public, and checks the rules in NOTES.md as it runs.
 
 import doze {
-  Child, ChildId, Device, Event, Frame, MessageId, Network, Outcome, Parent, Poll, Promise, Radio,
-  Schedule,
+  Change, Child, ChildId, Device, Event, Frame, MessageId, Network, Outcome, Parent, Poll, Promise,
+  Radio, Schedule,
 }
 import random
 
@@ -35,11 +35,12 @@ pub type Node {
   pub uplink_loss: F64 = 0.0,
   pub downlink_loss: F64 = 0.0,
   pub readonly time_on: Duration = 0s,
-  last_poll: Poll? = none,
+  pub readonly events: List<Event> = [],    // All that the child has reported.
+  pub readonly changes: List<Change> = [],  // All that the parent has reported of it.
+  pub readonly last_poll: Poll? = none,
   answered: Set<Size> = Set(),    // The serials of the polls that it has had replies to.
   held: Poll? = none,             // The newest poll that the parent has heard.
   confirmed: Promise? = none,     // The promise in the last poll that the child had a reply to.
-  changes: Int = 0,               // How often the parent has reported a change of this child.
   is_owed_nothing: Bool = false,  // It has restarted, and the parent hasn't heard from it since.
   last_handed: MessageId? = none,
 }
@@ -58,9 +59,14 @@ data Flight { arrives: Int, to: ChildId?, bytes: List<u8>, changes: Int }
 
 pub fn World.new(seed: Int, ppm: Int, schedules: [Schedule]) -> World {
   network = Network { transit, reply_wait: 30ms, parent_ppm: ppm / 2 }
+  World.of(seed, network, Device { id: 0, ppm, jitter: 35us, longest_retry }, schedules)
+}
+
+// Each child is like `model`, but for its id.
+pub fn World.of(seed: Int, network: Network, model: Device, schedules: [Schedule]) -> World {
   var world = World { network, rng: random.new(seed), parent: Parent(network, 0) }
   for id, wanted in schedules {
-    device = Device { id: u16(id), ppm, jitter: 35us, longest_retry }
+    device = Device { ..model, id: u16(id) }
     clock = Oscillator(0, start: world.rng.below(1000) * 1s, tick: 30us)
     world.nodes.push(Node { child: Child(network, device, wanted), device, clock, wanted })
   }
@@ -205,7 +211,7 @@ fn World.launch(edit self, frame: Frame, to: ChildId?, loss: F64) {
   expect bytes.size <= @network.max_frame
   if @rng.chance(loss) { return }
   slowest = transit.micros() * 1_000_000 / (1_000_000 + @network.parent_ppm) - 1
-  changes = to.map(id => @nodes[id].changes) else 0
+  changes = to.map(id => @nodes[id].changes.size) else 0
   for _ in 0..(if @rng.chance(0.1) { 2 } else { 1 }) {
     arrives = @now + extreme(edit @rng, 1, slowest)
     @air.push(Flight { arrives, to, bytes, changes })
@@ -231,7 +237,7 @@ fn World.land(edit self, flight: Flight) {
     is_stale = if frame is :reply(reply) {
       node.answered.has(reply.serial)
     } else {
-      flight.changes != node.changes
+      flight.changes != node.changes.size
     }
 
     expect is_stale or node.is_owed_nothing
@@ -262,7 +268,7 @@ fn World.step_parent(edit self) {
 
   for change in step.changes {
     (:attached(id, _) | :rescheduled(id, _) | :lost(id)) = change
-    @nodes[id].changes += 1
+    @nodes[id].changes.push(change)
   }
 
   if step.transmission is some(transmission) {
@@ -299,6 +305,7 @@ fn World.step_child(edit self, id: ChildId) {
   now = node.clock.read(@now)
   step = node.child.step(now)
   node.radio = step.radio
+  node.events.extend(step.events)
   expect node.due() > @now
   if step.frame is some(:poll(poll)) { node.last_poll = poll }
   if step.frame is some(frame) { @launch(frame, none, @nodes[id].uplink_loss) }

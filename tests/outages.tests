@@ -1,0 +1,95 @@
+// What an outage costs a child's battery. The World checks the rules in NOTES.md meanwhile.
+
+import doze { Device, Network, Schedule }
+
+import ./worlds { World }
+
+const network = Network { transit: 5ms, reply_wait: 30ms, parent_ppm: 20 }
+const sensor = Device { id: 0, ppm: 100 }
+const every_second = Schedule { period: 1s, width: 20ms, lease: 1h }
+const every_minute = Schedule { period: 1m, width: 20ms, lease: 24h }
+const every_hour = Schedule { period: 1h, width: 20ms, lease: 24h }
+
+fn attached(schedule: Schedule, device: Device = sensor) -> World {
+  var world = World.of(1, network, device, [schedule])
+  world.run(1s)
+  expect world.nodes[0].child.schedule() == schedule
+  world
+}
+
+fn set_loss(edit world: World, up: F64, down: F64) {
+  world.nodes[0].uplink_loss = up
+  world.nodes[0].downlink_loss = down
+}
+
+fn expect_recovery(edit world: World) {
+  set_loss(edit world, up: 0.0, down: 0.0)
+  id = world.send(0, patience: 16m)
+  world.run(16m)
+  expect world.letters[id].outcome?.ending == :acknowledged
+
+  wanted = world.nodes[0].wanted
+  expect world.nodes[0].child.schedule() == wanted and world.schedule_at_parent(0) == wanted
+}
+
+test "a child on a long lease sleeps through two days of silence, whether or not it's heard" {
+  var world = attached(every_minute)
+  set_loss(edit world, up: each(1.0, 0.0), down: 1.0)
+  world.run(48h)
+  expect world.nodes[0].time_on < 400s
+  expect world.nodes[0].events == [:attached(every_minute), :lost]
+  expect world.nodes[0].changes == [:attached(0, every_minute), :lost(0)]
+  expect_recovery(edit world)
+}
+
+test "a child that wakes every second sleeps through a three-hour outage" {
+  var world = attached(every_second)
+  set_loss(edit world, up: 1.0, down: 1.0)
+  world.run(3h)
+  expect world.nodes[0].time_on < 20s
+  expect_recovery(edit world)
+}
+
+test "a child that asks for a short period during an outage still sleeps" {
+  var world = attached(every_hour)
+  set_loss(edit world, up: 1.0, down: 1.0)
+  world.run(10h)
+  world.reschedule(0, every_second)
+  world.run(38h)
+  expect world.nodes[0].time_on < 1200s
+  expect_recovery(edit world)
+}
+
+test "a child in range stays attached on its long lease, and seldom polls" {
+  var world = attached(every_minute)
+  world.run(48h)
+  node = world.nodes[0]
+  expect node.events == [:attached(every_minute)] and node.changes == [:attached(0, every_minute)]
+  expect node.last_poll is some(poll) and poll.serial + 1 < 100
+  expect node.time_on < 120s
+}
+
+test "a lease that's too short for much drift runs its whole length" {
+  schedule = Schedule { ..every_minute, lease: 1h }
+  var world = attached(schedule)
+  set_loss(edit world, up: 1.0, down: 1.0)
+  world.run(1h - 2s)
+  expect world.nodes[0].child.schedule() == schedule and world.schedule_at_parent(0) == schedule
+  world.run(2s)
+  expect world.nodes[0].child.schedule() is none and world.schedule_at_parent(0) is none
+  world.run(47h)
+  expect 100s < world.nodes[0].time_on < 115s
+  expect_recovery(edit world)
+}
+
+test "a child with a very poor clock stays attached, and gets its mail" {
+  schedule = Schedule { period: 2s, width: 20ms, lease: 20s }
+  var world = attached(schedule, Device { ..sensor, ppm: 20_000 })
+  for _ in 0..60 {
+    _ = world.send(0, patience: 2.1s)
+    world.run(1m)
+  }
+
+  expect world.letters.all(letter => letter.outcome?.ending == :acknowledged)
+  expect world.nodes[0].changes == [:attached(0, schedule)] and not world.nodes[0].events.has(:lost)
+}
