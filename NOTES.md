@@ -11,11 +11,12 @@ SPEC.md is a short brief. These are the readings that were chosen.
 
 ## Rules that must always hold
 1. The parent transmits to a child only while that child has promised to listen.
-2. A child listens whenever it has promised to, however the clocks drift within their tolerances.
+2. A child listens whenever it has promised to, however the clocks drift within their tolerances. That's every window that its parent may hold it to, even when only one direction is lost.
 3. The old schedule is honored until the new one is confirmed.
 4. Every message ends exactly once, as acknowledged, replaced or expired.
 5. An acknowledged message has reached its child, and a child is never handed a message twice.
 6. A child that lost contact finds its parent again once frames get through, and its radio stays off nearly always meanwhile.
+7. However long an outage lasts, drift widens no window by more than a twentieth of its schedule's period, counting both ends together. The only exception is a clock so poor that drift passes that within ten periods, or within twenty reply waits.
 
 ## Other rules
 - A child gets its messages oldest first. A replacement goes to the back of its queue.

@@ -93,3 +93,78 @@ test "a child with a very poor clock stays attached, and gets its mail" {
   expect world.letters.all(letter => letter.outcome?.ending == :acknowledged)
   expect world.nodes[0].changes == [:attached(0, schedule)] and not world.nodes[0].events.has(:lost)
 }
+
+// Drift reaches the limit in 8 to 80 periods, so some of these children are excepted.
+type PoorPpm = Int where 300 <= it <= 3000
+
+table Pace | period: Duration {
+  rapid    | 50ms
+  brisk    | 400ms
+  steady   | 1s
+  slow     | 5s
+}
+
+table Term | periods: Int {
+  brief    | 6
+  medium   | 40
+  long     | 100_000
+}
+
+data Choice { pace: Pace, term: Term }
+
+fn Choice.schedule(self) -> Schedule {
+  Schedule { period: @pace.period, width: 20ms, lease: @pace.period * @term.periods }
+}
+
+table Weather | up: F64 | down: F64 {
+  clear       | 0.0     | 0.0
+  patchy      | 0.6     | 0.6
+  unheard     | 1.0     | 0.0
+  deaf        | 0.0     | 1.0
+  silent      | 1.0     | 1.0
+}
+
+// A stretch of time, which may begin with a request for another schedule.
+data Spell { weather: Weather, request: Choice?, half_periods: u8 }
+
+test "no outage widens a window past the limit" (ppm: PoorPpm, first: Choice, spells: List<Spell>) {
+  set_time_limit(120s)
+  var world = attached(first.schedule(), Device { ..sensor, ppm, longest_retry: 3s })
+  for spell in spells {
+    set_loss(edit world, spell.weather.up, spell.weather.down)
+    if spell.request is some(choice) { world.reschedule(0, choice.schedule()) }
+    world.run(world.nodes[0].wanted.period * spell.half_periods / 2)
+  }
+
+  set_loss(edit world, up: 0.0, down: 0.0)
+  id = world.send(0, patience: 9s)
+  world.run(9s)
+  expect world.letters[id].outcome?.ending == :acknowledged
+  expect world.nodes[0].child.schedule() == world.nodes[0].wanted
+}
+
+test "a child in range is never lost, whatever it asks for and when" (
+  ppm: PoorPpm,
+  first: Choice,
+  requests: List<(Choice, u8)>,
+) {
+  set_time_limit(120s)
+  var world = attached(first.schedule(), Device { ..sensor, ppm })
+  var events: List<doze.Event> = [:attached(first.schedule())]
+  var changes: List<doze.Change> = [:attached(0, first.schedule())]
+  for (choice, sevenths) in requests {
+    schedule = choice.schedule()
+    if schedule != world.nodes[0].wanted {
+      events.push(:rescheduled(schedule))
+      changes.push(:rescheduled(0, schedule))
+    }
+
+    world.reschedule(0, schedule)
+    _ = world.send(0, patience: schedule.period + 60ms)
+    world.run(schedule.period + 60ms + schedule.period * sevenths / 7)
+  }
+
+  expect world.letters.all(letter => letter.outcome?.ending == :acknowledged)
+  expect world.nodes[0].events.filter(event => event is not :mail(_, _)) == events
+  expect world.nodes[0].changes == changes
+}

@@ -19,6 +19,7 @@ pub type World {
   parent: Parent,
   boot: u32 = 0,
   clock: Oscillator = Oscillator(0, start: 0s, tick: 1us),
+  past_clocks: List<Oscillator> = [],  // By boot. A child keeps to one until it hears of a restart.
   parent_due: Int? = none,
   pub is_parent_sluggish: Bool = false,  // If so, it steps up to 30 ms late.
   pub nodes: List<Node> = [],
@@ -43,6 +44,8 @@ pub type Node {
   confirmed: Promise? = none,     // The promise in the last poll that the child had a reply to.
   is_owed_nothing: Bool = false,  // It has restarted, and the parent hasn't heard from it since.
   last_handed: MessageId? = none,
+  promised: List<Schedule> = [],  // Each schedule that has been in one of its polls.
+  wait_for_reply: Radio? = none,  // How it set the radio for the last poll that wanted a reply.
 }
 
 pub data Letter {
@@ -126,6 +129,7 @@ pub fn World.restart_parent(edit self) {
   @air.clear()
   @boot += 1
   @parent = Parent(@network, @boot)
+  @past_clocks.push(@clock)
   @clock = Oscillator(@now, start: 0s, tick: 1us)
   @parent_due = none
   @letters.clear()
@@ -307,9 +311,46 @@ fn World.step_child(edit self, id: ChildId) {
   node.radio = step.radio
   node.events.extend(step.events)
   expect node.due() > @now
-  if step.frame is some(:poll(poll)) { node.last_poll = poll }
+  if step.frame is some(:poll(poll)) {
+    node.last_poll = poll
+    if poll.promise is some(promise) { _ = node.promised.push_unique(promise.schedule) }
+    if poll.listens_for > 0s { node.wait_for_reply = step.radio }
+  }
+
+  // Rule 7. A child listens only for a reply, or for a window that's within the limit on drift.
+  if step.radio is :on_until(end) and step.radio != node.wait_for_reply {
+    time = (@past_clocks.get(node.last_poll?.boot else @boot) else @clock).read(@now)
+    expect node.promised.any(kept => may_listen(@network, node.device, kept, time, end - now))
+  }
+
   if step.frame is some(frame) { @launch(frame, none, @nodes[id].uplink_loss) }
   for event in step.events { @handle(id, event) }
+}
+
+// Whether a schedule accounts for listening for `length`, from when the parent's clock reads
+// `time`.
+fn may_listen(
+  network: Network,
+  device: Device,
+  schedule: Schedule,
+  time: Duration,
+  length: Duration,
+) -> Bool {
+  if is_excepted(network, device, schedule) { return true }
+  widening = schedule.period / 20 + network.transit + 2 * device.jitter
+
+  // The widening is on the child's clock, so a little more of the parent's may pass.
+  reach = widening * 11 / 10
+  length <= schedule.width + widening
+    and is_promised(Promise { schedule, until: time + reach }, time - reach, time + reach)
+}
+
+// Whether drift passes the limit within ten periods, or within twenty reply waits.
+fn is_excepted(network: Network, device: Device, schedule: Schedule) -> Bool {
+  (child, parent) = (F64(device.ppm) / 1e6, F64(network.parent_ppm) / 1e6)
+  spread = (1.0 + child) / (1.0 - parent) - (1.0 - child) / (1.0 + parent)
+  span = max(10 * schedule.period, 20 * network.reply_wait)
+  spread * span.float_seconds() > schedule.period.float_seconds() / 20.0
 }
 
 fn World.handle(edit self, id: ChildId, event: Event) {
