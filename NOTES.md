@@ -8,6 +8,8 @@ SPEC.md is a short brief. These are the readings that were chosen.
 - **What replaces a message?** A later one for the same child with the same topic. A message with no topic is never replaced.
 - **What if a message arrives, but its acknowledgment isn't back by the deadline?** It's expired, and the outcome says that it was sent, and so may have arrived.
 - **What survives a restart?** Nothing is saved. Mail that a parent held when it lost power gets no outcome, and a child that restarts before its acknowledgment is heard gets that message again. A child also forgets its promises, so it may sleep through beacons until it has attached again.
+- **Does the exception to the limit on drift belong to a child, or to a schedule?** To each schedule, since the limit depends on the period. A child that wakes for two schedules keeps each to its own limit.
+- **What if a schedule is asked for when the child's idea of the time is too old to promise it within the limit?** The child renews the agreed schedule, and promises the new one once a reply has given it the time. So a parent that hears a child but can't reach it may report the new schedule, and later the old one again.
 
 ## Rules that must always hold
 1. The parent transmits to a child only while that child has promised to listen.
@@ -30,5 +32,7 @@ SPEC.md is a short brief. These are the readings that were chosen.
 - A call is refused, and changes nothing, if its time is earlier than the last call's. Times run from 0 to a thousand years.
 - After a poll with no reply, a child pauses for half to all of a limit, which doubles from `reply_wait` up to `longest_retry`. A beacon that names it, or any beacon while it's attached, ends the pause.
 - Contact is lost when the last confirmed promise runs out, even if beacons still come or a new schedule is waiting to be confirmed. The child then promises no more windows until it has a reply.
+- A new schedule whose lease has to be cut short is promised only in the first half of the time that drift takes to reach the limit.
+- At the end of a long silence, a poll leaves out a promise that could run out on its way. If it's answered, both sides report `lost`, and then `attached`.
 - A child finds out that its parent has restarted at its next poll, which is within half a lease. It reports `lost`, and then `attached`.
 - A proposal replaces the last one for that child. Its being acknowledged means that it arrived, and not that the child agreed.

@@ -5,7 +5,7 @@ import ./clocks { Length, Ppm, Sync, Time, Tolerance, end_of_time }
 import ./frames { Beacon, Boot, ChildId, Frame, Mail, MessageId, Poll, Reply }
 import ./networks { Network, Refusal }
 import ./schedules { Promise, Schedule }
-import ./wakes { Promises }
+import ./wakes { Promises, horizon }
 
 pub data Device {
   id: ChildId,
@@ -55,7 +55,12 @@ data Contact {
 fn Contact.is_lost(self, now: Time) -> Bool { @sync.latest(@lasts_until) <= now }
 
 // The last poll, while it's waiting for its reply.
-data Call { serial: Size, promise: Promise?, until: Duration }
+data Call {
+  serial: Size,
+  promise: Promise?,
+  is_cut_short: Bool,  // The promise is for less than a whole lease.
+  until: Duration,
+}
 
 // The child starts to look for its parent at its first step.
 pub fn Child.new(network: Network, device: Device, schedule: Schedule) -> Child fails Refusal {
@@ -233,7 +238,11 @@ fn Child.hear_beacon(edit self, beacon: Beacon) {
   sync = @sync_with(beacon.sent)
   edit contact = @contact else return
   if contact.boot != beacon.boot { return }
-  contact.sync = sync
+
+  // A beacon that was overtaken has an older time, which could leave a promise past its horizon.
+  if sync.sent >= contact.sync.sent or contact.promises.fit(sync, @network.reply_wait) {
+    contact.sync = sync
+  }
 
   // A beacon shows that the parent is in range, so it's also a good time to retry a renewal.
   is_overdue = @backoff.is_retrying() and contact.agreed is not none
@@ -248,11 +257,12 @@ fn Child.hear_reply(edit self, reply: Reply) {
 
   // A parent that has restarted knows nothing of the child, and took no promise from its poll.
   is_known = @contact?.boot == reply.boot
-  if not is_known and @contact.take()?.agreed is not none { @events.push(:lost) }
   agreed = if is_known { call.promise } else { none }
+  if agreed is none and @schedule() is not none { @events.push(:lost) }
+  if not is_known { @contact = none }
 
   // The parent has heard the last poll, so it holds that promise and no other.
-  lasts_until = agreed?.until else @lease_from(reply.sent)
+  lasts_until = agreed?.until else lease_end(@wanted, reply.sent)
   var contact = Contact { boot: reply.boot, sync: @sync_with(reply.sent), lasts_until, agreed }
   if agreed is some(promise) {
     contact.promises.add(promise)
@@ -268,7 +278,15 @@ fn Child.hear_reply(edit self, reply: Reply) {
   @contact = contact
   @owes_acknowledgment = is_fresh
   is_done = @schedule() == @wanted and not (is_fresh and reply.more)
-  @next_call = if is_done { @now + @wanted.lease / 2 } else { @now }
+  @next_call = if is_done { @now + @time_to_renewal(call, contact) } else { @now }
+}
+
+// Half of the promise that has just been confirmed. Jitter could seem to leave nothing of one that
+// was cut short, so the child rests for a reply wait at least.
+fn Child.time_to_renewal(self, call: Call, contact: Contact) -> Duration {
+  if not call.is_cut_short { return @wanted.lease / 2 }
+  left = min(contact.sync.earliest(contact.lasts_until) - @now, @wanted.lease)
+  max(left / 2, @network.reply_wait)
 }
 
 // Hands mail over, unless it was handed over before. A parent sends it in the order of its ids.
@@ -292,7 +310,10 @@ fn Child.poll(edit self) -> Poll? {
   promise = if is_calling { @renewal() } else { @contact?.agreed }
   listens_for = if is_calling { @network.reply_wait } else { 0s }
   if is_calling {
-    @call = Call { serial, promise, until: @now + @tolerance().outlast(listens_for) }
+    is_cut_short = @contact is some(contact)
+      and promise is some(made)
+      and made.until < lease_end(made.schedule, contact.sync.parent_at_most(@now))
+    @call = Call { serial, promise, is_cut_short, until: @now + @tolerance().outlast(listens_for) }
   }
 
   if edit @contact is some(contact) and promise is some(made) { contact.promises.add(made) }
@@ -302,15 +323,34 @@ fn Child.poll(edit self) -> Poll? {
   Poll { child: @device.id, serial, listens_for, boot, received: @contact?.received, promise }
 }
 
-// A promise of the wanted schedule for a whole lease. A child that has lost contact makes none,
-// since its windows would widen until it never slept. It asks for the time first.
+// A promise of the wanted schedule, or else of the agreed one, which keeps the child attached until
+// the reply gives it the time. A child that has lost contact makes none, and just asks for the
+// time.
 fn Child.renewal(self) -> Promise? {
   contact = try @contact
   if contact.is_lost(@now) { return none }
-  Promise { schedule: @wanted, until: @lease_from(contact.sync.parent_at_most(@now)) }
+  @promise_of(@wanted, contact.sync) else @promise_of(try @schedule(), contact.sync)
 }
 
-fn Child.lease_from(self, start: Duration) -> Time { min(start + @wanted.lease, end_of_time) }
+// A promise for a whole lease, or up to the horizon if that's sooner. It's none if the sync is so
+// old that too little would be left.
+fn Child.promise_of(self, schedule: Schedule, sync: Sync) -> Promise? {
+  parent_now = sync.parent_at_most(@now)
+  reach = horizon(schedule.period, sync.tolerance, @network.reply_wait)
+  whole = Promise { schedule, until: lease_end(schedule, parent_now) }
+  until = sync.sent + reach
+  if whole.until <= until { return whole }
+
+  // A new schedule replaces what the parent holds, so it has to leave time to be renewed. The
+  // agreed one only has to arrive before it runs out.
+  is_recent = @now - sync.heard <= reach / 2
+  is_running = schedule == @schedule() and parent_now + @network.transit < until
+  if is_recent or is_running { Promise { schedule, until } } else { none }
+}
+
+fn lease_end(schedule: Schedule, start: Duration) -> Time {
+  min(start + schedule.lease, end_of_time)
+}
 
 fn Child.radio(self) -> Radio {
   if @call is some(call) { return :on_until(call.until) }

@@ -26,8 +26,8 @@ fn beacon(now: Time, pending: List<ChildId>) -> Frame {
 fn letter(id: MessageId) -> Mail { Mail { id, body: :payload("hello".bytes) } }
 
 // Its next poll has the serial 2, and its first window opens at its time 20 s.
-fn attached_child() -> Child {
-  var child = Child(network, device, every_minute)
+fn attached_child(hardware: Device = device, schedule: Schedule = every_minute) -> Child {
+  var child = Child(network, hardware, schedule)
   _ = child.step(0s)
   _ = hear(edit child, 0s, :reply(reply(0s, 0)))
   _ = hear(edit child, 0s, :reply(reply(0s, 1)))
@@ -235,4 +235,54 @@ test "time can't go back" {
   _ = child.step(2s)
   expect child.step(1s) fails :time_went_back
   expect child.receive(1s, beacon(1s, pending: [])) fails :time_went_back
+}
+
+// With a period of a minute, this clock's horizon is 25 minutes, less a little for rounding.
+const drifter = Device { ..device, ppm: 1000 }
+const drifter_horizon = 25m - 1ms
+const all_day = Schedule { ..every_minute, lease: 24h }
+
+test "a promise stops at the horizon, and is renewed halfway there" {
+  var child = attached_child(drifter, all_day)
+  expect child.schedule() == all_day
+  renewal = silence(edit child, 0s, until: 0s)
+  expect 749s < renewal.now < 750s
+  expect renewal.last_poll?.promise == Promise { schedule: all_day, until: ahead + drifter_horizon }
+  expect silence(edit child, renewal.now, until: 1h).events
+    == [(drifter_horizon + 1.5s - 1us, :lost)]
+}
+
+test "a lease that fits is promised whole, and only a renewal that doesn't is cut short" {
+  var child = attached_child(drifter, Schedule { ..every_minute, lease: 24m })
+  expect child.contact?.agreed?.until == ahead + 5ms + 24m
+  renewal = silence(edit child, 0s, until: 0s)
+  expect renewal.now == 12m and renewal.last_poll?.promise?.until == ahead + drifter_horizon
+}
+
+test "an overtaken beacon sets the time only if that leaves each promise within its horizon" {
+  (schedule, sent) = each((every_minute, ahead - 4ms), (all_day, ahead))
+  var child = attached_child(drifter, schedule)
+  _ = hear(edit child, 1ms, :beacon(Beacon { boot, sent: ahead - 4ms, pending: [] }))
+  expect child.contact?.sync.sent == sent
+}
+
+test "a child whose time is too old for a new schedule renews the old one first" {
+  var child = attached_child(drifter, all_day)
+  every_second = Schedule { ..all_day, period: 1s }  // Its horizon is 25 seconds.
+  child.reschedule(every_second)
+  now = each(13s, 24.99s, 50s)
+  expect poll_in(child.step(now))?.promise?.schedule == all_day
+
+  offer = hear(edit child, now, :reply(reply(now, 2)))
+  expect offer.events == [] and poll_in(offer)?.promise?.until == ahead + now + 25s - 1ms
+  expect hear(edit child, now, :reply(reply(now, 3))).events == [:rescheduled(every_second)]
+}
+
+test "a child sends no promise that may have run out, and reports the gap as its parent does" {
+  var child = attached_child(drifter, all_day)
+  now = drifter_horizon
+  late = child.step(now)
+  expect late.events == [] and poll_in(late) is some(poll) and poll.promise is none
+  expect hear(edit child, now, :reply(reply(now, 2))).events == [:lost]
+  expect hear(edit child, now, :reply(reply(now, 3))).events == [:attached(all_day)]
 }

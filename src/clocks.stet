@@ -77,6 +77,16 @@ pub fn Tolerance.outlast(self, length: Difference) -> Duration {
   scale_up(length, million + @child_ppm, million - @parent_ppm) + @jitter
 }
 
+// How long after a sync, on the parent's clock, drift has moved `earliest` and `latest` apart by a
+// twentieth of `length`. It's the end of time if it never does.
+pub fn Tolerance.time_to_drift_a_twentieth(self, length: Time) -> Time {
+  slowest_by_fastest = (million - @parent_ppm) * (million + @parent_ppm)
+  both_ways = 2 * million * (@child_ppm + @parent_ppm)
+  micros =
+    length.micros().mul_div(slowest_by_fastest, 20 * both_ways, :floor) else return end_of_time
+  min(micros, end_of_time.micros()) * 1us
+}
+
 // A few Times, added and subtracted.
 pub type Difference = Duration where -2 * end_of_time <= it <= 2 * end_of_time
 

@@ -3,7 +3,7 @@
 import ./clocks { Length, Time }
 
 // A window of `width` opens once in every `period`, and one of them opens at `offset`. The child
-// promises to keep these windows for a `lease` at a time, and renews halfway through it.
+// promises to keep these windows for at most a `lease` at a time, and renews halfway through.
 pub data Schedule { period: Length, width: Length, lease: Length, offset: Time = 0s }
   where width <= period
 

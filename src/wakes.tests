@@ -54,3 +54,20 @@ test "a promise is forgotten once it has run out" {
   promises.drop_ended(1h)
   expect promises.all == []
 }
+
+test "at the horizon, drift has widened a window by a twentieth of its period" {
+  reach = horizon(slow.period, tolerance, reply_wait: 30ms)
+  expect reach == 25_000s - 10ms
+  expect sync.latest(reach) - sync.earliest(reach) == 5s - 2us + 2 * tolerance.jitter
+}
+
+test "perfect clocks have no horizon" {
+  expect horizon(each(1us, 1s), Tolerance { ..tolerance, child_ppm: 0 }, 30ms) == end_of_time
+}
+
+test "only a clock that passes the limit within ten periods or twenty reply waits is excepted" {
+  expect horizon(1s, Tolerance { ..tolerance, child_ppm: 2500 }, 30ms) == 10s - 400us
+  expect horizon(1s, Tolerance { ..tolerance, child_ppm: 2501 }, 30ms) == end_of_time
+  expect horizon(1s, tolerance, reply_wait: 12.5s) == 250s - 10ms
+  expect horizon(1s, tolerance, reply_wait: 12.5s + 1us) == end_of_time
+}

@@ -168,3 +168,10 @@ test "a child in range is never lost, whatever it asks for and when" (
   expect world.nodes[0].events.filter(event => event is not :mail(_, _)) == events
   expect world.nodes[0].changes == changes
 }
+
+test "a child whose jitter is longer than it may promise stays attached" {
+  var world = attached(every_second, Device { ..sensor, ppm: 2000, jitter: 15s })
+  world.run(1m)
+  expect world.nodes[0].events == [:attached(every_second)]
+  expect world.nodes[0].changes == [:attached(0, every_second)]
+}

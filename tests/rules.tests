@@ -122,11 +122,13 @@ test "a sensor's radio is on for under a thousandth of the day, and mail still r
   expect world.nodes[0].time_on < 24h / 1000
 }
 
-test "a child that misses every beacon for most of a day still catches the next" {
+test "a child that misses every beacon is lost only at the limit on drift, and gets mail after" {
   var world = World(each(1..9), ppm: 100, [Schedule { period: 1m, width: 20ms, lease: 48h }])
   world.run(1s)
   world.nodes[0].downlink_loss = 1.0
-  world.run(23h)
+  silence = each(2h + 45m, 23h)  // Drift reaches the limit in 10,000 seconds.
+  world.run(silence)
+  expect world.nodes[0].events.has(:lost) == (silence > 10_000s)
   world.nodes[0].downlink_loss = 0.0
   id = world.send(0, patience: 61s)
   world.run(61s)
