@@ -5,7 +5,7 @@ import ./clocks { Length, Ppm, Sync, Time, Tolerance, end_of_time }
 import ./frames { Beacon, Boot, ChildId, Frame, Mail, MessageId, Poll, Reply }
 import ./networks { Network, Refusal }
 import ./schedules { Promise, Schedule }
-import ./wakes { Promises, horizon }
+import ./wakes { Promises, fits, horizon }
 
 pub data Device {
   id: ChildId,
@@ -60,10 +60,13 @@ data Call {
   promise: Promise?,
   is_cut_short: Bool,  // The promise is for less than a whole lease.
   until: Duration,
+  sync: ProofOnly<Sync?>,  // The child's idea of the time when the poll left.
 }
 
 // The child starts to look for its parent at its first step.
 pub fn Child.new(network: Network, device: Device, schedule: Schedule) -> Child fails Refusal {
+  claim if succeeds { result.is_within_horizons() }
+
   network.check(schedule)
   Child { network, device, wanted: schedule, backoff: Backoff(device.id, device.longest_retry) }
 }
@@ -76,6 +79,44 @@ spec fn Child.has_promised(self, parent_time: Time) -> Bool {
 // Whether the parent's clock could read `parent_time` when the child's reads `local`.
 spec fn Child.could_read(self, local: Time, parent_time: Time) -> Bool {
   @contact is some(contact) and contact.sync.could_read(local, parent_time)
+}
+
+// Whether each promise that the child holds, or may have confirmed, ends within its horizon.
+spec fn Child.is_within_horizons(self) -> Bool {
+  contact = @contact else return true
+  contact.sync.tolerance == @tolerance()
+    and contact.promises.fit(contact.sync, @network.reply_wait)
+    and (if contact.agreed is some(agreed) {
+      contact.lasts_until == agreed.until and contact.promises.include(agreed)
+    } else {
+      true
+    })
+    and (if @call is some(call) and call.promise is some(promise) {
+      call.sync is some(sync)
+        and sync.tolerance == @tolerance()
+        and fits(promise, sync, @network.reply_wait)
+    } else {
+      true
+    })
+}
+
+spec fn Child.may_listen_until(self, end: Duration) -> Bool {
+  @contact is some(contact)
+    and contact.promises.next_wake(contact.sync, @now) is some(wake)
+    and wake.start <= @now
+    and end <= wake.end
+    and contact.promises.justify(wake, contact.sync, @now, @network.reply_wait)
+}
+
+// Whether a frame answers the last poll, but with an earlier time than the child had heard before
+// it polled. No parent sends one, since its clock never goes back.
+spec fn Child.is_backdated(self, frame: Frame) -> Bool {
+  frame is :reply(reply)
+    and @is_answered_by(reply)
+    and @contact?.boot == reply.boot
+    and @call is some(call)
+    and call.sync is some(sync)
+    and reply.sent < sync.sent
 }
 
 // The run of the parent that sent a frame, and the time at which it did.
@@ -103,6 +144,7 @@ pub fn Child.schedule(self) -> Schedule? { @contact?.agreed?.schedule }
 // next.
 pub fn Child.reschedule(edit self, schedule: Schedule) fails Refusal {
   claim identical(@contact, old @contact) and @call == old @call and @events == old @events
+  claim if (old self).is_within_horizons() { @is_within_horizons() }
 
   @network.check(schedule)
   if schedule == @wanted { return }
@@ -155,6 +197,9 @@ pub fn Child.receive(edit self, now: Time, frame: Frame) fails Refusal {
   claim @contact?.boot == old @contact?.boot
     or (frame is :reply(reply) and @contact?.boot == reply.boot)
   claim @call is none or @call == old @call
+  claim if (old self).is_within_horizons() and not (old self).is_backdated(frame) {
+    @is_within_horizons()
+  }
 
   @advance(now)
   match frame {
@@ -190,10 +235,19 @@ pub fn Child.step(edit self, now: Time) -> ChildStep fails Refusal {
     }
   }
 
+  // It listens only for a reply, or in a wake that's within the limit on drift.
+  claim if (old self).is_within_horizons() { @is_within_horizons() }
+  claim if succeeds and result.radio is :on_until(end) and @call is none and @is_within_horizons() {
+    @may_listen_until(end)
+  }
+
   // A reply can be matched only with the last poll.
   claim if succeeds and @call is some(call) {
     if result.frame is some(frame) {
-      frame is :poll(poll) and call.serial == poll.serial and call.promise == poll.promise
+      frame is :poll(poll)
+        and call.serial == poll.serial
+        and call.promise == poll.promise
+        and call.sync == @contact?.sync
     } else {
       call == old @call
     }
@@ -313,7 +367,8 @@ fn Child.poll(edit self) -> Poll? {
     is_cut_short = @contact is some(contact)
       and promise is some(made)
       and made.until < lease_end(made.schedule, contact.sync.parent_at_most(@now))
-    @call = Call { serial, promise, is_cut_short, until: @now + @tolerance().outlast(listens_for) }
+    until = @now + @tolerance().outlast(listens_for)
+    @call = Call { serial, promise, is_cut_short, until, sync: proof_only(@contact?.sync) }
   }
 
   if edit @contact is some(contact) and promise is some(made) { contact.promises.add(made) }
@@ -353,8 +408,13 @@ fn lease_end(schedule: Schedule, start: Duration) -> Time {
 }
 
 fn Child.radio(self) -> Radio {
+  claim if result is :on_until(end) and @call is none and @is_within_horizons() {
+    @may_listen_until(end)
+  }
+
   if @call is some(call) { return :on_until(call.until) }
   contact = @contact else return :off_until(@next_call)
+  proof wakes.wakes_keep_the_limit(contact.promises, contact.sync, @now, @network.reply_wait)
   var due = @next_call
   if contact.agreed is not none { due = min(due, contact.sync.latest(contact.lasts_until)) }
   wake = contact.promises.next_wake(contact.sync, @now) else return :off_until(due)

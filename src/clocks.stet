@@ -77,9 +77,20 @@ pub fn Tolerance.outlast(self, length: Difference) -> Duration {
   scale_up(length, million + @child_ppm, million - @parent_ppm) + @jitter
 }
 
+// Whether drift over `span` of the parent's time, both ways together, is at most a twentieth of
+// `length`. The child counts (1 + c) / (1 - p) of it at most, and (1 - c) / (1 + p) at least.
+pub spec fn Tolerance.drifts_within_a_twentieth(self, span: Int, length: Duration) -> Bool {
+  20 * 2 * million * (@child_ppm + @parent_ppm) * span
+    <= length.micros() * ((million - @parent_ppm) * (million + @parent_ppm))
+}
+
 // How long after a sync, on the parent's clock, drift has moved `earliest` and `latest` apart by a
 // twentieth of `length`. It's the end of time if it never does.
 pub fn Tolerance.time_to_drift_a_twentieth(self, length: Time) -> Time {
+  claim every span: Time {
+    (span <= result) == @drifts_within_a_twentieth(span.micros(), length)
+  }
+
   slowest_by_fastest = (million - @parent_ppm) * (million + @parent_ppm)
   both_ways = 2 * million * (@child_ppm + @parent_ppm)
   micros =
@@ -106,6 +117,51 @@ fn scale_up(length: Difference, numerator: Rate, denominator: Rate) -> Duration 
   claim -6 * end_of_time <= result <= 6 * end_of_time
 
   (length.micros().mul_div(numerator, denominator, :ceiling) else never) * 1us
+}
+
+pub proof fn drift_grows(tolerance: Tolerance, sooner: Int, later: Int, length: Time) {
+  require sooner <= later
+
+  claim if tolerance.drifts_within_a_twentieth(later, length) {
+    tolerance.drifts_within_a_twentieth(sooner, length)
+  }
+}
+
+// Drift that's within a twentieth of `length` by the end of a window widens it by no more, apart
+// from rounding each end.
+pub proof fn widening_is_bounded(sync: Sync, start: Time, end: Time, length: Time) {
+  spec tolerance = sync.tolerance
+  spec allowed = end - start + tolerance.transit + 2 * tolerance.jitter + 2us
+
+  require start <= end
+  require tolerance.drifts_within_a_twentieth(max(end - sync.sent, 0s).micros(), length)
+
+  claim 20 * (sync.latest(end) - sync.earliest(start) - allowed).micros() < length.micros()
+
+  spec (slowest, fastest) = (million - tolerance.parent_ppm, million + tolerance.parent_ppm)
+  spec ppm = tolerance.child_ppm + tolerance.parent_ppm
+  spec to_end = (end - sync.sent).micros()
+  spec to_start = (start - sync.sent - tolerance.transit).micros()
+
+  // What drift adds at each end, less a microsecond of rounding.
+  spec late = (sync.latest(end) - sync.heard - tolerance.jitter).micros() - to_end - 1
+  spec early = to_start - (sync.earliest(start) - sync.heard + tolerance.jitter).micros() - 1
+  prove late * slowest < ppm * to_end
+  prove early * fastest < ppm * to_start
+  prove ppm * to_start <= ppm * to_end <= ppm * max(to_end, 0)
+  fractions_add_up(late, early, slowest, fastest, ppm * max(to_end, 0), length.micros())
+}
+
+proof fn fractions_add_up(a: Int, b: Int, under_a: Int, under_b: Int, over: Int, length: Int) {
+  require under_a > 0, under_b > 0, under_a + under_b == 2 * million
+  require a * under_a < over, b * under_b < over
+  require 20 * 2 * million * over <= length * (under_a * under_b)
+
+  claim 20 * (a + b) < length
+
+  prove a * under_a * under_b < over * under_b
+  prove b * under_b * under_a < over * under_a
+  prove (a + b) * (under_a * under_b) < 2 * million * over
 }
 
 // Ties could_read to clocks in the world. Over `real` true microseconds since the frame arrived,

@@ -28,6 +28,10 @@ internal fn Promise.next_window(self, from: Time) -> Window? {
     }
   }
 
+  claim if result is some(window) {
+    window.end <= @until and window.end - window.start <= @schedule.width
+  }
+
   claim every time: Time {
     if time >= from and @covers(time) { result is some(window) and window.start <= time }
   }
