@@ -146,9 +146,10 @@ pub proof fn widening_is_bounded(sync: Sync, start: Time, end: Time, length: Tim
   // What drift adds at each end, less a microsecond of rounding.
   spec late = (sync.latest(end) - sync.heard - tolerance.jitter).micros() - to_end - 1
   spec early = to_start - (sync.earliest(start) - sync.heard + tolerance.jitter).micros() - 1
+
+  // Each is a fraction of the time since the sync.
   prove late * slowest < ppm * to_end
   prove early * fastest < ppm * to_start
-  prove ppm * to_start <= ppm * to_end <= ppm * max(to_end, 0)
   fractions_add_up(late, early, slowest, fastest, ppm * max(to_end, 0), length.micros())
 }
 
@@ -159,9 +160,8 @@ proof fn fractions_add_up(a: Int, b: Int, under_a: Int, under_b: Int, over: Int,
 
   claim 20 * (a + b) < length
 
-  prove a * under_a * under_b < over * under_b
-  prove b * under_b * under_a < over * under_a
-  prove (a + b) * (under_a * under_b) < 2 * million * over
+  // Both go over a common denominator.
+  prove a * under_a * under_b < over * under_b and b * under_b * under_a < over * under_a
 }
 
 // Ties could_read to clocks in the world. Over `real` true microseconds since the frame arrived,

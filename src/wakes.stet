@@ -75,8 +75,6 @@ proof fn horizon_keeps_the_limit(
   from = Time.of(max(sync.parent_at_least(now), 0s)) else return
   window = promise.next_window(from) else return
   if fits(promise, sync, reply_wait) and not is_excepted(period, sync.tolerance, reply_wait) {
-    span = Time(max(window.end - sync.sent, 0s))
-    prove span <= sync.tolerance.time_to_drift_a_twentieth(less_rounding(period))
     clocks.widening_is_bounded(sync, window.start, window.end, less_rounding(period))
   }
 }
