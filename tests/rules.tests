@@ -2,7 +2,7 @@
 
 import doze { Schedule }
 
-import ./worlds { World, longest_retry }
+import ./worlds { Overheard, World, longest_retry }
 
 // Two share their windows, one never sleeps, and one has a lease that's shorter than its period.
 const schedules: List<Schedule> = [
@@ -108,6 +108,11 @@ test "the rules hold for a busy hour in bad weather" {
   expect_recovery(edit world)
   for ending in doze.Ending.all {
     expect world.letters.any(letter => letter.outcome?.ending == ending)
+  }
+
+  for node in world.nodes {
+    Overheard { beacons, polls, replies } = node.overheard
+    expect beacons > 0 and polls > 0 and replies > 0
   }
 }
 

@@ -1,5 +1,6 @@
 // A parent, its children and the air between them, seen in true time. It uses only what the package
-// makes public, and checks the rules in NOTES.md as it runs.
+// makes public, and checks the rules in NOTES.md as it runs. As on a real radio, a frame reaches
+// every child that's listening, whoever it's for.
 
 import doze {
   Change, Child, ChildId, Device, Event, Frame, MessageId, Network, Outcome, Parent, Poll, Promise,
@@ -39,6 +40,7 @@ pub type Node {
   pub readonly events: List<Event> = [],    // All that the child has reported.
   pub readonly changes: List<Change> = [],  // All that the parent has reported of it.
   pub readonly last_poll: Poll? = none,
+  pub readonly overheard: Overheard = Overheard {},
   answered: Set<Size> = Set(),    // The serials of the polls that it has had replies to.
   held: Poll? = none,             // The newest poll that the parent has heard.
   confirmed: Promise? = none,     // The promise in the last poll that the child had a reply to.
@@ -46,6 +48,17 @@ pub type Node {
   last_handed: MessageId? = none,
   promised: List<Schedule> = [],  // Each schedule that has been in one of its polls.
   wait_for_reply: Radio? = none,  // How it set the radio for the last poll that wanted a reply.
+}
+
+// How many frames a child has heard that weren't for it.
+pub data Overheard { beacons: Int = 0, polls: Int = 0, replies: Int = 0 }
+
+fn Overheard.add(edit self, frame: Frame) {
+  match frame {
+    :beacon(_) => @beacons += 1
+    :poll(_) => @polls += 1
+    :reply(_) => @replies += 1
+  }
 }
 
 pub data Letter {
@@ -58,7 +71,7 @@ pub data Letter {
 }
 
 // A copy of a frame on its way to one child, or else to the parent.
-data Flight { arrives: Int, to: ChildId?, bytes: List<u8>, changes: Int }
+data Flight { arrives: Int, to: ChildId?, is_addressed: Bool, bytes: List<u8>, changes: Int }
 
 pub fn World.new(seed: Int, ppm: Int, schedules: [Schedule]) -> World {
   network = Network { transit, reply_wait: 30ms, parent_ppm: ppm / 2 }
@@ -210,7 +223,16 @@ fn is_promised(promise: Promise, first: Duration, last: Duration) -> Bool {
   soonest <= last and soonest < promise.until
 }
 
-fn World.launch(edit self, frame: Frame, to: ChildId?, loss: F64) {
+// Sends a frame to the children that it's for, and to all the others but its sender.
+fn World.broadcast(edit self, frame: Frame, addressed: [ChildId]) {
+  for index in 0..@nodes.size {
+    id = u16(index)
+    if frame is :poll(poll) and poll.child == id { continue }
+    @launch(frame, id, addressed.has(id), @nodes[id].downlink_loss)
+  }
+}
+
+fn World.launch(edit self, frame: Frame, to: ChildId?, is_addressed: Bool, loss: F64) {
   bytes = doze.encode(frame)
   expect bytes.size <= @network.max_frame
   if @rng.chance(loss) { return }
@@ -218,7 +240,7 @@ fn World.launch(edit self, frame: Frame, to: ChildId?, loss: F64) {
   changes = to.map(id => @nodes[id].changes.size) else 0
   for _ in 0..(if @rng.chance(0.1) { 2 } else { 1 }) {
     arrives = @now + extreme(edit @rng, 1, slowest)
-    @air.push(Flight { arrives, to, bytes, changes })
+    @air.push(Flight { arrives, to, is_addressed, bytes, changes })
   }
 }
 
@@ -244,11 +266,15 @@ fn World.land(edit self, flight: Flight) {
       flight.changes != node.changes.size
     }
 
-    expect is_stale or node.is_owed_nothing
+    expect not flight.is_addressed or is_stale or node.is_owed_nothing
     return
   }
 
-  if frame is :reply(reply) and node.last_poll is some(poll) and poll.serial == reply.serial {
+  if not flight.is_addressed {
+    node.overheard.add(frame)
+  } else if frame is :reply(reply)
+      and node.last_poll is some(poll)
+      and poll.serial == reply.serial {
     _ = node.answered.add(reply.serial)
     node.confirmed = if poll.boot == @boot { poll.promise } else { none }
   }
@@ -276,11 +302,12 @@ fn World.step_parent(edit self) {
   }
 
   if step.transmission is some(transmission) {
+    // Rule 1, where the frame leaves.
     for id in transmission.to {
-      // Rule 1, where the frame leaves.
       expect @nodes[id].is_listening() or @nodes[id].is_owed_nothing
-      @launch(transmission.frame, id, @nodes[id].downlink_loss)
     }
+
+    @broadcast(transmission.frame, transmission.to)
   }
 
   @parent_due = none
@@ -323,7 +350,11 @@ fn World.step_child(edit self, id: ChildId) {
     expect node.promised.any(kept => may_listen(@network, node.device, kept, time, end - now))
   }
 
-  if step.frame is some(frame) { @launch(frame, none, @nodes[id].uplink_loss) }
+  if step.frame is some(frame) {
+    @launch(frame, none, is_addressed: true, loss: @nodes[id].uplink_loss)
+    @broadcast(frame, addressed: [])
+  }
+
   for event in step.events { @handle(id, event) }
 }
 

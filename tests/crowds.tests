@@ -1,0 +1,87 @@
+// A child among neighbors whose beacons it can't help hearing. The World checks the rules in
+// NOTES.md meanwhile.
+
+import doze { Device, Network, Schedule }
+
+import ./worlds { World }
+
+const network = Network { transit: 5ms, reply_wait: 30ms, parent_ppm: 20 }
+const sensor = Device { id: 0, ppm: 100, longest_retry: 1m }
+
+// A beacon goes out for this neighbor during every reply wait and every window of any other child.
+const restless = Schedule { period: 20ms, width: 6ms, lease: 1m }
+
+// The child that's being watched is number 0.
+fn crowd(seed: Int, schedule: Schedule, device: Device = sensor) -> World {
+  var world = World.of(seed, network, device, [schedule, restless])
+  world.run(1s)
+  expect world.nodes[0].events == [:attached(schedule)]
+  world
+}
+
+test "a child that only overhears beacons stays attached, and polls only to renew" {
+  schedule = Schedule { period: 1s, width: 20ms, lease: 1m, offset: 7ms }
+  var world = crowd(1, schedule)
+  world.run(100s)
+  node = world.nodes[0]
+  expect node.overheard.beacons >= 100
+  expect node.events == [:attached(schedule)] and node.changes == [:attached(0, schedule)]
+  expect node.last_poll?.serial == 4  // Two polls attach it, and it renews every 30 seconds.
+}
+
+test "a child that isn't heard is lost though it hears beacons, and then it sleeps" {
+  set_time_limit(120s)
+  schedule = Schedule { period: 1s, width: 20ms, lease: 10s }
+  var world = crowd(1, schedule)
+  world.nodes[0].uplink_loss = 1.0
+  world.run(10s)
+  expect world.nodes[0].events == [:attached(schedule), :lost]
+
+  // By now its last unanswered promise has run out too, and its pauses are 30 seconds at least.
+  world.run(1m)
+  before = world.nodes[0]
+  world.run(5m)
+  expect world.nodes[0].overheard.beacons > before.overheard.beacons
+  expect world.nodes[0].time_on - before.time_on < 11 * 32ms
+
+  world.nodes[0].uplink_loss = 0.0
+  id = world.send(0, patience: 61s)
+  world.run(61s)
+  expect world.letters[id].outcome?.ending == :acknowledged
+  expect world.nodes[0].child.schedule() == schedule
+}
+
+// Drift reaches the limit in 12 to 80 periods, so that most promises are cut short.
+type PoorPpm = Int where 300 <= it <= 2000
+type Loss = Int where 0 <= it <= 2  // In halves.
+
+// A stretch of time, which may begin with a request for another period.
+data Spell { up: Loss, down: Loss, is_brisk: Bool?, tenths: u8 }
+
+test "overheard beacons break no rule in any outage" (
+  seed: u16,
+  ppm: PoorPpm,
+  spells: List<Spell>,
+) {
+  set_time_limit(120s)
+  steady = Schedule { period: 1s, width: 20ms, lease: 20s }
+  brisk = Schedule { period: 400ms, width: 20ms, lease: 1h }
+  var world = crowd(seed, steady, Device { ..sensor, ppm, longest_retry: 3s })
+  for spell in spells {
+    world.nodes[0].uplink_loss = F64(spell.up) / 2.0
+    world.nodes[0].downlink_loss = F64(spell.down) / 2.0
+    if spell.is_brisk is some(is_brisk) {
+      world.reschedule(0, if is_brisk { brisk } else { steady })
+    }
+
+    _ = world.send(0, patience: 2s)
+    world.run(100ms * spell.tenths)
+  }
+
+  world.nodes[0].uplink_loss = 0.0
+  world.nodes[0].downlink_loss = 0.0
+  id = world.send(0, patience: 5s)
+  world.run(5s)
+  expect world.letters[id].outcome?.ending == :acknowledged
+  expect world.nodes[0].child.schedule() == world.nodes[0].wanted
+}
