@@ -50,9 +50,9 @@ data Contact {
   agreed: Promise? = none,  // The last promise that the parent confirmed, until contact is lost.
   promises: Promises = Promises(),
   received: MessageId? = none,
+  // This is kept, and not worked out each time, since a slow beacon can set the time back a little.
+  is_lost: Bool = false,
 }
-
-fn Contact.is_lost(self, now: Time) -> Bool { @sync.latest(@lasts_until) <= now }
 
 // The last poll, while it's waiting for its reply.
 data Call {
@@ -264,7 +264,10 @@ pub fn Child.step(edit self, now: Time) -> ChildStep fails Refusal {
   @advance(now)
   if edit @contact is some(contact) {
     contact.promises.drop_ended(contact.sync.parent_at_least(now))
-    if contact.is_lost(now) and contact.agreed.take() is not none { @events.push(:lost) }
+    if contact.sync.latest(contact.lasts_until) <= now {
+      contact.is_lost = true
+      if contact.agreed.take() is not none { @events.push(:lost) }
+    }
   }
 
   if @call is some(call) and call.until <= now {
@@ -383,7 +386,7 @@ fn Child.poll(edit self) -> Poll? {
 // time.
 fn Child.renewal(self) -> Promise? {
   contact = try @contact
-  if contact.is_lost(@now) { return none }
+  if contact.is_lost { return none }
   @promise_of(@wanted, contact.sync) else @promise_of(try @schedule(), contact.sync)
 }
 

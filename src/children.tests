@@ -189,6 +189,25 @@ test "a child is lost when its lease runs out, and then sleeps nearly always" {
   expect year.radio_on < 30ms * (24h * 365 / 7.5m)
 }
 
+// The child has had no reply since its renewal fell due, and has just reported that it's lost.
+fn lost_child() -> (Child, Time) {
+  var child = attached_child()
+  var now = 0s
+  loop {
+    step = child.step(now)
+    if step.events == [:lost] { return (child, now) }
+    (:on_until(next) | :off_until(next)) = step.radio
+    now = next
+  }
+}
+
+test "a beacon that left just before contact was lost doesn't make the child promise again" {
+  var (child, now) = lost_child()
+  expect now == first_promise.until - ahead
+  step = hear(edit child, now + 1ms, beacon(now - 4ms, pending: [1]))
+  expect poll_in(step) is some(poll) and poll.promise is none
+}
+
 test "a lost child attaches again, and still knows what it has received" {
   var child = attached_child()
   _ = hear(edit child, 20s, beacon(20s, pending: [1]))

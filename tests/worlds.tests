@@ -46,6 +46,8 @@ pub type Node {
   confirmed: Promise? = none,     // The promise in the last poll that the child had a reply to.
   is_owed_nothing: Bool = false,  // It has restarted, and the parent hasn't heard from it since.
   last_handed: MessageId? = none,
+  last_answered: Int = 0,         // When it last had a reply, in true time.
+  last_lost: Int = 0,             // When it last reported that it was lost.
   promised: List<Schedule> = [],  // Each schedule that has been in one of its polls.
   wait_for_reply: Radio? = none,  // How it set the radio for the last poll that wanted a reply.
 }
@@ -275,7 +277,7 @@ fn World.land(edit self, flight: Flight) {
   } else if frame is :reply(reply)
       and node.last_poll is some(poll)
       and poll.serial == reply.serial {
-    _ = node.answered.add(reply.serial)
+    if node.answered.add(reply.serial) { node.last_answered = @now }
     node.confirmed = if poll.boot == @boot { poll.promise } else { none }
   }
 
@@ -338,7 +340,11 @@ fn World.step_child(edit self, id: ChildId) {
   node.radio = step.radio
   node.events.extend(step.events)
   expect node.due() > @now
+  if step.events.has(:lost) { node.last_lost = @now }
   if step.frame is some(:poll(poll)) {
+    // A child that has lost contact promises nothing until it has a reply.
+    expect poll.promise is none or node.last_answered >= node.last_lost
+
     node.last_poll = poll
     if poll.promise is some(promise) { _ = node.promised.push_unique(promise.schedule) }
     if poll.listens_for > 0s { node.wait_for_reply = step.radio }
