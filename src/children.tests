@@ -104,6 +104,61 @@ test "a child renews halfway through its lease, and tries again if it gets no re
   expect poll_in(child.step(retry))?.serial == 3
 }
 
+test "a child waits for a reply for as long as its parent may count, and no longer" {
+  var child = Child(network, Device { ..device, ppm: 1000, jitter: 2ms }, every_minute)
+  end = 30ms + 30us + 2ms
+  expect child.step(0s).radio == :on_until(end)
+  expect child.step(end - 1us) == ChildStep { events: [], frame: none, radio: :on_until(end) }
+  expect child.step(end).radio is :off_until(_)
+}
+
+// Leaves `count` polls unanswered, from one that's due at `from`. Returns the pause after each.
+fn pauses(edit child: Child, from: Time, count: Size) -> List<Duration> {
+  var now = from, lengths = List<Duration>()
+  for _ in 0..count {
+    expect child.step(now).frame is not none
+    :off_until(retry) = child.step(now + 30ms).radio else panic("the radio stayed on")
+    lengths.push(retry - (now + 30ms))
+    now = retry
+  }
+
+  lengths
+}
+
+test "a child's pauses double, and start again once it has a reply" {
+  var child = Child(network, Device { ..device, longest_retry: 200ms }, every_minute)
+  for at, pause in pauses(edit child, 0s, count: 5) {
+    limit = [30ms, 60ms, 120ms, 200ms, 200ms][at]
+    expect limit / 2 <= pause <= limit
+  }
+
+  expect poll_in(child.step(1s))?.serial == 5
+  child.receive(1s, :reply(reply(1s, 5)))
+  expect 15ms <= pauses(edit child, 1s, count: 1)[0] <= 30ms
+}
+
+test "children whose polls collided don't all try again together" {
+  var retries = Set<Int>()
+  for id in 0..20 {
+    var child = Child(network, Device { ..device, id: u16(id) }, every_minute)
+    _ = retries.add(pauses(edit child, 0s, count: 1)[0].ms())
+  }
+
+  expect retries.size >= 8  // There are 16 whole milliseconds to choose from.
+}
+
+test "a renewal that falls due in a window isn't put off until the window ends" {
+  var child = attached_child(device, Schedule { ..every_minute, lease: 40s + 20ms })
+  expect child.step(20s).radio == :on_until(20s + 10ms)
+  expect child.step(20s + 10ms).frame is not none
+}
+
+test "asking for the same schedule again costs no poll" {
+  var child = attached_child()
+  child.reschedule(every_minute)
+  expect child.step(1s).frame is none
+}
+
 // Its first window opens at the child's time 50 s.
 const later = Schedule { ..every_minute, offset: 30s }
 
@@ -208,6 +263,27 @@ test "a beacon that left just before contact was lost doesn't make the child pro
   expect poll_in(step) is some(poll) and poll.promise is none
 }
 
+test "only a beacon that names it ends the pause of a child that's lost" {
+  var (child, now) = lost_child()
+  pause = child.step(now)
+  expect pause.radio is :off_until(_)
+  expect hear(edit child, now, beacon(now, pending: each([], [2]))) == pause
+  expect hear(edit child, now, beacon(now, pending: [2, 1])).frame is not none
+}
+
+test "a child whose first promise is never confirmed stops making it after a lease" {
+  var child = Child(network, Device { ..device, longest_retry: 1s }, every_minute)
+  _ = child.step(0s)
+  _ = hear(edit child, 0s, :reply(reply(0s, 0)))
+  trying = silence(edit child, 0s, until: 10m - 2s)
+  expect trying.last_poll?.promise is not none
+
+  given_up = silence(edit child, trying.now, until: 10m)
+  expect given_up.last_poll?.promise is none and trying.events + given_up.events == []
+  _ = silence(edit child, given_up.now, until: 21m)
+  expect child.contact?.promises == Promises()
+}
+
 test "a lost child attaches again, and still knows what it has received" {
   var child = attached_child()
   _ = hear(edit child, 20s, beacon(20s, pending: [1]))
@@ -247,6 +323,7 @@ test "a schedule that can't work on the network is refused" {
   expect Child(network, device, Schedule { ..every_minute, lease: 60ms }) fails :short_lease
   var child = attached_child()
   expect child.reschedule(Schedule { ..every_minute, width: 5ms }) fails :narrow_window
+  expect child.reschedule(Schedule { ..every_minute, width: 5ms + 1us, lease: 60ms + 1us }) succeeds
 }
 
 test "time can't go back" {
@@ -295,6 +372,30 @@ test "a child whose time is too old for a new schedule renews the old one first"
   offer = hear(edit child, now, :reply(reply(now, 2)))
   expect offer.events == [] and poll_in(offer)?.promise?.until == ahead + now + 25s - 1ms
   expect hear(edit child, now, :reply(reply(now, 3))).events == [:rescheduled(every_second)]
+}
+
+test "a new schedule that has to be cut short is promised only in the first half of its horizon" {
+  var child = attached_child(drifter, all_day)
+  every_second = Schedule { ..all_day, period: 1s }
+  child.reschedule(every_second)
+  halfway = (25s - 1ms) / 2
+  (now, promised) = each((halfway, every_second), (halfway + 1us, all_day))
+  expect poll_in(child.step(now))?.promise?.schedule == promised
+}
+
+test "a poll leaves out a promise that could run out on its way" {
+  // At `last`, the parent's clock may read a transit and a microsecond short of the horizon.
+  last = 1498s + 489_010us
+  now = each(last, last + 1us)
+  var child = attached_child(drifter, all_day)
+  expect poll_in(child.step(now)) is some(poll) and (poll.promise is none) == (now > last)
+}
+
+test "a child whose jitter leaves nothing of its promise still rests for a reply wait" {
+  var child = attached_child(Device { ..drifter, jitter: 30m }, all_day)
+  expect child.schedule() == all_day
+  expect child.step(30ms - 1us).frame is none
+  expect child.step(30ms).frame is not none
 }
 
 test "a child sends no promise that may have run out, and reports the gap as its parent does" {

@@ -56,6 +56,14 @@ test "a reply is sent only while it's sure to find the child waiting" {
   expect parent.step(1s + 20ms).transmission is none
 }
 
+test "a reply promises no more mail that would come too late" {
+  (deadline, more) = each((1s + 5ms, false), (1s + 5ms + 1us, true))
+  var parent = Parent(network, boot)
+  _ = parent.send(0s, 1, "first", deadline: 1h)
+  _ = parent.send(0s, 1, "second", deadline)
+  expect reply_in(exchange(edit parent, 1s, poll(1, 0)))?.more == more
+}
+
 test "a poll that was doubled or overtaken isn't answered" {
   var parent = Parent(network, boot)
   expect reply_in(exchange(edit parent, 1s, poll(1, 4))) is not none
@@ -178,6 +186,46 @@ test "a new schedule replaces the old one when it's heard, and a renewal changes
   promise(edit parent, 6s, 1, brisk, until: 1h)
   changed = parent.step(6s)
   expect changed.changes == [:rescheduled(1, brisk)] and changed.due == 15s
+}
+
+test "a new schedule gets a beacon in a window that opens before the old one would have closed" {
+  var parent = Parent(network, boot)
+  promise(edit parent, 1s, 1, Schedule { ..every_minute, width: 30s }, until: 1h)
+  expect parent.step(5s).transmission == beacon(5s, to: [1], pending: [])
+
+  moved = each(Schedule { ..every_minute, offset: 15s }, Schedule { ..every_minute, period: 10s })
+  promise(edit parent, 6s, 1, moved, until: 1h)
+  expect parent.step(6s).due == 15s
+  expect parent.step(15s).transmission == beacon(15s, to: [1], pending: [])
+}
+
+test "when both are due, a beacon goes before a reply" {
+  var parent = Parent(network, boot)
+  promise(edit parent, 1s, 1, every_minute, until: 1h)
+  first = exchange(edit parent, 5s, poll(2, 0))
+  expect first.transmission == beacon(5s, to: [1], pending: []) and first.due == 5s
+  expect reply_in(parent.step(5s))?.child == 2
+}
+
+test "the smallest frames hold fewer names and a shorter message, and no step is due in the past" {
+  var parent = Parent(Network { ..network, max_frame: 73 }, boot)
+  expect parent.send(0s, 1, "x".repeat(41), deadline: 1h) fails :too_large(40)
+  children = List.filled_by(31, index => u16(index))
+  for child in children {
+    promise(edit parent, 1s, child, every_minute, until: 1h)
+    _ = parent.send(1s, child, "x".repeat(40), deadline: 1h)
+  }
+
+  late = parent.step(5s + 1ms)
+  expect late.transmission == beacon(5s + 1ms, children[..30], children[..30])
+  expect late.due == 5s + 1ms
+}
+
+test "a proposal replaces no message, whatever that one's topic" {
+  var parent = Parent(network, boot)
+  _ = parent.send(0s, 1, "hello", deadline: 1h, topic: each("schedule", ""))
+  _ = parent.propose(0s, 1, every_minute, deadline: 1h)
+  expect parent.step(0s).outcomes == []
 }
 
 test "a proposal travels as mail, replaces the last one, and moves no window" {
