@@ -7,7 +7,7 @@ import ./schedules { Promise }
 pub type Link {
   pub readonly serial: Size = 0,
   pub readonly promise: Promise? = none,
-  heard: Time? = none,
+  pub readonly heard: Time? = none,  // When that poll came.
   awaits_reply_until: Duration = 0s,
   served_until: Time = 0s,  // The end of the last window that had its beacon.
 }
@@ -22,10 +22,13 @@ pub spec fn Link.is_in_window(self, time: Time) -> Bool {
   @promise is some(promise) and promise.covers(time)
 }
 
-// Whether it holds the child to no more than `before` did, and to the same windows until they end.
+// Whether it rests on the same poll as `before` did, holds the child to no more, and holds it to
+// the same windows until they end.
 pub spec fn Link.keeps_to(self, before: Link, now: Time) -> Bool {
   has_run_out = before.promise is some(promise) and promise.until <= now
-  @awaits_reply_until <= max(before.awaits_reply_until, 0s)
+  @serial == before.serial
+    and @heard == before.heard
+    and @awaits_reply_until <= max(before.awaits_reply_until, 0s)
     and (@promise == before.promise or (has_run_out and @promise is none))
 }
 

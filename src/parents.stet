@@ -18,6 +18,12 @@ pub type Parent {
   agenda: Agenda = Agenda(),          // When each attached child next needs a beacon, or is lost.
   changes: List<Change> = [],
 }
+  // No child that's waiting for a reply is forgotten.
+  claim every child, link in @links {
+    if link.awaits_reply(@now) {
+      any caller in @callers { caller == child }
+    }
+  }
 
 // A child is attached for as long as the parent holds a promise from it.
 pub type Change = attached(ChildId, Schedule) | rescheduled(ChildId, Schedule) | lost(ChildId)
@@ -61,9 +67,48 @@ spec fn Parent.can_reach(self, child: ChildId, now: Time) -> Bool {
   }
 }
 
+// Whether a poll is to be taken. One that isn't was doubled or overtaken.
+spec fn Parent.is_fresh(self, now: Time, poll: Poll) -> Bool {
+  link = @links.get(poll.child) else return true
+  heard = link.heard else return true
+  poll.serial > link.serial or now - heard > @network.transit
+}
+
+// Whether all that the parent holds of a child's word is what it said in a poll that came at `now`.
+spec fn Parent.has_taken(self, now: Time, poll: Poll) -> Bool {
+  @links.get(poll.child) is some(link)
+    and link.serial == poll.serial
+    and link.heard == now
+    and link.promise == (if poll.boot == @boot { poll.promise } else { none })
+    and every time: Time {
+      link.awaits_reply(time) == (time < now - @network.transit + poll.listens_for)
+    }
+}
+
+// Whether a reply that leaves at `now` is sure to find a child waiting.
+spec fn Parent.owes_reply(self, child: ChildId, now: Time) -> Bool {
+  @links.get(child) is some(link)
+    and Time.of(now + @network.transit) is some(arrival)
+    and link.awaits_reply(arrival)
+}
+
+// Whether a frame has this run's boot and time. A reply has to have the serial of the poll that the
+// child's promise was taken from, and to be the only one that this poll gets.
+spec fn Parent.has_signed(self, frame: Frame) -> Bool {
+  match frame {
+    :beacon(beacon) => beacon.boot == @boot and beacon.sent == @now
+    :reply(reply) => reply.boot == @boot
+      and reply.sent == @now
+      and @links.get(reply.child) is some(link)
+      and link.serial == reply.serial
+      and every time: Time { not link.awaits_reply(time) }
+    :poll(_) => false
+  }
+}
+
 // Whether the parent has made up no promise since `before`, and dropped none that's still running.
 spec fn Parent.keeps_to(self, before: Parent, now: Time) -> Bool {
-  @network == before.network and every child: ChildId {
+  @network == before.network and @boot == before.boot and every child: ChildId {
     match (before.links.get(child), @links.get(child)) {
       (some(was), some(link)) => link.keeps_to(was, now)
       (none, none) => true
@@ -121,7 +166,21 @@ pub fn Parent.propose(
 
 // Takes a frame from the radio. Call `step` next.
 pub fn Parent.receive(edit self, now: Time, frame: Frame) fails Refusal {
+  claim fails == (now < old @now)
+  claim if fails { identical(self, old self) }
   claim @mailroom.is_level_with(old @mailroom)
+
+  // Every fresh poll is taken, and no other frame changes what the parent holds of any child.
+  claim every child: ChildId {
+    if succeeds
+        and frame is :poll(poll)
+        and poll.child == child
+        and (old self).is_fresh(now, poll) {
+      @has_taken(now, poll)
+    } else {
+      identical(@links.get(child), (old @links).get(child))
+    }
+  }
 
   // A child's word comes only from its own poll, and a new poll replaces all that it said before.
   claim every child: ChildId {
@@ -147,6 +206,19 @@ pub fn Parent.step(edit self, now: Time) -> ParentStep fails Refusal {
   }
 
   claim @keeps_to(old self, now)
+  claim if succeeds and result.transmission is some(sent) {
+    @now == now and @has_signed(sent.frame)
+  }
+
+  // While a child can be answered, the parent sends something, and asks for another step at once
+  // unless it was that child's reply.
+  claim every child: ChildId {
+    if succeeds and (old self).owes_reply(child, now) {
+      result.transmission is some(sent)
+        and ((sent.frame is :reply(reply) and reply.child == child)
+          or (@owes_reply(child, now) and result.due == now))
+    }
+  }
 
   // Every message ends exactly once, and the caller hears of it by its deadline.
   claim @mailroom.next_id == old @mailroom.next_id
@@ -209,6 +281,11 @@ fn Parent.hold(edit self, child: ChildId, promise: Promise?) {
 // Then the rest stay due.
 fn Parent.beacon(edit self) -> Transmission? {
   claim @now == old @now and @keeps_to(old self, @now) and identical(@mailroom, old @mailroom)
+  claim every child: ChildId {
+    @owes_reply(child, @now) == (old self).owes_reply(child, @now)
+  }
+
+  claim if result is some(sent) { sent.frame is :beacon(_) and @has_signed(sent.frame) }
   claim if result is some(sent) {
     sent.is_addressed() and every child in sent.to { (old self).can_reach(child, @now) }
   }
@@ -218,6 +295,9 @@ fn Parent.beacon(edit self) -> Transmission? {
   while pending.size < @network.max_pending() and @agenda.first_due(@now) is some(child) {
     invariant @now == old @now and @keeps_to(old self, @now) and identical(@mailroom, old @mailroom)
     invariant every served in to { (old self).can_reach(served, @now) }
+    invariant every other: ChildId {
+      @owes_reply(other, @now) == (old self).owes_reply(other, @now)
+    }
 
     edit link = @links[child]
     if link.promise is some(promise) and promise.until <= @now {
@@ -245,8 +325,18 @@ fn Parent.reply(edit self) -> Transmission? {
     sent.is_addressed() and every child in sent.to { (old self).can_reach(child, @now) }
   }
 
+  claim if result is some(sent) { sent.frame is :reply(_) and @has_signed(sent.frame) }
+  claim every child: ChildId {
+    if (old self).owes_reply(child, @now) {
+      result is some(sent) and (sent.to == [child] or @owes_reply(child, @now))
+    }
+  }
+
   while @callers.pop_front() is some(child) {
     invariant @now == old @now and @keeps_to(old self, @now) and identical(@mailroom, old @mailroom)
+    invariant every other: ChildId {
+      @owes_reply(other, @now) == (old self).owes_reply(other, @now)
+    }
 
     if not @links[child].take_turn_to_reply(@now, @network.transit) { continue }
     var reply = Reply { child, serial: @links[child].serial, boot: @boot, sent: @now }
