@@ -16,7 +16,25 @@ pub type Topic = named(Text) | schedule
 
 pub data Message { child: ChildId, body: Body, deadline: Time, topic: Topic? = none }
 
-data Waiting { message: Message, was_sent: Bool = false }
+pub data Waiting { message: Message, was_sent: Bool = false }
+
+// What a call does to the mail, besides letting time pass.
+pub spec type Occasion =
+  | nothing
+  | sending(MessageId)
+  | receipt(ChildId, MessageId)
+  | successor(ChildId, Topic)
+
+// How the message `id` has to end in a call at `now`, or none if it has to go on waiting.
+spec fn Waiting.ending(self, id: MessageId, now: Time, occasion: Occasion) -> Ending? {
+  if @message.deadline <= now { return :expired }
+  match occasion {
+    :receipt(child, received) if child == @message.child and received == id and @was_sent =>
+      :acknowledged
+    :successor(child, topic) if child == @message.child and @message.topic == topic => :replaced
+    else => none
+  }
+}
 
 pub type Mailroom {
   pub readonly next_id: MessageId = 0,
@@ -45,11 +63,46 @@ pub type Mailroom {
   claim every entry in @by_deadline.entries() {
     @waiting.get(entry.key.1)?.message.deadline == entry.key.0
   }
+  claim every id, waiting in @waiting {
+    if waiting.message.topic is some(topic) { @by_topic.get((waiting.message.child, topic)) == id }
+  }
+  claim every key, id in @by_topic {
+    @waiting.get(id) is some(waiting)
+      and waiting.message.child == key.0
+      and waiting.message.topic == key.1
+  }
 
 pub fn Mailroom.new() -> Mailroom { Mailroom {} }
 
 // Every outcome that's been taken so far.
 pub spec fn Mailroom.reported(self) -> [Outcome] { @taken }
+
+// Whether a message has ended in just this way, taken or not.
+pub spec fn Mailroom.has_outcome(self, outcome: Outcome) -> Bool {
+  (any told in @taken { told == outcome }) or @ended.has(outcome)
+}
+
+spec fn Mailroom.keeps_outcomes(self, before: Mailroom) -> Bool {
+  every outcome: Outcome {
+    if before.has_outcome(outcome) { @has_outcome(outcome) }
+  }
+}
+
+// The message `id`, if it hasn't ended.
+pub spec fn Mailroom.held(self, id: MessageId) -> Waiting? { @waiting.get(id) }
+
+// Whether each message that was waiting `before` has ended if it had cause to, with that cause as
+// its outcome, and is otherwise waiting still. No earlier outcome has changed.
+pub spec fn Mailroom.follows(self, before: Mailroom, now: Time, occasion: Occasion) -> Bool {
+  @keeps_outcomes(before) and every id, waiting in before.waiting {
+    Waiting { message, was_sent } = waiting
+    match waiting.ending(id, now, occasion) {
+      some(ending) => @has_outcome(Outcome { id, child: message.child, ending, was_sent })
+      none => @waiting.get(id)
+        == Waiting { message, was_sent: was_sent or occasion == :sending(id) }
+    }
+  }
+}
 
 // Whether each message has had just one outcome taken, or else none and still has time.
 pub spec fn Mailroom.is_settled(self, now: Time) -> Bool {
@@ -108,7 +161,20 @@ pub fn Mailroom.expire(edit self, now: Time) {
     if now < waiting.message.deadline { @waiting.get(id) == waiting }
   }
 
-  while @by_deadline.first() is some(entry) and entry.key.0 <= now { @end(entry.key.1, :expired) }
+  claim @follows(old self, now, :nothing)
+
+  while @by_deadline.first() is some(entry) and entry.key.0 <= now {
+    invariant @keeps_outcomes(old self)
+    invariant every id, waiting in @waiting { (old @waiting).get(id) == waiting }
+    invariant every id, waiting in old @waiting {
+      Waiting { message, was_sent } = waiting
+      @waiting.has(id)
+        or (message.deadline <= now
+          and @has_outcome(Outcome { id, child: message.child, ending: :expired, was_sent }))
+    }
+
+    @end(entry.key.1, :expired)
+  }
 }
 
 pub fn Mailroom.next_deadline(self) -> Time? { @by_deadline.first()?.key.0 }

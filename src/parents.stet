@@ -4,7 +4,7 @@ import ./agendas { Agenda }
 import ./clocks { Time }
 import ./frames { Beacon, Body, Boot, ChildId, Frame, MessageId, Poll, Reply }
 import ./links { Link }
-import ./mailrooms { Mailroom, Message, Outcome, Topic }
+import ./mailrooms { Mailroom, Message, Occasion, Outcome, Topic, Waiting }
 import ./networks { Network, Refusal }
 import ./schedules { Promise, Schedule }
 
@@ -117,12 +117,50 @@ spec fn Parent.keeps_to(self, before: Parent, now: Time) -> Bool {
   }
 }
 
-// Whether the message `id` is the only one that's new since `before`, and no outcome has been
-// taken.
-spec fn Parent.has_posted(self, id: MessageId, before: Parent) -> Bool {
+// Whether `message` is the only one that's new since `before`, and no outcome has been taken. The
+// only others to end were out of time, or were for its child and on its topic.
+spec fn Parent.has_posted(
+  self,
+  id: MessageId,
+  message: Message,
+  before: Parent,
+  now: Time,
+) -> Bool {
+  occasion: Occasion = match message.topic {
+    some(topic) => :successor(message.child, topic)
+    none => :nothing
+  }
+
   id == before.mailroom.next_id
     and @mailroom.next_id == id + 1
+    and @mailroom.held(id) == Waiting { message }
     and @mailroom.reported() == before.mailroom.reported()
+    and @mailroom.follows(before.mailroom, now, occasion)
+}
+
+// The acknowledgment in a frame, if that's a fresh poll for this run of the parent.
+spec fn Parent.receipt_in(self, now: Time, frame: Frame) -> Occasion {
+  :poll(poll) = frame else return :nothing
+  id = poll.received else return :nothing
+  if poll.boot == @boot and @is_fresh(now, poll) { :receipt(poll.child, id) } else { :nothing }
+}
+
+// The message that a step sends, if any.
+spec fn sending_in(transmission: Transmission?) -> Occasion {
+  if transmission?.frame is some(:reply(reply)) and reply.mail is some(mail) {
+    :sending(mail.id)
+  } else {
+    :nothing
+  }
+}
+
+// Whether a reply's mail is a waiting message for that child, whole, and sure to come in time.
+spec fn Parent.may_carry(self, reply: Reply) -> Bool {
+  mail = reply.mail else return true
+  @mailroom.held(mail.id)?.message is some(message)
+    and message.child == reply.child
+    and message.body == mail.body
+    and reply.sent + @network.transit < message.deadline
 }
 
 // Holds a message for a child, attached or not, until `deadline`. If it has a topic, it replaces
@@ -138,7 +176,11 @@ pub fn Parent.send(
   claim fails == (now < old @now or payload.size > @network.max_payload())
   claim if fails { identical(self, old self) }
   claim identical(@links, old @links)
-  claim if succeeds { @has_posted(result, old self) }
+  claim if succeeds {
+    named = topic.map(name => Topic.named(name))
+    message = Message { child, body: :payload(payload), deadline, topic: named }
+    @has_posted(result, message, old self, now)
+  }
 
   if payload.size > @network.max_payload() { fail :too_large(@network.max_payload()) }
   @advance(now)
@@ -155,9 +197,16 @@ pub fn Parent.propose(
   schedule: Schedule,
   deadline: Time,
 ) -> MessageId fails Refusal {
+  claim fails
+    == (now < old @now
+      or schedule.width <= @network.transit
+      or schedule.lease <= 2 * @network.reply_wait)
   claim if fails { identical(self, old self) }
   claim identical(@links, old @links)
-  claim if succeeds { @has_posted(result, old self) }
+  claim if succeeds {
+    message = Message { child, body: :proposal(schedule), deadline, topic: :schedule }
+    @has_posted(result, message, old self, now)
+  }
 
   @network.check(schedule)
   @advance(now)
@@ -169,6 +218,9 @@ pub fn Parent.receive(edit self, now: Time, frame: Frame) fails Refusal {
   claim fails == (now < old @now)
   claim if fails { identical(self, old self) }
   claim @mailroom.is_level_with(old @mailroom)
+  claim if succeeds {
+    @mailroom.follows(old @mailroom, now, (old self).receipt_in(now, frame))
+  }
 
   // Every fresh poll is taken, and no other frame changes what the parent holds of any child.
   claim every child: ChildId {
@@ -225,7 +277,11 @@ pub fn Parent.step(edit self, now: Time) -> ParentStep fails Refusal {
   claim if succeeds {
     @mailroom.reported() == (old @mailroom).reported() + result.outcomes
       and @mailroom.is_settled(now)
+      and @mailroom.follows(old @mailroom, now, sending_in(result.transmission))
   }
+
+  claim if succeeds and result.transmission?.frame is some(:reply(reply)) { @may_carry(reply) }
+  claim if fails { identical(self, old self) }
 
   @advance(now)
 
@@ -320,7 +376,11 @@ fn Parent.beacon(edit self) -> Transmission? {
 // Answers the earliest caller that's still waiting.
 fn Parent.reply(edit self) -> Transmission? {
   claim @now == old @now and @keeps_to(old self, @now) and @mailroom.is_level_with(old @mailroom)
-  claim if (old @mailroom).is_in_time(@now) { @mailroom.is_in_time(@now) }
+  claim if (old @mailroom).is_in_time(@now) {
+    @mailroom.is_in_time(@now) and @mailroom.follows(old @mailroom, @now, sending_in(result))
+  }
+
+  claim if result?.frame is some(:reply(reply)) { @may_carry(reply) }
   claim if result is some(sent) {
     sent.is_addressed() and every child in sent.to { (old self).can_reach(child, @now) }
   }
