@@ -9,7 +9,7 @@ pub type Link {
   pub readonly promise: Promise? = none,
   pub readonly heard: Time? = none,  // When that poll came.
   awaits_reply_until: Duration = 0s,
-  served_until: Time = 0s,  // The end of the last window that had its beacon.
+  pub readonly served_until: Time = 0s,  // The end of the last window that had its beacon.
 }
 
 pub fn Link.new() -> Link { Link {} }
@@ -20,6 +20,26 @@ pub spec fn Link.awaits_reply(self, time: Time) -> Bool { time < @awaits_reply_u
 // Whether `time` is in a window that the child has promised.
 pub spec fn Link.is_in_window(self, time: Time) -> Bool {
   @promise is some(promise) and promise.covers(time)
+}
+
+// Whether a beacon that left at `time` would arrive in a promised window that hasn't had one.
+pub spec fn Link.is_owed_beacon(self, time: Time, transit: Time) -> Bool {
+  @promise is some(promise) and promise.has_room(time, transit) and time >= @served_until
+}
+
+// Whether the window that's open at `now` is the last to count as having had its beacon.
+pub spec fn Link.is_served_at(self, now: Time) -> Bool {
+  @promise is some(promise)
+    and now < @served_until <= promise.until
+    and @served_until.micros() <= promise.schedule.closing(now)
+}
+
+// Whether a step at `due` is soon enough for every beacon from `now` on, and for the promise's end.
+pub spec fn Link.can_wait(self, due: Time?, now: Time, transit: Time) -> Bool {
+  promise = @promise else return true
+  due is some(next) and next <= promise.until and every time: Time {
+    if now <= time < next { not @is_owed_beacon(time, transit) }
+  }
 }
 
 // Whether it rests on the same poll as `before` did, holds the child to no more, and holds it to
@@ -58,6 +78,8 @@ pub fn Link.hold(edit self, promise: Promise?) {
 
 // When the child's next beacon is due, or else when its promise runs out.
 pub fn Link.next_due(self, now: Time, transit: Time) -> Time? {
+  claim @can_wait(result, now, transit)
+
   promise = try @promise
   promise.next_chance(max(now, @served_until), transit)?.start else promise.until
 }
@@ -71,6 +93,8 @@ pub fn Link.take_turn_for_beacon(edit self, now: Time, transit: Time) -> Bool {
   }
 
   claim identical(self, Link { ..old self, served_until: @served_until })
+  claim if (old self).is_owed_beacon(now, transit) { result }
+  claim if result { @is_served_at(now) } else { @served_until == old @served_until }
 
   chance = @promise?.next_chance(max(now, @served_until), transit) else return false
   if chance.start > now { return false }

@@ -125,6 +125,11 @@ pub spec fn Mailroom.is_in_time(self, now: Time) -> Bool {
   every _, waiting in @waiting { now < waiting.message.deadline }
 }
 
+// Whether a step at `due` is soon enough for every deadline.
+pub spec fn Mailroom.can_wait(self, due: Time?) -> Bool {
+  every _, waiting in @waiting { due is some(next) and next <= waiting.message.deadline }
+}
+
 pub fn Mailroom.post(edit self, take message: Message) -> MessageId {
   claim result == old @next_id and @next_id == result + 1 and @taken == old @taken
   claim @waiting.get(result) == Waiting { message: old message }
@@ -177,7 +182,11 @@ pub fn Mailroom.expire(edit self, now: Time) {
   }
 }
 
-pub fn Mailroom.next_deadline(self) -> Time? { @by_deadline.first()?.key.0 }
+pub fn Mailroom.next_deadline(self) -> Time? {
+  claim @can_wait(result)
+
+  @by_deadline.first()?.key.0
+}
 
 // A child's oldest message, from the id `from` on, that would be in time if it came at `arrival`.
 pub fn Mailroom.next_for(

@@ -24,6 +24,10 @@ pub type Parent {
       any caller in @callers { caller == child }
     }
   }
+  // Nor is any window that's still to have its beacon.
+  claim every child, link in @links {
+    link.can_wait(@agenda.time_of(child), @now, @network.transit)
+  }
 
 // A child is attached for as long as the parent holds a promise from it.
 pub type Change = attached(ChildId, Schedule) | rescheduled(ChildId, Schedule) | lost(ChildId)
@@ -90,6 +94,36 @@ spec fn Parent.owes_reply(self, child: ChildId, now: Time) -> Bool {
   @links.get(child) is some(link)
     and Time.of(now + @network.transit) is some(arrival)
     and link.awaits_reply(arrival)
+}
+
+spec fn Parent.owes_beacon(self, child: ChildId, now: Time) -> Bool {
+  @links.get(child) is some(link) and link.is_owed_beacon(now, @network.transit)
+}
+
+// Whether, of the windows that had had no beacon `before`, only those that are open now for the
+// children in `to` count as having had one.
+spec fn Parent.has_served(self, to: [ChildId], before: Parent) -> Bool {
+  every child, link in @links {
+    if to.has(child) {
+      link.is_served_at(@now)
+    } else {
+      link.promise is none or link.served_until == before.links.get(child)?.served_until
+    }
+  }
+}
+
+spec fn beacon_to(transmission: Transmission?) -> [ChildId] {
+  if transmission is some(sent) and sent.frame is :beacon(_) { sent.to } else { [] }
+}
+
+spec fn Parent.is_full_beacon(self, transmission: Transmission?) -> Bool {
+  transmission?.frame is some(:beacon(beacon)) and beacon.pending.size == @network.max_pending()
+}
+
+// Whether a step at `due` is soon enough for every beacon, deadline and end of a promise.
+spec fn Parent.can_wait(self, due: Time?) -> Bool {
+  @mailroom.can_wait(due)
+    and every _, link in @links { due == @now or link.can_wait(due, @now, @network.transit) }
 }
 
 // Whether a frame has this run's boot and time. A reply has to have the serial of the poll that the
@@ -234,6 +268,13 @@ pub fn Parent.receive(edit self, now: Time, frame: Frame) fails Refusal {
     }
   }
 
+  // A beacon for the old schedule doesn't count for the new one.
+  claim every child, link in @links {
+    was = (old @links).get(child) else Link()
+    link.served_until
+      == if link.promise?.schedule == was.promise?.schedule { was.served_until } else { 0s }
+  }
+
   // A child's word comes only from its own poll, and a new poll replaces all that it said before.
   claim every child: ChildId {
     identical(@links.get(child), (old @links).get(child))
@@ -270,6 +311,17 @@ pub fn Parent.step(edit self, now: Time) -> ParentStep fails Refusal {
         and ((sent.frame is :reply(reply) and reply.child == child)
           or (@owes_reply(child, now) and result.due == now))
     }
+  }
+
+  // Each promised window gets its beacon, from a caller that steps when it's told to.
+  claim every child: ChildId {
+    if succeeds and (old self).owes_beacon(child, now) {
+      beacon_to(result.transmission).has(child) or @is_full_beacon(result.transmission)
+    }
+  }
+
+  claim if succeeds {
+    @has_served(beacon_to(result.transmission), old self) and @can_wait(result.due)
   }
 
   // Every message ends exactly once, and the caller hears of it by its deadline.
@@ -346,10 +398,23 @@ fn Parent.beacon(edit self) -> Transmission? {
     sent.is_addressed() and every child in sent.to { (old self).can_reach(child, @now) }
   }
 
+  claim @has_served(beacon_to(result), old self)
+  claim every child: ChildId {
+    if (old self).owes_beacon(child, @now) {
+      beacon_to(result).has(child) or @is_full_beacon(result)
+    }
+  }
+
   transit = @network.transit
   var to = List<ChildId>(), pending = List<ChildId>()
   while pending.size < @network.max_pending() and @agenda.first_due(@now) is some(child) {
     invariant @now == old @now and @keeps_to(old self, @now) and identical(@mailroom, old @mailroom)
+    invariant @has_served(to, old self) and pending.size <= @network.max_pending()
+    invariant pending.size <= to.size
+    invariant every other: ChildId {
+      if (old self).owes_beacon(other, @now) { to.has(other) or @owes_beacon(other, @now) }
+    }
+
     invariant every served in to { (old self).can_reach(served, @now) }
     invariant every other: ChildId {
       @owes_reply(other, @now) == (old self).owes_reply(other, @now)
@@ -385,6 +450,7 @@ fn Parent.reply(edit self) -> Transmission? {
     sent.is_addressed() and every child in sent.to { (old self).can_reach(child, @now) }
   }
 
+  claim @has_served([], old self)
   claim if result is some(sent) { sent.frame is :reply(_) and @has_signed(sent.frame) }
   claim every child: ChildId {
     if (old self).owes_reply(child, @now) {
@@ -393,6 +459,7 @@ fn Parent.reply(edit self) -> Transmission? {
   }
 
   while @callers.pop_front() is some(child) {
+    invariant @has_served([], old self)
     invariant @now == old @now and @keeps_to(old self, @now) and identical(@mailroom, old @mailroom)
     invariant every other: ChildId {
       @owes_reply(other, @now) == (old self).owes_reply(other, @now)

@@ -11,10 +11,20 @@ pub spec fn Schedule.is_open(self, time: Time) -> Bool {
   (time.micros() - @offset.micros()).floor_mod(@period.micros()) < @width.micros()
 }
 
+// When the last window to open by `time` closes, in microseconds.
+pub spec fn Schedule.closing(self, time: Time) -> Int {
+  time.micros() - (time.micros() - @offset.micros()).floor_mod(@period.micros()) + @width.micros()
+}
+
 // A child's word that it will listen in each of a schedule's windows before `until`.
 pub data Promise { schedule: Schedule, until: Time }
 
 pub spec fn Promise.covers(self, time: Time) -> Bool { time < @until and @schedule.is_open(time) }
+
+// Whether a frame that leaves at `time` is sure to arrive in that same promised window.
+pub spec fn Promise.has_room(self, time: Time, transit: Time) -> Bool {
+  time + transit < @until and (time + transit).micros() < @schedule.closing(time)
+}
 
 // From `start` up to, but not including, `end`.
 pub data Window { start: Time, end: Time } where start < end
@@ -50,6 +60,15 @@ internal fn Promise.next_chance(self, from: Time, transit: Time) -> Window? {
     from <= chance.start and chance.start + transit < chance.end and every time: Time {
       if chance.start <= time < chance.end { @covers(time) }
     }
+  }
+
+  // It passes over no chance, and takes in no more than one window.
+  claim every time: Time {
+    if time >= from and @has_room(time, transit) { result is some(chance) and chance.start <= time }
+  }
+
+  claim if result is some(chance) {
+    chance.end <= @until and chance.end.micros() <= @schedule.closing(chance.start)
   }
 
   window = try @next_window(try Time.of(from + transit))
