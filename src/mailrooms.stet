@@ -125,6 +125,13 @@ pub spec fn Mailroom.is_in_time(self, now: Time) -> Bool {
   every _, waiting in @waiting { now < waiting.message.deadline }
 }
 
+// Whether the message `id` is waiting for `child`, and would be in time if it came at `arrival`.
+pub spec fn Mailroom.offers(self, child: ChildId, id: MessageId, arrival: Duration) -> Bool {
+  @waiting.get(id)?.message is some(message)
+    and message.child == child
+    and arrival < message.deadline
+}
+
 // Whether a step at `due` is soon enough for every deadline.
 pub spec fn Mailroom.can_wait(self, due: Time?) -> Bool {
   every _, waiting in @waiting { due is some(next) and next <= waiting.message.deadline }
@@ -199,6 +206,11 @@ pub fn Mailroom.next_for(
     @waiting.get(id) is some(found)
       and found.message.child == child
       and arrival < found.message.deadline
+  }
+
+  claim if result is some(id) { id >= from }
+  claim every id: MessageId {
+    if id >= from and @offers(child, id, arrival) { result is some(oldest) and oldest <= id }
   }
 
   for entry in @by_child.iter().at_least((child, from)) {

@@ -197,6 +197,24 @@ spec fn Parent.may_carry(self, reply: Reply) -> Bool {
     and reply.sent + @network.transit < message.deadline
 }
 
+// Whether a transmission holds back no mail that could come in time. A beacon names each of its
+// children that has some, and a reply has the oldest, and says so if there's more.
+spec fn Parent.holds_nothing_back(self, sent: Transmission) -> Bool {
+  arrival = @now + @network.transit
+  every child in sent.to {
+    every id: MessageId {
+      if @mailroom.offers(child, id, arrival) {
+        match sent.frame {
+          :beacon(beacon) => beacon.pending.has(child)
+          :reply(reply) =>
+            reply.mail is some(mail) and (id == mail.id or (id > mail.id and reply.more))
+          :poll(_) => false
+        }
+      }
+    }
+  }
+}
+
 // Holds a message for a child, attached or not, until `deadline`. If it has a topic, it replaces
 // the message that's waiting for that child on that topic. Call `step` next.
 pub fn Parent.send(
@@ -333,6 +351,7 @@ pub fn Parent.step(edit self, now: Time) -> ParentStep fails Refusal {
   }
 
   claim if succeeds and result.transmission?.frame is some(:reply(reply)) { @may_carry(reply) }
+  claim if succeeds and result.transmission is some(sent) { @holds_nothing_back(sent) }
   claim if fails { identical(self, old self) }
 
   @advance(now)
@@ -398,6 +417,7 @@ fn Parent.beacon(edit self) -> Transmission? {
     sent.is_addressed() and every child in sent.to { (old self).can_reach(child, @now) }
   }
 
+  claim if result is some(sent) { @holds_nothing_back(sent) }
   claim @has_served(beacon_to(result), old self)
   claim every child: ChildId {
     if (old self).owes_beacon(child, @now) {
@@ -411,6 +431,12 @@ fn Parent.beacon(edit self) -> Transmission? {
     invariant @now == old @now and @keeps_to(old self, @now) and identical(@mailroom, old @mailroom)
     invariant @has_served(to, old self) and pending.size <= @network.max_pending()
     invariant pending.size <= to.size
+    invariant every served in to {
+      every id: MessageId {
+        if @mailroom.offers(served, id, @now + transit) { pending.has(served) }
+      }
+    }
+
     invariant every other: ChildId {
       if (old self).owes_beacon(other, @now) { to.has(other) or @owes_beacon(other, @now) }
     }
@@ -450,6 +476,7 @@ fn Parent.reply(edit self) -> Transmission? {
     sent.is_addressed() and every child in sent.to { (old self).can_reach(child, @now) }
   }
 
+  claim if result is some(sent) { @holds_nothing_back(sent) }
   claim @has_served([], old self)
   claim if result is some(sent) { sent.frame is :reply(_) and @has_signed(sent.frame) }
   claim every child: ChildId {
