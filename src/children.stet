@@ -41,6 +41,7 @@ pub type Child {
   owes_acknowledgment: Bool = false,
   events: List<Event> = [],
 }
+  claim if @call is some(call) { call.serial + 1 == @polls_sent }
 
 // All that a child knows of one run of its parent.
 data Contact {
@@ -137,6 +138,21 @@ spec fn Child.is_new(self, boot: Boot?, id: MessageId) -> Bool {
   @contact?.boot != boot or id > (@contact?.received else -1)
 }
 
+// Whether `wait` is just long enough for the parent's clock to count `length`.
+spec fn Child.is_wait_for(self, wait: Duration, length: Time) -> Bool {
+  Network { parent_ppm, transit, .. } = @network
+  tolerance = Tolerance { parent_ppm, child_ppm: @device.ppm, jitter: @device.jitter, transit }
+  tolerance.has_outlasted(wait, length) and not tolerance.has_outlasted(wait - 1us, length)
+}
+
+// Whether an event is the handing over of `mail`.
+spec fn delivers(event: Event, mail: Mail) -> Bool {
+  match mail.body {
+    :payload(bytes) => event is :mail(id, handed) and id == mail.id and handed == bytes
+    :proposal(schedule) => event == :proposed(schedule)
+  }
+}
+
 // The schedule that the parent last confirmed, or none if the child isn't attached.
 pub fn Child.schedule(self) -> Schedule? { @contact?.agreed?.schedule }
 
@@ -154,6 +170,9 @@ pub fn Child.reschedule(edit self, schedule: Schedule) fails Refusal {
 
 // Takes a frame from the radio, whoever it was for. Call `step` next.
 pub fn Child.receive(edit self, now: Time, frame: Frame) fails Refusal {
+  claim fails == (now < old @now)
+  claim if fails { identical(self, old self) }
+
   // The old schedule is honored until the reply to the last poll. That leaves the poll's promise,
   // unless the parent has restarted.
   claim every time: Time {
@@ -196,7 +215,29 @@ pub fn Child.receive(edit self, now: Time, frame: Frame) fails Refusal {
 
   claim @contact?.boot == old @contact?.boot
     or (frame is :reply(reply) and @contact?.boot == reply.boot)
-  claim @call is none or @call == old @call
+
+  // It hands over all new mail that's in its reply, and counts nothing else as received.
+  claim if succeeds and frame is :reply(reply) and (old self).is_answered_by(reply) {
+    @contact?.boot == reply.boot
+      and if reply.mail is some(mail) and (old self).is_new(reply.boot, mail.id) {
+        @contact?.received == mail.id
+          and @events.size > (old @events).size
+          and delivers(@events[@events.size - 1], mail)
+      } else {
+        @contact?.received
+          == if old @contact?.boot == reply.boot { old @contact?.received } else { none }
+      }
+  } else {
+    @contact?.received == old @contact?.received and @events == old @events
+  }
+
+  // Only its own reply ends a wait.
+  claim if succeeds and frame is :reply(reply) and (old self).is_answered_by(reply) {
+    @call is none
+  } else {
+    @call == old @call
+  }
+
   claim if (old self).is_within_horizons() and not (old self).is_backdated(frame) {
     @is_within_horizons()
   }
@@ -211,6 +252,9 @@ pub fn Child.receive(edit self, now: Time, frame: Frame) fails Refusal {
 
 // Does what's due.
 pub fn Child.step(edit self, now: Time) -> ChildStep fails Refusal {
+  claim fails == (now < old @now)
+  claim if fails { identical(self, old self) }
+
   // The child keeps each promise that it sends, and drops none that could still be running.
   claim if succeeds and result.frame is some(:poll(poll)) and poll.promise is some(promise) {
     every time: Time {
@@ -239,6 +283,37 @@ pub fn Child.step(edit self, now: Time) -> ChildStep fails Refusal {
   claim if (old self).is_within_horizons() { @is_within_horizons() }
   claim if succeeds and result.radio is :on_until(end) and @call is none and @is_within_horizons() {
     @may_listen_until(end)
+  }
+
+  // Each poll has a new serial, and acknowledges only what the child has received.
+  claim if succeeds and result.frame is some(frame) {
+    frame is :poll(poll)
+      and poll.child == @device.id
+      and poll.serial == old @polls_sent
+      and @polls_sent == poll.serial + 1
+      and poll.boot == @contact?.boot
+      and poll.received == @contact?.received
+  } else {
+    @polls_sent == old @polls_sent
+  }
+
+  // It waits for a reply for as long as its poll said, with its radio on, and no longer.
+  claim if succeeds and result.frame is some(:poll(poll)) and poll.listens_for > 0s {
+    poll.listens_for == @network.reply_wait
+      and @call is some(call)
+      and @is_wait_for(call.until - now, poll.listens_for)
+  }
+
+  claim if succeeds and old @call is some(call) and now < call.until {
+    @call == call and result.frame is none
+  }
+
+  claim if succeeds and @call is some(call) {
+    now < call.until and result.radio == :on_until(call.until)
+  }
+
+  claim if succeeds and result.frame is some(:poll(poll)) and poll.listens_for == 0s {
+    @call is none
   }
 
   // A reply can be matched only with the last poll.

@@ -72,8 +72,16 @@ pub fn Sync.latest(self, time: Time) -> Duration {
   @heard + @tolerance.outlast(time - @sent)
 }
 
+// Whether the parent has surely counted `length` once the child has counted `counted`.
+pub spec fn Tolerance.has_outlasted(self, counted: Duration, length: Duration) -> Bool {
+  (counted.micros() - @jitter.micros()) * (million - @parent_ppm)
+    >= length.micros() * (million + @child_ppm)
+}
+
 // How long the child has to count to be sure that the parent has counted `length`.
 pub fn Tolerance.outlast(self, length: Difference) -> Duration {
+  claim @has_outlasted(result, length) and not @has_outlasted(result - 1us, length)
+
   scale_up(length, million + @child_ppm, million - @parent_ppm) + @jitter
 }
 
@@ -162,6 +170,19 @@ proof fn fractions_add_up(a: Int, b: Int, under_a: Int, under_b: Int, over: Int,
 
   // Both go over a common denominator.
   prove a * under_a * under_b < over * under_b and b * under_b * under_a < over * under_a
+}
+
+// Ties has_outlasted to could_read. When the child's wait is over, so is the parent's.
+pub proof fn waits_are_covered(
+  sync: Sync,
+  local: Time,
+  parent: Time,
+  wait: Duration,
+  length: Time,
+) {
+  require sync.tolerance.has_outlasted(wait, length), local - sync.heard >= wait
+
+  claim if sync.could_read(local, parent) { parent - sync.sent >= length }
 }
 
 // Ties could_read to clocks in the world. Over `real` true microseconds since the frame arrived,
