@@ -42,6 +42,11 @@ pub type Child {
   events: List<Event> = [],
 }
   claim if @call is some(call) { call.serial + 1 == @polls_sent }
+  claim @backoff.longest == @device.longest_retry and @wanted.lease > 2 * @network.reply_wait
+  claim if @contact is some(contact) and contact.is_lost { contact.agreed is none }
+
+  // It never gives up on its parent, or leaves it for longer than one pause or half a lease.
+  claim @next_call <= @now + max(@device.longest_retry, @wanted.lease / 2)
 
 // All that a child knows of one run of its parent.
 data Contact {
@@ -145,6 +150,13 @@ spec fn Child.is_wait_for(self, wait: Duration, length: Time) -> Bool {
   tolerance.has_outlasted(wait, length) and not tolerance.has_outlasted(wait - 1us, length)
 }
 
+// Whether a frame is a beacon that's a reason to poll at once.
+spec fn Child.is_called_by(self, frame: Frame) -> Bool {
+  frame is :beacon(beacon)
+    and @contact?.boot == beacon.boot
+    and (beacon.pending.has(@device.id) or (@schedule() is not none and @backoff.last is not none))
+}
+
 // Whether an event is the handing over of `mail`.
 spec fn delivers(event: Event, mail: Mail) -> Bool {
   match mail.body {
@@ -231,11 +243,21 @@ pub fn Child.receive(edit self, now: Time, frame: Frame) fails Refusal {
     @contact?.received == old @contact?.received and @events == old @events
   }
 
-  // Only its own reply ends a wait.
+  // Only its own reply ends a wait, or a loss of contact. Then it rests unless it has more to ask.
   claim if succeeds and frame is :reply(reply) and (old self).is_answered_by(reply) {
     @call is none
+      and @backoff.last is none
+      and if @schedule() != @wanted or (@owes_acknowledgment and reply.more) {
+        @next_call == now
+      } else {
+        @network.reply_wait <= @next_call - now <= @wanted.lease / 2
+      }
   } else {
     @call == old @call
+      and @backoff.last == old @backoff.last
+      and @contact?.is_lost == old @contact?.is_lost
+      and @next_call
+        == if succeeds and (old self).is_called_by(frame) { now } else { old @next_call }
   }
 
   claim if (old self).is_within_horizons() and not (old self).is_backdated(frame) {
@@ -314,6 +336,33 @@ pub fn Child.step(edit self, now: Time) -> ChildStep fails Refusal {
 
   claim if succeeds and result.frame is some(:poll(poll)) and poll.listens_for == 0s {
     @call is none
+  }
+
+  // It pauses after a poll with no reply, calls when that's due and no sooner, and wakes in time
+  // to.
+  claim if succeeds {
+    is_calling = result.frame is some(:poll(poll)) and poll.listens_for > 0s
+    match old @call {
+      some(call) => not is_calling
+        and if call.until <= now {
+          @call is none and @backoff.has_paused(@next_call - now, @network.reply_wait, old @backoff)
+        } else {
+          true
+        }
+      none => is_calling == (old @next_call <= now) and @next_call == old @next_call
+    }
+  }
+
+  claim if succeeds and @call is none {
+    (:on_until(due) | :off_until(due)) = result.radio
+    now < due <= @next_call
+  }
+
+  // Once contact is lost, it promises no more.
+  claim if succeeds and old @contact is some(before) {
+    is_lost = before.is_lost or before.sync.parent_at_least(now) >= before.lasts_until
+    @contact?.is_lost == is_lost
+      and not (is_lost and result.frame is some(:poll(poll)) and poll.promise is not none)
   }
 
   // A reply can be matched only with the last poll.
