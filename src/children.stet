@@ -29,14 +29,14 @@ pub type Radio = on_until(Duration) | off_until(Duration)
 pub data ChildStep { events: List<Event>, frame: Frame?, radio: Radio }
 
 pub type Child {
-  network: Network,
-  device: Device,
+  internal readonly network: Network,
+  internal readonly device: Device,
   wanted: Schedule,
   backoff: Backoff,
   now: Time = 0s,
-  contact: Contact? = none,
-  polls_sent: Size = 0,
-  call: Call? = none,
+  internal readonly contact: Contact? = none,
+  internal readonly polls_sent: Size = 0,
+  internal readonly call: Call? = none,
   next_call: Duration = 0s,
   owes_acknowledgment: Bool = false,
   events: List<Event> = [],
@@ -49,7 +49,7 @@ pub type Child {
   claim @next_call <= @now + max(@device.longest_retry, @wanted.lease / 2)
 
 // All that a child knows of one run of its parent.
-data Contact {
+internal data Contact {
   boot: Boot,
   sync: Sync,
   lasts_until: Time,        // Contact is lost when the parent's clock has surely reached this.
@@ -61,7 +61,7 @@ data Contact {
 }
 
 // The last poll, while it's waiting for its reply.
-data Call {
+internal data Call {
   serial: Size,
   promise: Promise?,
   is_cut_short: Bool,  // The promise is for less than a whole lease.
@@ -78,12 +78,12 @@ pub fn Child.new(network: Network, device: Device, schedule: Schedule) -> Child 
 }
 
 // Whether the child holds itself to listening at `parent_time`.
-spec fn Child.has_promised(self, parent_time: Time) -> Bool {
+internal spec fn Child.has_promised(self, parent_time: Time) -> Bool {
   @contact is some(contact) and contact.promises.cover(parent_time)
 }
 
 // Whether the parent's clock could read `parent_time` when the child's reads `local`.
-spec fn Child.could_read(self, local: Time, parent_time: Time) -> Bool {
+internal spec fn Child.could_read(self, local: Time, parent_time: Time) -> Bool {
   @contact is some(contact) and contact.sync.could_read(local, parent_time)
 }
 
@@ -288,6 +288,14 @@ pub fn Child.step(edit self, now: Time) -> ChildStep fails Refusal {
     every parent: Time {
       if local >= now and @could_read(local, parent) and (old self).has_promised(parent) {
         @has_promised(parent)
+      }
+    }
+  }
+
+  claim every parent: Time {
+    every later: Time {
+      if @could_read(now, parent) and later >= parent and (old self).has_promised(later) {
+        @has_promised(later)
       }
     }
   }

@@ -9,11 +9,11 @@ import ./networks { Network, Refusal }
 import ./schedules { Promise, Schedule }
 
 pub type Parent {
-  network: Network,
-  boot: Boot,
+  internal readonly network: Network,
+  internal readonly boot: Boot,
   now: Time = 0s,
   mailroom: Mailroom = Mailroom(),
-  links: Map<ChildId, Link> = Map(),
+  internal readonly links: Map<ChildId, Link> = Map(),
   callers: Deque<ChildId> = Deque(),  // Those whose polls are still to be answered.
   agenda: Agenda = Agenda(),          // When each attached child next needs a beacon, or is lost.
   changes: List<Change> = [],
@@ -60,7 +60,7 @@ pub fn Parent.new(network: Network, boot: Boot) -> Parent {
 }
 
 // Whether the parent has a child's word that it's listening at `time`.
-spec fn Parent.has_word(self, child: ChildId, time: Time) -> Bool {
+internal spec fn Parent.has_word(self, child: ChildId, time: Time) -> Bool {
   @links.get(child) is some(link) and (link.is_in_window(time) or link.awaits_reply(time))
 }
 
