@@ -88,7 +88,7 @@ internal spec fn Child.could_read(self, local: Time, parent_time: Time) -> Bool 
 }
 
 // Whether each promise that the child holds, or may have confirmed, ends within its horizon.
-spec fn Child.is_within_horizons(self) -> Bool {
+internal spec fn Child.is_within_horizons(self) -> Bool {
   contact = @contact else return true
   contact.sync.tolerance == @tolerance()
     and contact.promises.fit(contact.sync, @network.reply_wait)

@@ -45,6 +45,19 @@ pub type Pair {
     sent.left <= @now.parent and sent.is_from(@parent, @child.device.id)
   }
 
+  // No reply is backdated, so the child's promises stay within the limit on drift.
+  claim @child.is_within_horizons()
+  claim if @child.contact?.boot == @parent.boot
+      and @child.call is some(call)
+      and call.sync is some(sync) {
+        @polls.get(call.serial) is some(sent) and sync.sent <= sent.left.parent
+      }
+  claim every sent in @air {
+    if sent.frame is :reply(reply) and reply.child == @child.device.id {
+      @polls.get(reply.serial) is some(asked) and asked.left.parent <= reply.sent
+    }
+  }
+
 // Whenever the parent may transmit to the child, the child's receiver is on.
 pub proof fn child_is_listening(pair: Pair) {
   claim if pair.parent.has_word(pair.child.device.id, pair.now.parent) { not pair.is_asleep() }
@@ -167,7 +180,7 @@ spec fn SentFrame.is_from(self, parent: Parent, child: ChildId) -> Bool {
 
 // The parent has just started. The child may be new, or in any state from an earlier run.
 pub fn Pair.new(take parent: Parent, take child: Child, now: Instant) -> Pair {
-  proved require parent.network == child.network
+  proved require parent.network == child.network and child.is_within_horizons()
   proved require parent.links.is_empty() and child.contact?.boot != parent.boot
 
   Pair { parent, child, now, past: [now] }
