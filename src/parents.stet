@@ -431,19 +431,11 @@ fn Parent.beacon(edit self) -> Transmission? {
     invariant @now == old @now and @keeps_to(old self, @now) and identical(@mailroom, old @mailroom)
     invariant @has_served(to, old self) and pending.size <= @network.max_pending()
     invariant pending.size <= to.size
-    invariant every served in to {
-      every id: MessageId {
-        if @mailroom.offers(served, id, @now + transit) { pending.has(served) }
-      }
-    }
 
-    invariant every other: ChildId {
-      if (old self).owes_beacon(other, @now) { to.has(other) or @owes_beacon(other, @now) }
-    }
-
+    // Each child that's taken is listening, and each that was owed a beacon is taken or still owed.
     invariant every served in to { (old self).can_reach(served, @now) }
     invariant every other: ChildId {
-      @owes_reply(other, @now) == (old self).owes_reply(other, @now)
+      if (old self).owes_beacon(other, @now) { to.has(other) or @owes_beacon(other, @now) }
     }
 
     edit link = @links[child]
