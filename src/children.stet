@@ -473,9 +473,11 @@ fn Child.hear_reply(edit self, reply: Reply) {
 // Half of the promise that has just been confirmed. Jitter could seem to leave nothing of one that
 // was cut short, so the child rests for a reply wait at least.
 fn Child.time_to_renewal(self, call: Call, contact: Contact) -> Duration {
-  if not call.is_cut_short { return @wanted.lease / 2 }
   left = min(contact.sync.earliest(contact.lasts_until) - @now, @wanted.lease)
-  max(left / 2, @network.reply_wait)
+
+  // On a very slow clock, half of a lease could be most of it on the parent's, or more than all.
+  rest = if call.is_cut_short { left / 2 } else { min(@wanted.lease / 2, left * 3 / 4) }
+  max(rest, @network.reply_wait)
 }
 
 // Hands mail over, unless it was handed over before. A parent sends it in the order of its ids.

@@ -94,6 +94,16 @@ test "a child with a very poor clock stays attached, and gets its mail" {
   expect world.nodes[0].changes == [:attached(0, schedule)] and not world.nodes[0].events.has(:lost)
 }
 
+test "a child in range renews in time, even on the worst clocks that are allowed" {
+  schedule = Schedule { period: 2s, width: 20ms, lease: 20s }
+  (ppm, parent_ppm) = each((400_000, 200_000), (500_000, 500_000))
+  device = Device { ..sensor, ppm }
+  var world = World.of(each(1..9), Network { ..network, parent_ppm }, device, [schedule])
+  world.run(5m)
+  expect world.nodes[0].events == [:attached(schedule)]
+  expect world.nodes[0].changes == [:attached(0, schedule)]
+}
+
 // Drift reaches the limit in 8 to 80 periods, so some of these children are excepted.
 type PoorPpm = Int where 300 <= it <= 3000
 
