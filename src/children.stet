@@ -43,7 +43,9 @@ pub type Child {
 }
   claim if @call is some(call) { call.serial + 1 == @polls_sent }
   claim @backoff.longest == @device.longest_retry and @wanted.lease > 2 * @network.reply_wait
-  claim if @contact is some(contact) and contact.is_lost { contact.agreed is none }
+  claim if @contact is some(contact) and contact.agreed is some(agreed) {
+    not contact.is_lost and contact.lasts_until == agreed.until
+  }
 
   // It never gives up on its parent, or leaves it for longer than one pause or half a lease.
   claim @next_call <= @now + max(@device.longest_retry, @wanted.lease / 2)
@@ -172,6 +174,7 @@ pub fn Child.schedule(self) -> Schedule? { @contact?.agreed?.schedule }
 // next.
 pub fn Child.reschedule(edit self, schedule: Schedule) fails Refusal {
   claim identical(@contact, old @contact) and @call == old @call and @events == old @events
+  claim @backoff.last == old @backoff.last
   claim if (old self).is_within_horizons() { @is_within_horizons() }
 
   @network.check(schedule)
@@ -196,6 +199,13 @@ pub fn Child.receive(edit self, now: Time, frame: Frame) fails Refusal {
     } else {
       @has_promised(time) == (old self).has_promised(time)
     }
+  }
+
+  // That promise is the one that contact lasts by.
+  claim if succeeds and frame is :reply(reply) and (old self).is_answered_by(reply) {
+    @contact?.agreed == if old @contact?.boot == reply.boot { old @call?.promise } else { none }
+  } else {
+    @contact?.agreed == old @contact?.agreed
   }
 
   // Its idea of the time comes from a frame of that same run, with the tolerances that it was
@@ -346,19 +356,16 @@ pub fn Child.step(edit self, now: Time) -> ChildStep fails Refusal {
     @call is none
   }
 
-  // It pauses after a poll with no reply, calls when that's due and no sooner, and wakes in time
-  // to.
+  // It pauses after a poll with no reply, and calls when that's due and no sooner.
+  claim if succeeds and old @call is some(call) and call.until <= now {
+    @call is none and @backoff.has_paused(@next_call - now, @network.reply_wait, old @backoff)
+  } else {
+    @next_call == old @next_call and @backoff.last == old @backoff.last
+  }
+
   claim if succeeds {
     is_calling = result.frame is some(:poll(poll)) and poll.listens_for > 0s
-    match old @call {
-      some(call) => not is_calling
-        and if call.until <= now {
-          @call is none and @backoff.has_paused(@next_call - now, @network.reply_wait, old @backoff)
-        } else {
-          true
-        }
-      none => is_calling == (old @next_call <= now) and @next_call == old @next_call
-    }
+    is_calling == (old @call is none and old @next_call <= now)
   }
 
   claim if succeeds and @call is none {
@@ -370,6 +377,7 @@ pub fn Child.step(edit self, now: Time) -> ChildStep fails Refusal {
   claim if succeeds and old @contact is some(before) {
     is_lost = before.is_lost or before.sync.parent_at_least(now) >= before.lasts_until
     @contact?.is_lost == is_lost
+      and (is_lost or @contact?.agreed == before.agreed)
       and not (is_lost and result.frame is some(:poll(poll)) and poll.promise is not none)
   }
 

@@ -321,6 +321,11 @@ pub fn Parent.step(edit self, now: Time) -> ParentStep fails Refusal {
     @now == now and @has_signed(sent.frame)
   }
 
+  // A window is no reason for a reply, so a poll that has had one gets no other.
+  claim if succeeds and result.transmission?.frame is some(:reply(reply)) {
+    (old @links).get(reply.child) is some(link) and link.awaits_reply(now)
+  }
+
   // While a child can be answered, the parent sends something, and asks for another step at once
   // unless it was that child's reply.
   claim every child: ChildId {
@@ -463,7 +468,10 @@ fn Parent.reply(edit self) -> Transmission? {
     @mailroom.is_in_time(@now) and @mailroom.follows(old @mailroom, @now, sending_in(result))
   }
 
-  claim if result?.frame is some(:reply(reply)) { @may_carry(reply) }
+  claim if result?.frame is some(:reply(reply)) {
+    @may_carry(reply) and (old @links).get(reply.child) is some(link) and link.awaits_reply(@now)
+  }
+
   claim if result is some(sent) {
     sent.is_addressed() and every child in sent.to { (old self).can_reach(child, @now) }
   }
