@@ -173,6 +173,13 @@ pub fn Child.schedule(self) -> Schedule? { @contact?.agreed?.schedule }
 // Asks for another schedule. Until the parent confirms it, the child wakes for both. Call `step`
 // next.
 pub fn Child.reschedule(edit self, schedule: Schedule) fails Refusal {
+  claim fails == (schedule.width <= @network.transit or schedule.lease <= 2 * @network.reply_wait)
+  claim if succeeds and schedule != old @wanted {
+    @wanted == schedule and @next_call == @now
+  } else {
+    identical(self, old self)
+  }
+
   claim identical(@contact, old @contact) and @call == old @call and @events == old @events
   claim @backoff.last == old @backoff.last
   claim if (old self).is_within_horizons() { @is_within_horizons() }
