@@ -234,6 +234,33 @@ test "a beacon brings a retry forward" {
   expect hear(edit child, 320s, beacon(320s, pending: [])).frame is not none
 }
 
+// Its renewal has left just before its first window opens, and is waiting for a reply.
+fn renewing_child() -> Child {
+  var child = attached_child(device, Schedule { ..every_minute, lease: 40s - 6ms })
+  expect poll_in(child.step(20s - 3ms))?.serial == 2
+  child
+}
+
+test "a child asks for its mail when the beacon that named it overtook a reply" {
+  var child = renewing_child()
+  expect hear(edit child, 20s, beacon(20s, pending: [1])).frame is none
+  overtaken = Reply { ..reply(20s - 2ms, 2), mail: each(none, letter(4)) }
+  expect poll_in(hear(edit child, 20s + 2ms, :reply(overtaken)))?.listens_for == 30ms
+}
+
+test "a reason to call that comes during an unanswered call cuts the pause short" {
+  var child = attached_child()
+  now = silence(edit child, 0s, until: 7m).now  // By now it pauses for a minute at least.
+  if each(true, false) {
+    child.receive(now, beacon(now, pending: [1]))
+  } else {
+    child.reschedule(later)
+  }
+
+  expect child.step(now + 30ms).frame is none
+  expect poll_in(child.step(now + 60ms))?.listens_for == 30ms
+}
+
 test "a child is lost when its lease runs out, and then sleeps nearly always" {
   var child = attached_child()
   first_hour = silence(edit child, 0s, until: 1h)
