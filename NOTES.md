@@ -19,6 +19,7 @@ SPEC.md is a short brief. These are the readings that were chosen.
 5. An acknowledged message has reached its child, and a child is never handed a message twice.
 6. A child that lost contact finds its parent again once frames get through, and its radio stays off nearly always meanwhile.
 7. However long an outage lasts, drift widens no window by more than a twentieth of its schedule's period, counting both ends together. The only exception is a clock so poor that drift passes that within ten periods, or within twenty reply waits.
+8. A child that hears that it has mail, or is given a new schedule, calls its parent promptly, even if it was in another call at the time.
 
 ## Other rules
 - A child gets its messages oldest first. A replacement goes to the back of its queue.

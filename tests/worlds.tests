@@ -50,6 +50,8 @@ pub type Node {
   last_lost: Int = 0,             // When it last reported that it was lost.
   promised: List<Schedule> = [],  // Each schedule that has been in one of its polls.
   wait_for_reply: Radio? = none,  // How it set the radio for the last poll that wanted a reply.
+  named_at: Duration? = none,     // When a beacon left whose news of mail it has yet to follow up.
+  has_request: Bool = false,      // It has yet to call about the schedule that it wants.
 }
 
 // How many frames a child has heard that weren't for it.
@@ -133,6 +135,7 @@ fn World.post(edit self, letter: Letter, id: MessageId) -> MessageId {
 
 pub fn World.reschedule(edit self, id: ChildId, schedule: Schedule) {
   @nodes[id].child.reschedule(schedule)
+  if schedule != @nodes[id].wanted { @nodes[id].has_request = true }
   @nodes[id].wanted = schedule
   @step_child(id)
 }
@@ -152,6 +155,7 @@ pub fn World.restart_parent(edit self) {
     node.held = none
     node.confirmed = none
     node.last_handed = none
+    node.named_at = none
   }
 }
 
@@ -279,6 +283,10 @@ fn World.land(edit self, flight: Flight) {
       and poll.serial == reply.serial {
     if node.answered.add(reply.serial) { node.last_answered = @now }
     node.confirmed = if poll.boot == @boot { poll.promise } else { none }
+    if node.confirmed?.schedule == node.wanted { node.has_request = false }
+    if node.named_at is some(named) and named <= reply.sent { node.named_at = none }
+  } else if frame is :beacon(beacon) and beacon.pending.has(id) and node.last_poll?.boot == @boot {
+    node.named_at = max(beacon.sent, node.named_at else 0s)
   }
 
   node.child.receive(node.clock.read(@now), frame)
@@ -347,7 +355,17 @@ fn World.step_child(edit self, id: ChildId) {
 
     node.last_poll = poll
     if poll.promise is some(promise) { _ = node.promised.push_unique(promise.schedule) }
-    if poll.listens_for > 0s { node.wait_for_reply = step.radio }
+    if poll.listens_for > 0s {
+      node.wait_for_reply = step.radio
+      node.named_at = none
+      node.has_request = false
+    }
+  }
+
+  // Rule 8. A child that has something to ask puts it off for a reply wait at most.
+  if (node.named_at is not none or node.has_request) and step.radio != node.wait_for_reply {
+    (:on_until(due) | :off_until(due)) = step.radio
+    expect due - now <= @network.reply_wait
   }
 
   // Rule 7. A child listens only for a reply, or for a window that's within the limit on drift.
