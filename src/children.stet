@@ -38,6 +38,7 @@ pub type Child {
   internal readonly polls_sent: Size = 0,
   internal readonly call: Call? = none,
   next_call: Duration = 0s,
+  news: News = News {},
   owes_acknowledgment: Bool = false,
   events: List<Event> = [],
 }
@@ -70,6 +71,15 @@ internal data Call {
   until: Duration,
   sync: ProofOnly<Sync?>,  // The child's idea of the time when the poll left.
 }
+
+// The reasons to call that have come up since the last call left.
+data News {
+  named_at: Time? = none,  // When the newest beacon to name the child left, on the parent's clock.
+  has_new_schedule: Bool = false,
+}
+
+// Whether a beacon has told of mail that the parent may not have had when it sent `reply`.
+fn News.has_overtaken(self, reply: Reply) -> Bool { @named_at is some(sent) and sent > reply.sent }
 
 // The child starts to look for its parent at its first step.
 pub fn Child.new(network: Network, device: Device, schedule: Schedule) -> Child fails Refusal {
@@ -152,6 +162,10 @@ spec fn Child.is_wait_for(self, wait: Duration, length: Time) -> Bool {
   tolerance.has_outlasted(wait, length) and not tolerance.has_outlasted(wait - 1us, length)
 }
 
+spec fn Child.is_named_by(self, beacon: Beacon) -> Bool {
+  @contact?.boot == beacon.boot and beacon.pending.has(@device.id)
+}
+
 // Whether a frame is a beacon that's a reason to poll at once.
 spec fn Child.is_called_by(self, frame: Frame) -> Bool {
   frame is :beacon(beacon)
@@ -175,7 +189,9 @@ pub fn Child.schedule(self) -> Schedule? { @contact?.agreed?.schedule }
 pub fn Child.reschedule(edit self, schedule: Schedule) fails Refusal {
   claim fails == (schedule.width <= @network.transit or schedule.lease <= 2 * @network.reply_wait)
   claim if succeeds and schedule != old @wanted {
-    @wanted == schedule and @next_call == @now
+    @wanted == schedule
+      and @next_call == @now
+      and @news == News { ..old @news, has_new_schedule: true }
   } else {
     identical(self, old self)
   }
@@ -188,6 +204,7 @@ pub fn Child.reschedule(edit self, schedule: Schedule) fails Refusal {
   if schedule == @wanted { return }
   @wanted = schedule
   @next_call = @now
+  @news.has_new_schedule = true
 }
 
 // Takes a frame from the radio, whoever it was for. Call `step` next.
@@ -262,9 +279,10 @@ pub fn Child.receive(edit self, now: Time, frame: Frame) fails Refusal {
 
   // Only its own reply ends a wait, or a loss of contact. Then it rests unless it has more to ask.
   claim if succeeds and frame is :reply(reply) and (old self).is_answered_by(reply) {
+    is_named_since = reply.sent < (@news.named_at else 0s)
     @call is none
       and @backoff.last is none
-      and if @schedule() != @wanted or (@owes_acknowledgment and reply.more) {
+      and if @schedule() != @wanted or (@owes_acknowledgment and reply.more) or is_named_since {
         @next_call == now
       } else {
         @network.reply_wait <= @next_call - now <= @wanted.lease / 2
@@ -275,6 +293,13 @@ pub fn Child.receive(edit self, now: Time, frame: Frame) fails Refusal {
       and @contact?.is_lost == old @contact?.is_lost
       and @next_call
         == if succeeds and (old self).is_called_by(frame) { now } else { old @next_call }
+  }
+
+  // It remembers the newest beacon that has named it, even while it waits for a reply.
+  claim if succeeds and frame is :beacon(beacon) and @is_named_by(beacon) {
+    @news == News { ..old @news, named_at: max(beacon.sent, old @news.named_at else 0s) }
+  } else {
+    @news == old @news
   }
 
   claim if (old self).is_within_horizons() and not (old self).is_backdated(frame) {
@@ -363,9 +388,17 @@ pub fn Child.step(edit self, now: Time) -> ChildStep fails Refusal {
     @call is none
   }
 
-  // It pauses after a poll with no reply, and calls when that's due and no sooner.
+  // It pauses after a poll with no reply, but for a reply wait at most if it has news. It calls
+  // when that's due and no sooner, and keeps its news until then.
   claim if succeeds and old @call is some(call) and call.until <= now {
-    @call is none and @backoff.has_paused(@next_call - now, @network.reply_wait, old @backoff)
+    pause = @next_call - now
+    is_whole = @backoff.has_paused(pause, @network.reply_wait, old @backoff)
+    @call is none
+      and if @news == News {} {
+        is_whole
+      } else {
+        pause == @network.reply_wait or (is_whole and pause < @network.reply_wait)
+      }
   } else {
     @next_call == old @next_call and @backoff.last == old @backoff.last
   }
@@ -373,6 +406,7 @@ pub fn Child.step(edit self, now: Time) -> ChildStep fails Refusal {
   claim if succeeds {
     is_calling = result.frame is some(:poll(poll)) and poll.listens_for > 0s
     is_calling == (old @call is none and old @next_call <= now)
+      and @news == if is_calling { News {} } else { old @news }
   }
 
   claim if succeeds and @call is none {
@@ -419,7 +453,8 @@ pub fn Child.step(edit self, now: Time) -> ChildStep fails Refusal {
 
   if @call is some(call) and call.until <= now {
     @call = none
-    @next_call = now + @backoff.next_pause(@network.reply_wait)
+    pause = @backoff.next_pause(@network.reply_wait)
+    @next_call = now + if @news == News {} { pause } else { min(pause, @network.reply_wait) }
   }
 
   frame = @poll().map(poll => Frame.poll(poll))
@@ -448,9 +483,12 @@ fn Child.hear_beacon(edit self, beacon: Beacon) {
     contact.sync = sync
   }
 
+  is_named = beacon.pending.has(@device.id)
+  if is_named { @news.named_at = max(beacon.sent, @news.named_at else 0s) }
+
   // A beacon shows that the parent is in range, so it's also a good time to retry a renewal.
   is_overdue = @backoff.is_retrying() and contact.agreed is not none
-  if beacon.pending.has(@device.id) or is_overdue { @next_call = @now }
+  if is_named or is_overdue { @next_call = @now }
 }
 
 fn Child.hear_reply(edit self, reply: Reply) {
@@ -481,7 +519,8 @@ fn Child.hear_reply(edit self, reply: Reply) {
   contact.received = if is_fresh { reply.mail?.id } else { @contact?.received }
   @contact = contact
   @owes_acknowledgment = is_fresh
-  is_done = @schedule() == @wanted and not (is_fresh and reply.more)
+  has_more = (is_fresh and reply.more) or @news.has_overtaken(reply)
+  is_done = @schedule() == @wanted and not has_more
   @next_call = if is_done { @now + @time_to_renewal(call, contact) } else { @now }
 }
 
@@ -521,6 +560,7 @@ fn Child.poll(edit self) -> Poll? {
       and made.until < lease_end(made.schedule, contact.sync.parent_at_most(@now))
     until = @now + @tolerance().outlast(listens_for)
     @call = Call { serial, promise, is_cut_short, until, sync: proof_only(@contact?.sync) }
+    @news = News {}
   }
 
   if edit @contact is some(contact) and promise is some(made) { contact.promises.add(made) }

@@ -248,6 +248,12 @@ test "a child asks for its mail when the beacon that named it overtook a reply" 
   expect poll_in(hear(edit child, 20s + 2ms, :reply(overtaken)))?.listens_for == 30ms
 }
 
+test "a reply that left no sooner than the beacon that named a child costs it no other call" {
+  var child = renewing_child()
+  _ = hear(edit child, 20s, beacon(20s, pending: [1]))
+  expect hear(edit child, 20s + 2ms, :reply(reply(each(20s, 20s + 1ms), 2))).frame is none
+}
+
 test "a reason to call that comes during an unanswered call cuts the pause short" {
   var child = attached_child()
   now = silence(edit child, 0s, until: 7m).now  // By now it pauses for a minute at least.
