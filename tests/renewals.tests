@@ -1,0 +1,45 @@
+// A child whose frames get through stays attached, on any schedule that's accepted.
+
+import doze { Child, Device, Event, Network, Parent, Schedule }
+
+import ./worlds { World }
+
+const sensor = Device { id: 0, ppm: 100 }
+
+fn expect_no_lapse(world: World) {
+  node = world.nodes[0]
+  expect node.events == [:attached(node.wanted)] and node.changes == [:attached(0, node.wanted)]
+}
+
+test "a child stays attached on the shortest lease" {
+  network = Network { transit: 5ms, reply_wait: 11ms, parent_ppm: 20 }
+  var world = World.of(1, network, sensor, [Schedule { period: 1s, width: 20ms, lease: 23ms }])
+  world.run(10s)
+  expect_no_lapse(world)
+}
+
+// What a child reports in its first 100 steps, if frames take no time and the clocks agree.
+fn events_in_ideal_air(network: Network, device: Device, schedule: Schedule) -> List<Event> {
+  var parent = Parent(network, boot: 1), child = Child(network, device, schedule)
+  var now = 0s, events = List<Event>()
+  for _ in 0..100 {
+    step = child.step(now)
+    events.extend(step.events)
+    if step.frame is some(frame) {
+      parent.receive(now, frame)
+      while parent.step(now).transmission is some(sent) { child.receive(now, sent.frame) }
+    } else {
+      (:on_until(due) | :off_until(due)) = step.radio
+      now = due
+    }
+  }
+
+  events
+}
+
+test "a child stays attached on the shortest period" {
+  network = Network { transit: 0s, reply_wait: 1us, parent_ppm: 20 }
+  schedule = Schedule { period: 1us, width: 1us, lease: 1s }
+  expect events_in_ideal_air(network, Device { ..sensor, jitter: 0s }, schedule)
+    == [:attached(schedule)]
+}
