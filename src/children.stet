@@ -162,6 +162,12 @@ spec fn Child.is_wait_for(self, wait: Duration, length: Time) -> Bool {
   tolerance.has_outlasted(wait, length) and not tolerance.has_outlasted(wait - 1us, length)
 }
 
+// The last moment at which the agreed promise surely has a reply wait left to run.
+spec fn Child.last_time_to_renew(self) -> Duration? {
+  contact = try @contact
+  contact.sync.earliest(try Time.of((try contact.agreed).until - @network.reply_wait))
+}
+
 spec fn Child.is_named_by(self, beacon: Beacon) -> Bool {
   @contact?.boot == beacon.boot and beacon.pending.has(@device.id)
 }
@@ -293,6 +299,11 @@ pub fn Child.receive(edit self, now: Time, frame: Frame) fails Refusal {
       and @contact?.is_lost == old @contact?.is_lost
       and @next_call
         == if succeeds and (old self).is_called_by(frame) { now } else { old @next_call }
+  }
+
+  // If there's still time, it renews a whole reply wait before the promise could run out.
+  claim if succeeds and frame is :reply(reply) and (old self).is_answered_by(reply) {
+    if @last_time_to_renew() is some(last) and now < last { @next_call <= last }
   }
 
   // It remembers the newest beacon that has named it, even while it waits for a reply.

@@ -10,7 +10,6 @@ import random
 
 import ./oscillators { Oscillator }
 
-pub const transit = 5ms
 pub const longest_retry = 20s
 
 pub type World {
@@ -78,7 +77,7 @@ pub data Letter {
 data Flight { arrives: Int, to: ChildId?, is_addressed: Bool, bytes: List<u8>, changes: Int }
 
 pub fn World.new(seed: Int, ppm: Int, schedules: [Schedule]) -> World {
-  network = Network { transit, reply_wait: 30ms, parent_ppm: ppm / 2 }
+  network = Network { transit: 5ms, reply_wait: 30ms, parent_ppm: ppm / 2 }
   World.of(seed, network, Device { id: 0, ppm, jitter: 35us, longest_retry }, schedules)
 }
 
@@ -242,7 +241,7 @@ fn World.launch(edit self, frame: Frame, to: ChildId?, is_addressed: Bool, loss:
   bytes = doze.encode(frame)
   expect bytes.size <= @network.max_frame
   if @rng.chance(loss) { return }
-  slowest = transit.micros() * 1_000_000 / (1_000_000 + @network.parent_ppm) - 1
+  slowest = @network.transit.micros() * 1_000_000 / (1_000_000 + @network.parent_ppm) - 1
   changes = to.map(id => @nodes[id].changes.size) else 0
   for _ in 0..(if @rng.chance(0.1) { 2 } else { 1 }) {
     arrives = @now + extreme(edit @rng, 1, slowest)
