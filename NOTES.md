@@ -33,7 +33,7 @@ SPEC.md is a short brief. These are the readings that were chosen.
 - A call is refused, and changes nothing, if its time is earlier than the last call's. Times run from 0 to a thousand years.
 - After a poll with no reply, a child pauses for half to all of a limit, which doubles from `reply_wait` up to `longest_retry`. A reply starts the limit again. A new schedule, a beacon that names it, or any beacon while it's attached ends the pause. If one of the first two came while it was waiting for the reply, it pauses for a reply wait at most.
 - A child takes the time from a beacon that it overhears, as it would from its own. It ignores other children's polls and replies, and beacons from another run of the parent.
-- A child renews halfway through a lease by its own clock, but no later than three quarters of the way to when the promise could run out. It rests for a reply wait at least.
+- A child renews halfway through a lease by its own clock, but no later than three quarters of the way to when the promise could run out. It rests for a reply wait at least. Where that would leave the renewal less than a reply wait of the promise, it renews just soon enough to leave one, if it still can.
 - Contact is lost when the last confirmed promise runs out, even if beacons still come or a new schedule is waiting to be confirmed. The child then promises no more windows until it has a reply. The same goes for a child that's attaching, once a lease has passed since its last reply.
 - A new schedule whose lease has to be cut short is promised only in the first half of the time that drift takes to reach the limit.
 - At the end of a long silence, a poll leaves out a promise that could run out on its way. If it's answered, both sides report `lost`, and then `attached`.

@@ -291,7 +291,8 @@ pub fn Child.receive(edit self, now: Time, frame: Frame) fails Refusal {
       and if @schedule() != @wanted or (@owes_acknowledgment and reply.more) or is_named_since {
         @next_call == now
       } else {
-        @network.reply_wait <= @next_call - now <= @wanted.lease / 2
+        0s < @next_call - now <= @wanted.lease / 2
+          and (@next_call - now >= @network.reply_wait or @next_call == @last_time_to_renew())
       }
   } else {
     @call == old @call
@@ -536,13 +537,17 @@ fn Child.hear_reply(edit self, reply: Reply) {
 }
 
 // Half of the promise that has just been confirmed. Jitter could seem to leave nothing of one that
-// was cut short, so the child rests for a reply wait at least.
+// was cut short, so the child rests for a reply wait at least, unless that would make it late.
 fn Child.time_to_renewal(self, call: Call, contact: Contact) -> Duration {
   left = min(contact.sync.earliest(contact.lasts_until) - @now, @wanted.lease)
 
   // On a very slow clock, half of a lease could be most of it on the parent's, or more than all.
-  rest = if call.is_cut_short { left / 2 } else { min(@wanted.lease / 2, left * 3 / 4) }
-  max(rest, @network.reply_wait)
+  half = if call.is_cut_short { left / 2 } else { min(@wanted.lease / 2, left * 3 / 4) }
+  rest = max(half, @network.reply_wait)
+
+  // Much of a short lease has gone by the time it's confirmed, and the renewal needs a reply too.
+  spare = contact.sync.earliest(max(contact.lasts_until - @network.reply_wait, 0s)) - @now
+  if spare > 0s { min(rest, spare) } else { rest }
 }
 
 // Hands mail over, unless it was handed over before. A parent sends it in the order of its ids.

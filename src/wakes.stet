@@ -52,7 +52,7 @@ pub fn horizon(period: Length, tolerance: Tolerance, reply_wait: Length) -> Time
 }
 
 // Leaves two microseconds of the limit, where there's room, for rounding a wake's ends outward.
-fn less_rounding(period: Length) -> Time { max(period - 20 * 2us, period / 2) }
+fn less_rounding(period: Length) -> Time { max(period - 20 * 2us, max(period / 2, 1us)) }
 
 // Whether a promise ends within its horizon, counting from `sync`.
 pub fn fits(promise: Promise, sync: Sync, reply_wait: Length) -> Bool {
