@@ -1,7 +1,7 @@
 // Things that happen within a transit or two of each other. The World checks the rules in NOTES.md
 // meanwhile.
 
-import doze { Device, Network, Schedule }
+import doze { Child, Device, Frame, Network, Parent, Schedule, Time }
 
 import ./worlds { World }
 
@@ -26,4 +26,26 @@ test "mail comes in its next window, whenever the child's own calls fall" (
     world.run(1s - call_to_mail * 1ms)
     expect world.letters[id].outcome?.ending == :acknowledged
   }
+}
+
+fn poll_from(edit child: Child, now: Time) -> Frame { child.step(now).frame else panic("no poll") }
+
+fn frame_from(edit parent: Parent, now: Time) -> Frame? { parent.step(now).transmission?.frame }
+
+test "a reply to a poll from before a child's restart confirms nothing after it" {
+  var parent = Parent(network, boot: 1), child = Child(network, sensor, every_second)
+  parent.receive(100ms, poll_from(edit child, 100ms))
+  child.receive(100ms, frame_from(edit parent, 100ms) else panic("no reply"))
+  parent.receive(100ms, poll_from(edit child, 100ms))
+
+  // The child restarts on another schedule, and the parent is slow to answer that second poll.
+  moved = Schedule { ..every_second, offset: 500ms }
+  child = Child(network, sensor, moved)
+  stale = frame_from(edit parent, each(109ms, 110ms)) else panic("no reply")
+  parent.receive(110ms, poll_from(edit child, 110ms))
+  if frame_from(edit parent, 110ms) is some(reply) { child.receive(110ms, reply) }
+
+  _ = child.step(110ms)  // If it sends a promise now, that's lost.
+  child.receive(112ms, stale)
+  expect child.step(112ms).events == [] and child.schedule() is none
 }
