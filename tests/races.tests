@@ -2,6 +2,7 @@
 // meanwhile.
 
 import doze { Child, Device, Frame, Network, Parent, Schedule, Time }
+import random
 
 import ./worlds { World }
 
@@ -48,4 +49,24 @@ test "a reply to a poll from before a child's restart confirms nothing after it"
   _ = child.step(110ms)  // If it sends a promise now, that's lost.
   child.receive(112ms, stale)
   expect child.step(112ms).events == [] and child.schedule() is none
+}
+
+// In milliseconds, from just over a transit to just over a reply wait.
+type Restart = Int where 6 <= it <= 31
+
+test "the rules hold however soon and however often a child restarts" (seed: u16, length: Restart) {
+  var world = World.of(seed, network, sensor, [every_second]), rng = random.new(seed)
+  world.is_parent_sluggish = each(true, false)
+  world.nodes[0].uplink_loss = each(0.0, 0.3)
+  for _ in 0..500 {
+    world.restart_child(0, length * 1ms)
+    world.run(length * 1ms + rng.below(40_000) * 1us)
+  }
+
+  world.is_parent_sluggish = false
+  world.nodes[0].uplink_loss = 0.0
+  world.run(200ms)
+  id = world.send(0, patience: 1.1s)
+  world.run(1.1s)
+  expect world.letters[id].outcome?.ending == :acknowledged
 }

@@ -40,10 +40,11 @@ pub type Node {
   pub readonly changes: List<Change> = [],  // All that the parent has reported of it.
   pub readonly last_poll: Poll? = none,
   pub readonly overheard: Overheard = Overheard {},
-  answered: Set<Size> = Set(),    // The serials of the polls that it has had replies to.
-  held: Poll? = none,             // The newest poll that the parent has heard.
-  confirmed: Promise? = none,     // The promise in the last poll that the child had a reply to.
+  answered: Set<Size> = Set(),  // The serials of the polls that it has had replies to.
+  held: Poll? = none,  // The newest poll that the parent has heard.
+  confirmed: Promise? = none,  // The promise in the last poll that the child had a reply to.
   is_owed_nothing: Bool = false,  // It has restarted, and the parent hasn't heard from it since.
+  was_quick: Bool = false,  // It restarted so soon that its first poll could be an old one's copy.
   last_handed: MessageId? = none,
   last_answered: Int = 0,         // When it last had a reply, in true time.
   last_lost: Int = 0,             // When it last reported that it was lost.
@@ -158,12 +159,12 @@ pub fn World.restart_parent(edit self) {
   }
 }
 
-pub fn World.restart_child(edit self, id: ChildId) {
-  @air.clear()
+// The parent may go on answering the child's last poll while it restarts, and after.
+pub fn World.restart_child(edit self, id: ChildId, length: Duration = 100ms) {
   Node { device, wanted, uplink_loss, downlink_loss, .. } = @nodes[id]
   clock = Oscillator(@now, start: 0s, tick: 30us)
   child = Child(@network, device, wanted)
-  radio = Radio.off_until(100ms)
+  radio = Radio.off_until(length)
   @nodes[id] = Node {
     child,
     device,
@@ -173,6 +174,7 @@ pub fn World.restart_child(edit self, id: ChildId) {
     uplink_loss,
     downlink_loss,
     is_owed_nothing: true,
+    was_quick: length <= @network.reply_wait + @network.transit,
   }
 }
 
@@ -254,8 +256,12 @@ fn World.land(edit self, flight: Flight) {
   id = flight.to else {
     :poll(poll) = frame else panic("children send only polls")
     edit node = @nodes[poll.child]
-    if poll.serial > (node.held?.serial else -1) { node.held = poll }
-    node.is_owed_nothing = false
+    is_from_this_run = node.last_poll is not none
+    if is_from_this_run and poll.serial > (node.held?.serial else -1) {
+      node.held = poll
+      if poll.serial > 0 or not node.was_quick { node.is_owed_nothing = false }
+    }
+
     @parent.receive(@clock.read(@now), frame)
     @wake_parent(@now)
     return
@@ -415,7 +421,11 @@ fn World.handle(edit self, id: ChildId, event: Event) {
       @hand_over(id, message, "{schedule}")
       @reschedule(id, schedule)
     }
-    else => {}
+    // Rule 3. A schedule is confirmed only if the parent has heard it from this run of the child.
+    :attached(schedule) | :rescheduled(schedule) => {
+      expect @nodes[id].held?.promise?.schedule == schedule
+    }
+    :lost => {}
   }
 }
 
