@@ -38,4 +38,5 @@ SPEC.md is a short brief. These are the readings that were chosen.
 - A new schedule whose lease has to be cut short is promised only in the first half of the time that drift takes to reach the limit.
 - At the end of a long silence, a poll leaves out a promise that could run out on its way. If it's answered, both sides report `lost`, and then `attached`.
 - A child finds out that its parent has restarted at its next poll, which is within half a lease. It reports `lost`, and then `attached`.
+- If a child restarts so fast that its first poll comes within two transits of the last reply to it, that poll is ignored, and the child attaches when it tries again.
 - A proposal replaces the last one for that child. Its being acknowledged means that it arrived, and not that the child agreed.

@@ -7,7 +7,8 @@ import ./schedules { Promise }
 pub type Link {
   pub readonly serial: Size = 0,
   pub readonly promise: Promise? = none,
-  pub readonly heard: Time? = none,  // When that poll came.
+  pub readonly heard: Time? = none,    // When that poll came.
+  pub readonly replied: Time? = none,  // When the last reply to any of its polls left.
   awaits_reply_until: Duration = 0s,
   pub readonly served_until: Time = 0s,  // The end of the last window that had its beacon.
 }
@@ -52,11 +53,15 @@ pub spec fn Link.keeps_to(self, before: Link, now: Time) -> Bool {
     and (@promise == before.promise or (has_run_out and @promise is none))
 }
 
-// Whether a poll left the child after the last one that was heard. Serials start again when a child
+// Whether a poll is to replace the last one that was heard. Serials start again when a child
 // restarts, but an older frame can't arrive more than one transit behind a newer one.
 pub fn Link.is_news(self, now: Time, poll: Poll, transit: Time) -> Bool {
   heard = @heard else return true
-  poll.serial > @serial or now > heard + transit
+  if poll.serial > @serial { return true }
+
+  // A child that has restarted could take an old reply for the answer to a new poll. So it's
+  // answered only if every old reply had landed before its poll left.
+  now > heard + transit and not (@replied is some(sent) and now - transit <= sent + transit)
 }
 
 pub fn Link.hear(edit self, now: Time, poll: Poll, transit: Time) {
@@ -113,5 +118,7 @@ pub fn Link.take_turn_to_reply(edit self, now: Time, transit: Time) -> Bool {
 
   claim every time: Time { not @awaits_reply(time) }
 
-  now + transit < replace(edit @awaits_reply_until, 0s)
+  is_waiting = now + transit < replace(edit @awaits_reply_until, 0s)
+  if is_waiting { @replied = now }
+  is_waiting
 }

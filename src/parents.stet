@@ -71,11 +71,13 @@ spec fn Parent.can_reach(self, child: ChildId, now: Time) -> Bool {
   }
 }
 
-// Whether a poll is to be taken. One that isn't was doubled or overtaken.
+// Whether a poll is to be taken. One that isn't was doubled or overtaken, or is from a child that
+// restarted while a reply may have been on its way.
 spec fn Parent.is_fresh(self, now: Time, poll: Poll) -> Bool {
   link = @links.get(poll.child) else return true
   heard = link.heard else return true
-  poll.serial > link.serial or now - heard > @network.transit
+  has_landed = link.replied.map(sent => now - sent > 2 * @network.transit) else true
+  poll.serial > link.serial or (now - heard > @network.transit and has_landed)
 }
 
 // Whether all that the parent holds of a child's word is what it said in a poll that came at `now`.
@@ -114,6 +116,15 @@ spec fn Parent.has_served(self, to: [ChildId], before: Parent) -> Bool {
 
 spec fn beacon_to(transmission: Transmission?) -> [ChildId] {
   if transmission is some(sent) and sent.frame is :beacon(_) { sent.to } else { [] }
+}
+
+// Whether a child's last reply counts as sent now if it's `frame`, and otherwise as it did
+// `before`.
+spec fn Parent.has_timed_replies(self, frame: Frame?, before: Parent) -> Bool {
+  every child, link in @links {
+    is_answered = frame is some(:reply(reply)) and reply.child == child
+    link.replied == if is_answered { @now } else { before.links.get(child)?.replied }
+  }
 }
 
 spec fn Parent.is_full_beacon(self, transmission: Transmission?) -> Bool {
@@ -286,6 +297,8 @@ pub fn Parent.receive(edit self, now: Time, frame: Frame) fails Refusal {
     }
   }
 
+  claim @has_timed_replies(none, old self)
+
   // A beacon for the old schedule doesn't count for the new one.
   claim every child, link in @links {
     was = (old @links).get(child) else Link()
@@ -325,6 +338,8 @@ pub fn Parent.step(edit self, now: Time) -> ParentStep fails Refusal {
   claim if succeeds and result.transmission?.frame is some(:reply(reply)) {
     (old @links).get(reply.child) is some(link) and link.awaits_reply(now)
   }
+
+  claim if succeeds { @has_timed_replies(result.transmission?.frame, old self) }
 
   // While a child can be answered, the parent sends something, and asks for another step at once
   // unless it was that child's reply.
@@ -423,7 +438,7 @@ fn Parent.beacon(edit self) -> Transmission? {
   }
 
   claim if result is some(sent) { @holds_nothing_back(sent) }
-  claim @has_served(beacon_to(result), old self)
+  claim @has_served(beacon_to(result), old self) and @has_timed_replies(none, old self)
   claim every child: ChildId {
     if (old self).owes_beacon(child, @now) {
       beacon_to(result).has(child) or @is_full_beacon(result)
@@ -435,7 +450,7 @@ fn Parent.beacon(edit self) -> Transmission? {
   while pending.size < @network.max_pending() and @agenda.first_due(@now) is some(child) {
     invariant @now == old @now and @keeps_to(old self, @now) and identical(@mailroom, old @mailroom)
     invariant @has_served(to, old self) and pending.size <= @network.max_pending()
-    invariant pending.size <= to.size
+    invariant pending.size <= to.size and @has_timed_replies(none, old self)
 
     // Each child that's taken is listening, and each that was owed a beacon is taken or still owed.
     invariant every served in to { (old self).can_reach(served, @now) }
@@ -477,7 +492,7 @@ fn Parent.reply(edit self) -> Transmission? {
   }
 
   claim if result is some(sent) { @holds_nothing_back(sent) }
-  claim @has_served([], old self)
+  claim @has_served([], old self) and @has_timed_replies(result?.frame, old self)
   claim if result is some(sent) { sent.frame is :reply(_) and @has_signed(sent.frame) }
   claim every child: ChildId {
     if (old self).owes_reply(child, @now) {
@@ -486,7 +501,7 @@ fn Parent.reply(edit self) -> Transmission? {
   }
 
   while @callers.pop_front() is some(child) {
-    invariant @has_served([], old self)
+    invariant @has_served([], old self) and @has_timed_replies(none, old self)
     invariant @now == old @now and @keeps_to(old self, @now) and identical(@mailroom, old @mailroom)
     invariant every other: ChildId {
       @owes_reply(other, @now) == (old self).owes_reply(other, @now)

@@ -72,8 +72,15 @@ test "a poll that was doubled or overtaken isn't answered" {
 
 test "a child that restarted is answered, though its serials start again" {
   var parent = Parent(network, boot)
-  _ = exchange(edit parent, 1s, poll(1, 4))
+  _ = exchange(edit parent, 1s, Poll { ..poll(1, 4), listens_for: 0s })
   expect reply_in(exchange(edit parent, 1s + 5ms + 1us, poll(1, 0)))?.serial == 0
+}
+
+test "a child that restarted is answered only if its poll left after the last reply had landed" {
+  var parent = Parent(network, boot)
+  expect reply_in(exchange(edit parent, 1s, poll(1, each(0, 4)))) is not none
+  expect exchange(edit parent, 1s + 10ms, poll(1, 0)).transmission is none
+  expect reply_in(exchange(edit parent, 1s + 10ms + 1us, poll(1, 0)))?.serial == 0
 }
 
 test "an acknowledgment that's meant for another run of the parent doesn't count" {
