@@ -254,10 +254,16 @@ pub fn Child.receive(edit self, now: Time, frame: Frame) fails Refusal {
 
   // In one run of a parent, each message that's handed over has a higher id than the last.
   claim @events.starts_with(old @events)
-  claim @events[(old @events).size..].count(event => event is :mail(_, _)) <= 1
+  claim @events[(old @events).size..].count(event => event is :mail(_, _) | :proposed(_)) <= 1
   claim every event in @events[(old @events).size..] {
     if event is :mail(id, _) {
       @contact?.received == id and (old self).is_new(@contact?.boot, id)
+    }
+  }
+
+  claim every event in @events[(old @events).size..] {
+    if event is :proposed(_) {
+      @contact?.received is some(id) and (old self).is_new(@contact?.boot, id)
     }
   }
 
@@ -281,6 +287,13 @@ pub fn Child.receive(edit self, now: Time, frame: Frame) fails Refusal {
       }
   } else {
     @contact?.received == old @contact?.received and @events == old @events
+  }
+
+  // All new mail is owed an acknowledgment.
+  claim if succeeds and frame is :reply(reply) and (old self).is_answered_by(reply) {
+    @owes_acknowledgment == (reply.mail is some(mail) and (old self).is_new(reply.boot, mail.id))
+  } else {
+    @owes_acknowledgment == old @owes_acknowledgment
   }
 
   // Only its own reply ends a wait, or a loss of contact. Then it rests unless it has more to ask.
@@ -380,6 +393,8 @@ pub fn Child.step(edit self, now: Time) -> ChildStep fails Refusal {
   } else {
     @polls_sent == old @polls_sent
   }
+
+  claim if succeeds and old @owes_acknowledgment and old @call is none { result.frame is not none }
 
   // It waits for a reply for as long as its poll said, with its radio on, and no longer.
   claim if succeeds and result.frame is some(:poll(poll)) and poll.listens_for > 0s {

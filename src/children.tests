@@ -80,8 +80,9 @@ test "a child stays awake past its window while more is coming" {
 test "a message that comes again isn't handed over again" {
   var child = attached_child()
   _ = hear(edit child, 20s, beacon(20s, pending: [1]))
-  _ = hear(edit child, 20s, :reply(Reply { ..reply(20s, 2), mail: letter(4), more: true }))
-  again = Reply { ..reply(20s, each(2, 3)), mail: letter(4), more: true }
+  mail = each(letter(4), Mail { id: 4, body: :proposal(every_minute) })
+  _ = hear(edit child, 20s, :reply(Reply { ..reply(20s, 2), mail, more: true }))
+  again = Reply { ..reply(20s, each(2, 3)), mail, more: true }
   step = hear(edit child, 20s, :reply(again))
   expect step.events == [] and step.frame is none
 }
