@@ -162,6 +162,14 @@ spec fn Child.is_wait_for(self, wait: Duration, length: Time) -> Bool {
   tolerance.has_outlasted(wait, length) and not tolerance.has_outlasted(wait - 1us, length)
 }
 
+// Whether a promise is of the wanted schedule or the agreed one, and ends within a lease of the
+// latest that the parent's clock could read.
+spec fn Child.may_promise(self, promise: Promise, now: Time) -> Bool {
+  (promise.schedule == @wanted or promise.schedule == @schedule())
+    and @contact is some(contact)
+    and promise.until <= contact.sync.parent_at_most(now) + promise.schedule.lease
+}
+
 // The last moment at which the agreed promise surely has a reply wait left to run.
 spec fn Child.last_time_to_renew(self) -> Duration? {
   contact = try @contact
@@ -217,6 +225,9 @@ pub fn Child.reschedule(edit self, schedule: Schedule) fails Refusal {
 pub fn Child.receive(edit self, now: Time, frame: Frame) fails Refusal {
   claim fails == (now < old @now)
   claim if fails { identical(self, old self) }
+
+  // No frame, not even a proposal, chooses its schedule for it.
+  claim @wanted == old @wanted
 
   // The old schedule is honored until the reply to the last poll. That leaves the poll's promise,
   // unless the parent has restarted.
@@ -364,6 +375,26 @@ pub fn Child.step(edit self, now: Time) -> ChildStep fails Refusal {
       if @could_read(now, parent) and later >= parent and (old self).has_promised(later) {
         @has_promised(later)
       }
+    }
+  }
+
+  // It holds itself to nothing that it hasn't sent.
+  claim every time: Time {
+    if @has_promised(time) and not (old self).has_promised(time) {
+      succeeds
+        and result.frame is some(:poll(poll))
+        and poll.promise is some(promise)
+        and promise.covers(time)
+    }
+  }
+
+  // A call promises only what it may, and an acknowledgment repeats what's agreed.
+  claim @wanted == old @wanted
+  claim if succeeds and result.frame is some(:poll(poll)) {
+    if poll.listens_for == 0s {
+      poll.promise == @contact?.agreed
+    } else {
+      poll.promise.map(promise => @may_promise(promise, now)) else true
     }
   }
 

@@ -417,6 +417,16 @@ test "a new schedule that has to be cut short is promised only in the first half
   expect poll_in(child.step(now))?.promise?.schedule == promised
 }
 
+test "a new schedule whose whole lease ends just at its horizon is promised in its second half too" {
+  var child = attached_child(drifter, all_day)
+
+  // At 999 s, the parent's clock may have counted 1000 s and a transit.
+  fitting = Schedule { ..all_day, lease: drifter_horizon - 1000s - 5ms }
+  (lease, promised) = each((fitting.lease, fitting), (fitting.lease + 1us, all_day))
+  child.reschedule(Schedule { ..all_day, lease })
+  expect poll_in(child.step(999s))?.promise?.schedule == promised
+}
+
 test "a poll leaves out a promise that could run out on its way" {
   // At `last`, the parent's clock may read a transit and a microsecond short of the horizon.
   last = 1498s + 489_010us

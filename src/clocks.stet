@@ -23,12 +23,20 @@ pub data Sync { sent: Time, heard: Time, tolerance: Tolerance }
 // Whether the parent's clock could read `parent` at an instant when the child's reads `local`. One
 // bound has the parent slow, the child fast and the frame instant, and the other has the opposite.
 pub spec fn Sync.could_read(self, local: Time, parent: Time) -> Bool {
-  Tolerance { parent_ppm, child_ppm, jitter, transit } = @tolerance
+  Tolerance { parent_ppm, child_ppm, jitter, .. } = @tolerance
   counted = local.micros() - @heard.micros()
   passed = parent.micros() - @sent.micros()
   passed * (million + child_ppm) >= (counted - jitter.micros()) * (million - parent_ppm)
-    and (passed - transit.micros()) * (million - child_ppm)
-      <= (counted + jitter.micros()) * (million + parent_ppm)
+    and @may_have_reached(local, parent)
+}
+
+// The second of those bounds.
+pub spec fn Sync.may_have_reached(self, local: Duration, parent: Duration) -> Bool {
+  Tolerance { parent_ppm, child_ppm, jitter, transit } = @tolerance
+  counted = local.micros() - @heard.micros()
+  passed = parent.micros() - @sent.micros()
+  (passed - transit.micros()) * (million - child_ppm)
+    <= (counted + jitter.micros()) * (million + parent_ppm)
 }
 
 // The least that the parent's clock can read from when the child's reads `now`.
@@ -49,6 +57,9 @@ pub fn Sync.parent_at_most(self, now: Time) -> Duration {
     if @could_read(now, parent) { parent <= result }
   }
 
+  // It's too high only by rounding.
+  claim @may_have_reached(now, result - 1us)
+
   Tolerance { parent_ppm, child_ppm, jitter, transit } = @tolerance
   @sent + transit + scale_up(now - @heard + jitter, million + parent_ppm, million - child_ppm)
 }
@@ -60,6 +71,9 @@ pub fn Sync.earliest(self, time: Time) -> Duration {
       if parent >= time and @could_read(local, parent) { result <= local }
     }
   }
+
+  // It's too soon only by rounding.
+  claim @may_have_reached(result + 1us, time)
 
   Tolerance { parent_ppm, child_ppm, jitter, transit } = @tolerance
   @heard - jitter + scale_down(time - @sent - transit, million - child_ppm, million + parent_ppm)
