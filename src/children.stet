@@ -211,7 +211,7 @@ pub fn Child.reschedule(edit self, schedule: Schedule) fails Refusal {
   }
 
   claim identical(@contact, old @contact) and @call == old @call and @events == old @events
-  claim @backoff.last == old @backoff.last
+  claim @backoff.last == old @backoff.last and @owes_acknowledgment == old @owes_acknowledgment
   claim if (old self).is_within_horizons() { @is_within_horizons() }
 
   @network.check(schedule)
