@@ -10,13 +10,17 @@ SPEC.md is a short brief. These are the readings that were chosen.
 - **What survives a restart?** Nothing is saved. Mail that a parent held when it lost power gets no outcome, and a child that restarts before its acknowledgment is heard gets that message again. A child also forgets its promises, so it may sleep through beacons until it has attached again.
 - **Does the exception to the limit on drift belong to a child, or to a schedule?** To each schedule, since the limit depends on the period. A child that wakes for two schedules keeps each to its own limit.
 - **What if a schedule is asked for when the child's idea of the time is too old to promise it within the limit?** The child renews the agreed schedule, and promises the new one once a reply has given it the time. So a parent that hears a child but can't reach it may report the new schedule, and later the old one again.
+- **Should a child call when its beacons stop?** It doesn't, so after a parent restarts, mail waits for the next renewal. That's 105 minutes for a period of a minute and a lease of a day. Calling after a few missed beacons would be quicker, and cost more polls in an outage.
+- **Should a message that can't come in time replace one that can?** It does, and the child gets neither. The alternative may deliver a value that the sender has since withdrawn.
+- **Should beacons always go before replies?** They do, so a parent that has a window open each time its radio is free answers nobody. With 2 ms a frame, that takes 500 children at different offsets in a period of a second. Taking turns would answer some, and miss some windows.
+- **Should a poor clock be refused a long lease?** It isn't. At 2,600 ppm, with a period of a minute and a lease of a day, a child is excepted from the limit on drift, and listens for 46 hours of a 48-hour outage.
 
 ## Rules that must always hold
 1. The parent transmits to a child only while that child has promised to listen.
 2. A child listens whenever it has promised to, however the clocks drift within their tolerances. That's every window that its parent may hold it to, even when only one direction is lost.
 3. The old schedule is honored until the new one is confirmed.
 4. Every message ends exactly once, as acknowledged, replaced or expired.
-5. An acknowledged message has reached its child, and a child is never handed a message twice.
+5. An acknowledged message has reached its child, and a child is never handed a message twice, unless it restarts.
 6. A child that lost contact finds its parent again once frames get through, and its radio stays off nearly always meanwhile.
 7. However long an outage lasts, drift widens no window by more than a twentieth of its schedule's period, counting both ends together. The only exception is a clock so poor that drift passes that within ten periods, or within twenty reply waits.
 8. A child that hears that it has mail, or is given a new schedule, calls its parent promptly, even if it was in another call at the time.
