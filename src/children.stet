@@ -84,6 +84,9 @@ fn News.has_overtaken(self, reply: Reply) -> Bool { @named_at is some(sent) and 
 // The child starts to look for its parent at its first step.
 pub fn Child.new(network: Network, device: Device, schedule: Schedule) -> Child fails Refusal {
   claim if succeeds { result.is_within_horizons() }
+  claim if succeeds {
+    result.network == network and result.device == device and result.wanted == schedule
+  }
 
   network.check(schedule)
   Child { network, device, wanted: schedule, backoff: Backoff(device.id, device.longest_retry) }
