@@ -214,6 +214,31 @@ test "when both are due, a beacon goes before a reply" {
   expect reply_in(parent.step(5s))?.child == 2
 }
 
+// Children 1, 2 and 3 have windows that open at 10 s, and 2 and 4 ms later.
+fn busy_parent() -> Parent {
+  var parent = Parent(network, boot)
+  for child in 1..=3 {
+    schedule = Schedule { period: 1s, width: 20ms, lease: 1h, offset: (child - 1) * 2ms }
+    promise(edit parent, 9.5s, u16(child), schedule, until: 1h)
+  }
+
+  _ = parent.step(9.5s)
+  parent
+}
+
+test "beacons and replies take turns" {
+  var parent = busy_parent()
+  for child in [4, 5] {
+    parent.receive(10s, :poll(Poll { child: u16(child), serial: 0, listens_for: 30ms }))
+  }
+
+  expect parent.step(10s).transmission == beacon(10s, to: [1], pending: [])
+  expect reply_in(parent.step(10.002s))?.child == 4
+  expect parent.step(10.004s).transmission == beacon(10.004s, to: [2, 3], pending: [])
+  expect reply_in(parent.step(10.006s))?.child == 5
+  expect parent.step(10.008s).transmission is none
+}
+
 test "the smallest frames hold fewer names and a shorter message, and no step is due in the past" {
   var parent = Parent(Network { ..network, max_frame: 73 }, boot)
   expect parent.send(0s, 1, "x".repeat(41), deadline: 1h) fails :too_large(40)
