@@ -12,7 +12,7 @@ SPEC.md is a short brief. These are the readings that were chosen.
 - **What if a schedule is asked for when the child's idea of the time is too old to promise it within the limit?** The child renews the agreed schedule, and promises the new one once a reply has given it the time. So a parent that hears a child but can't reach it may report the new schedule, and later the old one again.
 - **Should a child call when its beacons stop?** It doesn't, so after a parent restarts, mail waits for the next renewal. That's 105 minutes for a period of a minute and a lease of a day. Calling after a few missed beacons would be quicker, and cost more polls in an outage.
 - **Should a message that can't come in time replace one that can?** It does, and the child gets neither. The alternative may deliver a value that the sender has since withdrawn.
-- **Should beacons always go before replies?** They do, so a parent that has a window open each time its radio is free answers nobody. With 2 ms a frame, that takes 500 children at different offsets in a period of a second. Taking turns would answer some, and miss some windows.
+- **Is a child that waited through a beacon still owed its turn if it polls again?** It is, until a step finds nobody that can be answered. A child whose poll comes after the beacon left, even in the same microsecond, isn't owed one otherwise.
 - **Should a poor clock be refused a long lease?** It isn't. At 2,600 ppm, with a period of a minute and a lease of a day, a child is excepted from the limit on drift, and listens for 46 hours of a 48-hour outage.
 
 ## Rules that must always hold
@@ -24,6 +24,7 @@ SPEC.md is a short brief. These are the readings that were chosen.
 6. A child that lost contact finds its parent again once frames get through, and its radio stays off nearly always meanwhile.
 7. However long an outage lasts, drift widens no window by more than a twentieth of its schedule's period, counting both ends together. The only exception is a clock so poor that drift passes that within ten periods, or within twenty reply waits.
 8. A child that hears that it has mail, or is given a new schedule, calls its parent promptly, even if it was in another call at the time.
+9. Neither beacons nor replies can shut the other out. A child that can still be answered never waits through two beacons in a row, and a beacon that's due never waits through two replies in a row.
 
 ## Other rules
 - A child gets its messages oldest first. A replacement goes to the back of its queue.
@@ -32,7 +33,7 @@ SPEC.md is a short brief. These are the readings that were chosen.
 - Mail that's given after a window's beacon waits for the next window, or for the child's next poll if that's sooner.
 - A payload can have `max_frame` less 33 bytes, which is 83 by default. `max_frame` is at least 73.
 - A beacon names as many children as fit, which is 51 by default. The rest get another if the window has time left.
-- When both are due, the parent sends a beacon before a reply.
+- When a beacon gives way to a reply, a child whose promise has just run out may be reported lost at the next step, which is due at once.
 - A schedule is refused unless its width is more than `transit`, and its lease more than twice `reply_wait`.
 - A call is refused, and changes nothing, if its time is earlier than the last call's. Times run from 0 to a thousand years.
 - After a poll with no reply, a child pauses for half to all of a limit, which doubles from `reply_wait` up to `longest_retry`. A reply starts the limit again. A new schedule, a beacon that names it, or any beacon while it's attached ends the pause. If one of the first two came while it was waiting for the reply, it pauses for a reply wait at most.

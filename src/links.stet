@@ -9,7 +9,7 @@ pub type Link {
   pub readonly promise: Promise? = none,
   pub readonly heard: Time? = none,    // When that poll came.
   pub readonly replied: Time? = none,  // When the last reply to any of its polls left.
-  awaits_reply_until: Duration = 0s,
+  pub readonly awaits_reply_until: Duration = 0s,
   pub readonly served_until: Time = 0s,  // The end of the last window that had its beacon.
 }
 

@@ -15,6 +15,8 @@ pub type Parent {
   mailroom: Mailroom = Mailroom(),
   internal readonly links: Map<ChildId, Link> = Map(),
   callers: Deque<ChildId> = Deque(),  // Those whose polls are still to be answered.
+  waits_end: Duration = 0s,           // No child waits for a reply from this time on.
+  last_beacon: LastBeacon? = none,    // It's none unless the last step sent a beacon.
   agenda: Agenda = Agenda(),          // When each attached child next needs a beacon, or is lost.
   changes: List<Change> = [],
 }
@@ -28,6 +30,13 @@ pub type Parent {
   claim every child, link in @links {
     link.can_wait(@agenda.time_of(child), @now, @network.transit)
   }
+  claim every _, link in @links { link.awaits_reply_until <= max(@waits_end, 0s) }
+
+data LastBeacon {
+  sent: Time,
+  // Who was waiting for a reply then, among those whose links have had a newer poll since.
+  was_waiting: Map<ChildId, Bool> = Map(),
+}
 
 // A child is attached for as long as the parent holds a promise from it.
 pub type Change = attached(ChildId, Schedule) | rescheduled(ChildId, Schedule) | lost(ChildId)
@@ -54,7 +63,7 @@ pub data ParentStep {
 
 // `boot` has to differ each time that the parent starts, so count its starts or draw it at random.
 pub fn Parent.new(network: Network, boot: Boot) -> Parent {
-  claim result.links.is_empty()
+  claim result.links.is_empty() and result.last_beacon is none
 
   Parent { network, boot }
 }
@@ -100,6 +109,11 @@ spec fn Parent.owes_reply(self, child: ChildId, now: Time) -> Bool {
 
 spec fn Parent.owes_beacon(self, child: ChildId, now: Time) -> Bool {
   @links.get(child) is some(link) and link.is_owed_beacon(now, @network.transit)
+}
+
+// Whether a child that waited through the last beacon can still be answered.
+spec fn Parent.owes_turn(self, now: Time) -> Bool {
+  any child, _ in @links { @has_passed_over(child) and @owes_reply(child, now) }
 }
 
 // Whether, of the windows that had had no beacon `before`, only those that are open now for the
@@ -238,7 +252,7 @@ pub fn Parent.send(
 ) -> MessageId fails Refusal {
   claim fails == (now < old @now or payload.size > @network.max_payload())
   claim if fails { identical(self, old self) }
-  claim identical(@links, old @links)
+  claim identical(@links, old @links) and identical(@last_beacon, old @last_beacon)
   claim if succeeds {
     named = topic.map(name => Topic.named(name))
     message = Message { child, body: :payload(payload), deadline, topic: named }
@@ -265,7 +279,7 @@ pub fn Parent.propose(
       or schedule.width <= @network.transit
       or schedule.lease <= 2 * @network.reply_wait)
   claim if fails { identical(self, old self) }
-  claim identical(@links, old @links)
+  claim identical(@links, old @links) and identical(@last_beacon, old @last_beacon)
   claim if succeeds {
     message = Message { child, body: :proposal(schedule), deadline, topic: :schedule }
     @has_posted(result, message, old self, now)
@@ -298,6 +312,9 @@ pub fn Parent.receive(edit self, now: Time, frame: Frame) fails Refusal {
   }
 
   claim @has_timed_replies(none, old self)
+
+  // No poll wins or loses a turn.
+  claim every child: ChildId { @has_passed_over(child) == (old self).has_passed_over(child) }
 
   // A beacon for the old schedule doesn't count for the new one.
   claim every child, link in @links {
@@ -351,10 +368,28 @@ pub fn Parent.step(edit self, now: Time) -> ParentStep fails Refusal {
     }
   }
 
-  // Each promised window gets its beacon, from a caller that steps when it's told to.
+  // A beacon passes over just the children that are waiting, and only until the next step. While
+  // one of them can be answered, that step sends a reply.
+  claim every child: ChildId {
+    if succeeds {
+      @has_passed_over(child)
+        == (result.transmission?.frame is some(:beacon(_))
+          and (old @links).get(child) is some(link)
+          and link.awaits_reply(now))
+    }
+  }
+
+  claim if succeeds and (old self).owes_turn(now) { result.transmission?.frame is some(:reply(_)) }
+
+  // Each promised window gets its beacon, from a caller that steps when it's told to. One that
+  // gives way to such a reply is still due.
   claim every child: ChildId {
     if succeeds and (old self).owes_beacon(child, now) {
-      beacon_to(result.transmission).has(child) or @is_full_beacon(result.transmission)
+      if (old self).owes_turn(now) {
+        @owes_beacon(child, now) and result.due == now
+      } else {
+        beacon_to(result.transmission).has(child) or @is_full_beacon(result.transmission)
+      }
     }
   }
 
@@ -376,8 +411,19 @@ pub fn Parent.step(edit self, now: Time) -> ParentStep fails Refusal {
 
   @advance(now)
 
-  // A missed beacon costs a whole period, and a missed reply only a retry.
-  transmission = @beacon() else @reply()
+  // A missed beacon costs a whole period, and a missed reply only a retry, so a beacon goes first
+  // unless that would make a child wait through two.
+  transmission = @beacon(gives_way: @is_turn_to_reply()) else @reply()
+  @last_beacon = if transmission?.frame is some(:beacon(_)) {
+    LastBeacon { sent: now }
+  } else {
+    none
+  }
+
+  prove every child: ChildId {
+    if @owes_reply(child, now) { not @callers.is_empty() }
+  }
+
   outcomes = @mailroom.take_outcomes()
   ParentStep { transmission, outcomes, changes: replace(edit @changes, []), due: @next_due() }
 }
@@ -385,6 +431,22 @@ pub fn Parent.step(edit self, now: Time) -> ParentStep fails Refusal {
 // The schedule that the parent is following for a child, or none if that isn't attached.
 pub fn Parent.schedule_of(self, child: ChildId) -> Schedule? {
   @links.get(child)?.promise?.schedule
+}
+
+// Whether the last step sent a beacon while `child` was waiting for a reply.
+fn Parent.has_passed_over(self, child: ChildId) -> Bool {
+  beacon = @last_beacon else return false
+  beacon.was_waiting.get(child) else (beacon.sent < (@links.get(child)?.awaits_reply_until else 0s))
+}
+
+fn Parent.is_turn_to_reply(self) -> Bool {
+  claim result == @owes_turn(@now)
+
+  arrival = Time.of(@now + @network.transit) else return false
+
+  // Callers stay queued through a run of beacons, which mustn't search stale ones at each step.
+  if @last_beacon is none or arrival >= @waits_end { return false }
+  @callers.any(child => @has_passed_over(child) and arrival < @links[child].awaits_reply_until)
 }
 
 fn Parent.next_due(self) -> Time? {
@@ -400,9 +462,12 @@ fn Parent.advance(edit self, now: Time) fails Refusal {
 }
 
 fn Parent.hear(edit self, poll: Poll) {
+  was_waiting = @has_passed_over(poll.child)
   edit link = @links.get_or_insert(poll.child, Link())
   if not link.is_news(@now, poll, @network.transit) { return }
+  if edit @last_beacon is some(beacon) { beacon.was_waiting[poll.child] = was_waiting }
   link.hear(@now, poll, @network.transit)
+  @waits_end = max(@waits_end, link.awaits_reply_until)
   if poll.listens_for > 0s { @callers.push_back(poll.child) }
 
   // Times and ids from before a restart mean nothing now. The reply will tell the child so.
@@ -425,8 +490,9 @@ fn Parent.hold(edit self, child: ChildId, promise: Promise?) {
 }
 
 // One beacon serves all the children whose windows are open, unless too many of them have mail.
-// Then the rest stay due.
-fn Parent.beacon(edit self) -> Transmission? {
+// Then the rest stay due. If it gives way, they all do, and the agenda is dealt with only up to the
+// first of them.
+fn Parent.beacon(edit self, gives_way: Bool) -> Transmission? {
   claim @now == old @now and @keeps_to(old self, @now) and identical(@mailroom, old @mailroom)
   claim every child: ChildId {
     @owes_reply(child, @now) == (old self).owes_reply(child, @now)
@@ -440,10 +506,12 @@ fn Parent.beacon(edit self) -> Transmission? {
   claim if result is some(sent) { @holds_nothing_back(sent) }
   claim @has_served(beacon_to(result), old self) and @has_timed_replies(none, old self)
   claim every child: ChildId {
-    if (old self).owes_beacon(child, @now) {
+    if (old self).owes_beacon(child, @now) and not gives_way {
       beacon_to(result).has(child) or @is_full_beacon(result)
     }
   }
+
+  claim if gives_way { result is none }
 
   transit = @network.transit
   var to = List<ChildId>(), pending = List<ChildId>()
@@ -451,6 +519,7 @@ fn Parent.beacon(edit self) -> Transmission? {
     invariant @now == old @now and @keeps_to(old self, @now) and identical(@mailroom, old @mailroom)
     invariant @has_served(to, old self) and pending.size <= @network.max_pending()
     invariant pending.size <= to.size and @has_timed_replies(none, old self)
+    invariant if gives_way { to.is_empty() }
 
     // Each child that's taken is listening, and each that was owed a beacon is taken or still owed.
     invariant every served in to { (old self).can_reach(served, @now) }
@@ -464,6 +533,7 @@ fn Parent.beacon(edit self) -> Transmission? {
       continue
     }
 
+    if gives_way and link.next_due(@now, transit) == @now { break }
     if link.take_turn_for_beacon(@now, transit) {
       to.push(child)
       if @mailroom.next_for(child, @now + transit) is not none { pending.push(child) }

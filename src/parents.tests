@@ -239,6 +239,33 @@ test "beacons and replies take turns" {
   expect parent.step(10.008s).transmission is none
 }
 
+test "a beacon gives way only to a child that waited through the last, and can still be answered" {
+  var parent = busy_parent()
+  (called, is_reply_first) = each((9.982s + 1us, true), (9.982s, false))
+  parent.receive(called, :poll(poll(4, 0)))
+  expect parent.step(10s).transmission == beacon(10s, to: [1], pending: [])
+  step = exchange(edit parent, 10s + 2ms, poll(5, 0))
+  expect reply_in(step)?.child == if is_reply_first { 4 } else { none }
+}
+
+test "a beacon that gave way until it was too late leaves its mail for the next window" {
+  var parent = busy_parent()
+  _ = parent.send(10s, 2, "hello", deadline: 1h)
+  _ = exchange(edit parent, 10s, poll(4, 0))
+  step = parent.step(10.016s)
+  expect reply_in(step)?.child == 4 and step.due == 10.016s
+  expect parent.step(10.018s).transmission == beacon(10.018s, to: [3], pending: [])
+  expect parent.step(11.002s).transmission == beacon(11.002s, to: [1, 2], pending: [2])
+}
+
+test "a reply that no beacon gives way to puts off no report of a lost child" {
+  var parent = Parent(network, boot)
+  promise(edit parent, 1s, 1, every_minute, until: 5s + 10ms)
+  expect exchange(edit parent, 5s, poll(2, 0)).transmission == beacon(5s, to: [1], pending: [])
+  step = parent.step(5s + 10ms)
+  expect reply_in(step)?.child == 2 and step.changes == [:lost(1)] and step.due is none
+}
+
 test "the smallest frames hold fewer names and a shorter message, and no step is due in the past" {
   var parent = Parent(Network { ..network, max_frame: 73 }, boot)
   expect parent.send(0s, 1, "x".repeat(41), deadline: 1h) fails :too_large(40)
