@@ -82,6 +82,63 @@ test "a lease that's too short for much drift runs its whole length" {
   expect_recovery(edit world)
 }
 
+// Drift passes the limit within ten periods.
+const poor_sensor = Device { ..sensor, ppm: 2600 }
+
+test "a child with a poor clock is lost after ten periods, and sleeps through two days" {
+  var world = attached(every_minute, poor_sensor)
+  set_loss(edit world, up: each(1.0, 0.0), down: 1.0)
+  world.run(9m)
+  expect world.nodes[0].child.schedule() == every_minute
+  expect world.schedule_at_parent(0) == every_minute
+  world.run(2m - 1s)
+  expect world.nodes[0].child.schedule() is none and world.schedule_at_parent(0) is none
+  world.run(48h - 11m + 1s)
+  expect world.nodes[0].time_on < 60s
+  expect world.nodes[0].events == [:attached(every_minute), :lost]
+  expect world.nodes[0].changes == [:attached(0, every_minute), :lost(0)]
+  expect_recovery(edit world)
+}
+
+test "a child with a very poor clock that wakes every second sleeps through three hours" {
+  var world = attached(every_second, Device { ..sensor, ppm: 20_000 })
+  set_loss(edit world, up: 1.0, down: 1.0)
+  world.run(3h)
+  expect world.nodes[0].time_on < 10s
+  expect_recovery(edit world)
+}
+
+test "a child with a poor clock that asks for a short period during an outage still sleeps" {
+  var world = attached(every_hour, poor_sensor)
+  set_loss(edit world, up: 1.0, down: 1.0)
+  world.run(2h)
+  world.reschedule(0, every_second)
+  world.run(46h)
+  expect world.nodes[0].time_on < 1200s
+  expect_recovery(edit world)
+}
+
+test "a child in range with a poor clock keeps its long lease, and renews every five periods" {
+  var world = attached(every_minute, poor_sensor)
+  world.run(48h)
+  node = world.nodes[0]
+  expect node.events == [:attached(every_minute)] and node.changes == [:attached(0, every_minute)]
+  expect node.last_poll is some(poll) and 500 <= poll.serial + 1 <= 700
+}
+
+test "a poor clock's lease that's within its horizon runs its whole length" {
+  schedule = Schedule { ..every_minute, lease: 5m }
+  var world = attached(schedule, poor_sensor)
+  set_loss(edit world, up: 1.0, down: 1.0)
+  world.run(5m - 2s)
+  expect world.nodes[0].child.schedule() == schedule and world.schedule_at_parent(0) == schedule
+  world.run(4s)
+  expect world.nodes[0].child.schedule() is none and world.schedule_at_parent(0) is none
+  world.run(48h - 5m - 2s)
+  expect 20s < world.nodes[0].time_on < 24s
+  expect_recovery(edit world)
+}
+
 test "a child with a very poor clock stays attached, and gets its mail" {
   schedule = Schedule { period: 2s, width: 20ms, lease: 20s }
   var world = attached(schedule, Device { ..sensor, ppm: 20_000 })
