@@ -141,14 +141,6 @@ fn scale_up(length: Difference, numerator: Rate, denominator: Rate) -> Duration 
   (length.micros().mul_div(numerator, denominator, :ceiling) else never) * 1us
 }
 
-pub proof fn drift_grows(tolerance: Tolerance, sooner: Int, later: Int, length: Time) {
-  require sooner <= later
-
-  claim if tolerance.drifts_within_a_twentieth(later, length) {
-    tolerance.drifts_within_a_twentieth(sooner, length)
-  }
-}
-
 // Drift that's within a twentieth of `length` by the end of a window widens it by no more, apart
 // from rounding each end.
 pub proof fn widening_is_bounded(sync: Sync, start: Time, end: Time, length: Time) {

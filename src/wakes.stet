@@ -7,22 +7,25 @@ import ./schedules { Promise, Schedule }
 // drifted since they were last compared.
 pub data Wake { start: Duration, end: Duration }
 
-// Whether a clock is so poor that drift passes the limit within ten periods or twenty reply waits.
+// The longer of ten periods and twenty reply waits, in microseconds, or all the time that there is.
+spec fn grace(period: Length, reply_wait: Length) -> Int {
+  min(max(10 * period.micros(), 20 * reply_wait.micros()), end_of_time.micros())
+}
+
+// Whether a clock is so poor that drift passes the limit within that grace.
 spec fn is_excepted(period: Length, tolerance: Tolerance, reply_wait: Length) -> Bool {
-  span = max(10 * period.micros(), 20 * reply_wait.micros())
-  not tolerance.drifts_within_a_twentieth(span, period)
+  not tolerance.drifts_within_a_twentieth(grace(period, reply_wait), period)
 }
 
 // Whether a wake is short enough for one of a schedule's windows. Times are whole microseconds, so
-// the limit on drift can't be less than a few of those.
-spec fn Wake.keeps_the_limit(
-  self,
-  schedule: Schedule,
-  tolerance: Tolerance,
-  reply_wait: Length,
-) -> Bool {
-  drift = @end - @start - schedule.width - tolerance.transit - 2 * tolerance.jitter
-  drift <= max(schedule.period / 20, 3us) or is_excepted(schedule.period, tolerance, reply_wait)
+// the limit on drift can't be less than a few of those. A poor clock may pass it, but only for a
+// promise that ends within its grace.
+spec fn Wake.keeps_the_limit(self, promise: Promise, sync: Sync, reply_wait: Length) -> Bool {
+  Schedule { period, width, .. } = promise.schedule
+  drift = @end - @start - width - sync.tolerance.transit - 2 * sync.tolerance.jitter
+  drift <= max(period / 20, 3us)
+    or (is_excepted(period, sync.tolerance, reply_wait)
+      and (promise.until - sync.sent).micros() <= grace(period, reply_wait))
 }
 
 // Whether a wake is for the window of `promise` that may be open at `now`, or else its next.
@@ -36,17 +39,14 @@ spec fn Wake.is_for(self, promise: Promise, sync: Sync, now: Time) -> Bool {
 // How far past its last sync a child may promise windows, so that drift widens none by more than a
 // twentieth of `period`.
 pub fn horizon(period: Length, tolerance: Tolerance, reply_wait: Length) -> Time {
-  claim is_excepted(period, tolerance, reply_wait)
-    or result == tolerance.time_to_drift_a_twentieth(less_rounding(period))
+  claim if is_excepted(period, tolerance, reply_wait) {
+    result.micros() == grace(period, reply_wait)
+  } else {
+    result == tolerance.time_to_drift_a_twentieth(less_rounding(period))
+  }
 
   // A clock this poor would do little but renew, so it has no horizon.
   least = min(max(10 * period, 20 * reply_wait), end_of_time)
-  proof clocks.drift_grows(
-    tolerance,
-    least.micros(),
-    max(10 * period.micros(), 20 * reply_wait.micros()),
-    period,
-  )
   if tolerance.time_to_drift_a_twentieth(period) < least { return end_of_time }
   tolerance.time_to_drift_a_twentieth(less_rounding(period))
 }
@@ -68,7 +68,7 @@ proof fn horizon_keeps_the_limit(
   reply_wait: Length,
 ) {
   claim if fits(promise, sync, reply_wait) and wake.is_for(promise, sync, now) {
-    wake.keeps_the_limit(promise.schedule, sync.tolerance, reply_wait)
+    wake.keeps_the_limit(promise, sync, reply_wait)
   }
 
   period = promise.schedule.period
@@ -123,8 +123,7 @@ pub fn Promises.fit(self, sync: Sync, reply_wait: Length) -> Bool {
 // Whether `wake` is for the next window of one of these, and is within that schedule's limit.
 pub spec fn Promises.justify(self, wake: Wake, sync: Sync, now: Time, reply_wait: Length) -> Bool {
   any promise in @all {
-    wake.is_for(promise, sync, now)
-      and wake.keeps_the_limit(promise.schedule, sync.tolerance, reply_wait)
+    wake.is_for(promise, sync, now) and wake.keeps_the_limit(promise, sync, reply_wait)
   }
 }
 
@@ -137,7 +136,7 @@ pub proof fn wakes_keep_the_limit(promises: Promises, sync: Sync, now: Time, rep
   next = promises.next_wake(sync, now) else return
   prove every promise in promises.all {
     if fits(promise, sync, reply_wait) and next.is_for(promise, sync, now) {
-      next.keeps_the_limit(promise.schedule, sync.tolerance, reply_wait)
+      next.keeps_the_limit(promise, sync, reply_wait)
     }
   } by {
     horizon_keeps_the_limit(next, promise, sync, now, reply_wait)

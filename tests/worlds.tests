@@ -3,8 +3,8 @@
 // every child that's listening, whoever it's for.
 
 import doze {
-  Change, Child, ChildId, Device, Event, Frame, MessageId, Network, Outcome, Parent, Poll, Promise,
-  Radio, Schedule,
+  Beacon, Change, Child, ChildId, Device, Event, Frame, MessageId, Network, Outcome, Parent, Poll,
+  Promise, Radio, Reply, Schedule,
 }
 import random
 
@@ -46,12 +46,13 @@ pub type Node {
   is_owed_nothing: Bool = false,  // It has restarted, and the parent hasn't heard from it since.
   was_quick: Bool = false,  // It restarted so soon that its first poll could be an old one's copy.
   last_handed: MessageId? = none,
-  last_answered: Int = 0,         // When it last had a reply, in true time.
-  last_lost: Int = 0,             // When it last reported that it was lost.
+  last_answered: Int = 0,  // When it last had a reply, in true time.
+  last_lost: Int = 0,  // When it last reported that it was lost.
   promised: List<Schedule> = [],  // Each schedule that has been in one of its polls.
   wait_for_reply: Radio? = none,  // How it set the radio for the last poll that wanted a reply.
-  named_at: Duration? = none,     // When a beacon left whose news of mail it has yet to follow up.
-  has_request: Bool = false,      // It has yet to call about the schedule that it wants.
+  named_at: Duration? = none,  // When a beacon left whose news of mail it has yet to follow up.
+  heard_up_to: Map<u32, Duration> = Map(),  // By boot, the latest time that a frame has told it.
+  has_request: Bool = false,  // It has yet to call about the schedule that it wants.
 }
 
 // How many frames a child has heard that weren't for it.
@@ -294,6 +295,10 @@ fn World.land(edit self, flight: Flight) {
     node.named_at = max(beacon.sent, node.named_at else 0s)
   }
 
+  if frame is :beacon(Beacon { sent, .. }) | :reply(Reply { sent, .. }) {
+    node.heard_up_to[@boot] = max(sent, node.heard_up_to.get(@boot) else 0s)
+  }
+
   node.child.receive(node.clock.read(@now), frame)
   @step_child(id)
 }
@@ -358,6 +363,12 @@ fn World.step_child(edit self, id: ChildId) {
     // A child that has lost contact promises nothing until it has a reply.
     expect poll.promise is none or node.last_answered >= node.last_lost
 
+    // Rule 10. It promises nothing past its horizon.
+    if poll.promise is some(promise) and poll.boot is some(boot) {
+      reach = promise.until - node.heard_up_to[boot]
+      expect is_within_horizon(@network, node.device, promise.schedule, reach)
+    }
+
     node.last_poll = poll
     if poll.promise is some(promise) { _ = node.promised.push_unique(promise.schedule) }
     if poll.listens_for > 0s {
@@ -396,8 +407,13 @@ fn may_listen(
   time: Duration,
   length: Duration,
 ) -> Bool {
-  if is_excepted(network, device, schedule) { return true }
-  widening = schedule.period / 20 + network.transit + 2 * device.jitter
+  allowance = network.transit + 2 * device.jitter
+  by_grace = drift_over(network, device, grace(network, schedule))
+  if by_grace > schedule.period / 20 {
+    return length <= schedule.width + by_grace + allowance + 3us  // Each end is rounded outward.
+  }
+
+  widening = schedule.period / 20 + allowance
 
   // The widening is on the child's clock, so a little more of the parent's may pass.
   reach = widening * 11 / 10
@@ -405,12 +421,25 @@ fn may_listen(
     and is_promised(Promise { schedule, until: time + reach }, time - reach, time + reach)
 }
 
-// Whether drift passes the limit within ten periods, or within twenty reply waits.
-fn is_excepted(network: Network, device: Device, schedule: Schedule) -> Bool {
+fn is_within_horizon(
+  network: Network,
+  device: Device,
+  schedule: Schedule,
+  reach: Duration,
+) -> Bool {
+  reach <= grace(network, schedule) or drift_over(network, device, reach) <= schedule.period / 20
+}
+
+// How long after a child has heard its parent drift may pass the limit.
+fn grace(network: Network, schedule: Schedule) -> Duration {
+  max(10 * schedule.period, 20 * network.reply_wait)
+}
+
+// How much drift widens a window that comes `span` after the child heard its parent.
+fn drift_over(network: Network, device: Device, span: Duration) -> Duration {
   (child, parent) = (F64(device.ppm) / 1e6, F64(network.parent_ppm) / 1e6)
   spread = (1.0 + child) / (1.0 - parent) - (1.0 - child) / (1.0 + parent)
-  span = max(10 * schedule.period, 20 * network.reply_wait)
-  spread * span.float_seconds() > schedule.period.float_seconds() / 20.0
+  ((spread * F64(span.micros())).ceil().to_int() else panic("too much drift")) * 1us
 }
 
 fn World.handle(edit self, id: ChildId, event: Event) {
