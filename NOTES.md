@@ -13,7 +13,7 @@ SPEC.md is a short brief. These are the readings that were chosen.
 - **Should a child call when its beacons stop?** It doesn't, so after a parent restarts, mail waits for the next renewal. That's 105 minutes for a period of a minute and a lease of a day. Calling after a few missed beacons would be quicker, and cost more polls in an outage.
 - **Should a message that can't come in time replace one that can?** It does, and the child gets neither. The alternative may deliver a value that the sender has since withdrawn.
 - **Is a child that waited through a beacon still owed its turn if it polls again?** It is, until a step finds nobody that can be answered. A child whose poll comes after the beacon left, even in the same microsecond, isn't owed one otherwise.
-- **Should a poor clock be refused a long lease?** It isn't. At 2,600 ppm, with a period of a minute and a lease of a day, a child is excepted from the limit on drift, and listens for 46 hours of a 48-hour outage.
+- **What if a poor clock is also too coarse to renew within its horizon?** It can't both stay attached and promise nothing past that, and the horizon wins. A child in range can be lost if its clock really ticks more coarsely than about a quarter of its horizon, on the parent's clock. That's two and a half periods at least, so its windows have long since met. A `jitter` that's only declared that large does no such harm.
 
 ## Rules that must always hold
 1. The parent transmits to a child only while that child has promised to listen.
@@ -22,9 +22,10 @@ SPEC.md is a short brief. These are the readings that were chosen.
 4. Every message ends exactly once, as acknowledged, replaced or expired.
 5. An acknowledged message has reached its child, and a child is never handed a message twice, unless it restarts.
 6. A child that lost contact finds its parent again once frames get through, and its radio stays off nearly always meanwhile.
-7. However long an outage lasts, drift widens no window by more than a twentieth of its schedule's period, counting both ends together. The only exception is a clock so poor that drift passes that within ten periods, or within twenty reply waits.
+7. However long an outage lasts, drift widens no window by more than a twentieth of its schedule's period, counting both ends together. The only exception is a clock so poor that drift passes that within ten periods, or within twenty reply waits, and then only within the longer of those two spans after it last heard its parent.
 8. A child that hears that it has mail, or is given a new schedule, calls its parent promptly, even if it was in another call at the time.
 9. Neither beacons nor replies can shut the other out. A child that can still be answered never waits through two beacons in a row, and a beacon that's due never waits through two replies in a row.
+10. However poor its clock and however long its lease, a child promises nothing past its horizon.
 
 ## Other rules
 - A child gets its messages oldest first. A replacement goes to the back of its queue.
@@ -40,7 +41,7 @@ SPEC.md is a short brief. These are the readings that were chosen.
 - A child takes the time from a beacon that it overhears, as it would from its own. It ignores other children's polls and replies, and beacons from another run of the parent.
 - A child renews halfway through a lease by its own clock, but no later than three quarters of the way to when the promise could run out. It rests for a reply wait at least. Where that would leave the renewal less than a reply wait of the promise, it renews just soon enough to leave one, if it still can.
 - Contact is lost when the last confirmed promise runs out, even if beacons still come or a new schedule is waiting to be confirmed. The child then promises no more windows until it has a reply. The same goes for a child that's attaching, once a lease has passed since its last reply.
-- A new schedule whose lease has to be cut short is promised only in the first half of the time that drift takes to reach the limit.
+- A new schedule whose lease has to be cut short is promised only in the first half of its horizon by the child's clock, and only while drift can't have taken the parent's clock past two thirds of it.
 - At the end of a long silence, a poll leaves out a promise that could run out on its way. If it's answered, both sides report `lost`, and then `attached`.
 - A child finds out that its parent has restarted at its next poll, which is within half a lease. It reports `lost`, and then `attached`.
 - If a child restarts so fast that its first poll comes within two transits of the last reply to it, that poll is ignored, and the child attaches when it tries again.

@@ -654,8 +654,10 @@ fn Child.promise_of(self, schedule: Schedule, sync: Sync) -> Promise? {
   if whole.until <= until { return whole }
 
   // A new schedule replaces what the parent holds, so it has to leave time to be renewed. The
-  // agreed one only has to arrive before it runs out.
-  is_recent = @now - sync.heard <= reach / 2
+  // agreed one only has to arrive before it runs out. On a very slow clock, half of the horizon
+  // could be all of it on the parent's. Jitter is left out, or no sync might ever be recent enough.
+  age = @now - sync.heard
+  is_recent = age <= reach / 2 and sync.tolerance.stretch(age) <= reach * 2 / 3
   is_running = schedule == @schedule() and parent_now + @network.transit < until
   if is_recent or is_running { Promise { schedule, until } } else { none }
 }

@@ -417,6 +417,14 @@ test "a new schedule that has to be cut short is promised only in the first half
   expect poll_in(child.step(now))?.promise?.schedule == promised
 }
 
+test "on a very slow clock, a new schedule leaves a third of its horizon on the parent's" {
+  var child = attached_child(Device { ..device, ppm: 500_000 }, all_day)
+  brisk = Schedule { ..all_day, period: 3s }  // Its horizon is 30 seconds.
+  child.reschedule(brisk)
+  (now, promised) = each((10s, brisk), (10s + 1us, all_day))
+  expect poll_in(child.step(now))?.promise?.schedule == promised
+}
+
 test "a new schedule whose whole lease ends just at its horizon is promised in its second half too" {
   var child = attached_child(drifter, all_day)
 

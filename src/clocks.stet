@@ -99,6 +99,11 @@ pub fn Tolerance.outlast(self, length: Difference) -> Duration {
   scale_up(length, million + @child_ppm, million - @parent_ppm) + @jitter
 }
 
+// The most that drift lets the parent count while the child counts `counted`.
+pub fn Tolerance.stretch(self, counted: Difference) -> Duration {
+  scale_up(counted, million + @parent_ppm, million - @child_ppm)
+}
+
 // Whether drift over `span` of the parent's time, both ways together, is at most a twentieth of
 // `length`. The child counts (1 + c) / (1 - p) of it at most, and (1 - c) / (1 + p) at least.
 pub spec fn Tolerance.drifts_within_a_twentieth(self, span: Int, length: Duration) -> Bool {

@@ -37,7 +37,8 @@ spec fn Wake.is_for(self, promise: Promise, sync: Sync, now: Time) -> Bool {
 }
 
 // How far past its last sync a child may promise windows, so that drift widens none by more than a
-// twentieth of `period`.
+// twentieth of `period`. A clock that's too poor for that would do little but renew, so it may
+// promise ten periods or twenty reply waits, whichever is longer.
 pub fn horizon(period: Length, tolerance: Tolerance, reply_wait: Length) -> Time {
   claim if is_excepted(period, tolerance, reply_wait) {
     result.micros() == grace(period, reply_wait)
@@ -45,9 +46,8 @@ pub fn horizon(period: Length, tolerance: Tolerance, reply_wait: Length) -> Time
     result == tolerance.time_to_drift_a_twentieth(less_rounding(period))
   }
 
-  // A clock this poor would do little but renew, so it has no horizon.
   least = min(max(10 * period, 20 * reply_wait), end_of_time)
-  if tolerance.time_to_drift_a_twentieth(period) < least { return end_of_time }
+  if tolerance.time_to_drift_a_twentieth(period) < least { return least }
   tolerance.time_to_drift_a_twentieth(less_rounding(period))
 }
 

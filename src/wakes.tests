@@ -67,7 +67,7 @@ test "perfect clocks have no horizon" {
 
 test "only a clock that passes the limit within ten periods or twenty reply waits is excepted" {
   expect horizon(1s, Tolerance { ..tolerance, child_ppm: 2500 }, 30ms) == 10s - 400us
-  expect horizon(1s, Tolerance { ..tolerance, child_ppm: 2501 }, 30ms) == end_of_time
+  expect horizon(1s, Tolerance { ..tolerance, child_ppm: 2501 }, 30ms) == 10s
   expect horizon(1s, tolerance, reply_wait: 12.5s) == 250s - 10ms
-  expect horizon(1s, tolerance, reply_wait: 12.5s + 1us) == end_of_time
+  expect horizon(1s, tolerance, reply_wait: 12.5s + 1us) == 250s + 20us
 }
