@@ -40,6 +40,24 @@ test "every child that there can be gets its mail in one shared window" {
   expect converse(edit parent, edit children, 1m) == 2 * 65_536
 }
 
+// A step that searched all the callers that are left would make this take minutes.
+test "a parent that every child has called at once keeps up with a beacon in each millisecond" {
+  var parent = Parent(network, boot: 1), replies = 0, served = 0
+  for id in 0..65_536 {
+    schedule = Schedule { period: 100s, width: 20ms, lease: 1h, offset: 1s + id * 1ms }
+    poll = doze.Poll { child: u16(id), serial: 0, listens_for: network.reply_wait, boot: 1 }
+    parent.receive(1s, :poll(doze.Poll { ..poll, promise: doze.Promise { schedule, until: 1h } }))
+  }
+
+  for tick in 0..65_536 {
+    sent = parent.step(1s + tick * 1ms).transmission else panic("the radio was idle")
+    if sent.frame is :reply(_) { replies += 1 } else { served += sent.to.size }
+  }
+
+  // The callers can be answered for 20 ms, and have every other frame until then.
+  expect replies == 10 and served == 65_536
+}
+
 test "a parent takes any frames at any times" (any_network: Network, heard: List<(Time, Frame)>) {
   var parent = Parent(any_network, boot: 0)
   for (now, frame) in heard.sorted_by(item => item.0) {
