@@ -1,17 +1,9 @@
 # Notes
 
 ## Open questions
-SPEC.md is a short brief. These are the readings that were chosen.
-- **Does mail go both ways?** Only from the parent to its children. The parent always listens, so a child can send it readings at any time without this package.
-- **Who decides a schedule?** The child, whose battery pays for it. The parent can propose one, and confirms whichever the child promises.
-- **The brief names "delivered or expired", and then "acknowledged, replaced or expired".** The three are used, and delivered means acknowledged.
-- **What replaces a message?** A later one for the same child with the same topic. A message with no topic is never replaced.
-- **What if a message arrives, but its acknowledgment isn't back by the deadline?** It's expired, and the outcome says that it was sent, and so may have arrived.
+SPEC.md is a short brief. These are the readings that were chosen. The owner has left the first two as they are for now.
 - **What survives a restart?** Nothing is saved. Mail that a parent held when it lost power gets no outcome, and a child that restarts before its acknowledgment is heard gets that message again. A child also forgets its promises, so it may sleep through beacons until it has attached again.
-- **Does the exception to the limit on drift belong to a child, or to a schedule?** To each schedule, since the limit depends on the period. A child that wakes for two schedules keeps each to its own limit.
-- **What if a schedule is asked for when the child's idea of the time is too old to promise it within the limit?** The child renews the agreed schedule, and promises the new one once a reply has given it the time. So a parent that hears a child but can't reach it may report the new schedule, and later the old one again.
 - **Should a child call when its beacons stop?** It doesn't, so after a parent restarts, mail waits for the next renewal. That's 105 minutes for a period of a minute and a lease of a day. Calling after a few missed beacons would be quicker, and cost more polls in an outage.
-- **Should a message that can't come in time replace one that can?** It does, and the child gets neither. The alternative may deliver a value that the sender has since withdrawn.
 - **Is a child that waited through a beacon still owed its turn if it polls again?** It is, until a step finds nobody that can be answered. A child whose poll comes after the beacon left, even in the same microsecond, isn't owed one otherwise.
 - **What if a poor clock is also too coarse to renew within its horizon?** It can't both stay attached and promise nothing past that, and the horizon wins. A child in range can be lost if its clock really ticks more coarsely than about a quarter of its horizon, on the parent's clock. That's two and a half periods at least, so its windows have long since met. A `jitter` that's only declared that large does no such harm.
 
@@ -28,6 +20,10 @@ SPEC.md is a short brief. These are the readings that were chosen.
 10. However poor its clock and however long its lease, a child promises nothing past its horizon.
 
 ## Other rules
+- Mail goes only from the parent to its children.
+- The child decides its schedule. The parent can propose one, and confirms whichever the child promises.
+- Delivered means acknowledged. A message whose acknowledgment isn't back by its deadline is expired, and the outcome says that it was sent, and so may have arrived.
+- A message with no topic is never replaced. One that can't come in time still replaces the earlier one on its topic, since its sender has withdrawn that.
 - A child gets its messages oldest first. A replacement goes to the back of its queue.
 - A message isn't sent if it could arrive at its deadline or later. One whose deadline has passed when it's given is accepted, replaces as usual, and expires at the next step.
 - Mail is held for any id, attached or not, and any child that polls is attached. There's no limit on how much mail waits.
@@ -41,6 +37,7 @@ SPEC.md is a short brief. These are the readings that were chosen.
 - A child takes the time from a beacon that it overhears, as it would from its own. It ignores other children's polls and replies, and beacons from another run of the parent.
 - A child renews halfway through a lease by its own clock, but no later than three quarters of the way to when the promise could run out. It rests for a reply wait at least. Where that would leave the renewal less than a reply wait of the promise, it renews just soon enough to leave one, if it still can.
 - Contact is lost when the last confirmed promise runs out, even if beacons still come or a new schedule is waiting to be confirmed. The child then promises no more windows until it has a reply. The same goes for a child that's attaching, once a lease has passed since its last reply.
+- A child whose time is too old to promise a new schedule renews the agreed one first, and promises the new one once a reply has given it the time. So a parent that hears a child but can't reach it may report the new schedule, and later the old one again.
 - A new schedule whose lease has to be cut short is promised only in the first half of its horizon by the child's clock, and only while drift can't have taken the parent's clock past two thirds of it.
 - At the end of a long silence, a poll leaves out a promise that could run out on its way. If it's answered, both sides report `lost`, and then `attached`.
 - A child finds out that its parent has restarted at its next poll, which is within half a lease. It reports `lost`, and then `attached`.
