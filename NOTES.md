@@ -1,23 +1,22 @@
 # Notes
 
 ## Open questions
-SPEC.md is a short brief. These are the readings that were chosen. The owner has left the first two as they are for now.
-- **What survives a restart?** Nothing is saved. Mail that a parent held when it lost power gets no outcome, and a child that restarts before its acknowledgment is heard gets that message again. A child also forgets its promises, so it may sleep through beacons until it has attached again.
-- **Should a child call when its beacons stop?** It doesn't, so after a parent restarts, mail waits for the next renewal. That's 105 minutes for a period of a minute and a lease of a day. Calling after a few missed beacons would be quicker, and cost more polls in an outage.
-- **Is a child that waited through a beacon still owed its turn if it polls again?** It is, until a step finds nobody that can be answered. A child whose poll comes after the beacon left, even in the same microsecond, isn't owed one otherwise.
-- **What if a poor clock is also too coarse to renew within its horizon?** It can't both stay attached and promise nothing past that, and the horizon wins. A child in range can be lost if its clock really ticks more coarsely than about a quarter of its horizon, on the parent's clock. That's two and a half periods at least, so its windows have long since met. A `jitter` that's only declared that large does no such harm.
+SPEC.md is a short brief. These are the readings that were chosen.
+- **Does a renewal still fall due at its old time, once a call for missed windows has gone unanswered?** No. That call was the renewal, made early, and the child pauses after it as after any other. So if the parent comes back just before the old time and sends no beacon, a child with a patience can find it up to one pause later than a child without. Keeping the old time too would cut that pause short.
+- **Is a save refused for a message that this network would refuse, if that has no time left?** It is, as `send` would refuse it too.
 
 ## Rules that must always hold
-1. The parent transmits to a child only while that child has promised to listen.
+1. The parent transmits to a child only while that child has promised to listen, whichever save it was restored from.
 2. A child listens whenever it has promised to, however the clocks drift within their tolerances. That's every window that its parent may hold it to, even when only one direction is lost.
 3. The old schedule is honored until the new one is confirmed.
-4. Every message ends exactly once, as acknowledged, replaced or expired.
-5. An acknowledged message has reached its child, and a child is never handed a message twice, unless it restarts.
+4. Every message ends exactly once, as acknowledged, replaced or expired. For a saved message, that holds over all of the parent's runs, if it's saved when it asks and restored from its latest save.
+5. An acknowledged message has reached its child, whichever save was restored. A child is never handed a message twice, unless it restarts, or its parent wasn't saved when it asked or was restored from an older save.
 6. A child that lost contact finds its parent again once frames get through, and its radio stays off nearly always meanwhile.
 7. However long an outage lasts, drift widens no window by more than a twentieth of its schedule's period, counting both ends together. The only exception is a clock so poor that drift passes that within ten periods, or within twenty reply waits, and then only within the longer of those two spans after it last heard its parent.
 8. A child that hears that it has mail, or is given a new schedule, calls its parent promptly, even if it was in another call at the time.
 9. Neither beacons nor replies can shut the other out. A child that can still be answered never waits through two beacons in a row, and a beacon that's due never waits through two replies in a row.
 10. However poor its clock and however long its lease, a child promises nothing past its horizon.
+11. With any patience, a child whose beacons all arrive sends no more polls than with none, and rule 6 still holds. Missed windows never cut a pause short, put off a call, or make a child lost sooner.
 
 ## Other rules
 - Mail goes only from the parent to its children.
@@ -30,6 +29,7 @@ SPEC.md is a short brief. These are the readings that were chosen. The owner has
 - Mail that's given after a window's beacon waits for the next window, or for the child's next poll if that's sooner.
 - A payload can have `max_frame` less 33 bytes, which is 83 by default. `max_frame` is at least 73.
 - A beacon names as many children as fit, which is 51 by default. The rest get another if the window has time left.
+- A child that waited through a beacon is still owed its turn if it polls again, until a step finds nobody that can be answered. A child whose poll comes after the beacon left, even in the same microsecond, isn't owed one otherwise.
 - When a beacon gives way to a reply, a child whose promise has just run out may be reported lost at the next step, which is due at once.
 - A schedule is refused unless its width is more than `transit`, and its lease more than twice `reply_wait`.
 - A call is refused, and changes nothing, if its time is earlier than the last call's. Times run from 0 to a thousand years.
@@ -39,7 +39,15 @@ SPEC.md is a short brief. These are the readings that were chosen. The owner has
 - Contact is lost when the last confirmed promise runs out, even if beacons still come or a new schedule is waiting to be confirmed. The child then promises no more windows until it has a reply. The same goes for a child that's attaching, once a lease has passed since its last reply.
 - A child whose time is too old to promise a new schedule renews the agreed one first, and promises the new one once a reply has given it the time. So a parent that hears a child but can't reach it may report the new schedule, and later the old one again.
 - A new schedule whose lease has to be cut short is promised only in the first half of its horizon by the child's clock, and only while drift can't have taken the parent's clock past two thirds of it.
+- If a poor clock is also too coarse to renew within its horizon, the horizon wins. A child in range can be lost if its clock really ticks more coarsely than about a quarter of its horizon, on the parent's clock. A `jitter` that's only declared that large does no such harm.
 - At the end of a long silence, a poll leaves out a promise that could run out on its way. If it's answered, both sides report `lost`, and then `attached`.
-- A child finds out that its parent has restarted at its next poll, which is within half a lease. It reports `lost`, and then `attached`.
+- A child finds out that its parent has restarted when its next call is answered. It reports `lost`, and then `attached`.
+- A child saves nothing. If it restarts before its acknowledgment is heard, it gets that message again. It also forgets its promises, so it may sleep through beacons until it has attached again.
 - If a child restarts so fast that its first poll comes within two transits of the last reply to it, that poll is ignored, and the child attaches when it tries again.
 - A proposal replaces the last one for that child. Its being acknowledged means that it arrived, and not that the child agreed.
+- A step asks for a save exactly when a message or a proposal was accepted in this run since the last step, or it returns an outcome, or it sends one of them for the first time in this run. A save that's taken unasked doesn't change that.
+- A save's age counts from the last call that wasn't refused, and restoring is such a call. Restored messages with no time left expire in the order of their ids, after the outcomes that were saved.
+- A poll acknowledges a message only if it names the run of the parent that last sent it.
+- A save is refused as damaged first, then for its boot, and then for the oldest message that the network would refuse.
+- A window that opened just as a frame left isn't counted as missed after that frame. The half period in which a child then calls is on its own clock.
+- A call for missed windows never promises less than is already agreed.
