@@ -3,7 +3,7 @@
 import sorted { SortedMap }
 
 import ./clocks { Time }
-import ./frames { Body, ChildId, Mail, MessageId }
+import ./frames { Body, Boot, ChildId, Mail, MessageId }
 
 pub type Ending = acknowledged | replaced | expired
 
@@ -16,20 +16,29 @@ pub type Topic = named(Text) | schedule
 
 pub data Message { child: ChildId, body: Body, deadline: Time, topic: Topic? = none }
 
-pub data Waiting { message: Message, was_sent: Bool = false }
+// `sent_in` is the run of the parent that last sent it. No earlier one matters, since a run sends
+// it only in reply to a poll, which would have acknowledged it if it had come before.
+pub data Waiting { message: Message, sent_in: Boot? = none }
+
+fn Waiting.outcome(self, id: MessageId, ending: Ending) -> Outcome {
+  claim result.id == id and result.child == @message.child and result.ending == ending
+  claim result.was_sent == (@sent_in is not none)
+
+  Outcome { id, child: @message.child, ending, was_sent: @sent_in is not none }
+}
 
 // What a call does to the mail, besides letting time pass.
 pub spec type Occasion =
   | nothing
-  | sending(MessageId)
-  | receipt(ChildId, MessageId)
+  | sending(Boot, MessageId)
+  | receipt(ChildId, Boot, MessageId)
   | successor(ChildId, Topic)
 
 // How the message `id` has to end in a call at `now`, or none if it has to go on waiting.
 spec fn Waiting.ending(self, id: MessageId, now: Time, occasion: Occasion) -> Ending? {
   if @message.deadline <= now { return :expired }
   match occasion {
-    :receipt(child, received) if child == @message.child and received == id and @was_sent =>
+    :receipt(child, boot, got) if child == @message.child and got == id and @sent_in == boot =>
       :acknowledged
     :successor(child, topic) if child == @message.child and @message.topic == topic => :replaced
     else => none
@@ -95,11 +104,14 @@ pub spec fn Mailroom.held(self, id: MessageId) -> Waiting? { @waiting.get(id) }
 // its outcome, and is otherwise waiting still. No earlier outcome has changed.
 pub spec fn Mailroom.follows(self, before: Mailroom, now: Time, occasion: Occasion) -> Bool {
   @keeps_outcomes(before) and every id, waiting in before.waiting {
-    Waiting { message, was_sent } = waiting
     match waiting.ending(id, now, occasion) {
-      some(ending) => @has_outcome(Outcome { id, child: message.child, ending, was_sent })
+      some(ending) => @has_outcome(waiting.outcome(id, ending))
       none => @waiting.get(id)
-        == Waiting { message, was_sent: was_sent or occasion == :sending(id) }
+        == if occasion is :sending(boot, sent) and sent == id {
+          Waiting { ..waiting, sent_in: boot }
+        } else {
+          waiting
+        }
     }
   }
 }
@@ -154,16 +166,19 @@ pub fn Mailroom.post(edit self, take message: Message) -> MessageId {
   id
 }
 
-// Takes a child's word that it has a message. That counts only for one that it was sent.
-pub fn Mailroom.acknowledge(edit self, child: ChildId, id: MessageId) {
-  claim if (old @waiting).get(id) is some(sent) and sent.was_sent and sent.message.child == child {
+// Takes a child's word that it got a message from the run `boot`. That counts only for one that
+// this run sent it, since the id may have been another message's in any other.
+pub fn Mailroom.acknowledge(edit self, child: ChildId, boot: Boot, id: MessageId) {
+  claim if (old @waiting).get(id) is some(sent)
+      and sent.sent_in == boot
+      and sent.message.child == child {
     @ended == old @ended + [Outcome { id, child, ending: :acknowledged, was_sent: true }]
   } else {
     identical(self, old self)
   }
 
   waiting = @waiting.get(id) else return
-  if waiting.message.child == child and waiting.was_sent { @end(id, :acknowledged) }
+  if waiting.message.child == child and waiting.sent_in == boot { @end(id, :acknowledged) }
 }
 
 // Ends each message whose deadline has come.
@@ -179,10 +194,8 @@ pub fn Mailroom.expire(edit self, now: Time) {
     invariant @keeps_outcomes(old self)
     invariant every id, waiting in @waiting { (old @waiting).get(id) == waiting }
     invariant every id, waiting in old @waiting {
-      Waiting { message, was_sent } = waiting
       @waiting.has(id)
-        or (message.deadline <= now
-          and @has_outcome(Outcome { id, child: message.child, ending: :expired, was_sent }))
+        or (waiting.message.deadline <= now and @has_outcome(waiting.outcome(id, :expired)))
     }
 
     @end(entry.key.1, :expired)
@@ -222,10 +235,10 @@ pub fn Mailroom.next_for(
   none
 }
 
-// Copies a message for sending. It goes on waiting, in case the copy is lost.
-pub fn Mailroom.dispatch(edit self, id: MessageId) -> Mail {
+// Copies a message for the run `boot` to send. It goes on waiting, in case the copy is lost.
+pub fn Mailroom.dispatch(edit self, boot: Boot, id: MessageId) -> Mail {
   edit waiting = @waiting[id]
-  waiting.was_sent = true
+  waiting.sent_in = boot
   Mail { id, body: waiting.message.body }
 }
 
@@ -238,9 +251,10 @@ pub fn Mailroom.take_outcomes(edit self) -> List<Outcome> {
 }
 
 fn Mailroom.end(edit self, id: MessageId, ending: Ending) {
-  Waiting { message, was_sent } = @waiting.swap_remove(id) else panic("only waiting mail can end")
+  waiting = @waiting.swap_remove(id) else panic("only waiting mail can end")
+  message = waiting.message
   _ = @by_child.remove((message.child, id))
   _ = @by_deadline.remove((message.deadline, id))
   if message.topic is some(topic) { _ = @by_topic.swap_remove((message.child, topic)) }
-  @ended.push(Outcome { id, child: message.child, ending, was_sent })
+  @ended.push(waiting.outcome(id, ending))
 }

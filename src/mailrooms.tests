@@ -1,3 +1,5 @@
+const run: Boot = 7
+
 fn note(child: ChildId, deadline: Time, topic: Topic? = none) -> Message {
   Message { child, body: :payload("hello".bytes), deadline, topic }
 }
@@ -5,11 +7,11 @@ fn note(child: ChildId, deadline: Time, topic: Topic? = none) -> Message {
 test "a message waits until its child acknowledges it" {
   var room = Mailroom()
   id = room.post(note(1, 10s))
-  expect room.dispatch(id) == Mail { id, body: :payload("hello".bytes) }
+  expect room.dispatch(run, id) == Mail { id, body: :payload("hello".bytes) }
   expect room.next_for(1, 0s) == id and room.take_outcomes() == []
 
-  room.acknowledge(1, id)
-  room.acknowledge(1, id)
+  room.acknowledge(1, run, id)
+  room.acknowledge(1, run, id)
   room.expire(10s)
   expect room.take_outcomes() == [Outcome { id, child: 1, ending: :acknowledged, was_sent: true }]
   expect room.next_for(1, 0s) is none and room.next_deadline() is none
@@ -18,10 +20,20 @@ test "a message waits until its child acknowledges it" {
 test "an acknowledgment counts only from a child that was sent the message" {
   var room = Mailroom()
   id = room.post(note(1, 10s))
-  room.acknowledge(1, id)
-  _ = room.dispatch(id)
-  room.acknowledge(2, id)
+  room.acknowledge(1, run, id)
+  _ = room.dispatch(run, id)
+  room.acknowledge(2, run, id)
   expect room.take_outcomes() == []
+}
+
+test "an acknowledgment counts only for the run that last sent the message" {
+  var room = Mailroom()
+  id = room.post(note(1, 10s))
+  _ = room.dispatch(run, id)
+  _ = room.dispatch(run + 1, id)
+  named = each(run, run + 1, run + 2)
+  room.acknowledge(1, named, id)
+  expect room.take_outcomes().size == if named == run + 1 { 1 } else { 0 }
 }
 
 test "a message expires at its deadline, and isn't offered if it could come that late" {
@@ -47,9 +59,9 @@ test "a message replaces only the one for the same child and topic" {
   _ = room.post(note(1, 10s))
   expect room.take_outcomes() == []
 
-  _ = room.dispatch(first)
+  _ = room.dispatch(run, first)
   _ = room.post(note(1, 10s, :named("heat")))
-  room.acknowledge(1, first)
+  room.acknowledge(1, run, first)
   expect room.take_outcomes()
     == [Outcome { id: first, child: 1, ending: :replaced, was_sent: true }]
 }
@@ -90,12 +102,12 @@ test "a mailroom ends its messages as a plain list of them would" (actions: List
         next = model.find_where(e => e.ending is none and e.child == child and arrival < e.deadline)
         expect room.next_for(u16(child), arrival * 1s) == next
         if next is some(id) {
-          _ = room.dispatch(id)
+          _ = room.dispatch(run, id)
           model[id].was_sent = true
         }
       }
       :acknowledge(child, id) => {
-        room.acknowledge(u16(child), id)
+        room.acknowledge(u16(child), run, id)
         if edit model.get(id) is some(e) and e.ending is none and e.child == child and e.was_sent {
           e.ending = :acknowledged
         }

@@ -197,17 +197,18 @@ spec fn Parent.has_posted(
     and @mailroom.follows(before.mailroom, now, occasion)
 }
 
-// The acknowledgment in a frame, if that's a fresh poll for this run of the parent.
+// The acknowledgment in a frame, if that's a fresh poll.
 spec fn Parent.receipt_in(self, now: Time, frame: Frame) -> Occasion {
   :poll(poll) = frame else return :nothing
   id = poll.received else return :nothing
-  if poll.boot == @boot and @is_fresh(now, poll) { :receipt(poll.child, id) } else { :nothing }
+  boot = poll.boot else return :nothing
+  if @is_fresh(now, poll) { :receipt(poll.child, boot, id) } else { :nothing }
 }
 
 // The message that a step sends, if any.
 spec fn sending_in(transmission: Transmission?) -> Occasion {
   if transmission?.frame is some(:reply(reply)) and reply.mail is some(mail) {
-    :sending(mail.id)
+    :sending(reply.boot, mail.id)
   } else {
     :nothing
   }
@@ -469,11 +470,12 @@ fn Parent.hear(edit self, poll: Poll) {
   link.hear(@now, poll, @network.transit)
   @waits_end = max(@waits_end, link.awaits_reply_until)
   if poll.listens_for > 0s { @callers.push_back(poll.child) }
+  if poll.boot is some(boot) and poll.received is some(id) {
+    @mailroom.acknowledge(poll.child, boot, id)
+  }
 
-  // Times and ids from before a restart mean nothing now. The reply will tell the child so.
-  is_current = poll.boot == @boot
-  if is_current and poll.received is some(id) { @mailroom.acknowledge(poll.child, id) }
-  @hold(poll.child, if is_current { poll.promise } else { none })
+  // Times from before a restart mean nothing now. The reply will tell the child so.
+  @hold(poll.child, if poll.boot == @boot { poll.promise } else { none })
 }
 
 fn Parent.hold(edit self, child: ChildId, promise: Promise?) {
@@ -581,7 +583,7 @@ fn Parent.reply(edit self) -> Transmission? {
     var reply = Reply { child, serial: @links[child].serial, boot: @boot, sent: @now }
     arrival = @now + @network.transit
     if @mailroom.next_for(child, arrival) is some(id) {
-      reply.mail = @mailroom.dispatch(id)
+      reply.mail = @mailroom.dispatch(@boot, id)
       reply.more = @mailroom.next_for(child, arrival, from: id + 1) is not none
     }
 
