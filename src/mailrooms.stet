@@ -235,6 +235,8 @@ pub fn Mailroom.next_for(
   none
 }
 
+pub fn Mailroom.sent_in(self, id: MessageId) -> Boot? { @waiting[id].sent_in }
+
 // Copies a message for the run `boot` to send. It goes on waiting, in case the copy is lost.
 pub fn Mailroom.dispatch(edit self, boot: Boot, id: MessageId) -> Mail {
   edit waiting = @waiting[id]

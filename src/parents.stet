@@ -19,6 +19,7 @@ pub type Parent {
   last_beacon: LastBeacon? = none,    // It's none unless the last step sent a beacon.
   agenda: Agenda = Agenda(),          // When each attached child next needs a beacon, or is lost.
   changes: List<Change> = [],
+  has_new_mail: Bool = false,  // A message was accepted since the last step.
 }
   // No child that's waiting for a reply is forgotten.
   claim every child, link in @links {
@@ -59,6 +60,8 @@ pub data ParentStep {
   changes: List<Change>,
   // When to step again, if no other call comes first. It's now if there's more to send.
   due: Time?,
+  // If so, store `save()` together with these outcomes, before the frame is sent.
+  should_save: Bool,
 }
 
 // `boot` has to differ each time that the parent starts, so count its starts or draw it at random.
@@ -191,6 +194,7 @@ spec fn Parent.has_posted(
   }
 
   id == before.mailroom.next_id
+    and @has_new_mail
     and @mailroom.next_id == id + 1
     and @mailroom.held(id) == Waiting { message }
     and @mailroom.reported() == before.mailroom.reported()
@@ -212,6 +216,11 @@ spec fn sending_in(transmission: Transmission?) -> Occasion {
   } else {
     :nothing
   }
+}
+
+// Whether a transmission carries a message that this run hasn't sent yet.
+spec fn Parent.is_first_sending(self, transmission: Transmission?) -> Bool {
+  sending_in(transmission) is :sending(_, id) and @mailroom.held(id)?.sent_in != @boot
 }
 
 // Whether a reply's mail is a waiting message for that child, whole, and sure to come in time.
@@ -262,6 +271,7 @@ pub fn Parent.send(
 
   if payload.size > @network.max_payload() { fail :too_large(@network.max_payload()) }
   @advance(now)
+  @has_new_mail = true
   body = Body.payload(payload)
   @mailroom.post(Message { child, body, deadline, topic: topic.map(name => Topic.named(name)) })
 }
@@ -288,6 +298,7 @@ pub fn Parent.propose(
 
   @network.check(schedule)
   @advance(now)
+  @has_new_mail = true
   @mailroom.post(Message { child, body: :proposal(schedule), deadline, topic: :schedule })
 }
 
@@ -295,7 +306,7 @@ pub fn Parent.propose(
 pub fn Parent.receive(edit self, now: Time, frame: Frame) fails Refusal {
   claim fails == (now < old @now)
   claim if fails { identical(self, old self) }
-  claim @mailroom.is_level_with(old @mailroom)
+  claim @mailroom.is_level_with(old @mailroom) and @has_new_mail == old @has_new_mail
   claim if succeeds {
     @mailroom.follows(old @mailroom, now, (old self).receipt_in(now, frame))
   }
@@ -410,11 +421,21 @@ pub fn Parent.step(edit self, now: Time) -> ParentStep fails Refusal {
   claim if succeeds and result.transmission is some(sent) { @holds_nothing_back(sent) }
   claim if fails { identical(self, old self) }
 
+  // It asks for a save exactly when it has one of these three reasons to.
+  claim if succeeds {
+    not @has_new_mail
+      and result.should_save
+        == (old @has_new_mail
+          or result.outcomes != []
+          or (old self).is_first_sending(result.transmission))
+  }
+
   @advance(now)
 
   // A missed beacon costs a whole period, and a missed reply only a retry, so a beacon goes first
   // unless that would make a child wait through two.
-  transmission = @beacon(gives_way: @is_turn_to_reply()) else @reply()
+  var is_first_sending = false
+  transmission = @beacon(gives_way: @is_turn_to_reply()) else @reply(edit is_first_sending)
   @last_beacon = if transmission?.frame is some(:beacon(_)) {
     LastBeacon { sent: now }
   } else {
@@ -426,7 +447,9 @@ pub fn Parent.step(edit self, now: Time) -> ParentStep fails Refusal {
   }
 
   outcomes = @mailroom.take_outcomes()
-  ParentStep { transmission, outcomes, changes: replace(edit @changes, []), due: @next_due() }
+  changes = replace(edit @changes, [])
+  should_save = replace(edit @has_new_mail, false) or not outcomes.is_empty() or is_first_sending
+  ParentStep { transmission, outcomes, changes, due: @next_due(), should_save }
 }
 
 // The schedule that the parent is following for a child, or none if that isn't attached.
@@ -548,8 +571,10 @@ fn Parent.beacon(edit self, gives_way: Bool) -> Transmission? {
   Transmission { to, frame: :beacon(Beacon { boot: @boot, sent: @now, pending }) }
 }
 
-// Answers the earliest caller that's still waiting.
-fn Parent.reply(edit self) -> Transmission? {
+// Answers the earliest caller that's still waiting. It sets `is_first_sending` if the reply has a
+// message that this run hasn't sent before.
+fn Parent.reply(edit self, edit is_first_sending: Bool) -> Transmission? {
+  claim is_first_sending == (old is_first_sending or (old self).is_first_sending(result))
   claim @now == old @now and @keeps_to(old self, @now) and @mailroom.is_level_with(old @mailroom)
   claim if (old @mailroom).is_in_time(@now) {
     @mailroom.is_in_time(@now) and @mailroom.follows(old @mailroom, @now, sending_in(result))
@@ -583,6 +608,7 @@ fn Parent.reply(edit self) -> Transmission? {
     var reply = Reply { child, serial: @links[child].serial, boot: @boot, sent: @now }
     arrival = @now + @network.transit
     if @mailroom.next_for(child, arrival) is some(id) {
+      if @mailroom.sent_in(id) != @boot { is_first_sending = true }
       reply.mail = @mailroom.dispatch(@boot, id)
       reply.more = @mailroom.next_for(child, arrival, from: id + 1) is not none
     }

@@ -321,3 +321,29 @@ test "a window that no frame can fit in gets no beacon" {
   promise(edit parent, 1s, 1, Schedule { ..every_minute, width: 5ms }, until: 1h)
   expect parent.step(1s).due == 1h
 }
+
+test "a step asks for a save after new mail, with its first sending and with its outcome" {
+  var parent = Parent(network, boot)
+  id = if each(true, false) {
+    parent.send(0s, 1, "hello", deadline: 1h)
+  } else {
+    parent.propose(0s, 1, every_minute, deadline: 1h)
+  }
+
+  expect parent.step(0s).should_save and not parent.step(0s).should_save
+  expect exchange(edit parent, 1s, poll(1, 0)).should_save
+
+  again = exchange(edit parent, 2s, poll(1, 1))
+  expect reply_in(again)?.mail?.id == id and not again.should_save
+  expect exchange(edit parent, each(3s, 1h), poll(1, 2, received: id)).should_save
+  expect not parent.step(1h).should_save
+}
+
+test "no save is asked for when mail is refused, or as children come and go" {
+  var parent = Parent(network, boot)
+  promise(edit parent, 1s, 1, every_minute, until: 2m)
+  parent.receive(1s, :poll(poll(2, 0)))
+  expect parent.send(0s, 1, "late", deadline: 1h) fails :time_went_back
+  expect parent.send(1s, 1, "x".repeat(84), deadline: 1h) fails :too_large(83)
+  for now in [1s, 5s, 65s, 2m] { expect not parent.step(now).should_save }
+}
