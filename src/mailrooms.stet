@@ -2,7 +2,7 @@
 
 import sorted { SortedMap }
 
-import ./clocks { Time }
+import ./clocks { Time, end_of_time }
 import ./frames { Body, Boot, ChildId, Mail, MessageId }
 
 pub type Ending = acknowledged | replaced | expired
@@ -45,18 +45,57 @@ spec fn Waiting.ending(self, id: MessageId, now: Time, occasion: Occasion) -> En
   }
 }
 
+// The mail that one run leaves for the next.
+pub data Backlog { waiting: Map<MessageId, Waiting> = Map(), ended: List<Outcome> = [] }
+
+// How many times the message `id` is here, whether it's waiting or has ended.
+pub spec fn Backlog.count(self, id: MessageId) -> Int {
+  @ended.count(outcome => outcome.id == id) + if @waiting.has(id) { 1 } else { 0 }
+}
+
+// Whether a mailroom could have left this. It gives no id twice, and keeps one message on a topic.
+pub spec fn Backlog.is_consistent(self, next_id: MessageId) -> Bool {
+  (every id: MessageId {
+    @count(id) <= if id < next_id { 1 } else { 0 }
+  })
+    and every id, one in @waiting {
+      every other_id, other in @waiting {
+        id == other_id
+          or one.message.topic is none
+          or one.message.topic != other.message.topic
+          or one.message.child != other.message.child
+      }
+    }
+}
+
+// The same message by a new clock, which reads `now` when the old one would have read `then`.
+pub fn Waiting.carried_over(self, then: Duration, now: Time) -> Waiting {
+  claim result
+    == Waiting { ..self, message: Message { ..@message, deadline: result.message.deadline } }
+  claim every time: Time {
+    (result.message.deadline <= time)
+      == (time == end_of_time or (now <= time and @message.deadline - then <= time - now))
+  }
+
+  deadline = min(now + max(@message.deadline - then, 0s), end_of_time)
+  Waiting { ..self, message: Message { ..@message, deadline } }
+}
+
 pub type Mailroom {
   pub readonly next_id: MessageId = 0,
   waiting: Map<MessageId, Waiting> = Map(),
   ended: List<Outcome> = [],  // These haven't been taken yet.
   taken: ProofOnly<List<Outcome>> = proof_only([]),
+  // What it was resumed with.
+  first_id: ProofOnly<MessageId> = proof_only(0),
+  inherited: ProofOnly<Backlog> = proof_only(Backlog {}),
   by_child: SortedMap<(ChildId, MessageId), ()> = SortedMap.new(),
   by_deadline: SortedMap<(Time, MessageId), ()> = SortedMap.new(),
   by_topic: Map<(ChildId, Topic), MessageId> = Map(),
 }
   // Each message that was ever posted is either still waiting, or has exactly one outcome.
   claim every id: MessageId {
-    (@taken + @ended).count(outcome => outcome.id == id)
+    (@taken + @ended).count(outcome => outcome.id == id) + @earlier_outcomes(id)
       == if id < @next_id and not @waiting.has(id) { 1 } else { 0 }
   }
   claim every id, _ in @waiting { id < @next_id }
@@ -83,7 +122,88 @@ pub type Mailroom {
 
 pub fn Mailroom.new() -> Mailroom { Mailroom {} }
 
-// Every outcome that's been taken so far.
+// Goes on from a backlog, by a clock that reads `now` when the backlog's would have read `then`.
+// It's none if no mailroom could have left that backlog.
+pub fn Mailroom.resume(
+  backlog: Backlog,
+  next_id: MessageId,
+  then: Duration,
+  now: Time,
+) -> Mailroom? {
+  claim if backlog.is_consistent(next_id) { result is not none }
+  claim if result is some(room) { room.resumes(backlog, next_id, then, now) }
+
+  var ended_ids = Set<MessageId>()
+  for outcome in backlog.ended {
+    if outcome.id >= next_id or backlog.waiting.has(outcome.id) { return none }
+    if not ended_ids.add(outcome.id) { return none }
+  }
+
+  var waiting = Map<MessageId, Waiting>()
+  var by_child = SortedMap<(ChildId, MessageId), ()>.new()
+  var by_deadline = SortedMap<(Time, MessageId), ()>.new()
+  var by_topic = Map<(ChildId, Topic), MessageId>()
+  for id, saved in backlog.waiting {
+    if id >= next_id { return none }
+    carried = saved.carried_over(then, now)
+    message = carried.message
+    if message.topic is some(topic) {
+      if by_topic.has((message.child, topic)) { return none }
+      by_topic[(message.child, topic)] = id
+    }
+
+    _ = by_child.put((message.child, id), ())
+    _ = by_deadline.put((message.deadline, id), ())
+    waiting[id] = carried
+  }
+
+  Mailroom {
+    next_id,
+    waiting,
+    ended: backlog.ended,
+    first_id: proof_only(next_id),
+    inherited: proof_only(backlog),
+    by_child,
+    by_deadline,
+    by_topic,
+  }
+}
+
+// Whether it holds all of a backlog and nothing else, and has had none of its outcomes taken.
+pub spec fn Mailroom.resumes(
+  self,
+  backlog: Backlog,
+  next_id: MessageId,
+  then: Duration,
+  now: Time,
+) -> Bool {
+  @next_id == next_id and @ended == backlog.ended and @taken == [] and every id: MessageId {
+    @waiting.get(id) == backlog.waiting.get(id)?.carried_over(then, now)
+  }
+}
+
+pub fn Mailroom.backlog(self) -> Backlog {
+  claim result.is_consistent(@next_id)
+
+  // It has each message whose outcome hasn't been taken, in this run or an earlier one.
+  claim every id: MessageId {
+    result.count(id) + @times_reported(id) == if id < @next_id { 1 } else { 0 }
+  }
+
+  Backlog { waiting: @waiting, ended: @ended }
+}
+
+// One if the message `id` was finished with before this mailroom was resumed, and otherwise zero.
+spec fn Mailroom.earlier_outcomes(self, id: MessageId) -> Int {
+  if id < @first_id and @inherited.count(id) == 0 { 1 } else { 0 }
+}
+
+// How many outcomes have been taken for the message `id`, in this run and those that led to it.
+pub spec fn Mailroom.times_reported(self, id: MessageId) -> Int {
+  @earlier_outcomes(id) + @taken.count(outcome => outcome.id == id)
+}
+
+// Every outcome that's been taken in this run.
 pub spec fn Mailroom.reported(self) -> [Outcome] { @taken }
 
 // Whether a message has ended in just this way, taken or not.
@@ -119,7 +239,7 @@ pub spec fn Mailroom.follows(self, before: Mailroom, now: Time, occasion: Occasi
 // Whether each message has had just one outcome taken, or else none and still has time.
 pub spec fn Mailroom.is_settled(self, now: Time) -> Bool {
   every id: MessageId {
-    times = @taken.count(outcome => outcome.id == id)
+    times = @times_reported(id)
     if @waiting.get(id) is some(waiting) {
       times == 0 and now < waiting.message.deadline
     } else {

@@ -66,6 +66,35 @@ test "a message replaces only the one for the same child and topic" {
     == [Outcome { id: first, child: 1, ending: :replaced, was_sent: true }]
 }
 
+test "a resumed message has the time that it had left, up to the end of time" {
+  var before = Mailroom()
+  _ = before.post(note(1, 10s))
+  (then, now, deadline) = each(
+    (4s, 0s, 6s),
+    (4s, 1h, 1h + 6s),
+    (10s - 1us, 5s, 5s + 1us),
+    (10s, 5s, 5s),
+    (2 * end_of_time, 0s, 0s),
+    (4s, end_of_time - 1s, end_of_time),
+  )
+
+  expect Mailroom.resume(before.backlog(), 1, then, now)?.next_deadline() == deadline
+}
+
+test "a backlog that no mailroom could have left isn't resumed" {
+  heat = Waiting { message: note(1, 10s, :named("heat")) }
+  ended = heat.outcome(0, :expired)
+  backlog = each(
+    Backlog { waiting: Map.of_pairs([(2, heat)]) },
+    Backlog { ended: [Outcome { ..ended, id: 2 }] },
+    Backlog { ended: [ended, ended] },
+    Backlog { waiting: Map.of_pairs([(0, heat)]), ended: [ended] },
+    Backlog { waiting: Map.of_pairs([(0, heat), (1, heat)]) },
+  )
+
+  expect Mailroom.resume(backlog, next_id: 2, 0s, 0s) is none
+}
+
 type Few = Int where 0 <= it <= 2
 type Second = Int where 0 <= it <= 9
 
@@ -74,6 +103,7 @@ type Action =
   | dispatch(Few, Second)
   | acknowledge(Few, Second)
   | expire(Second)
+  | resume
 
 // The model keeps every message for ever, and searches them all.
 data Entry {
@@ -111,6 +141,9 @@ test "a mailroom ends its messages as a plain list of them would" (actions: List
         if edit model.get(id) is some(e) and e.ending is none and e.child == child and e.was_sent {
           e.ending = :acknowledged
         }
+      }
+      :resume => {
+        room = Mailroom.resume(room.backlog(), room.next_id, 0s, 0s) else panic("not resumed")
       }
       :expire(now) => {
         room.expire(now * 1s)
