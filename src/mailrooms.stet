@@ -1,5 +1,6 @@
 // A parent's messages, from when it's given them until each has ended.
 
+import bytes { Bytes }
 import sorted { SortedMap }
 
 import ./clocks { Time, end_of_time }
@@ -47,6 +48,8 @@ spec fn Waiting.ending(self, id: MessageId, now: Time, occasion: Occasion) -> En
 
 // The mail that one run leaves for the next.
 pub data Backlog { waiting: Map<MessageId, Waiting> = Map(), ended: List<Outcome> = [] }
+
+pub Backlog is Bytes
 
 // How many times the message `id` is here, whether it's waiting or has ended.
 pub spec fn Backlog.count(self, id: MessageId) -> Int {
