@@ -48,6 +48,6 @@ SPEC.md is a short brief. These are the readings that were chosen.
 - A step asks for a save exactly when a message or a proposal was accepted in this run since the last step, or it returns an outcome, or it sends one of them for the first time in this run. A save that's taken unasked doesn't change that.
 - A save's age counts from the last call that wasn't refused, and restoring is such a call. Restored messages with no time left expire in the order of their ids, after the outcomes that were saved.
 - A poll acknowledges a message only if it names the run of the parent that last sent it.
-- A save is refused as damaged first, then for its boot, and then for the oldest message that the network would refuse.
+- A save is refused as damaged first, then for its boot, and then for a message that the network would refuse. If there are several, it names one.
 - A window that opened just as a frame left isn't counted as missed after that frame. The half period in which a child then calls is on its own clock.
 - A call for missed windows never promises less than is already agreed.

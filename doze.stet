@@ -25,6 +25,7 @@ pub type Parent = parents.Parent
 pub type ParentStep = parents.ParentStep
 pub type Transmission = parents.Transmission
 pub type Change = parents.Change
+pub type Unrestorable = parents.Unrestorable
 pub type Outcome = mailrooms.Outcome
 pub type Ending = mailrooms.Ending
 

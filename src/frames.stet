@@ -8,7 +8,8 @@ pub type ChildId = u16
 // A parent numbers its messages from 0, in the order that it was given them.
 pub type MessageId = Size
 
-// Tells one run of a parent from the next. Its clock and its message ids mean nothing in another.
+// Tells one run of a parent from the next. Its clock means nothing in another, and an id is the
+// same message's there only if a save has carried it over.
 pub type Boot = u32
 
 pub type Frame = beacon(Beacon) | poll(Poll) | reply(Reply)

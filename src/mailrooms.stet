@@ -133,7 +133,7 @@ pub fn Mailroom.resume(
   then: Duration,
   now: Time,
 ) -> Mailroom? {
-  claim if backlog.is_consistent(next_id) { result is not none }
+  claim (result is not none) == backlog.is_consistent(next_id)
   claim if result is some(room) { room.resumes(backlog, next_id, then, now) }
 
   var ended_ids = Set<MessageId>()

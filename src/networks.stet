@@ -1,6 +1,7 @@
 // What a parent and all of its children have to agree on.
 
 import ./clocks { Length, Ppm, Time }
+import ./frames { Body }
 import ./schedules { Schedule }
 import ./wire
 
@@ -29,6 +30,23 @@ internal fn Network.max_pending(self) -> Size { (@max_frame - wire.beacon_header
 internal fn Network.check(self, schedule: Schedule) fails Refusal {
   if schedule.width <= @transit { fail :narrow_window }
   if schedule.lease <= 2 * @reply_wait { fail :short_lease }
+}
+
+// Refuses a message that's too large for a frame, or proposes a schedule that couldn't work.
+internal fn Network.check_body(self, body: Body) fails Refusal {
+  claim succeeds == @can_carry(body)
+
+  match body {
+    :payload(bytes) => if bytes.size > @max_payload() { fail :too_large(@max_payload()) }
+    :proposal(schedule) => @check(schedule)
+  }
+}
+
+internal spec fn Network.can_carry(self, body: Body) -> Bool {
+  match body {
+    :payload(bytes) => bytes.size <= @max_payload()
+    :proposal(schedule) => schedule.width > @transit and schedule.lease > 2 * @reply_wait
+  }
 }
 
 // Why a call was refused. It changed nothing.

@@ -6,6 +6,7 @@ import ./frames { Beacon, Body, Boot, ChildId, Frame, MessageId, Poll, Reply }
 import ./links { Link }
 import ./mailrooms { Mailroom, Message, Occasion, Outcome, Topic, Waiting }
 import ./networks { Network, Refusal }
+import ./saves { Save }
 import ./schedules { Promise, Schedule }
 
 pub type Parent {
@@ -66,9 +67,70 @@ pub data ParentStep {
 
 // `boot` has to differ each time that the parent starts, so count its starts or draw it at random.
 pub fn Parent.new(network: Network, boot: Boot) -> Parent {
-  claim result.links.is_empty() and result.last_beacon is none
+  claim result.links.is_empty() and result.last_beacon is none and not result.has_new_mail
 
   Parent { network, boot }
+}
+
+// Why a parent wasn't restored from a save.
+pub type Unrestorable = damaged | same_boot | refused(MessageId, Refusal)
+
+Unrestorable is Shown {
+  fn text(self) -> Text {
+    match self {
+      :damaged => "the save has been cut short, added to or damaged"
+      :same_boot => "the boot is that of the run that made the save"
+      :refused(id, refusal) => "the network refuses saved message {id}: {refusal}"
+    }
+  }
+}
+
+// Starts a parent with the mail in a save, and no children. Its clock reads `now`, and `age` has
+// passed since the last call before the save was taken. `boot` has to differ from every earlier
+// run's, and not just from that of the save. Call `step` next.
+pub fn Parent.restore(save: [u8], network: Network, boot: Boot, now: Time, age: Time) -> Parent
+    fails Unrestorable {
+  claim succeeds == (saves.decode(save) is some(saved) and can_restore(saved, network, boot))
+  claim if succeeds {
+    result.network == network and result.boot == boot and result.now == now
+  }
+
+  claim if succeeds {
+    result.links.is_empty() and result.last_beacon is none and not result.has_new_mail
+  }
+
+  claim if succeeds and saves.decode(save) is some(saved) {
+    result.mailroom.resumes(saved.backlog, saved.next_id, saved.now + age, now)
+  }
+
+  saved = saves.decode(save) else fail :damaged
+  mailroom = Mailroom.resume(saved.backlog, saved.next_id, saved.now + age, now) else fail :damaged
+  if boot == saved.boot { fail :same_boot }
+  for id, waiting in saved.backlog.waiting {
+    network.check_body(waiting.message.body) catch refusal { fail :refused(id, refusal) }
+  }
+
+  Parent { network, boot, now, mailroom }
+}
+
+spec fn can_restore(save: Save, network: Network, boot: Boot) -> Bool {
+  save.backlog.is_consistent(save.next_id)
+    and boot != save.boot
+    and every _, waiting in save.backlog.waiting { network.can_carry(waiting.message.body) }
+}
+
+// The bytes to store for `restore`. They hold the waiting mail, the outcomes that no step has
+// returned, and the next id.
+pub fn Parent.save(self) -> List<u8> {
+  claim saves.decode(result)
+    == Save { boot: @boot, now: @now, next_id: @mailroom.next_id, backlog: @mailroom.backlog() }
+
+  saves.encode(Save {
+    boot: @boot,
+    now: @now,
+    next_id: @mailroom.next_id,
+    backlog: @mailroom.backlog(),
+  })
 }
 
 // Whether the parent has a child's word that it's listening at `time`.
@@ -269,11 +331,8 @@ pub fn Parent.send(
     @has_posted(result, message, old self, now)
   }
 
-  if payload.size > @network.max_payload() { fail :too_large(@network.max_payload()) }
-  @advance(now)
-  @has_new_mail = true
   body = Body.payload(payload)
-  @mailroom.post(Message { child, body, deadline, topic: topic.map(name => Topic.named(name)) })
+  @accept(now, Message { child, body, deadline, topic: topic.map(name => Topic.named(name)) })
 }
 
 // Sends a child a schedule to consider, as a message that replaces any earlier proposal. Its being
@@ -296,10 +355,7 @@ pub fn Parent.propose(
     @has_posted(result, message, old self, now)
   }
 
-  @network.check(schedule)
-  @advance(now)
-  @has_new_mail = true
-  @mailroom.post(Message { child, body: :proposal(schedule), deadline, topic: :schedule })
+  @accept(now, Message { child, body: :proposal(schedule), deadline, topic: :schedule })
 }
 
 // Takes a frame from the radio. Call `step` next.
@@ -483,6 +539,13 @@ fn Parent.advance(edit self, now: Time) fails Refusal {
   if now < @now { fail :time_went_back }
   @now = now
   @mailroom.expire(now)
+}
+
+fn Parent.accept(edit self, now: Time, take message: Message) -> MessageId fails Refusal {
+  @network.check_body(message.body)
+  @advance(now)
+  @has_new_mail = true
+  @mailroom.post(message)
 }
 
 fn Parent.hear(edit self, poll: Poll) {
