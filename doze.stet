@@ -31,6 +31,7 @@ pub type Ending = mailrooms.Ending
 
 pub type Child = children.Child
 pub type Device = children.Device
+pub type Patience = children.Patience
 pub type ChildStep = children.ChildStep
 pub type Event = children.Event
 pub type Radio = children.Radio

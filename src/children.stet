@@ -1,5 +1,7 @@
 // A device that sleeps. Times here are on its own clock, unless they're in a frame or a promise.
 
+import random
+
 import ./backoffs { Backoff }
 import ./clocks { Length, Ppm, Sync, Time, Tolerance, end_of_time }
 import ./frames { Beacon, Boot, ChildId, Frame, Mail, MessageId, Poll, Reply }
@@ -7,12 +9,17 @@ import ./networks { Network, Refusal }
 import ./schedules { Promise, Schedule }
 import ./wakes { Promises, fits, horizon }
 
+// A count of windows. One would be too few, as a beacon that was overtaken can set a child's time
+// back to before the window that it came in.
+pub type Patience = Int where it >= 2
+
 pub data Device {
   id: ChildId,
   ppm: Ppm,
   // How far off a measured length of time can be apart from drift, by the clock's tick for one.
   jitter: Time = 1ms,
   longest_retry: Length = 15m,  // The longest pause between polls that get no reply.
+  patience: Patience? = none,   // It calls its parent once this many windows in a row were silent.
 }
 
 pub type Event =
@@ -177,6 +184,24 @@ spec fn Child.may_promise(self, promise: Promise, now: Time) -> Bool {
 spec fn Child.last_time_to_renew(self) -> Duration? {
   contact = try @contact
   contact.sync.earliest(try Time.of((try contact.agreed).until - @network.reply_wait))
+}
+
+// When, on its own clock, as many windows as its patience have surely closed since the frame that
+// it has its time from. It's none for a child that isn't attached, or is retrying a call.
+spec fn Child.end_of_patience(self) -> Duration? {
+  if @backoff.last is not none { return none }
+  sync = (try @contact).sync
+  sync.latest(try (try @schedule()).end_of_windows(sync.sent, try @device.patience))
+}
+
+// Whether its patience has run out by `time`.
+spec fn Child.may_call_by(self, time: Duration) -> Bool {
+  @end_of_patience() is some(end) and end <= time
+}
+
+// Whether its patience ran out half a period or more before `time`.
+spec fn Child.must_call_by(self, time: Duration) -> Bool {
+  @schedule() is some(schedule) and @may_call_by(time - schedule.period / 2)
 }
 
 spec fn Child.is_named_by(self, beacon: Beacon) -> Bool {
@@ -397,8 +422,14 @@ pub fn Child.step(edit self, now: Time) -> ChildStep fails Refusal {
     if poll.listens_for == 0s {
       poll.promise == @contact?.agreed
     } else {
-      poll.promise.map(promise => @may_promise(promise, now)) else true
+      (poll.promise.map(promise => @may_promise(promise, now)) else true)
+        or (now < @next_call and poll.promise == @contact?.agreed)
     }
+  }
+
+  // A call for missed windows promises no less than is agreed.
+  claim if succeeds and result.frame is some(:poll(poll)) and now < @next_call {
+    (poll.promise?.until else 0s) >= (@contact?.agreed?.until else 0s)
   }
 
   // Whatever the clocks really read, it sleeps through no moment that it has promised.
@@ -466,13 +497,22 @@ pub fn Child.step(edit self, now: Time) -> ChildStep fails Refusal {
 
   claim if succeeds {
     is_calling = result.frame is some(:poll(poll)) and poll.listens_for > 0s
-    is_calling == (old @call is none and old @next_call <= now)
+    is_calling == (old @call is none and @time_to_call() <= now)
       and @news == if is_calling { News {} } else { old @news }
+  }
+
+  // Only missed windows bring a call forward, to within half a period of when its patience ends.
+  claim if succeeds and old @call is none {
+    if result.frame is some(:poll(poll)) and poll.listens_for > 0s {
+      old @next_call <= now or @may_call_by(now)
+    } else {
+      now < old @next_call and not @must_call_by(now)
+    }
   }
 
   claim if succeeds and @call is none {
     (:on_until(due) | :off_until(due)) = result.radio
-    now < due <= @next_call
+    now < due <= @next_call and not @must_call_by(due - 1us)
   }
 
   // Once contact is lost, it promises no more.
@@ -610,10 +650,30 @@ fn Child.open(edit self, mail: Mail) -> Bool {
   true
 }
 
+// Missed windows can bring the next call forward, but they cut no pause short.
+fn Child.time_to_call(self) -> Duration {
+  claim result == @next_call or (result < @next_call and @may_call_by(result))
+  claim not @must_call_by(result - 1us)
+
+  if @backoff.is_retrying() { return @next_call }
+  min(@next_call, @time_to_break_silence() else @next_call)
+}
+
+// When an attached child calls, if it doesn't take the time again first. Those that share an offset
+// all miss the same windows, so each draws its own moment in the half period after them.
+fn Child.time_to_break_silence(self) -> Duration? {
+  patience = try @device.patience
+  schedule = try @schedule()
+  sync = (try @contact).sync
+  closed = try schedule.end_of_windows(sync.sent, patience)
+  var rng = random.stream(@device.id, closed.micros())
+  sync.latest(closed) + rng.below(schedule.period.micros() / 2 + 1) * 1us
+}
+
 // The poll that's due, if there is one. The last message of a burst is acknowledged by a poll that
 // wants no reply, so that the child can sleep at once.
 fn Child.poll(edit self) -> Poll? {
-  is_calling = @next_call <= @now
+  is_calling = @time_to_call() <= @now
   if @call is not none or not (is_calling or @owes_acknowledgment) { return none }
 
   serial = @polls_sent
@@ -641,7 +701,12 @@ fn Child.poll(edit self) -> Poll? {
 fn Child.renewal(self) -> Promise? {
   contact = try @contact
   if contact.is_lost { return none }
-  @promise_of(@wanted, contact.sync) else @promise_of(try @schedule(), contact.sync)
+  promise = @promise_of(@wanted, contact.sync) else @promise_of(try @schedule(), contact.sync)
+
+  // On a very poor clock, a promise from a fresher time can end sooner than the agreed one. A call
+  // that missed windows have brought forward mustn't cost the child that time.
+  is_shorter = (promise?.until else 0s) < (contact.agreed?.until else 0s)
+  if @now < @next_call and is_shorter { contact.agreed } else { promise }
 }
 
 // A promise for a whole lease, or up to the horizon if that's sooner. It's none if the sync is so
@@ -674,7 +739,7 @@ fn Child.radio(self) -> Radio {
   if @call is some(call) { return :on_until(call.until) }
   contact = @contact else return :off_until(@next_call)
   proof wakes.wakes_keep_the_limit(contact.promises, contact.sync, @now, @network.reply_wait)
-  var due = @next_call
+  var due = @time_to_call()
   if contact.agreed is not none { due = min(due, contact.sync.latest(contact.lasts_until)) }
   wake = contact.promises.next_wake(contact.sync, @now) else return :off_until(due)
   if wake.start <= @now { :on_until(min(wake.end, due)) } else { :off_until(min(wake.start, due)) }

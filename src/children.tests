@@ -458,3 +458,76 @@ test "a child sends no promise that may have run out, and reports the gap as its
   expect hear(edit child, now, :reply(reply(now, 2))).events == [:lost]
   expect hear(edit child, now, :reply(reply(now, 3))).events == [:attached(all_day)]
 }
+
+// Its second window closes at its time 80.02 s, and its renewal is due at 5 minutes.
+const impatient = Device { ..device, patience: 2 }
+
+fn next_call(edit child: Child, from: Time) -> Time { silence(edit child, from, until: from).now }
+
+test "children call at different moments, spread over the half period after their patience ends" {
+  var moments = Set<Int>(), by_second = List.filled(30, 0)
+  for id in 0..600 {
+    var child = attached_child(impatient)
+    child.device.id = u16(id * 100)
+    delay = next_call(edit child, 0s) - 80.02s
+    expect 0s <= delay <= 30s and moments.add(delay.micros())
+    by_second[delay.seconds()] += 1
+  }
+
+  expect by_second.all(count => 5 <= count <= 40)
+}
+
+test "any beacon that gives a child the time starts its count again" {
+  var child = attached_child(impatient)
+  (heard, closed) = each((20s - 1us, 80.02s), (20s, 140.02s), (80.02s, 200.02s))
+  expect hear(edit child, heard, beacon(heard, pending: [2])).frame is none
+  expect closed <= next_call(edit child, heard) <= closed + 30s
+}
+
+test "a beacon from another run of the parent doesn't start the count again" {
+  var child = attached_child(impatient)
+  child.receive(20s, :beacon(Beacon { boot: boot + 1, sent: ahead + 20s, pending: [] }))
+  expect 80.02s <= next_call(edit child, 20s) <= 110.02s
+}
+
+test "a call for missed windows is an ordinary renewal, whose reply starts the count again" {
+  var child = attached_child(impatient)
+  Silence { now, last_poll, .. } = silence(edit child, 0s, until: 0s)
+  expect last_poll?.promise == Promise { ..first_promise, until: first_promise.until + now }
+  answered = hear(edit child, now, :reply(reply(now, 2)))
+  expect answered.events == [] and answered.frame is none
+  expect 200.02s <= next_call(edit child, now) <= 230.02s
+}
+
+test "missed windows cut no pause short, and make a child lost no sooner" {
+  var child = attached_child(impatient), events = List<(Time, Event)>(), limit = 30ms
+  var now = next_call(edit child, 0s)
+  while now < 1h {
+    retry = silence(edit child, now + 30ms, until: now)
+    expect limit / 2 <= retry.now - (now + 30ms) <= limit
+    events.extend(retry.events)
+    limit = min(2 * limit, device.longest_retry)
+    now = retry.now
+  }
+
+  expect events == [(10m + 5ms, :lost)]
+}
+
+test "no patience puts off a renewal, or the call for a new schedule" {
+  var child = attached_child(Device { ..device, patience: each(6, 1000, Int.max_value()) })
+  is_rescheduled = each(false, true)
+  if is_rescheduled { child.reschedule(later) }
+  expect next_call(edit child, 0s) == if is_rescheduled { 0s } else { 5m }
+}
+
+test "a call for missed windows promises no less than is agreed, however poor the clock" {
+  rapid = Schedule { period: 10ms, width: 6ms, lease: 300ms }
+  var child = attached_child(Device { ..impatient, ppm: 500_000 }, rapid)
+
+  // Its clock is fast, so the parent's has counted 80 ms. For all it knows, that could be 240.
+  agreed = Promise { schedule: rapid, until: ahead + 245ms + 300ms }
+  expect poll_in(child.step(120ms))?.promise == agreed
+  child.receive(120ms, :reply(reply(80ms, 2)))
+  call = silence(edit child, 120ms, until: 0s)
+  expect 159ms <= call.now <= 164ms and call.last_poll?.promise == agreed
+}

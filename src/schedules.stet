@@ -16,6 +16,18 @@ pub spec fn Schedule.closing(self, time: Time) -> Int {
   time.micros() - (time.micros() - @offset.micros()).floor_mod(@period.micros()) + @width.micros()
 }
 
+// When `count` of the windows that open after `time` have closed. It's none past the end of time.
+internal fn Schedule.end_of_windows(self, time: Time, count: Int) -> Time? {
+  require count > 0
+  claim every later: Time {
+    (result is some(end) and end <= later)
+      == (@closing(time) + count * @period.micros() <= later.micros())
+  }
+
+  last_opened = time - (time - @offset).micros().floor_mod(@period.micros()) * 1us
+  Time.of(last_opened + (try Time.of(count * @period)) + @width)
+}
+
 // A child's word that it will listen in each of a schedule's windows before `until`.
 pub data Promise { schedule: Schedule, until: Time }
 

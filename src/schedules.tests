@@ -47,3 +47,11 @@ fn search_small_world(period: Int, width: Int, offset: Int, transit: Int) {
     expect found == chances.filter(time => time >= from).first()
   }
 }
+
+test "the windows after a time are those that open later than it" {
+  schedule = Schedule { period: 1m, width: 20ms, lease: 1h, offset: each(30s, 10m + 30s) }
+  expect schedule.end_of_windows(each(0s, 30s - 1us), 3) == 150s + 20ms
+  expect schedule.end_of_windows(each(30s, 30s + 10ms, 89s), 3) == 210s + 20ms
+  expect schedule.end_of_windows(0s, Int.max_value()) is none
+  expect schedule.end_of_windows(clocks.end_of_time, 2) is none
+}
