@@ -1,6 +1,7 @@
 // The rules in NOTES.md, for a parent and several children at once. The World checks them.
 
 import doze { Schedule }
+import random
 
 import ./worlds { Overheard, World, longest_retry }
 
@@ -25,6 +26,8 @@ type Action =
   | sluggish(Bool)
   | restart_child(Four)
   | restart_parent
+  | restore_latest
+  | restore_older(Four)
 
 table share(loss: Loss) -> F64 {
   :none_lost => 0.0
@@ -53,6 +56,8 @@ fn act(edit world: World, action: Action) {
     :sluggish(is_sluggish) => world.is_parent_sluggish = is_sluggish
     :restart_child(child) => world.restart_child(child)
     :restart_parent => world.restart_parent()
+    :restore_latest => world.restore_parent()
+    :restore_older(skipped) => world.restore_parent(lost: skipped + 1)
   }
 }
 
@@ -78,9 +83,10 @@ fn expect_recovery(edit world: World) {
   for id in sent { expect world.letters[id].outcome?.ending == :acknowledged }
 }
 
-test "the rules hold whatever happens" (seed: u16, script: List<(Action, Pause)>) {
+test "the rules hold whatever happens" (seed: u16, patience: Four?, script: List<(Action, Pause)>) {
   set_time_limit(120s)
-  var world = World(seed, ppm: [0, 100, 20_000][seed % 3], schedules)
+  var world = World(seed, ppm: [0, 100, 20_000][seed % 3], schedules, patience.map(n => Int(n) + 2))
+  world.is_parent_saved = true
   for (action, pause) in script {
     act(edit world, action)
     world.run(length(pause))
@@ -114,6 +120,28 @@ test "the rules hold for a busy hour in bad weather" {
     Overheard { beacons, polls, replies } = node.overheard
     expect beacons > 0 and polls > 0 and replies > 0
   }
+}
+
+test "the rules hold when the parent keeps restarting in the middle of its mail" (seed: u16) {
+  set_time_limit(120s)
+  var world = World(seed, ppm: 100, schedules, patience: 2), rng = random.new(seed)
+  world.is_parent_saved = true
+  for child in 0..4 {
+    act(edit world, :weather(u16(child), :some_lost, :some_lost))
+  }
+
+  falls_back = each(false, true)
+  for _ in 0..200 {
+    // A new schedule has the child call at once, so that the restart cuts into an exchange.
+    child = u16(rng.below(4))
+    act(edit world, :send(child, :long, rng.chance(0.2)))
+    act(edit world, :reschedule(child, u16(rng.below(4))))
+    world.run(if rng.chance(0.1) { 5s } else { rng.below(20_000) * 1us })
+    world.restore_parent(lost: if falls_back and rng.chance(0.2) { 1 } else { 0 })
+  }
+
+  expect falls_back or world.letters.count(letter => letter.outcome?.ending == :acknowledged) > 50
+  expect_recovery(edit world)
 }
 
 test "a sensor's radio is on for under a thousandth of the day, and mail still reaches it" {

@@ -11,6 +11,7 @@ import random
 import ./oscillators { Oscillator }
 
 pub const longest_retry = 20s
+const kept_saves = 5
 
 pub type World {
   network: Network,
@@ -22,10 +23,16 @@ pub type World {
   past_clocks: List<Oscillator> = [],  // By boot. A child keeps to one until it hears of a restart.
   parent_due: Int? = none,
   pub is_parent_sluggish: Bool = false,  // If so, it steps up to 30 ms late.
+  pub is_parent_saved: Bool = false,     // If so, it's saved whenever it asks.
   pub nodes: List<Node> = [],
   air: List<Flight> = [],
-  pub readonly letters: List<Letter> = [],  // By id, for this run of the parent.
+  pub readonly letters: List<Letter> = [],  // By id, for this run and those that led to it.
+  saves: List<Stored> = [],                 // The last few, oldest first.
+  sent: Set<MessageId> = Set(),             // The messages that this run has sent.
 }
+
+// A save, when it was taken in true time and by the parent's clock, and the letters as they were.
+data Stored { bytes: List<u8>, taken: Int, read: Duration, letters: List<Letter> }
 
 pub type Node {
   pub readonly child: Child,
@@ -71,6 +78,7 @@ pub data Letter {
   text: Text,
   deadline: Duration,
   topic: Text?,
+  was_sent: Bool = false,
   was_handed: Bool = false,
   outcome: Outcome? = none,
 }
@@ -78,9 +86,14 @@ pub data Letter {
 // A copy of a frame on its way to one child, or else to the parent.
 data Flight { arrives: Int, to: ChildId?, is_addressed: Bool, bytes: List<u8>, changes: Int }
 
-pub fn World.new(seed: Int, ppm: Int, schedules: [Schedule]) -> World {
+pub fn World.new(
+  seed: Int,
+  ppm: Int,
+  schedules: [Schedule],
+  patience: doze.Patience? = none,
+) -> World {
   network = Network { transit: 5ms, reply_wait: 30ms, parent_ppm: ppm / 2 }
-  World.of(seed, network, Device { id: 0, ppm, jitter: 35us, longest_retry }, schedules)
+  World.of(seed, network, Device { id: 0, ppm, jitter: 35us, longest_retry, patience }, schedules)
 }
 
 // Each child is like `model`, but for its id.
@@ -130,7 +143,7 @@ pub fn World.propose(
 fn World.post(edit self, letter: Letter, id: MessageId) -> MessageId {
   expect id == @letters.size
   @letters.push(letter)
-  @step_parent()
+  @step_parent(has_new_mail: true)
   id
 }
 
@@ -143,19 +156,48 @@ pub fn World.reschedule(edit self, id: ChildId, schedule: Schedule) {
 
 pub fn World.schedule_at_parent(self, id: ChildId) -> Schedule? { @parent.schedule_of(id) }
 
-// A restart takes longer than a frame lives, so none is left in the air.
+// The parent starts afresh, as if its flash had been wiped.
 pub fn World.restart_parent(edit self) {
+  @saves.clear()
+  @fall_back([])
+  @start_run(Parent(@network, @boot + 1))
+}
+
+// The parent starts from its latest save, once `lost` of the newest have been thrown away.
+pub fn World.restore_parent(edit self, lost: Size = 0) {
+  if lost >= @saves.size { return @restart_parent() }
+  @saves.truncate(@saves.size - lost)
+  save = @saves[@saves.size - 1]
+  if lost > 0 { @fall_back(save.letters) }
+  age = (@now - save.taken) * 1us
+  for id, letter in save.letters { @letters[id].deadline = letter.deadline - save.read - age }
+  @start_run(Parent.restore(save.bytes, @network, @boot + 1, now: 0s, age))
+  @step_parent()
+}
+
+// Outcomes may now come again, and so may mail. What had reached a child still has.
+fn World.fall_back(edit self, letters: [Letter]) {
+  @letters.truncate(letters.size)
+  for id, letter in letters {
+    @letters[id].outcome = letter.outcome
+    @letters[id].was_sent = letter.was_sent
+  }
+
+  for edit node in @nodes { node.last_handed = none }
+}
+
+// A restart takes longer than a frame lives, so none is left in the air.
+fn World.start_run(edit self, take parent: Parent) {
   @air.clear()
   @boot += 1
-  @parent = Parent(@network, @boot)
+  @parent = parent
   @past_clocks.push(@clock)
   @clock = Oscillator(@now, start: 0s, tick: 1us)
   @parent_due = none
-  @letters.clear()
+  @sent.clear()
   for edit node in @nodes {
     node.held = none
     node.confirmed = none
-    node.last_handed = none
     node.named_at = none
   }
 }
@@ -308,13 +350,25 @@ fn World.wake_parent(edit self, time: Int) {
   @parent_due = min(late, @parent_due else late)
 }
 
-fn World.step_parent(edit self) {
+fn World.step_parent(edit self, has_new_mail: Bool = false) {
   now = @clock.read(@now)
   step = @parent.step(now)
   for outcome in step.outcomes { @record(outcome, now) }
 
   // Rule 4. Nothing outlives its deadline.
   expect @letters.all(letter => letter.outcome is not none or now < letter.deadline)
+
+  var is_first_sending = false
+  if step.transmission?.frame is some(:reply(reply)) and reply.mail is some(mail) {
+    is_first_sending = @sent.add(mail.id)
+    @letters[mail.id].was_sent = true
+  }
+
+  expect step.should_save == (has_new_mail or step.outcomes != [] or is_first_sending)
+  if step.should_save and @is_parent_saved {
+    if @saves.size == kept_saves { @saves.remove(0) }
+    @saves.push(Stored { bytes: @parent.save(), taken: @now, read: now, letters: @letters })
+  }
 
   for change in step.changes {
     (:attached(id, _) | :rescheduled(id, _) | :lost(id)) = change
@@ -338,7 +392,7 @@ fn World.step_parent(edit self) {
 fn World.record(edit self, outcome: Outcome, now: Duration) {
   letter = @letters[outcome.id]
   expect letter.outcome is none and letter.child == outcome.child
-  expect outcome.was_sent or not letter.was_handed
+  expect outcome.was_sent == letter.was_sent
   expect match outcome.ending {
     :acknowledged => letter.was_handed
     :expired => letter.deadline <= now
@@ -461,7 +515,7 @@ fn World.handle(edit self, id: ChildId, event: Event) {
 // Rule 5. A child gets its own messages, whole, in order, in time, and once each.
 fn World.hand_over(edit self, id: ChildId, message: MessageId, bytes: [u8]) {
   edit letter = @letters[message]
-  expect letter.child == id and bytes == letter.text.bytes
+  expect letter.was_sent and letter.child == id and bytes == letter.text.bytes
   expect message > (@nodes[id].last_handed else -1) and @clock.read(@now) < letter.deadline
   expect letter.outcome is none or letter.outcome?.was_sent == true
   letter.was_handed = true
