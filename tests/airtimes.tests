@@ -1,0 +1,126 @@
+// A parent whose frames take time to send. The World's take none, and it looks at every child for
+// each of them, so these crowds have a simpler air: exact clocks, and nothing lost.
+
+import doze { Child, ChildId, Device, Frame, Network, Outcome, Parent, Schedule, Time }
+
+import ../src/agendas { Agenda }
+
+pub type Crowd {
+  network: Network,
+  airtime: Duration,  // How long a frame takes to arrive, and keeps the parent's radio busy.
+  pub readonly now: Time = 0s,
+  parent: Parent,
+  started: Time = 0s,  // The parent's clock reads 0 at this time, and it's down until then.
+  flash: (List<u8>, Time)? = none,  // The last save that it asked for, and when.
+  parent_due: Time? = none,
+  radio_free: Time = 0s,
+  children: List<Child> = [],
+  steps: Agenda = Agenda(),  // When each child is next due.
+  listening: Set<ChildId> = Set(),
+  air: Deque<Flight> = Deque(),
+  pub readonly outcomes: List<Outcome> = [],
+  pub readonly polls: List<(Time, ChildId)> = [],
+}
+
+data Flight { arrives: Time, frame: Frame, to: List<ChildId> = [] }
+
+// Each child is like `model`, but for its id. Their offsets are `spacing` apart, and they start
+// `apart` from each other.
+pub fn Crowd.new(
+  network: Network,
+  airtime: Duration,
+  model: Device,
+  schedule: Schedule,
+  size: Size,
+  spacing: Duration,
+  apart: Duration,
+) -> Crowd {
+  var crowd = Crowd { network, airtime, parent: Parent(network, boot: 1) }
+  for id in 0..size {
+    device = Device { ..model, id: u16(id) }
+    crowd.children.push(Child(network, device, Schedule { ..schedule, offset: id * spacing }))
+    crowd.steps.set(u16(id), id * apart)
+  }
+
+  crowd
+}
+
+pub fn Crowd.run_until(edit self, end: Time) {
+  while @now < end {
+    parent_due = @parent_due.map(due => max(due, @radio_free))
+    @now = end
+    for next in [@steps.next_time(), @air.first()?.arrives, parent_due] {
+      @now = min(@now, next else end)
+    }
+
+    if @steps.first_due(@now) is some(id) {
+      @step_child(id)
+    } else if @air.first()?.arrives == @now and @air.pop_front() is some(flight) {
+      @land(flight)
+    } else if parent_due == @now {
+      @step_parent()
+    }
+  }
+}
+
+fn Crowd.land(edit self, flight: Flight) {
+  if flight.frame is :poll(_) {
+    if @now < @started { return }
+    @parent.receive(@now - @started, flight.frame)
+    @parent_due = @now
+    return
+  }
+
+  expect flight.to.all(id => @listening.has(id))
+  for id in @listening.keys() {
+    @children[id].receive(@now, flight.frame)
+    @step_child(id)
+  }
+}
+
+fn Crowd.step_child(edit self, id: ChildId) {
+  step = @children[id].step(@now)
+  if step.frame is some(frame) {
+    @polls.push((@now, id))
+    @air.push_back(Flight { arrives: @now + @airtime, frame })
+  }
+
+  if step.radio is :on_until(_) { @listening.add(id) } else { @listening.swap_remove(id) }
+  (:on_until(due) | :off_until(due)) = step.radio
+  @steps.set(id, due)
+}
+
+fn Crowd.step_parent(edit self) {
+  step = @parent.step(@now - @started)
+  @parent_due = step.due.map(due => @started + due)
+  if step.should_save { @flash = (@parent.save(), @now) }
+  @outcomes.extend(step.outcomes)
+  sent = step.transmission else return
+  @radio_free = @now + @airtime
+  @air.push_back(Flight { arrives: @radio_free, frame: sent.frame, to: sent.to })
+}
+
+// Sends a message to one child in each `stride`, with `length` to go.
+pub fn Crowd.send(edit self, stride: Int, length: Duration) {
+  expect @children.all(child => child.schedule() is not none)
+  now = @now - @started
+  for id in 0..@children.size by stride {
+    _ = @parent.send(now, u16(id), "hello", deadline: now + length)
+  }
+
+  @parent_due = @now
+}
+
+// The parent goes down for `length` once it has asked for a save, and is then restored from that.
+pub fn Crowd.restart_parent(edit self, length: Duration) {
+  @run_until(max(@now, @radio_free) + 1us)
+  (save, taken) = @flash else panic("no save was asked for")
+  @started = @now + length
+  @parent = Parent.restore(save, @network, boot: 2, now: 0s, age: @started - taken)
+  @parent_due = @started
+  @run_until(@started)
+}
+
+pub fn Crowd.acknowledged(self) -> Int {
+  @outcomes.count(outcome => outcome.ending is :acknowledged)
+}
