@@ -25,7 +25,7 @@ internal fn Schedule.end_of_windows(self, time: Time, count: Int) -> Time? {
   }
 
   last_opened = time - (time - @offset).micros().floor_mod(@period.micros()) * 1us
-  Time.of(last_opened + (try Time.of(count * @period)) + @width)
+  Time.of(last_opened + count * @period + @width)
 }
 
 // A child's word that it will listen in each of a schedule's windows before `until`.

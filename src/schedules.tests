@@ -55,3 +55,8 @@ test "the windows after a time are those that open later than it" {
   expect schedule.end_of_windows(0s, Int.max_value()) is none
   expect schedule.end_of_windows(clocks.end_of_time, 2) is none
 }
+
+test "two windows can close before the end of time, though two periods can't" {
+  schedule = Schedule { period: clocks.end_of_time * 2 / 3, width: 20ms, lease: 1h, offset: 1s }
+  expect schedule.end_of_windows(0s, 2) == schedule.period + 1s + 20ms
+}
