@@ -71,6 +71,29 @@ pub spec fn Backlog.is_consistent(self, next_id: MessageId) -> Bool {
     }
 }
 
+fn Backlog.has_valid_ids(self, next_id: MessageId) -> Bool {
+  claim result == every id: MessageId {
+    @count(id) <= if id < next_id { 1 } else { 0 }
+  }
+
+  var seen = Set<MessageId>()
+  for at, outcome in @ended {
+    invariant every id: MessageId {
+      @ended[..at].count(earlier => earlier.id == id) == if seen.has(id) { 1 } else { 0 }
+    }
+
+    invariant every id in seen { id < next_id and not @waiting.has(id) }
+
+    id = outcome.id
+    prove @ended.count(each => each.id == id) >= @ended[..at + 1].count(each => each.id == id)
+    prove @count(id) > if seen.has(id) or @waiting.has(id) { 1 } else { 0 }
+    if id >= next_id or @waiting.has(id) or not seen.add(id) { return false }
+  }
+
+  prove every id, _ in @waiting { @count(id) == 1 }
+  @waiting.all((id, _) => id < next_id)
+}
+
 // The same message by a new clock, which reads `now` when the old one would have read `then`.
 pub fn Waiting.carried_over(self, then: Duration, now: Time) -> Waiting {
   claim result
@@ -136,18 +159,23 @@ pub fn Mailroom.resume(
   claim (result is not none) == backlog.is_consistent(next_id)
   claim if result is some(room) { room.resumes(backlog, next_id, then, now) }
 
-  var ended_ids = Set<MessageId>()
-  for outcome in backlog.ended {
-    if outcome.id >= next_id or backlog.waiting.has(outcome.id) { return none }
-    if not ended_ids.add(outcome.id) { return none }
-  }
-
+  if not backlog.has_valid_ids(next_id) { return none }
   var waiting = Map<MessageId, Waiting>()
   var by_child = SortedMap<(ChildId, MessageId), ()>.new()
   var by_deadline = SortedMap<(Time, MessageId), ()>.new()
   var by_topic = Map<(ChildId, Topic), MessageId>()
   for id, saved in backlog.waiting {
-    if id >= next_id { return none }
+    invariant every other: MessageId {
+      waiting.get(other)
+        == if _rest.has(other) { none } else { backlog.waiting.get(other)?.carried_over(then, now) }
+    }
+
+    invariant every other, filed in backlog.waiting {
+      if not _rest.has(other) and filed.message.topic is some(topic) {
+        by_topic.get((filed.message.child, topic)) == other
+      }
+    }
+
     carried = saved.carried_over(then, now)
     message = carried.message
     if message.topic is some(topic) {
@@ -311,6 +339,7 @@ pub fn Mailroom.expire(edit self, now: Time) {
     if now < waiting.message.deadline { @waiting.get(id) == waiting }
   }
 
+  claim every id, waiting in @waiting { (old @waiting).get(id) == waiting }
   claim @follows(old self, now, :nothing)
 
   while @by_deadline.first() is some(entry) and entry.key.0 <= now {

@@ -492,6 +492,7 @@ pub fn Parent.step(edit self, now: Time) -> ParentStep fails Refusal {
   // unless that would make a child wait through two.
   var is_first_sending = false
   transmission = @beacon(gives_way: @is_turn_to_reply()) else @reply(edit is_first_sending)
+  prove is_first_sending == (old self).is_first_sending(transmission)
   @last_beacon = if transmission?.frame is some(:beacon(_)) {
     LastBeacon { sent: now }
   } else {
