@@ -47,7 +47,7 @@ pub type Child {
   next_call: Duration = 0s,
   news: News = News {},
   owes_acknowledgment: Bool = false,
-  events: List<Event> = [],
+  internal readonly events: List<Event> = [],
 }
   claim if @call is some(call) { call.serial + 1 == @polls_sent }
   claim @backoff.longest == @device.longest_retry and @wanted.lease > 2 * @network.reply_wait
@@ -156,7 +156,7 @@ spec fn stamp_of(frame: Frame) -> (Boot, Time)? {
   }
 }
 
-spec fn Child.is_answered_by(self, reply: Reply) -> Bool {
+internal spec fn Child.is_answered_by(self, reply: Reply) -> Bool {
   reply.child == @device.id and @call?.serial == reply.serial
 }
 

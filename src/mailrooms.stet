@@ -112,12 +112,12 @@ pub type Mailroom {
   waiting: Map<MessageId, Waiting> = Map(),
   ended: List<Outcome> = [],  // These haven't been taken yet.
   taken: ProofOnly<List<Outcome>> = proof_only([]),
-  // What it was resumed with.
-  first_id: ProofOnly<MessageId> = proof_only(0),
-  inherited: ProofOnly<Backlog> = proof_only(Backlog {}),
   by_child: SortedMap<(ChildId, MessageId), ()> = SortedMap.new(),
   by_deadline: SortedMap<(Time, MessageId), ()> = SortedMap.new(),
   by_topic: Map<(ChildId, Topic), MessageId> = Map(),
+  // What it was resumed with.
+  first_id: ProofOnly<MessageId> = proof_only(0),
+  inherited: ProofOnly<Backlog> = proof_only(Backlog {}),
 }
   // Each message that was ever posted is either still waiting, or has exactly one outcome.
   claim every id: MessageId {
@@ -237,34 +237,42 @@ pub spec fn Mailroom.times_reported(self, id: MessageId) -> Int {
 // Every outcome that's been taken in this run.
 pub spec fn Mailroom.reported(self) -> [Outcome] { @taken }
 
+// Whether any outcome is yet to be taken.
+pub spec fn Mailroom.has_ended_mail(self) -> Bool { @ended.size > 0 }
+
 // Whether a message has ended in just this way, taken or not.
 pub spec fn Mailroom.has_outcome(self, outcome: Outcome) -> Bool {
   (any told in @taken { told == outcome }) or @ended.has(outcome)
 }
 
 spec fn Mailroom.keeps_outcomes(self, before: Mailroom) -> Bool {
-  every outcome: Outcome {
-    if before.has_outcome(outcome) { @has_outcome(outcome) }
-  }
+  @first_id == before.first_id
+    and identical(@inherited, before.inherited)
+    and every outcome: Outcome {
+      if before.has_outcome(outcome) { @has_outcome(outcome) }
+    }
 }
 
 // The message `id`, if it hasn't ended.
 pub spec fn Mailroom.held(self, id: MessageId) -> Waiting? { @waiting.get(id) }
 
 // Whether each message that was waiting `before` has ended if it had cause to, with that cause as
-// its outcome, and is otherwise waiting still. No earlier outcome has changed.
+// its outcome, and is otherwise waiting still. No earlier outcome has changed, and no message that
+// had ended is waiting again.
 pub spec fn Mailroom.follows(self, before: Mailroom, now: Time, occasion: Occasion) -> Bool {
-  @keeps_outcomes(before) and every id, waiting in before.waiting {
-    match waiting.ending(id, now, occasion) {
-      some(ending) => @has_outcome(waiting.outcome(id, ending))
-      none => @waiting.get(id)
-        == if occasion is :sending(boot, sent) and sent == id {
-          Waiting { ..waiting, sent_in: boot }
-        } else {
-          waiting
-        }
+  @keeps_outcomes(before)
+    and (every id, _ in @waiting { id >= before.next_id or before.waiting.has(id) })
+    and every id, waiting in before.waiting {
+      match waiting.ending(id, now, occasion) {
+        some(ending) => @has_outcome(waiting.outcome(id, ending))
+        none => @waiting.get(id)
+          == if occasion is :sending(boot, sent) and sent == id {
+            Waiting { ..waiting, sent_in: boot }
+          } else {
+            waiting
+          }
+      }
     }
-  }
 }
 
 // Whether each message has had just one outcome taken, or else none and still has time.
@@ -341,6 +349,7 @@ pub fn Mailroom.expire(edit self, now: Time) {
 
   claim every id, waiting in @waiting { (old @waiting).get(id) == waiting }
   claim @follows(old self, now, :nothing)
+  claim @has_ended_mail() or identical(self, old self)
 
   while @by_deadline.first() is some(entry) and entry.key.0 <= now {
     invariant @keeps_outcomes(old self)

@@ -13,14 +13,14 @@ pub type Parent {
   internal readonly network: Network,
   internal readonly boot: Boot,
   now: Time = 0s,
-  mailroom: Mailroom = Mailroom(),
+  internal readonly mailroom: Mailroom = Mailroom(),
   internal readonly links: Map<ChildId, Link> = Map(),
   callers: Deque<ChildId> = Deque(),  // Those whose polls are still to be answered.
   waits_end: Duration = 0s,           // No child waits for a reply from this time on.
   last_beacon: LastBeacon? = none,    // It's none unless the last step sent a beacon.
   agenda: Agenda = Agenda(),          // When each attached child next needs a beacon, or is lost.
   changes: List<Change> = [],
-  has_new_mail: Bool = false,  // A message was accepted since the last step.
+  internal readonly has_new_mail: Bool = false,  // A message was accepted since the last step.
 }
   // No child that's waiting for a reply is forgotten.
   claim every child, link in @links {
@@ -363,6 +363,7 @@ pub fn Parent.receive(edit self, now: Time, frame: Frame) fails Refusal {
   claim fails == (now < old @now)
   claim if fails { identical(self, old self) }
   claim @mailroom.is_level_with(old @mailroom) and @has_new_mail == old @has_new_mail
+  claim @mailroom.has_ended_mail() or identical(@mailroom, old @mailroom)
   claim if succeeds {
     @mailroom.follows(old @mailroom, now, (old self).receipt_in(now, frame))
   }

@@ -1,0 +1,206 @@
+// Every run of a real parent that's saved when it asks and restored from its latest save, and one
+// of its children. Only the prover needs this. As in a Pair, each method is one thing that can
+// happen. But here the clocks may read anything, and a frame may take any time within its run.
+
+import ./children { Child }
+import ./clocks { Time }
+import ./frames { Boot, ChildId, Frame, MessageId, Poll, Reply }
+import ./mailrooms { Outcome }
+import ./networks { Network }
+import ./parents { Parent }
+import ./schedules { Schedule }
+
+pub type History {
+  parent: Parent,
+  saved: Parent,  // The parent as it was at its latest save.
+  child: Child,
+  polls: List<Poll> = [],        // All that the child has sent in this run.
+  air: List<Frame> = [],         // All that the parent has sent in this run.
+  handed: List<MessageId> = [],  // All that the child has been handed, in any run.
+  outcomes: List<Outcome> = [],  // All that any run has returned.
+}
+  // No message is handed over twice.
+  claim every id: MessageId { @handed.count(other => other == id) <= 1 }
+
+  // Each message has had one outcome, or else is still held. That goes for the save too.
+  claim accounts_for(@parent, @outcomes) and accounts_for(@saved, @outcomes)
+
+  // The rest is why.
+  claim can_be_told(@parent, @child, @handed) and can_be_told(@saved, @child, @handed)
+  claim @parent.has_new_mail or @parent.mailroom.has_ended_mail() or is_up_to_date(@saved, @parent)
+  claim if @parent.links.get(@child.device.id) is some(link) {
+    link.serial < @child.polls_sent and every id in @handed {
+      if @parent.mailroom.held(id) is some(waiting) {
+        waiting.sent_in == @parent.boot and @child.call?.serial != link.serial
+      }
+    }
+  }
+  claim every poll in @polls {
+    poll.child == @child.device.id
+      and poll.serial < @child.polls_sent
+      and if @child.call?.serial == poll.serial or not @parent.links.has(poll.child) {
+        poll.boot == @child.contact?.boot and poll.received == @child.contact?.received
+      } else {
+        true
+      }
+  }
+  claim every frame in @air {
+    if frame is :reply(reply) and reply.child == @child.device.id {
+      reply.boot == @parent.boot
+        and reply.serial < @child.polls_sent
+        and @parent.links.has(reply.child)
+    }
+  }
+  claim every frame in @air {
+    if frame is :reply(reply) and @child.is_answered_by(reply) {
+      is_ready_for(@parent, reply, @handed) and is_ready_for(@saved, reply, @handed)
+    }
+  }
+
+// Every saved message has had exactly one outcome over all the runs, or else is in the save.
+pub proof fn saved_mail_ends_once(history: History, id: MessageId) {
+  claim history.outcomes.count(outcome => outcome.id == id)
+      + history.saved.mailroom.backlog().count(id)
+    == if id < history.saved.mailroom.next_id { 1 } else { 0 }
+}
+
+spec fn accounts_for(parent: Parent, outcomes: [Outcome]) -> Bool {
+  every id: MessageId {
+    outcomes.count(outcome => outcome.id == id) == parent.mailroom.times_reported(id)
+  }
+}
+
+// Whether the child's next poll would acknowledge any message that it has, but the parent holds.
+spec fn can_be_told(parent: Parent, child: Child, handed: [MessageId]) -> Bool {
+  every id in handed {
+    id < parent.mailroom.next_id
+      and if parent.mailroom.held(id) is some(waiting) {
+        waiting.message.child == child.device.id
+          and child.contact?.boot == waiting.sent_in
+          and child.contact?.received == id
+      } else {
+        true
+      }
+  }
+}
+
+// Whether that would still be so if the child took `reply`, and forgot what it had before.
+spec fn is_ready_for(parent: Parent, reply: Reply, handed: [MessageId]) -> Bool {
+  (every id in handed { parent.mailroom.held(id) is none })
+    and if reply.mail is some(mail) {
+      not handed.has(mail.id)
+        and mail.id < parent.mailroom.next_id
+        and if parent.mailroom.held(mail.id) is some(waiting) {
+          waiting.message.child == reply.child and waiting.sent_in == reply.boot
+        } else {
+          true
+        }
+    } else {
+      true
+    }
+}
+
+spec fn is_up_to_date(saved: Parent, parent: Parent) -> Bool {
+  saved.mailroom.next_id == parent.mailroom.next_id and every id: MessageId {
+    (stored, held) = (saved.mailroom.held(id), parent.mailroom.held(id))
+    stored?.message.child == held?.message.child and stored?.sent_in == held?.sent_in
+  }
+}
+
+// The parent's first run begins.
+pub fn History.new(network: Network, boot: Boot, take child: Child) -> History {
+  History { parent: Parent(network, boot), saved: Parent(network, boot), child }
+}
+
+// The parent loses power, between any two calls. That takes longer than a frame lives.
+pub fn History.restart(edit self, network: Network, boot: Boot, now: Time, age: Time) {
+  @parent = Parent.restore(@saved.save(), network, boot, now, age)
+  @polls.clear()
+  @air.clear()
+}
+
+pub fn History.save_unasked(edit self) { @saved = @parent }
+
+pub fn History.send(
+  edit self,
+  now: Time,
+  child: ChildId,
+  payload: [u8],
+  deadline: Time,
+  topic: Str?,
+) {
+  _ = @parent.send(now, child, payload, deadline, topic)
+}
+
+pub fn History.propose(edit self, now: Time, child: ChildId, schedule: Schedule, deadline: Time) {
+  _ = @parent.propose(now, child, schedule, deadline)
+}
+
+pub fn History.reschedule(edit self, schedule: Schedule) { @child.reschedule(schedule) }
+
+pub fn History.step_parent(edit self, now: Time) {
+  step = @parent.step(now)
+
+  // It changes a waiting message only by sending it, to a child that has called in this run.
+  prove every id: MessageId {
+    if @parent.mailroom.held(id) is some(waiting) {
+      (old @parent).mailroom.held(id) is some(was)
+        and waiting.message == was.message
+        and (waiting.sent_in == was.sent_in
+          or (waiting.sent_in == @parent.boot and (old @parent).links.has(was.message.child)))
+    }
+  }
+
+  // A step that asks for no save has ended no message.
+  prove every id: MessageId {
+    if not step.should_save {
+      @parent.mailroom.times_reported(id) == (old @parent).mailroom.times_reported(id)
+    }
+  }
+
+  prove every id: MessageId {
+    if not step.should_save { @parent.mailroom.held(id) == (old @parent).mailroom.held(id) }
+  }
+
+  // The parent is ready for the child to take its new reply, and still is for any earlier one.
+  prove if step.transmission?.frame is some(:reply(reply)) and @child.is_answered_by(reply) {
+    is_ready_for(@parent, reply, @handed)
+  }
+
+  prove every frame in @air {
+    if frame is :reply(reply) and @child.is_answered_by(reply) {
+      is_ready_for(@parent, reply, @handed)
+    }
+  }
+
+  if step.should_save { @saved = @parent }
+  prove is_up_to_date(@saved, @parent)
+  prove every reply: Reply {
+    if is_ready_for(@parent, reply, @handed) { is_ready_for(@saved, reply, @handed) }
+  }
+
+  @outcomes.extend(step.outcomes)
+  if step.transmission is some(sent) { @air.push(sent.frame) }
+}
+
+pub fn History.step_child(edit self, now: Time) {
+  if @child.step(now).frame is some(:poll(poll)) { @polls.push(poll) }
+}
+
+// Another child's poll, whatever it says, reaches the parent.
+pub fn History.hear_neighbor(edit self, now: Time, poll: Poll) {
+  if poll.child != @child.device.id { @parent.receive(now, :poll(poll)) }
+}
+
+pub fn History.land_at_parent(edit self, now: Time, index: Size) {
+  poll = @polls.get(index) else return
+  @parent.receive(now, :poll(poll))
+}
+
+pub fn History.land_at_child(edit self, now: Time, index: Size) {
+  frame = @air.get(index) else return
+  earlier = @child.events.size
+  @child.receive(now, frame)
+  is_handed = @child.events[earlier..].any(event => event is :mail(_, _) | :proposed(_))
+  if is_handed and @child.contact?.received is some(id) { @handed.push(id) }
+}
