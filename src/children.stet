@@ -673,6 +673,8 @@ fn Child.time_to_break_silence(self) -> Duration? {
 // The poll that's due, if there is one. The last message of a burst is acknowledged by a poll that
 // wants no reply, so that the child can sleep at once.
 fn Child.poll(edit self) -> Poll? {
+  claim if (old self).is_within_horizons() { @is_within_horizons() }
+
   is_calling = @time_to_call() <= @now
   if @call is not none or not (is_calling or @owes_acknowledgment) { return none }
 

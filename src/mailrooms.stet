@@ -85,12 +85,9 @@ fn Backlog.has_valid_ids(self, next_id: MessageId) -> Bool {
     invariant every id in seen { id < next_id and not @waiting.has(id) }
 
     id = outcome.id
-    prove @ended.count(each => each.id == id) >= @ended[..at + 1].count(each => each.id == id)
-    prove @count(id) > if seen.has(id) or @waiting.has(id) { 1 } else { 0 }
     if id >= next_id or @waiting.has(id) or not seen.add(id) { return false }
   }
 
-  prove every id, _ in @waiting { @count(id) == 1 }
   @waiting.all((id, _) => id < next_id)
 }
 
@@ -311,6 +308,16 @@ pub spec fn Mailroom.can_wait(self, due: Time?) -> Bool {
 pub fn Mailroom.post(edit self, take message: Message) -> MessageId {
   claim result == old @next_id and @next_id == result + 1 and @taken == old @taken
   claim @waiting.get(result) == Waiting { message: old message }
+  claim @keeps_outcomes(old self)
+  claim every id, _ in @waiting { id == result or (old @waiting).has(id) }
+  claim every id, waiting in old @waiting {
+    Message { child, topic, .. } = old message
+    if topic is not none and waiting.message.topic == topic and waiting.message.child == child {
+      @has_outcome(waiting.outcome(id, :replaced))
+    } else {
+      @waiting.get(id) == waiting
+    }
+  }
 
   id = @next_id
   if message.topic is some(topic) {

@@ -544,6 +544,13 @@ fn Parent.advance(edit self, now: Time) fails Refusal {
 }
 
 fn Parent.accept(edit self, now: Time, take message: Message) -> MessageId fails Refusal {
+  claim fails == (now < old @now or not @network.can_carry((old message).body))
+  claim if fails {
+    identical(self, old self)
+  } else {
+    @has_posted(result, old message, old self, now)
+  }
+
   @network.check_body(message.body)
   @advance(now)
   @has_new_mail = true
