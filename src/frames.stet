@@ -17,7 +17,8 @@ pub type Frame = beacon(Beacon) | poll(Poll) | reply(Reply)
 // Sent once in each of a child's windows. It gives the parent's time, and says who has mail.
 pub data Beacon { boot: Boot, sent: Time, pending: List<ChildId> }
 
-// A child's one frame, which attaches, renews, reschedules, asks for mail and acknowledges it.
+// A child's one frame, which attaches, renews, reschedules, asks for mail, acknowledges it and
+// says goodbye.
 pub data Poll {
   child: ChildId,
   serial: Size,        // Counts up with each poll.
@@ -25,7 +26,8 @@ pub data Poll {
   boot: Boot? = none,  // The run of the parent that the next two fields are meant for.
   received: MessageId? = none,
   promise: Promise? = none,
-}
+  is_goodbye: Bool = false,  // The child is leaving, and wants no mail.
+} where not is_goodbye or promise is none
 
 // Confirms the poll with the same serial, and carries the child's oldest message.
 pub data Reply {

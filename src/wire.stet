@@ -3,6 +3,7 @@
 //     beacon  1, boot: 4, sent, then 2 for each child with mail
 //     poll    2 | flags, child: 2, serial, listens_for, [boot: 4], [received], [schedule, until]
 //     reply   3 | flags, child: 2, serial, boot: 4, sent, [id, then a payload or a schedule]
+//     goodbye 4 | flags, and then as a poll with no promise
 
 import cursor { Cursor }
 import leb128
@@ -15,6 +16,7 @@ const kind_bits: u8 = 0x0f
 const beacon_kind: u8 = 1
 const poll_kind: u8 = 2
 const reply_kind: u8 = 3
+const goodbye_kind: u8 = 4
 
 // A poll's flags.
 const has_boot: u8 = 0x10
@@ -57,7 +59,7 @@ fn encode_beacon(beacon: Beacon) -> List<u8> {
 }
 
 fn encode_poll(poll: Poll) -> List<u8> {
-  var out: List<u8> = [poll_kind]
+  var out: List<u8> = [if poll.is_goodbye { goodbye_kind } else { poll_kind }]
   out.put_be16(poll.child)
   put_count(edit out, poll.serial)
   put_time(edit out, poll.listens_for)
@@ -127,6 +129,8 @@ fn read_frame(edit input: Cursor) -> Frame {
     wire.beacon_kind if flags == 0 => :beacon(read_beacon(edit input))
     wire.poll_kind if flags < 0x80 => :poll(read_poll(edit input, flags))
     wire.reply_kind if flags < 0x80 => :reply(read_reply(edit input, flags))
+    wire.goodbye_kind if flags < has_promise =>
+      :poll(Poll { ..read_poll(edit input, flags), is_goodbye: true })
     else => fail Malformed {}
   }
 }

@@ -5,7 +5,7 @@ test "every frame reads back as it was written" (frame: Frame) {
 }
 
 test "any bytes are either refused or read as a frame that can be written" (rest: List<u8>) {
-  first = u8(each(0x01, 0x02, 0x72, 0x03, 0x33, 0x43))
+  first = u8(each(0x01, 0x02, 0x72, 0x03, 0x33, 0x43, 0x04, 0x34, 0x74))
   frame = decode(concat([[first], rest])) catch _ { return }
   expect decode(encode(frame)) == frame
 }
@@ -19,6 +19,9 @@ test "each kind of frame has the bytes that the format gives" {
   poll = Poll { child: 1, serial: 4, listens_for: 5us, boot: 7, received: 6, promise }
   expect encode(:poll(poll)) == [0x72, 0, 1, 4, 5, 0, 0, 0, 7, 6, 9, 8, 20, 1, 30]
 
+  goodbye = Poll { ..poll, promise: none, is_goodbye: true }
+  expect encode(:poll(goodbye)) == [0x34, 0, 1, 4, 5, 0, 0, 0, 7, 6]
+
   mail = Mail { id: 6, body: :payload("hi".bytes) }
   reply = Reply { child: 1, serial: 4, boot: 7, sent: 5us, mail, more: true }
   expect encode(:reply(reply)) == [0x33, 0, 1, 4, 0, 0, 0, 7, 5, 6, 'h', 'i']
@@ -27,7 +30,10 @@ test "each kind of frame has the bytes that the format gives" {
 test "bytes that break the format are refused" {
   refused: List<List<u8>> = [
     [],
-    [0x04],  // No such kind.
+    [0x05, 0, 1, 4, 5],  // No such kind.
+    [0x04],  // A goodbye from nobody.
+    [0x44, 0, 1, 4, 5, 9, 8, 20, 1, 30],  // A goodbye with a promise.
+    [0x84, 0, 1, 4, 5],  // A goodbye with an unknown flag.
     [0x11, 0, 0, 0, 7, 5],  // A beacon has no flags.
     [0x01, 0, 0, 0, 7, 5, 0],  // Half of a child's id.
     [0x01, 0, 0, 0, 7, 0xff, 0xff, 0xff, 0xff, 0xff, 0xff, 0xff, 0x7f],  // After the end of time.
