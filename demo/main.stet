@@ -108,6 +108,7 @@ fn describe(change: doze.Change) -> Text {
     :attached(id, schedule) => "child {id} attached, and wakes every {schedule.period}"
     :rescheduled(id, schedule) => "child {id} now wakes every {schedule.period}"
     :lost(id) => "child {id} lost"
+    :left(id) => "child {id} left"
   }
 }
 

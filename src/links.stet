@@ -11,6 +11,7 @@ pub type Link {
   pub readonly replied: Time? = none,  // When the last reply to any of its polls left.
   pub readonly awaits_reply_until: Duration = 0s,
   pub readonly served_until: Time = 0s,  // The end of the last window that had its beacon.
+  pub readonly has_left: Bool = false,   // That newest poll was a goodbye.
 }
 
 pub fn Link.new() -> Link { Link {} }
@@ -49,6 +50,7 @@ pub spec fn Link.keeps_to(self, before: Link, now: Time) -> Bool {
   has_run_out = before.promise is some(promise) and promise.until <= now
   @serial == before.serial
     and @heard == before.heard
+    and @has_left == before.has_left
     and @awaits_reply_until <= max(before.awaits_reply_until, 0s)
     and (@promise == before.promise or (has_run_out and @promise is none))
 }
@@ -72,6 +74,7 @@ pub fn Link.hear(edit self, now: Time, poll: Poll, transit: Time) {
 
   @serial = poll.serial
   @heard = now
+  @has_left = poll.is_goodbye
   @awaits_reply_until = now - transit + poll.listens_for
 }
 

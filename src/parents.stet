@@ -41,7 +41,11 @@ data LastBeacon {
 }
 
 // A child is attached for as long as the parent holds a promise from it.
-pub type Change = attached(ChildId, Schedule) | rescheduled(ChildId, Schedule) | lost(ChildId)
+pub type Change =
+  | attached(ChildId, Schedule)
+  | rescheduled(ChildId, Schedule)
+  | lost(ChildId)
+  | left(ChildId)
 
 // A frame to send at once, and the children that it's for. All of them are listening.
 pub data Transmission { to: List<ChildId>, frame: Frame }
@@ -159,6 +163,7 @@ spec fn Parent.has_taken(self, now: Time, poll: Poll) -> Bool {
   @links.get(poll.child) is some(link)
     and link.serial == poll.serial
     and link.heard == now
+    and link.has_left == poll.is_goodbye
     and link.promise == (if poll.boot == @boot { poll.promise } else { none })
     and every time: Time {
       link.awaits_reply(time) == (time < now - @network.transit + poll.listens_for)
@@ -285,17 +290,23 @@ spec fn Parent.is_first_sending(self, transmission: Transmission?) -> Bool {
   sending_in(transmission) is :sending(_, id) and @mailroom.held(id)?.sent_in != @boot
 }
 
-// Whether a reply's mail is a waiting message for that child, whole, and sure to come in time.
+// Whether a reply's mail is a waiting message for that child, whole, and sure to come in time. A
+// goodbye fetches none.
 spec fn Parent.may_carry(self, reply: Reply) -> Bool {
   mail = reply.mail else return true
   @mailroom.held(mail.id)?.message is some(message)
     and message.child == reply.child
     and message.body == mail.body
     and reply.sent + @network.transit < message.deadline
+    and not @has_seen_off(reply.child)
 }
 
+// Whether the last poll that was taken from a child was a goodbye.
+spec fn Parent.has_seen_off(self, child: ChildId) -> Bool { @links.get(child)?.has_left == true }
+
 // Whether a transmission holds back no mail that could come in time. A beacon names each of its
-// children that has some, and a reply has the oldest, and says so if there's more.
+// children that has some, and a reply has the oldest, and says so if there's more, unless it
+// answers a goodbye.
 spec fn Parent.holds_nothing_back(self, sent: Transmission) -> Bool {
   arrival = @now + @network.transit
   every child in sent.to {
@@ -303,8 +314,8 @@ spec fn Parent.holds_nothing_back(self, sent: Transmission) -> Bool {
       if @mailroom.offers(child, id, arrival) {
         match sent.frame {
           :beacon(beacon) => beacon.pending.has(child)
-          :reply(reply) =>
-            reply.mail is some(mail) and (id == mail.id or (id > mail.id and reply.more))
+          :reply(reply) => @has_seen_off(child)
+            or (reply.mail is some(mail) and (id == mail.id or (id > mail.id and reply.more)))
           :poll(_) => false
         }
       }
@@ -578,7 +589,7 @@ fn Parent.hold(edit self, child: ChildId, promise: Promise?) {
   match (link.promise?.schedule, promise?.schedule) {
     (none, some(new)) => @changes.push(:attached(child, new))
     (some(held), some(new)) if held != new => @changes.push(:rescheduled(child, new))
-    (some(_), none) => @changes.push(:lost(child))
+    (some(_), none) => @changes.push(if link.has_left { :left(child) } else { :lost(child) })
     else => {}
   }
 
@@ -679,7 +690,7 @@ fn Parent.reply(edit self, edit is_first_sending: Bool) -> Transmission? {
     if not @links[child].take_turn_to_reply(@now, @network.transit) { continue }
     var reply = Reply { child, serial: @links[child].serial, boot: @boot, sent: @now }
     arrival = @now + @network.transit
-    if @mailroom.next_for(child, arrival) is some(id) {
+    if not @links[child].has_left and @mailroom.next_for(child, arrival) is some(id) {
       if @mailroom.sent_in(id) != @boot { is_first_sending = true }
       reply.mail = @mailroom.dispatch(@boot, id)
       reply.more = @mailroom.next_for(child, arrival, from: id + 1) is not none

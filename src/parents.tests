@@ -347,3 +347,60 @@ test "no save is asked for when mail is refused, or as children come and go" {
   expect parent.send(1s, 1, "x".repeat(84), deadline: 1h) fails :too_large(83)
   for now in [1s, 5s, 65s, 2m] { expect not parent.step(now).should_save }
 }
+
+fn goodbye(child: ChildId, serial: Size, received: MessageId? = none) -> Poll {
+  Poll { ..poll(child, serial, received), is_goodbye: true }
+}
+
+test "an attached child's goodbye is answered and reported once, and ends its beacons" {
+  var parent = Parent(network, boot)
+  promise(edit parent, 0s, 1, every_minute, until: 1h)
+  _ = parent.step(0s)
+
+  // A child that has restarted since it attached knows no boot.
+  first = exchange(edit parent, 5s, Poll { ..goodbye(1, 1), boot: each(boot, none) })
+  expect first.changes == [:left(1)] and first.due is none and not first.should_save
+  expect reply_in(first) == Reply { child: 1, serial: 1, boot, sent: 5s }
+  expect parent.schedule_of(1) is none
+
+  again = exchange(edit parent, 65s, goodbye(1, 2))
+  expect again.changes == [] and reply_in(again)?.serial == 2
+  expect parent.step(2h).changes == []
+}
+
+test "the goodbye of a child that's unknown or lost is answered, but not reported" {
+  var parent = Parent(network, boot)
+  promise(edit parent, 0s, 1, every_minute, until: 1s)
+  expect parent.step(1s).changes == [:attached(1, every_minute), :lost(1)]
+  step = exchange(edit parent, 2s, goodbye(u16(each(1, 2)), 1))
+  expect step.changes == [] and reply_in(step) is not none
+}
+
+test "a goodbye acknowledges mail but fetches none, and the rest waits for the next poll" {
+  var parent = Parent(network, boot)
+  for text in ["one", "two", "three"] { _ = parent.send(0s, 1, text, deadline: 1h) }
+  _ = exchange(edit parent, 1s, poll(1, 0))
+
+  step = exchange(edit parent, 2s, goodbye(1, 1, received: 0))
+  expect step.outcomes == [Outcome { id: 0, child: 1, ending: :acknowledged, was_sent: true }]
+  expect reply_in(step) == Reply { child: 1, serial: 1, boot, sent: 2s } and step.due == 1h
+  expect reply_in(exchange(edit parent, 3s, poll(1, 2)))?.mail?.id == 1
+}
+
+test "a call that came just before a goodbye, or that it overtook, gets no mail and no windows" {
+  var parent = Parent(network, boot)
+  _ = parent.send(0s, 1, "hello", deadline: 1h)
+  call = Poll { ..poll(1, 0), promise: Promise { schedule: every_minute, until: 1h } }
+  (first, second) = each((call, goodbye(1, 1)), (goodbye(1, 1), call))
+  parent.receive(1s, :poll(first))
+  step = exchange(edit parent, 1s, second)
+  expect reply_in(step) == Reply { child: 1, serial: 1, boot, sent: 1s }
+  expect parent.step(1s).transmission is none and parent.schedule_of(1) is none
+}
+
+test "a child that left and came back is lost like any other" {
+  var parent = Parent(network, boot)
+  _ = exchange(edit parent, 0s, goodbye(1, 0))
+  promise(edit parent, 1s, 1, every_minute, until: 2s)
+  expect parent.step(2s).changes == [:attached(1, every_minute), :lost(1)]
+}

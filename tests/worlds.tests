@@ -371,7 +371,7 @@ fn World.step_parent(edit self, has_new_mail: Bool = false) {
   }
 
   for change in step.changes {
-    (:attached(id, _) | :rescheduled(id, _) | :lost(id)) = change
+    (:attached(id, _) | :rescheduled(id, _) | :lost(id) | :left(id)) = change
     @nodes[id].changes.push(change)
   }
 
