@@ -91,6 +91,7 @@ fn Home.handle(edit self, event: doze.Event) {
     :proposed(schedule) => @child.reschedule(schedule)
     :attached(schedule) | :rescheduled(schedule) => @say("valve: waking every {schedule.period}")
     :lost => @say("valve: lost the gateway")
+    :left => @say("valve: left the gateway")
   }
 }
 

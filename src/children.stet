@@ -26,6 +26,7 @@ pub type Event =
   | attached(Schedule)
   | rescheduled(Schedule)
   | lost
+  | left  // It has done as `leave` asked, and its power may be cut.
   | mail(MessageId, List<u8>)
   | proposed(Schedule)  // The parent would like this schedule. To agree, call `reschedule`.
 
@@ -40,6 +41,7 @@ pub type Child {
   internal readonly device: Device,
   wanted: Schedule,
   backoff: Backoff,
+  presence: Presence = :staying,
   now: Time = 0s,
   internal readonly contact: Contact? = none,
   internal readonly polls_sent: Size = 0,
@@ -57,6 +59,9 @@ pub type Child {
 
   // It never gives up on its parent, or leaves it for longer than one pause or half a lease.
   claim @next_call <= @now + max(@device.longest_retry, @wanted.lease / 2)
+
+// A child is leaving from when it's told to, and gone from the step that reports `left`.
+type Presence = staying | leaving | gone
 
 // All that a child knows of one run of its parent.
 internal data Contact {
@@ -82,7 +87,7 @@ internal data Call {
 // The reasons to call that have come up since the last call left.
 data News {
   named_at: Time? = none,  // When the newest beacon to name the child left, on the parent's clock.
-  has_new_schedule: Bool = false,
+  has_new_plan: Bool = false,  // It was given a schedule, or told to leave.
 }
 
 // Whether a beacon has told of mail that the parent may not have had when it sent `reply`.
@@ -226,14 +231,12 @@ spec fn delivers(event: Event, mail: Mail) -> Bool {
 // The schedule that the parent last confirmed, or none if the child isn't attached.
 pub fn Child.schedule(self) -> Schedule? { @contact?.agreed?.schedule }
 
-// Asks for another schedule. Until the parent confirms it, the child wakes for both. Call `step`
-// next.
+// Asks for another schedule. Until the parent confirms it, the child wakes for both. Any schedule,
+// even the old one, cancels a leaving or brings back a child that has left. Call `step` next.
 pub fn Child.reschedule(edit self, schedule: Schedule) fails Refusal {
   claim fails == (schedule.width <= @network.transit or schedule.lease <= 2 * @network.reply_wait)
   claim if succeeds and schedule != old @wanted {
-    @wanted == schedule
-      and @next_call == @now
-      and @news == News { ..old @news, has_new_schedule: true }
+    @wanted == schedule and @next_call == @now and @news == News { ..old @news, has_new_plan: true }
   } else {
     identical(self, old self)
   }
@@ -243,10 +246,20 @@ pub fn Child.reschedule(edit self, schedule: Schedule) fails Refusal {
   claim if (old self).is_within_horizons() { @is_within_horizons() }
 
   @network.check(schedule)
-  if schedule == @wanted { return }
+  if schedule == @wanted and @presence is :staying { return }
   @wanted = schedule
+  @presence = :staying
   @next_call = @now
-  @news.has_new_schedule = true
+  @news.has_new_plan = true
+}
+
+// Has the child say goodbye. It keeps its promises until that's answered or they've run out, and
+// then reports `left`. Call `step` next.
+pub fn Child.leave(edit self) {
+  if @presence is not :staying { return }
+  @presence = :leaving
+  @next_call = @now
+  @news.has_new_plan = true
 }
 
 // Takes a frame from the radio, whoever it was for. Call `step` next.
@@ -371,6 +384,7 @@ pub fn Child.receive(edit self, now: Time, frame: Frame) fails Refusal {
   }
 
   @advance(now)
+  if @presence is :gone { return }
   match frame {
     :beacon(beacon) => @hear_beacon(beacon)
     :reply(reply) => @hear_reply(reply)
@@ -544,7 +558,7 @@ pub fn Child.step(edit self, now: Time) -> ChildStep fails Refusal {
   claim @contact?.received == old @contact?.received
 
   @advance(now)
-  if edit @contact is some(contact) {
+  if @presence is :staying and edit @contact is some(contact) {
     contact.promises.drop_ended(contact.sync.parent_at_least(now))
     if contact.sync.latest(contact.lasts_until) <= now {
       contact.is_lost = true
@@ -558,8 +572,39 @@ pub fn Child.step(edit self, now: Time) -> ChildStep fails Refusal {
     @next_call = now + if @news == News {} { pause } else { min(pause, @network.reply_wait) }
   }
 
+  if @time_to_go() is some(time) and time <= now { @go() }
   frame = @poll().map(poll => Frame.poll(poll))
-  ChildStep { events: replace(edit @events, []), frame, radio: @radio() }
+  ChildStep { events: @take_events(), frame, radio: @radio() }
+}
+
+// A child that's leaving holds a `lost` back, in case it's given a schedule before it has left.
+fn Child.take_events(edit self) -> List<Event> {
+  var events = replace(edit @events, [])
+  if @presence is :leaving and events.has(:lost) { @events.push(:lost) }
+  if @presence is not :staying { events.retain(event => event is not :lost) }
+  events
+}
+
+// When the parent can no longer hold a leaving child to anything. It's none while the child has
+// yet to say goodbye, or is waiting for a reply.
+fn Child.time_to_go(self) -> Duration? {
+  if @presence is not :leaving or @call is not none { return none }
+  if @news.has_new_plan and @polls_sent > 0 { return none }
+  contact = @contact else return @now
+  contact.promises.end().map(end => contact.sync.latest(end)) else @now
+}
+
+// It keeps its serials and what it has received, so that it can come back as a lost child would.
+fn Child.go(edit self) {
+  if edit @contact is some(contact) {
+    contact.agreed = none
+    contact.promises = Promises()
+    contact.is_lost = true
+  }
+
+  @backoff.reset()
+  @presence = :gone
+  @events.push(:left)
 }
 
 fn Child.advance(edit self, now: Time) fails Refusal {
@@ -621,7 +666,7 @@ fn Child.hear_reply(edit self, reply: Reply) {
   @contact = contact
   @owes_acknowledgment = is_fresh
   has_more = (is_fresh and reply.more) or @news.has_overtaken(reply)
-  is_done = @schedule() == @wanted and not has_more
+  is_done = @presence is :staying and @schedule() == @wanted and not has_more
   @next_call = if is_done { @now + @time_to_renewal(call, contact) } else { @now }
 }
 
@@ -675,11 +720,13 @@ fn Child.time_to_break_silence(self) -> Duration? {
 fn Child.poll(edit self) -> Poll? {
   claim if (old self).is_within_horizons() { @is_within_horizons() }
 
+  if @presence is :gone { return none }
   is_calling = @time_to_call() <= @now
   if @call is not none or not (is_calling or @owes_acknowledgment) { return none }
 
   serial = @polls_sent
-  promise = if is_calling { @renewal() } else { @contact?.agreed }
+  is_goodbye = @presence is :leaving
+  promise = if is_goodbye { none } else if is_calling { @renewal() } else { @contact?.agreed }
   listens_for = if is_calling { @network.reply_wait } else { 0s }
   if is_calling {
     is_cut_short = @contact is some(contact)
@@ -694,7 +741,8 @@ fn Child.poll(edit self) -> Poll? {
   @polls_sent += 1
   @owes_acknowledgment = false
   boot = @contact?.boot
-  Poll { child: @device.id, serial, listens_for, boot, received: @contact?.received, promise }
+  received = @contact?.received
+  Poll { child: @device.id, serial, listens_for, boot, received, promise, is_goodbye }
 }
 
 // A promise of the wanted schedule, or else of the agreed one, which keeps the child attached until
@@ -738,11 +786,17 @@ fn Child.radio(self) -> Radio {
     @may_listen_until(end)
   }
 
+  if @presence is :gone { return :off_until(end_of_time) }
   if @call is some(call) { return :on_until(call.until) }
   contact = @contact else return :off_until(@next_call)
   proof wakes.wakes_keep_the_limit(contact.promises, contact.sync, @now, @network.reply_wait)
   var due = @time_to_call()
-  if contact.agreed is not none { due = min(due, contact.sync.latest(contact.lasts_until)) }
+  if @presence is :leaving {
+    due = min(due, @time_to_go() else due)
+  } else if contact.agreed is not none {
+    due = min(due, contact.sync.latest(contact.lasts_until))
+  }
+
   wake = contact.promises.next_wake(contact.sync, @now) else return :off_until(due)
   if wake.start <= @now { :on_until(min(wake.end, due)) } else { :off_until(min(wake.start, due)) }
 }

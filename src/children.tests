@@ -531,3 +531,146 @@ test "a call for missed windows promises no less than is agreed, however poor th
   call = silence(edit child, 120ms, until: 0s)
   expect 159ms <= call.now <= 164ms and call.last_poll?.promise == agreed
 }
+
+const at_rest = ChildStep { events: [], frame: none, radio: :off_until(end_of_time) }
+const parting = ChildStep { ..at_rest, events: [:left] }
+
+fn goodbye(serial: Size) -> Poll {
+  Poll { child: 1, serial, listens_for: 30ms, boot, is_goodbye: true }
+}
+
+test "a child that has never called leaves at its next step, and can still attach" {
+  var child = Child(network, device, every_minute)
+  child.leave()
+  expect child.step(0s) == parting
+  expect child.step(1s) == at_rest
+  child.reschedule(every_minute)
+  expect poll_in(child.step(2s)) == Poll { child: 1, serial: 0, listens_for: 30ms }
+}
+
+test "a child leaves when its goodbye is answered, and then ignores frames" {
+  var child = attached_child()
+  child.leave()
+  expect poll_in(child.step(1s)) == goodbye(2) and child.schedule() == every_minute
+  expect hear(edit child, 1s, :reply(reply(1s, 2))) == parting and child.schedule() is none
+
+  child.leave()
+  expect child.reschedule(Schedule { ..every_minute, width: 5ms }) fails :narrow_window
+  expect hear(edit child, 1s, :reply(Reply { ..reply(1s, 2), mail: letter(0) })) == at_rest
+  expect hear(edit child, 20s, beacon(20s, pending: [1])) == at_rest
+  expect child.step(end_of_time) == at_rest
+}
+
+test "a child that's told to leave during a call says goodbye once that's answered or over" {
+  var child = attached_child()
+  Silence { now, last_poll, .. } = silence(edit child, 0s, until: 7m)
+  serial = last_poll?.serial else panic("no poll")
+  child.leave()
+  expect child.step(now).frame is none
+  if each(true, false) {
+    expect poll_in(hear(edit child, now, :reply(reply(now, serial)))) == goodbye(serial + 1)
+  } else {
+    expect child.step(now + 30ms).radio == :off_until(now + 60ms)
+    expect poll_in(child.step(now + 60ms)) == goodbye(serial + 1)
+  }
+}
+
+// Steps a leaving child that hears nothing, and returns when it left.
+fn leave_unheard(edit child: Child, from: Time) -> Time {
+  var now = from
+  loop {
+    step = child.step(now)
+    if step == parting { return now }
+    expect step.events == [] and poll_in(step)?.is_goodbye != false
+    (:on_until(next) | :off_until(next)) = step.radio
+    now = next
+  }
+}
+
+test "a child whose goodbyes go unanswered leaves just when it would have been lost" {
+  var child = attached_child(each(device, impatient))
+  child.leave()
+  expect leave_unheard(edit child, 1s) == 10m + 5ms
+}
+
+test "a child doesn't leave while its parent may hold a promise that was never confirmed" {
+  var child = attached_child()
+  child.reschedule(each(every_minute, later))
+  expect poll_in(child.step(5m))?.promise?.until == ahead + 15m + 5ms
+  child.leave()
+  expect leave_unheard(edit child, 5m) == 15m + 5ms
+}
+
+test "a child that holds no promise leaves after one goodbye" {
+  var (child, now) = if each(true, false) {
+    lost_child()
+  } else {
+    (Child(network, device, later), 0s)
+  }
+
+  now = silence(edit child, now, until: 1h).now + 1s
+  _ = child.step(now)
+  child.leave()
+  expect poll_in(child.step(now))?.is_goodbye == true
+  expect leave_unheard(edit child, now) == now + 30ms
+
+  // Its pauses start again when it comes back.
+  child.reschedule(every_minute)
+  expect pauses(edit child, now + 1s, count: 1)[0] <= 30ms
+}
+
+test "telling a child to leave again cuts no pause short" {
+  var child = attached_child()
+  child.leave()
+  now = silence(edit child, 1s, until: 10s).now + 30ms
+  pause = child.step(now)
+  child.leave()
+  expect child.step(now) == pause
+}
+
+test "a child that's given a schedule too late to stop its goodbye attaches again" {
+  var child = attached_child()
+  child.leave()
+  _ = child.step(1s)
+  if each(true, false) { child.reschedule(every_minute) }
+  child.receive(1s, :reply(reply(1s, 2)))
+  child.reschedule(every_minute)
+  expect child.step(1s).events == [:lost]
+  expect hear(edit child, 1s, :reply(reply(1s, 3))).events == [:attached(every_minute)]
+}
+
+test "a leaving child reports that its parent restarted only if it stays after all" {
+  var child = renewing_child()
+  if each(true, false) { child.leave() }
+  child.receive(20s, :reply(Reply { ..reply(20s, 2), boot: boot + 1, mail: letter(0) }))
+  child.leave()
+  step = child.step(20s)
+  expect step.events == [:mail(0, "hello".bytes)]
+  expect poll_in(step) == Poll { ..goodbye(3), boot: boot + 1, received: 0 }
+
+  stays = each(true, false)
+  if stays { child.reschedule(every_minute) }
+  expect child.step(20s + 30ms).events == if stays { [:lost] } else { [:left] }
+}
+
+test "a child whose confirmed promise ran out while it was leaving is lost if it stays" {
+  var child = attached_child()
+  _ = child.step(5m)
+  child.leave()
+  Silence { now, events, .. } = silence(edit child, 5m, until: 6m)
+  expect events == [] and now < 11m and child.step(11m).events == []
+  child.reschedule(every_minute)
+  expect child.step(11m).events == [:lost]
+}
+
+test "a child that comes back still knows what it has received" {
+  var child = renewing_child()
+  child.receive(20s, :reply(Reply { ..reply(20s, 2), mail: letter(4) }))
+  _ = child.step(20s)
+  child.leave()
+  _ = leave_unheard(edit child, 20s)
+  child.reschedule(every_minute)
+  expect poll_in(child.step(1h)) is some(hello) and hello.received == 4 and hello.boot == boot
+  again = Reply { ..reply(1h, child.polls_sent - 1), mail: letter(4) }
+  expect hear(edit child, 1h, :reply(again)).events == []
+}

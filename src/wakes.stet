@@ -116,6 +116,9 @@ pub fn Promises.drop_ended(edit self, parent_time: Duration) {
   @all.retain(promise => promise.until > parent_time)
 }
 
+// When the last of them runs out, if there are any.
+pub fn Promises.end(self) -> Time? { @all.max_by(promise => promise.until)?.until }
+
 pub fn Promises.fit(self, sync: Sync, reply_wait: Length) -> Bool {
   @all.all(promise => fits(promise, sync, reply_wait))
 }

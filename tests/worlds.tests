@@ -508,7 +508,7 @@ fn World.handle(edit self, id: ChildId, event: Event) {
     :attached(schedule) | :rescheduled(schedule) => {
       expect @nodes[id].held?.promise?.schedule == schedule
     }
-    :lost => {}
+    :lost | :left => {}
   }
 }
 
