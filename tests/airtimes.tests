@@ -1,7 +1,10 @@
 // A parent whose frames take time to send. The World's take none, and it looks at every child for
 // each of them, so these crowds have a simpler air: exact clocks, and nothing lost.
 
-import doze { Child, ChildId, Device, Frame, Network, Outcome, Parent, Schedule, Time }
+import doze {
+  Change, Child, ChildId, Device, Event, Frame, Network, Outcome, Parent, Schedule, Time,
+  Transmission,
+}
 
 import ../src/agendas { Agenda }
 
@@ -9,17 +12,20 @@ pub type Crowd {
   network: Network,
   airtime: Duration,  // How long a frame takes to arrive, and keeps the parent's radio busy.
   pub readonly now: Time = 0s,
-  parent: Parent,
+  pub readonly parent: Parent,
   started: Time = 0s,  // The parent's clock reads 0 at this time, and it's down until then.
-  flash: (List<u8>, Time)? = none,  // The last save that it asked for, and when.
-  parent_due: Time? = none,
+  pub readonly flash: (List<u8>, Time)? = none,  // The last save that it asked for, and when.
+  pub readonly parent_due: Time? = none,
   radio_free: Time = 0s,
-  children: List<Child> = [],
-  steps: Agenda = Agenda(),  // When each child is next due.
-  listening: Set<ChildId> = Set(),
+  pub children: List<Child> = [],
+  pub readonly steps: Agenda = Agenda(),  // When each child is next due.
+  pub readonly listening: Set<ChildId> = Set(),
   air: Deque<Flight> = Deque(),
   pub readonly outcomes: List<Outcome> = [],
   pub readonly polls: List<(Time, ChildId)> = [],
+  pub readonly transmissions: List<Transmission> = [],
+  pub readonly events: List<(ChildId, Event)> = [],
+  pub readonly changes: List<Change> = [],
 }
 
 data Flight { arrives: Time, frame: Frame, to: List<ChildId> = [] }
@@ -38,7 +44,8 @@ pub fn Crowd.new(
   var crowd = Crowd { network, airtime, parent: Parent(network, boot: 1) }
   for id in 0..size {
     device = Device { ..model, id: u16(id) }
-    crowd.children.push(Child(network, device, Schedule { ..schedule, offset: id * spacing }))
+    offset = schedule.offset + id * spacing
+    crowd.children.push(Child(network, device, Schedule { ..schedule, offset }))
     crowd.steps.set(u16(id), id * apart)
   }
 
@@ -78,8 +85,9 @@ fn Crowd.land(edit self, flight: Flight) {
   }
 }
 
-fn Crowd.step_child(edit self, id: ChildId) {
+pub fn Crowd.step_child(edit self, id: ChildId) {
   step = @children[id].step(@now)
+  for event in step.events { @events.push((id, event)) }
   if step.frame is some(frame) {
     @polls.push((@now, id))
     @air.push_back(Flight { arrives: @now + @airtime, frame })
@@ -95,7 +103,9 @@ fn Crowd.step_parent(edit self) {
   @parent_due = step.due.map(due => @started + due)
   if step.should_save { @flash = (@parent.save(), @now) }
   @outcomes.extend(step.outcomes)
+  @changes.extend(step.changes)
   sent = step.transmission else return
+  @transmissions.push(sent)
   @radio_free = @now + @airtime
   @air.push_back(Flight { arrives: @radio_free, frame: sent.frame, to: sent.to })
 }
@@ -103,11 +113,12 @@ fn Crowd.step_parent(edit self) {
 // Sends a message to one child in each `stride`, with `length` to go.
 pub fn Crowd.send(edit self, stride: Int, length: Duration) {
   expect @children.all(child => child.schedule() is not none)
-  now = @now - @started
-  for id in 0..@children.size by stride {
-    _ = @parent.send(now, u16(id), "hello", deadline: now + length)
-  }
+  for id in 0..@children.size by stride { @send_to(u16(id), length) }
+}
 
+pub fn Crowd.send_to(edit self, id: ChildId, length: Duration) {
+  now = @now - @started
+  _ = @parent.send(now, id, "hello", deadline: now + length)
   @parent_due = @now
 }
 
