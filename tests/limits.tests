@@ -23,7 +23,7 @@ fn converse(edit parent: Parent, edit children: [Child], now: Time) -> Int {
   }
 }
 
-test "every child that there can be gets its mail in one shared window" {
+test "every child that there can be gets its mail in one shared window, and then leaves" {
   set_time_limit(120s)
   schedule = Schedule { period: 1m, width: 20ms, lease: 1h }
   var parent = Parent(network, boot: 1), children = List<Child>()
@@ -38,6 +38,10 @@ test "every child that there can be gets its mail in one shared window" {
   }
 
   expect converse(edit parent, edit children, 1m) == 2 * 65_536
+
+  for edit child in children { child.leave() }
+  expect converse(edit parent, edit children, 70s) == 0
+  expect children.all(child => child.schedule() is none) and parent.step(70s).due is none
 }
 
 // A step that searched all the callers that are left would make this take minutes.
@@ -95,5 +99,30 @@ test "a child takes any frames at any times" (
     if step.frame is some(:poll(poll)) { serial = poll.serial }
     (:on_until(due) | :off_until(due)) = step.radio
     expect due > now
+  }
+}
+
+test "a child that's told to leave takes any frames at any times" (
+  any_network: Network,
+  device: Device,
+  schedule: Schedule,
+  heard: List<(Time, doze.Reply, Bool)>,
+) {
+  var child = Child(any_network, device, schedule) catch _ { return }
+  var serial = 0, has_left = false
+  for (now, reply, is_told) in heard.sorted_by(item => item.0) {
+    child.receive(now, :reply(doze.Reply {
+      ..reply,
+      child: device.id,
+      serial,
+      boot: reply.boot % 2,
+    }))
+
+    if is_told { child.leave() }
+    step = child.step(now)
+    if step.frame is some(:poll(poll)) and reply.more { serial = poll.serial }
+    if step.events.has(:left) { has_left = true }
+    (:on_until(due) | :off_until(due)) = step.radio
+    expect if has_left { step.frame is none and step.radio is :off_until(_) } else { due > now }
   }
 }

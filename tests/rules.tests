@@ -21,6 +21,7 @@ type Action =
   | send(Four, Pause, Bool)
   | propose(Four, Four)
   | reschedule(Four, Four)
+  | leave(Four)
   | weather(Four, Loss, Loss)
   | change_temperature
   | sluggish(Bool)
@@ -48,6 +49,7 @@ fn act(edit world: World, action: Action) {
     }
     :propose(child, choice) => _ = world.propose(child, 20s, schedules[choice])
     :reschedule(child, choice) => world.reschedule(child, schedules[choice])
+    :leave(child) => world.leave(child)
     :weather(child, up, down) => {
       world.nodes[child].uplink_loss = share(up)
       world.nodes[child].downlink_loss = share(down)
@@ -62,7 +64,8 @@ fn act(edit world: World, action: Action) {
 }
 
 // Rule 6. Once frames get through, every child is attached on the schedule that it wants, every
-// message has ended, and a new one is acknowledged by the child's next window.
+// message has ended, and a new one is acknowledged by the child's next window. By rule 12, one
+// that was told to leave has done so, and it's brought back first.
 fn expect_recovery(edit world: World) {
   world.is_parent_sluggish = false
   for child in 0..4 {
@@ -71,6 +74,13 @@ fn expect_recovery(edit world: World) {
 
   world.run(longest_retry + 20s)
   expect world.letters.all(letter => letter.outcome is not none)
+
+  for child in 0..4 {
+    if world.nodes[child].presence is :staying { continue }
+    expect world.nodes[child].presence is :gone and world.schedule_at_parent(u16(child)) is none
+    world.reschedule(u16(child), world.nodes[child].wanted)
+    world.run(1s)
+  }
 
   for child, node in world.nodes {
     expect node.child.schedule() == node.wanted
@@ -142,6 +152,49 @@ test "the rules hold when the parent keeps restarting in the middle of its mail"
 
   expect falls_back or world.letters.count(letter => letter.outcome?.ending == :acknowledged) > 50
   expect_recovery(edit world)
+}
+
+test "the rules hold when children keep leaving and coming back in the middle of their calls" (
+  seed: u16,
+) {
+  set_time_limit(120s)
+  var world = World(seed, ppm: [0, 100, 20_000][seed % 3], schedules, patience: 2)
+  var rng = random.new(seed)
+  world.is_parent_saved = true
+  for _ in 0..100 {
+    child = u16(rng.below(4))
+    act(edit world, :weather(child, Loss.all[rng.below(3)], Loss.all[rng.below(3)]))
+    for _ in 0..4 {
+      act(edit world, match rng.below(10) {
+        0..=3 => :leave(child)
+        4..=6 => :reschedule(child, u16(rng.below(4)))
+        7..=8 => :send(child, :long, false)
+        else => :restore_latest
+      })
+
+      world.run(if rng.chance(0.1) { 5s } else { rng.below(12_000) * 1us })
+    }
+  }
+
+  expect world.nodes.any(node => node.events.has(:left))
+  expect_recovery(edit world)
+}
+
+test "a child leaves within a lease, whatever is lost" (
+  seed: u16,
+  up: Loss,
+  down: Loss,
+  tenths: u8,
+) {
+  var world = World(seed, ppm: 100, schedules)
+  world.run(1s)
+  for child in 0..4 { act(edit world, :weather(u16(child), up, down)) }
+  world.run(100ms * tenths)
+  child = u16(each(0..4))
+  act(edit world, :send(child, :long, false))
+  world.leave(child)
+  world.run(schedules[child].lease + 100ms)  // Drift and the last wait for a reply add a little.
+  expect world.nodes[child].presence is :gone and world.schedule_at_parent(child) is none
 }
 
 test "a sensor's radio is on for under a thousandth of the day, and mail still reaches it" {

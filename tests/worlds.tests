@@ -8,6 +8,7 @@ import doze {
 }
 import random
 
+import ../src/clocks { end_of_time }
 import ./oscillators { Oscillator }
 
 pub const longest_retry = 20s
@@ -54,13 +55,16 @@ pub type Node {
   was_quick: Bool = false,  // It restarted so soon that its first poll could be an old one's copy.
   last_handed: MessageId? = none,
   last_answered: Int = 0,  // When it last had a reply, in true time.
-  last_lost: Int = 0,  // When it last reported that it was lost.
+  last_lost: Int = 0,  // When it last lost contact.
   promised: List<Schedule> = [],  // Each schedule that has been in one of its polls.
   wait_for_reply: Radio? = none,  // How it set the radio for the last poll that wanted a reply.
   named_at: Duration? = none,  // When a beacon left whose news of mail it has yet to follow up.
   heard_up_to: Map<u32, Duration> = Map(),  // By boot, the latest time that a frame has told it.
-  has_request: Bool = false,  // It has yet to call about the schedule that it wants.
+  has_request: Bool = false,  // It has yet to call about the schedule that it wants, or to leave.
+  pub readonly presence: Presence = :staying,
 }
+
+pub type Presence = staying | leaving | gone
 
 // How many frames a child has heard that weren't for it.
 pub data Overheard { beacons: Int = 0, polls: Int = 0, replies: Int = 0 }
@@ -149,8 +153,23 @@ fn World.post(edit self, letter: Letter, id: MessageId) -> MessageId {
 
 pub fn World.reschedule(edit self, id: ChildId, schedule: Schedule) {
   @nodes[id].child.reschedule(schedule)
-  if schedule != @nodes[id].wanted { @nodes[id].has_request = true }
+  if schedule != @nodes[id].wanted or @nodes[id].presence is not :staying {
+    @nodes[id].has_request = true
+  }
+
   @nodes[id].wanted = schedule
+  @nodes[id].presence = :staying
+  @step_child(id)
+}
+
+pub fn World.leave(edit self, id: ChildId) {
+  edit node = @nodes[id]
+  node.child.leave()
+  if node.presence is :staying {
+    node.presence = :leaving
+    node.has_request = node.last_poll is not none
+  }
+
   @step_child(id)
 }
 
@@ -241,7 +260,7 @@ pub fn World.run(edit self, length: Duration) {
 
 fn Node.due(self) -> Int {
   (:on_until(time) | :off_until(time)) = @radio
-  @clock.reaches(time)
+  if time == end_of_time { Int.max_value() } else { @clock.reaches(time) }
 }
 
 fn Node.is_listening(self) -> Bool { @radio is :on_until(_) }
@@ -331,7 +350,10 @@ fn World.land(edit self, flight: Flight) {
       and poll.serial == reply.serial {
     if node.answered.add(reply.serial) { node.last_answered = @now }
     node.confirmed = if poll.boot == @boot { poll.promise } else { none }
-    if node.confirmed?.schedule == node.wanted { node.has_request = false }
+    if node.confirmed?.schedule == node.wanted and node.presence is :staying {
+      node.has_request = false
+    }
+
     if node.named_at is some(named) and named <= reply.sent { node.named_at = none }
   } else if frame is :beacon(beacon) and beacon.pending.has(id) and node.last_poll?.boot == @boot {
     node.named_at = max(beacon.sent, node.named_at else 0s)
@@ -408,11 +430,18 @@ fn World.record(edit self, outcome: Outcome, now: Duration) {
 fn World.step_child(edit self, id: ChildId) {
   edit node = @nodes[id]
   now = node.clock.read(@now)
+  was_attached = node.child.schedule() is not none
   step = node.child.step(now)
   node.radio = step.radio
   node.events.extend(step.events)
   expect node.due() > @now
-  if step.events.has(:lost) { node.last_lost = @now }
+
+  // A loss that a reply told of dates from that reply, though a leaving may have held it back.
+  if step.events.has(:lost) {
+    node.last_lost = if was_attached { @now } else { node.last_answered }
+  }
+
+  node.check_leaving(step)
   if step.frame is some(:poll(poll)) {
     // A child that has lost contact promises nothing until it has a reply.
     expect poll.promise is none or node.last_answered >= node.last_lost
@@ -450,6 +479,23 @@ fn World.step_child(edit self, id: ChildId) {
   }
 
   for event in step.events { @handle(id, event) }
+}
+
+// Rule 13. A child leaves only when it's told to, once, in place of being lost, and is then silent.
+fn Node.check_leaving(edit self, step: doze.ChildStep) {
+  expect @presence is :staying or not step.events.has(:lost)
+  expect @presence is not :gone or step.events == []
+  if step.events.has(:left) {
+    expect @presence is :leaving and step.events.find(:left) == step.events.size - 1
+    @presence = :gone
+    @named_at = none
+  }
+
+  if step.frame is some(:poll(poll)) { expect poll.is_goodbye == (@presence is :leaving) }
+  if @presence is :gone {
+    expect step.frame is none and step.radio == :off_until(end_of_time)
+    expect @child.schedule() is none
+  }
 }
 
 // Whether a schedule accounts for listening for `length`, from when the parent's clock reads
