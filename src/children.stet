@@ -57,8 +57,17 @@ pub type Child {
     not contact.is_lost and contact.lasts_until == agreed.until
   }
 
-  // It never gives up on its parent, or leaves it for longer than one pause or half a lease.
+  // Until it has left, its next call is never further off than one pause or half a lease.
   claim @next_call <= @now + max(@device.longest_retry, @wanted.lease / 2)
+
+  // One that's leaving rests only between retries, and one that has left is held to nothing.
+  claim if @presence is :leaving and @backoff.last is none { @next_call <= @now }
+  claim if @presence is :gone and @contact is some(contact) {
+    contact.agreed is none and contact.promises == Promises()
+  }
+  claim if @presence is :gone { @call is none }
+  claim not @events.has(:left) and (@polls_sent > 0 or @contact is none)
+  claim if @owes_acknowledgment { @call is none and @backoff.last is none }
 
 // A child is leaving from when it's told to, and gone from the step that reports `left`.
 type Presence = staying | leaving | gone
@@ -100,9 +109,13 @@ pub fn Child.new(network: Network, device: Device, schedule: Schedule) -> Child 
     result.network == network and result.device == device and result.wanted == schedule
   }
 
+  claim if succeeds { result.presence is :staying and result.polls_sent == 0 }
+
   network.check(schedule)
   Child { network, device, wanted: schedule, backoff: Backoff(device.id, device.longest_retry) }
 }
+
+internal spec fn Child.has_left(self) -> Bool { @presence is :gone }
 
 // Whether the child holds itself to listening at `parent_time`.
 internal spec fn Child.has_promised(self, parent_time: Time) -> Bool {
@@ -209,13 +222,24 @@ spec fn Child.must_call_by(self, time: Duration) -> Bool {
   @schedule() is some(schedule) and @may_call_by(time - schedule.period / 2)
 }
 
+// Whether a leaving child has never called, or else has said goodbye, and its wait for a reply and
+// all of its promises are surely over by `time`.
+spec fn Child.is_free_to_go(self, time: Time) -> Bool {
+  if @presence is not :leaving { return false }
+  if @polls_sent == 0 { return true }
+  if @news.has_new_plan or (@call is some(call) and time < call.until) { return false }
+  contact = @contact else return true
+  contact.promises.have_ended(contact.sync.parent_at_least(time))
+}
+
 spec fn Child.is_named_by(self, beacon: Beacon) -> Bool {
-  @contact?.boot == beacon.boot and beacon.pending.has(@device.id)
+  @presence is not :gone and @contact?.boot == beacon.boot and beacon.pending.has(@device.id)
 }
 
 // Whether a frame is a beacon that's a reason to poll at once.
 spec fn Child.is_called_by(self, frame: Frame) -> Bool {
   frame is :beacon(beacon)
+    and @presence is not :gone
     and @contact?.boot == beacon.boot
     and (beacon.pending.has(@device.id) or (@schedule() is not none and @backoff.last is not none))
 }
@@ -235,8 +259,11 @@ pub fn Child.schedule(self) -> Schedule? { @contact?.agreed?.schedule }
 // even the old one, cancels a leaving or brings back a child that has left. Call `step` next.
 pub fn Child.reschedule(edit self, schedule: Schedule) fails Refusal {
   claim fails == (schedule.width <= @network.transit or schedule.lease <= 2 * @network.reply_wait)
-  claim if succeeds and schedule != old @wanted {
-    @wanted == schedule and @next_call == @now and @news == News { ..old @news, has_new_plan: true }
+  claim if succeeds and (schedule != old @wanted or old @presence is not :staying) {
+    @wanted == schedule
+      and @presence is :staying
+      and @next_call == @now
+      and @news == News { ..old @news, has_new_plan: true }
   } else {
     identical(self, old self)
   }
@@ -256,6 +283,16 @@ pub fn Child.reschedule(edit self, schedule: Schedule) fails Refusal {
 // Has the child say goodbye. It keeps its promises until that's answered or they've run out, and
 // then reports `left`. Call `step` next.
 pub fn Child.leave(edit self) {
+  claim if old @presence is :staying {
+    @presence is :leaving
+      and @next_call == @now
+      and @news == News { ..old @news, has_new_plan: true }
+  } else {
+    identical(self, old self)
+  }
+
+  claim identical(@contact, old @contact) and @call == old @call and @events == old @events
+
   if @presence is not :staying { return }
   @presence = :leaving
   @next_call = @now
@@ -267,8 +304,11 @@ pub fn Child.receive(edit self, now: Time, frame: Frame) fails Refusal {
   claim fails == (now < old @now)
   claim if fails { identical(self, old self) }
 
-  // No frame, not even a proposal, chooses its schedule for it.
-  claim @wanted == old @wanted
+  // No frame, not even a proposal, chooses its schedule for it, or whether it leaves.
+  claim @wanted == old @wanted and @presence == old @presence
+
+  // One that has left ignores them all.
+  claim if succeeds and @presence is :gone { identical(self, Child { ..old self, now }) }
 
   // The old schedule is honored until the reply to the last poll. That leaves the poll's promise,
   // unless the parent has restarted.
@@ -351,9 +391,10 @@ pub fn Child.receive(edit self, now: Time, frame: Frame) fails Refusal {
   // Only its own reply ends a wait, or a loss of contact. Then it rests unless it has more to ask.
   claim if succeeds and frame is :reply(reply) and (old self).is_answered_by(reply) {
     is_named_since = reply.sent < (@news.named_at else 0s)
+    has_request = @schedule() != @wanted or @presence is :leaving
     @call is none
       and @backoff.last is none
-      and if @schedule() != @wanted or (@owes_acknowledgment and reply.more) or is_named_since {
+      and if has_request or (@owes_acknowledgment and reply.more) or is_named_since {
         @next_call == now
       } else {
         0s < @next_call - now <= @wanted.lease / 2
@@ -396,6 +437,27 @@ pub fn Child.receive(edit self, now: Time, frame: Frame) fails Refusal {
 pub fn Child.step(edit self, now: Time) -> ChildStep fails Refusal {
   claim fails == (now < old @now)
   claim if fails { identical(self, old self) }
+
+  // It leaves at the first step at which it's free to, and asks for a step by then.
+  claim if succeeds {
+    @presence == if (old self).is_free_to_go(now) { :gone } else { old @presence }
+  }
+
+  claim if succeeds {
+    (:on_until(due) | :off_until(due)) = result.radio
+    every time: Time {
+      if now <= time < due { not @is_free_to_go(time) }
+    }
+  }
+
+  // Until then, all that it sends is a goodbye, and after that it uses no radio.
+  claim if succeeds and result.frame is some(:poll(poll)) {
+    poll.is_goodbye == (@presence is :leaving) and (poll.listens_for > 0s or not poll.is_goodbye)
+  }
+
+  claim if succeeds and @presence is :gone {
+    result.frame is none and result.radio == :off_until(end_of_time)
+  }
 
   // The child keeps each promise that it sends, and drops none that could still be running.
   claim if succeeds and result.frame is some(:poll(poll)) and poll.promise is some(promise) {
@@ -473,7 +535,9 @@ pub fn Child.step(edit self, now: Time) -> ChildStep fails Refusal {
     @polls_sent == old @polls_sent
   }
 
-  claim if succeeds and old @owes_acknowledgment and old @call is none { result.frame is not none }
+  claim if succeeds and old @owes_acknowledgment and old @call is none and @presence is not :gone {
+    result.frame is not none
+  }
 
   // It waits for a reply for as long as its poll said, with its radio on, and no longer.
   claim if succeeds and result.frame is some(:poll(poll)) and poll.listens_for > 0s {
@@ -496,7 +560,9 @@ pub fn Child.step(edit self, now: Time) -> ChildStep fails Refusal {
 
   // It pauses after a poll with no reply, but for a reply wait at most if it has news. It calls
   // when that's due and no sooner, and keeps its news until then.
-  claim if succeeds and old @call is some(call) and call.until <= now {
+  claim if @presence != old @presence {
+    @backoff.last is none
+  } else if succeeds and old @call is some(call) and call.until <= now {
     pause = @next_call - now
     is_whole = @backoff.has_paused(pause, @network.reply_wait, old @backoff)
     @call is none
@@ -511,12 +577,12 @@ pub fn Child.step(edit self, now: Time) -> ChildStep fails Refusal {
 
   claim if succeeds {
     is_calling = result.frame is some(:poll(poll)) and poll.listens_for > 0s
-    is_calling == (old @call is none and @time_to_call() <= now)
+    is_calling == (@presence is not :gone and old @call is none and @time_to_call() <= now)
       and @news == if is_calling { News {} } else { old @news }
   }
 
   // Only missed windows bring a call forward, to within half a period of when its patience ends.
-  claim if succeeds and old @call is none {
+  claim if succeeds and old @call is none and @presence is not :gone {
     if result.frame is some(:poll(poll)) and poll.listens_for > 0s {
       old @next_call <= now or @may_call_by(now)
     } else {
@@ -524,13 +590,14 @@ pub fn Child.step(edit self, now: Time) -> ChildStep fails Refusal {
     }
   }
 
-  claim if succeeds and @call is none {
+  claim if succeeds and @call is none and @presence is not :gone {
     (:on_until(due) | :off_until(due)) = result.radio
     now < due <= @next_call and not @must_call_by(due - 1us)
   }
 
-  // Once contact is lost, it promises no more.
-  claim if succeeds and old @contact is some(before) {
+  // Once contact is lost, it promises no more. Nothing is lost or promised while it's leaving.
+  claim if @presence is :leaving { identical(@contact, old @contact) }
+  claim if succeeds and @presence is :staying and old @contact is some(before) {
     is_lost = before.is_lost or before.sync.parent_at_least(now) >= before.lasts_until
     @contact?.is_lost == is_lost
       and (is_lost or @contact?.agreed == before.agreed)
@@ -549,11 +616,20 @@ pub fn Child.step(edit self, now: Time) -> ChildStep fails Refusal {
     }
   }
 
-  // Each event is handed over once, and what the child has heard stays as it was.
-  claim if succeeds {
+  // Each event is handed over once, except that `left` takes the place of `lost`.
+  claim if succeeds and @presence is :staying {
     @events == [] and (result.events == old @events or result.events == old @events + [:lost])
   }
 
+  claim if succeeds and @presence is not :staying {
+    others = (old @events).filter(event => event is not :lost)
+    result.events == (if @presence == old @presence { others } else { others + [:left] })
+      and @events == if @presence is :leaving and (old @events).has(:lost) { [:lost] } else { [] }
+  }
+
+  claim if succeeds { result.events.has(:left) == (@presence != old @presence) }
+
+  // What the child has heard stays as it was.
   claim @contact?.boot == old @contact?.boot and @contact?.sync == old @contact?.sync
   claim @contact?.received == old @contact?.received
 
@@ -572,7 +648,11 @@ pub fn Child.step(edit self, now: Time) -> ChildStep fails Refusal {
     @next_call = now + if @news == News {} { pause } else { min(pause, @network.reply_wait) }
   }
 
-  if @time_to_go() is some(time) and time <= now { @go() }
+  if @time_to_go() is some(time) and time <= now {
+    @go()
+    return ChildStep { events: @take_events() + [:left], frame: none, radio: @radio() }
+  }
+
   frame = @poll().map(poll => Frame.poll(poll))
   ChildStep { events: @take_events(), frame, radio: @radio() }
 }
@@ -596,6 +676,8 @@ fn Child.time_to_go(self) -> Duration? {
 
 // It keeps its serials and what it has received, so that it can come back as a lost child would.
 fn Child.go(edit self) {
+  require @call is none
+
   if edit @contact is some(contact) {
     contact.agreed = none
     contact.promises = Promises()
@@ -604,7 +686,6 @@ fn Child.go(edit self) {
 
   @backoff.reset()
   @presence = :gone
-  @events.push(:left)
 }
 
 fn Child.advance(edit self, now: Time) fails Refusal {
@@ -641,6 +722,7 @@ fn Child.hear_reply(edit self, reply: Reply) {
   call = @call else return
   if reply.child != @device.id or reply.serial != call.serial { return }
   @call = none
+  @next_call = @now
   @backoff.reset()
 
   // A parent that has restarted knows nothing of the child, and took no promise from its poll.
@@ -667,7 +749,7 @@ fn Child.hear_reply(edit self, reply: Reply) {
   @owes_acknowledgment = is_fresh
   has_more = (is_fresh and reply.more) or @news.has_overtaken(reply)
   is_done = @presence is :staying and @schedule() == @wanted and not has_more
-  @next_call = if is_done { @now + @time_to_renewal(call, contact) } else { @now }
+  if is_done { @next_call += @time_to_renewal(call, contact) }
 }
 
 // Half of the promise that has just been confirmed. Jitter could seem to leave nothing of one that

@@ -138,6 +138,8 @@ pub fn History.propose(edit self, now: Time, child: ChildId, schedule: Schedule,
 
 pub fn History.reschedule(edit self, schedule: Schedule) { @child.reschedule(schedule) }
 
+pub fn History.leave(edit self) { @child.leave() }
+
 pub fn History.step_parent(edit self, now: Time) {
   step = @parent.step(now)
 

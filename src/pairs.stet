@@ -63,6 +63,13 @@ pub proof fn child_is_listening(pair: Pair) {
   claim if pair.parent.has_word(pair.child.device.id, pair.now.parent) { not pair.is_asleep() }
 }
 
+// The power of a child that has left can be cut, since its parent holds it to nothing more.
+pub proof fn leaving_breaks_no_promise(pair: Pair, time: Time) {
+  claim if pair.child.has_left() and time >= pair.now.parent {
+    not pair.parent.has_word(pair.child.device.id, time)
+  }
+}
+
 // A wait for a reply that's over for the child is over for the parent too.
 proof fn waits_end_together(pair: Pair) {
   claim if pair.child.call is some(call)
@@ -208,6 +215,8 @@ pub fn Pair.propose(edit self, child: ChildId, schedule: Schedule, deadline: Tim
 }
 
 pub fn Pair.reschedule(edit self, schedule: Schedule) { @child.reschedule(schedule) }
+
+pub fn Pair.leave(edit self) { @child.leave() }
 
 pub fn Pair.step_parent(edit self) {
   sent = @parent.step(@now.parent).transmission else return

@@ -393,6 +393,19 @@ pub fn Parent.receive(edit self, now: Time, frame: Frame) fails Refusal {
 
   claim @has_timed_replies(none, old self)
 
+  // A goodbye is reported just if its child was attached, and nothing else is reported as one.
+  claim if succeeds
+      and frame is :poll(poll)
+      and poll.is_goodbye
+      and (old self).is_fresh(now, poll) {
+    was_attached = (old self).schedule_of(poll.child) is not none
+    @schedule_of(poll.child) is none
+      and @changes == if was_attached { old @changes + [:left(poll.child)] } else { old @changes }
+  } else {
+    @changes.count(change => change is :left(_))
+      == (old @changes).count(change => change is :left(_))
+  }
+
   // No poll wins or loses a turn.
   claim every child: ChildId { @has_passed_over(child) == (old self).has_passed_over(child) }
 

@@ -89,6 +89,10 @@ pub spec fn Promises.cover(self, time: Time) -> Bool {
   any promise in @all { promise.covers(time) }
 }
 
+pub spec fn Promises.have_ended(self, parent_time: Duration) -> Bool {
+  every promise in @all { promise.until <= parent_time }
+}
+
 pub spec fn Promises.include(self, promise: Promise) -> Bool {
   any held in @all {
     held.schedule == promise.schedule and held.until >= promise.until
@@ -117,7 +121,13 @@ pub fn Promises.drop_ended(edit self, parent_time: Duration) {
 }
 
 // When the last of them runs out, if there are any.
-pub fn Promises.end(self) -> Time? { @all.max_by(promise => promise.until)?.until }
+pub fn Promises.end(self) -> Time? {
+  claim every time: Duration {
+    @have_ended(time) == (result is none or (result is some(end) and end <= time))
+  }
+
+  @all.max_by(promise => promise.until)?.until
+}
 
 pub fn Promises.fit(self, sync: Sync, reply_wait: Length) -> Bool {
   @all.all(promise => fits(promise, sync, reply_wait))
