@@ -63,7 +63,7 @@ pub type Child {
   // One that's leaving rests only between retries, and one that has left is held to nothing.
   claim if @presence is :leaving and @backoff.last is none { @next_call <= @now }
   claim if @presence is :gone and @contact is some(contact) {
-    contact.agreed is none and contact.promises == Promises()
+    contact.is_lost and contact.agreed is none and contact.promises == Promises()
   }
   claim if @presence is :gone { @call is none }
   claim not @events.has(:left) and (@polls_sent > 0 or @contact is none)
