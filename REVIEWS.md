@@ -37,3 +37,50 @@ These are gaps that README.md or NOTES.md names. Each was seen, and could hurt a
 - **Frames aren't signed,** so one made-up goodbye has the parent report `left` for a child that hasn't.
 
 Harmless: NOTES.md says that a parent reports `lost` if no goodbye comes before the promise runs out. It reports `left` if one comes after that, but before its next step.
+
+## 2027-01-08, second review, at 031d20c
+Four more bugs, numbered on from those above, worst first. The code hasn't changed since that review.
+
+Tried, from an outside project that added the package with `stet add` and isn't committed:
+- Crowds of 100 to 400 recovering from an outage, saves that take time to write, and a parent whose clock ticks coarsely. The bugs are all here.
+- 10,000 children starting at once with a fifth of all frames lost, all 65,536 ids on one parent, 200,000 messages for one child while its neighbors get mail, and ten years with drift and loss. Nothing panicked or was slow, and no frame was for a sleeping child.
+- A save with odd topics and payloads of 10 MB, README.md's three examples, and the demo. All were right.
+
+Unless a bug says otherwise, transit is 5 ms, the reply wait 30 ms, the parent has 20 ppm, and a child has 100 ppm, no patience, a period of a minute, windows of 20 ms at offset 0, and a lease of 24 hours. The clocks agree, a frame takes 1 ms, and none is lost. The parent isn't stepped while it's sending or writing. An outage loses every frame, both ways.
+
+### Bug 3. After an outage, children that share a window recover about seven a period
+**Input.** 200 children with a lease of an hour start 15 ms apart, and a frame takes 3 ms. There's an outage from 29 min 30 s to 39 min 30 s. As it ends, each is sent one message with 10 minutes to go.
+
+**Right answer.** All renew and get their mail within a few periods, since the parent is in range and nearly idle. Without the outage, all 200 messages are acknowledged about a second after the next window opens.
+
+**What it did.** 62 messages expired unsent. With no mail at all, both sides reported 43 children `lost` at 60 minutes, after they'd been back in range for 20. The parent's radio was busy for under 4 s in two hours. An outage of 3 minutes is enough to expire 16 messages. Windows of a second change nothing, and with drift and polls arriving in random order, 43 to 45 messages expired. Nothing expired or was lost with offsets 300 ms apart, or a `longest_retry` of a minute.
+
+**It also breaks rule 11,** that missed windows never make a child lost sooner. Take 400 such children, no mail, and an outage from 5 min 30 s to 15 min 30 s. With no patience, none is lost. With a patience of 3, which README.md advises, 64 are lost at 60 minutes.
+
+### Bug 4. With a slow save, one child in range gets no beacons and no mail
+**Input.** One child. A save takes 10 ms to write, so the app drops the frame of any step that asks for one, as README.md says to. On each whole minute for an hour, the app sends a message with 10 minutes to go, and then steps the parent.
+
+**Right answer.** The mail gets through. README.md says that after such a drop "the child asks again".
+
+**What it did.** 70 beacons in a row came from steps that asked for a save. The child never asked, and all 60 messages expired unsent, while both sides showed it as attached. Sent on the half minute, or with instant writes, all 60 are acknowledged.
+
+**One lost beacon can start it.** From 1 min 30 s, send a message each minute with 90 s to go. All 60 are acknowledged. Now lose just the beacon at 2 minutes, and all 60 expire unsent, even with windows of a second. With instant writes, that loss costs one message.
+
+### Bug 5. With a slow save, a child gets no updates on a topic after an outage
+**Input.** One child with a patience of 3, and saves as in bug 4. There's an outage from 5 min 30 s to 15 min 30 s. From then on, it's sent a message each minute for two hours, all on one topic, each with 10 minutes to go.
+
+**Right answer.** It gets the newest message soon after the outage, since "the child asks again, and sending a message again needs no save".
+
+**What it did.** It heard every beacon and polled once in each window, but was handed none of the 120. Each was replaced before it asked a second time, and the last was still waiting at the end. Without the outage, or with instant writes, all 120 are acknowledged.
+
+### Bug 6. With a coarse parent clock, an accepted schedule never gets a beacon
+**Input.** The parent's clock ticks every 10 ms, and that's added to `transit` (15 ms) and `jitter` (11 ms), as README.md says to. The reply wait is 90 ms. The parent is stepped at the first tick at or after `due`. One child has an offset of 3 ms, and is sent a message each minute for an hour, with 10 minutes to go.
+
+**Right answer.** It gets its mail, or else the user is told that this schedule can't work. The documents ask only for a window that's wider than `transit`.
+
+**What it did.** Both sides showed it as attached, no beacon was ever sent, and all 60 messages expired unsent. It's the same with an offset of 5 ms. With 0 or 7 ms, all 60 are acknowledged.
+
+### For the owner to decide
+README.md or NOTES.md names both of these.
+- **One dead message can block a whole restore.** A save held 100 live messages, and a proposal of 8 ms windows whose deadline had passed 59 minutes before. Once `transit` was raised to 10 ms, `restore` refused the save, and no option leaves that one out.
+- **Each save holds all the waiting mail, so a backlog wears out flash.** Queuing and then delivering 200 messages of 83 bytes asked for 4.5 MB of writes, and 1,000 asked for 113 MB.
