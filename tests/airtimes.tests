@@ -1,5 +1,5 @@
 // A parent whose frames take time to send. The World's take none, and it looks at every child for
-// each of them, so these crowds have a simpler air: exact clocks, and nothing lost.
+// each of them, so these crowds have a simpler air: exact clocks, and nothing lost by chance.
 
 import doze {
   Change, Child, ChildId, Device, Event, Frame, Network, Outcome, Parent, Schedule, Time,
@@ -20,6 +20,8 @@ pub type Crowd {
   pub children: List<Child> = [],
   pub readonly steps: Agenda = Agenda(),  // When each child is next due.
   pub readonly listening: Set<ChildId> = Set(),
+  pub deaf: Set<ChildId> = Set(),     // Every frame to these children is lost.
+  pub unheard: Set<ChildId> = Set(),  // So is every frame from these.
   air: Deque<Flight> = Deque(),
   pub readonly outcomes: List<Outcome> = [],
   pub readonly polls: List<(Time, ChildId)> = [],
@@ -71,8 +73,8 @@ pub fn Crowd.run_until(edit self, end: Time) {
 }
 
 fn Crowd.land(edit self, flight: Flight) {
-  if flight.frame is :poll(_) {
-    if @now < @started { return }
+  if flight.frame is :poll(poll) {
+    if @now < @started or @unheard.has(poll.child) { return }
     @parent.receive(@now - @started, flight.frame)
     @parent_due = @now
     return
@@ -80,6 +82,7 @@ fn Crowd.land(edit self, flight: Flight) {
 
   expect flight.to.all(id => @listening.has(id))
   for id in @listening.keys() {
+    if @deaf.has(id) { continue }
     @children[id].receive(@now, flight.frame)
     @step_child(id)
   }
@@ -122,6 +125,8 @@ pub fn Crowd.send_to(edit self, id: ChildId, length: Duration) {
   @parent_due = @now
 }
 
+pub fn Crowd.ids(self) -> Set<ChildId> { Set.of(List.filled_by(@children.size, id => u16(id))) }
+
 // The parent goes down for `length` once it has asked for a save, and is then restored from that.
 pub fn Crowd.restart_parent(edit self, length: Duration) {
   @run_until(max(@now, @radio_free) + 1us)
@@ -134,4 +139,8 @@ pub fn Crowd.restart_parent(edit self, length: Duration) {
 
 pub fn Crowd.acknowledged(self) -> Int {
   @outcomes.count(outcome => outcome.ending is :acknowledged)
+}
+
+pub fn Crowd.has_lost_anyone(self) -> Bool {
+  @events.any(((_, event)) => event is :lost) or @changes.any(change => change is :lost(_))
 }
