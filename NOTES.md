@@ -19,6 +19,7 @@ SPEC.md is a short brief. These are the readings that were chosen.
 11. With any patience, a child whose beacons all arrive sends no more polls than with none, and rule 6 still holds. Missed windows never cut a pause short, put off a call, or make a child lost sooner.
 12. A child that's told to leave does so in the end, wherever it is, unless it's given a schedule first.
 13. A child that has left uses no radio until it's given a schedule.
+14. No child is left out of a shared window time after time while its neighbors are served, whatever their ids.
 
 ## Other rules
 - Mail goes only from the parent to its children.
@@ -31,8 +32,9 @@ SPEC.md is a short brief. These are the readings that were chosen.
 - Mail that's given after a window's beacon waits for the next window, or for the child's next poll if that's sooner.
 - A payload can have `max_frame` less 33 bytes, which is 83 by default. `max_frame` is at least 73.
 - A beacon names as many children as fit, which is 51 by default. The rest get another if the window has time left.
+- Only being named uses up a child's turn, since a child with no mail takes no room in a beacon. Those that have never been named go first, by id. Turns aren't saved, so they start again when the parent does.
 - A child that waited through a beacon is still owed its turn if it polls again, until a step finds nobody that can be answered. A child whose poll comes after the beacon left, even in the same microsecond, isn't owed one otherwise.
-- When a beacon gives way to a reply, a child whose promise has just run out may be reported lost at the next step, which is due at once.
+- A child whose promise runs out while it's in line for a beacon may be reported lost a few steps later, each of which is due at once.
 - A schedule is refused unless its width is more than `transit`, and its lease more than twice `reply_wait`.
 - A call is refused, and changes nothing, if its time is earlier than the last call's. Times run from 0 to a thousand years.
 - After a poll with no reply, a child pauses for half to all of a limit, which doubles from `reply_wait` up to `longest_retry`. A reply starts the limit again. A new schedule, being told to leave, a beacon that names it, or any beacon while it's attached ends the pause. If one of the first three came while it was waiting for the reply, it pauses for a reply wait at most.

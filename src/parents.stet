@@ -3,6 +3,7 @@
 import ./agendas { Agenda }
 import ./clocks { Time }
 import ./frames { Beacon, Body, Boot, ChildId, Frame, MessageId, Poll, Reply }
+import ./lines { Line }
 import ./links { Link }
 import ./mailrooms { Mailroom, Message, Occasion, Outcome, Topic, Waiting }
 import ./networks { Network, Refusal }
@@ -19,6 +20,7 @@ pub type Parent {
   waits_end: Duration = 0s,           // No child waits for a reply from this time on.
   last_beacon: LastBeacon? = none,    // It's none unless the last step sent a beacon.
   agenda: Agenda = Agenda(),          // When each attached child next needs a beacon, or is lost.
+  line: Line = Line(),                // Those for which that time has come.
   changes: List<Change> = [],
   internal readonly has_new_mail: Bool = false,  // A message was accepted since the last step.
 }
@@ -30,7 +32,7 @@ pub type Parent {
   }
   // Nor is any window that's still to have its beacon.
   claim every child, link in @links {
-    link.can_wait(@agenda.time_of(child), @now, @network.transit)
+    @line.has(child) or link.can_wait(@agenda.time_of(child), @now, @network.transit)
   }
   claim every _, link in @links { link.awaits_reply_until <= max(@waits_end, 0s) }
 
@@ -200,6 +202,25 @@ spec fn Parent.has_served(self, to: [ChildId], before: Parent) -> Bool {
 
 spec fn beacon_to(transmission: Transmission?) -> [ChildId] {
   if transmission is some(sent) and sent.frame is :beacon(_) { sent.to } else { [] }
+}
+
+spec fn named_in(transmission: Transmission?) -> [ChildId] {
+  if transmission?.frame is some(:beacon(beacon)) { beacon.pending } else { [] }
+}
+
+// Whether just the children in `named` have had a turn since `before`, and each of them had gone as
+// long without one as any child that was owed a beacon and isn't in `to`.
+spec fn Parent.has_taken_turns(self, to: [ChildId], named: [ChildId], before: Parent) -> Bool {
+  @line.turns >= before.line.turns and every child: ChildId {
+    last_turn = before.line.last_turn(child)
+    is_left_out = before.owes_beacon(child, @now) and not to.has(child)
+    (not is_left_out or every other in named { before.line.last_turn(other) <= last_turn })
+      and if named.has(child) {
+        @line.last_turn(child) > before.line.turns
+      } else {
+        @line.last_turn(child) == last_turn
+      }
+  }
 }
 
 // Whether a child's last reply counts as sent now if it's `frame`, and otherwise as it did
@@ -490,6 +511,11 @@ pub fn Parent.step(edit self, now: Time) -> ParentStep fails Refusal {
     @has_served(beacon_to(result.transmission), old self) and @can_wait(result.due)
   }
 
+  // A child that's left out of a beacon comes before all those that it named.
+  claim if succeeds {
+    @has_taken_turns(beacon_to(result.transmission), named_in(result.transmission), old self)
+  }
+
   // Every message ends exactly once, and the caller hears of it by its deadline.
   claim @mailroom.next_id == old @mailroom.next_id
   claim if succeeds {
@@ -556,7 +582,7 @@ fn Parent.is_turn_to_reply(self) -> Bool {
 }
 
 fn Parent.next_due(self) -> Time? {
-  if not @callers.is_empty() { return @now }
+  if not @callers.is_empty() or @line.first() is not none { return @now }
   soonest = try [@agenda.next_time(), @mailroom.next_deadline()].filter_map(time => time).min()
   max(soonest, @now)
 }
@@ -610,9 +636,35 @@ fn Parent.hold(edit self, child: ChildId, promise: Promise?) {
   @agenda.set(child, link.next_due(@now, @network.transit))
 }
 
+// Deals with each child whose time has come. It's lost, or else goes in line for a beacon.
+fn Parent.line_up(edit self) {
+  claim @now == old @now and @keeps_to(old self, @now) and identical(@mailroom, old @mailroom)
+  claim @has_served([], old self) and @has_timed_replies(none, old self)
+  claim @has_taken_turns([], [], old self)
+  claim every child: ChildId {
+    @owes_reply(child, @now) == (old self).owes_reply(child, @now)
+  }
+
+  claim every child: ChildId {
+    if (old self).owes_beacon(child, @now) { @owes_beacon(child, @now) and @line.has(child) }
+  }
+
+  while @agenda.first_due(@now) is some(child) {
+    invariant @now == old @now and @keeps_to(old self, @now) and identical(@mailroom, old @mailroom)
+    invariant @has_served([], old self) and @has_timed_replies(none, old self)
+    invariant @has_taken_turns([], [], old self)
+
+    if @links[child].promise is some(promise) and promise.until <= @now {
+      @hold(child, none)
+    } else {
+      @line.join(child)
+      @agenda.set(child, none)
+    }
+  }
+}
+
 // One beacon serves all the children whose windows are open, unless too many of them have mail.
-// Then the rest stay due. If it gives way, they all do, and the agenda is dealt with only up to the
-// first of them.
+// Then the rest stay in line. If it gives way, they all do.
 fn Parent.beacon(edit self, gives_way: Bool) -> Transmission? {
   claim @now == old @now and @keeps_to(old self, @now) and identical(@mailroom, old @mailroom)
   claim every child: ChildId {
@@ -632,35 +684,35 @@ fn Parent.beacon(edit self, gives_way: Bool) -> Transmission? {
     }
   }
 
+  claim @has_taken_turns(beacon_to(result), named_in(result), old self)
   claim if gives_way { result is none }
+
+  @line_up()
+  if gives_way { return none }
 
   transit = @network.transit
   var to = List<ChildId>(), pending = List<ChildId>()
-  while pending.size < @network.max_pending() and @agenda.first_due(@now) is some(child) {
+  while pending.size < @network.max_pending() and @line.first() is some(child) {
     invariant @now == old @now and @keeps_to(old self, @now) and identical(@mailroom, old @mailroom)
     invariant @has_served(to, old self) and pending.size <= @network.max_pending()
     invariant pending.size <= to.size and @has_timed_replies(none, old self)
-    invariant if gives_way { to.is_empty() }
+    invariant @has_taken_turns(to, pending, old self) and every named in pending { to.has(named) }
 
     // Each child that's taken is listening, and each that was owed a beacon is taken or still owed.
     invariant every served in to { (old self).can_reach(served, @now) }
     invariant every other: ChildId {
-      if (old self).owes_beacon(other, @now) { to.has(other) or @owes_beacon(other, @now) }
+      if (old self).owes_beacon(other, @now) {
+        to.has(other) or (@owes_beacon(other, @now) and @line.has(other))
+      }
     }
 
     edit link = @links[child]
-    if link.promise is some(promise) and promise.until <= @now {
-      @hold(child, none)
-      continue
-    }
-
-    if gives_way and link.next_due(@now, transit) == @now { break }
-    if link.take_turn_for_beacon(@now, transit) {
-      to.push(child)
-      if @mailroom.next_for(child, @now + transit) is not none { pending.push(child) }
-    }
-
+    is_served = link.take_turn_for_beacon(@now, transit)
+    is_named = is_served and @mailroom.next_for(child, @now + transit) is not none
+    if is_served { to.push(child) }
+    if is_named { pending.push(child) }
     @agenda.set(child, link.next_due(@now, transit))
+    @line.leave(child, is_named)
   }
 
   if to.is_empty() { return none }
