@@ -22,6 +22,7 @@ pub type Crowd {
   pub readonly listening: Set<ChildId> = Set(),
   pub deaf: Set<ChildId> = Set(),     // Every frame to these children is lost.
   pub unheard: Set<ChildId> = Set(),  // So is every frame from these.
+  pub readonly time_on: Duration = 0s,  // Of all the children's receivers together.
   air: Deque<Flight> = Deque(),
   pub readonly outcomes: List<Outcome> = [],
   pub readonly polls: List<(Time, ChildId)> = [],
@@ -57,10 +58,12 @@ pub fn Crowd.new(
 pub fn Crowd.run_until(edit self, end: Time) {
   while @now < end {
     parent_due = @parent_due.map(due => max(due, @radio_free))
-    @now = end
+    before = replace(edit @now, end)
     for next in [@steps.next_time(), @air.first()?.arrives, parent_due] {
       @now = min(@now, next else end)
     }
+
+    @time_on += (@now - before) * @listening.size
 
     if @steps.first_due(@now) is some(id) {
       @step_child(id)
@@ -123,6 +126,16 @@ pub fn Crowd.send_to(edit self, id: ChildId, length: Duration) {
   now = @now - @started
   _ = @parent.send(now, id, "hello", deadline: now + length)
   @parent_due = @now
+}
+
+// Every frame is lost from `start` to `end`, both ways.
+pub fn Crowd.run_outage(edit self, start: Time, end: Time) {
+  @run_until(start)
+  @deaf = @ids()
+  @unheard = @ids()
+  @run_until(end)
+  @deaf.clear()
+  @unheard.clear()
 }
 
 pub fn Crowd.ids(self) -> Set<ChildId> { Set.of(List.filled_by(@children.size, id => u16(id))) }
