@@ -16,7 +16,8 @@ pub type Crowd {
   started: Time = 0s,  // The parent's clock reads 0 at this time, and it's down until then.
   pub readonly flash: (List<u8>, Time)? = none,  // The last save that it asked for, and when.
   pub readonly parent_due: Time? = none,
-  radio_free: Time = 0s,
+  busy_until: Time = 0s,  // It isn't stepped while it's sending or writing.
+  pub write: Duration = 0s,  // How long a save takes.
   pub children: List<Child> = [],
   pub readonly steps: Agenda = Agenda(),  // When each child is next due.
   pub readonly listening: Set<ChildId> = Set(),
@@ -57,7 +58,7 @@ pub fn Crowd.new(
 
 pub fn Crowd.run_until(edit self, end: Time) {
   while @now < end {
-    parent_due = @parent_due.map(due => max(due, @radio_free))
+    parent_due = @parent_due.map(due => max(due, @busy_until))
     before = replace(edit @now, end)
     for next in [@steps.next_time(), @air.first()?.arrives, parent_due] {
       @now = min(@now, next else end)
@@ -110,10 +111,15 @@ fn Crowd.step_parent(edit self) {
   if step.should_save { @flash = (@parent.save(), @now) }
   @outcomes.extend(step.outcomes)
   @changes.extend(step.changes)
+  if step.should_save and @write > 0s {
+    @busy_until = @now + @write
+    return
+  }
+
   sent = step.transmission else return
   @transmissions.push(sent)
-  @radio_free = @now + @airtime
-  @air.push_back(Flight { arrives: @radio_free, frame: sent.frame, to: sent.to })
+  @busy_until = @now + @airtime
+  @air.push_back(Flight { arrives: @busy_until, frame: sent.frame, to: sent.to })
 }
 
 // Sends a message to one child in each `stride`, with `length` to go.
@@ -122,9 +128,9 @@ pub fn Crowd.send(edit self, stride: Int, length: Duration) {
   for id in 0..@children.size by stride { @send_to(u16(id), length) }
 }
 
-pub fn Crowd.send_to(edit self, id: ChildId, length: Duration) {
+pub fn Crowd.send_to(edit self, id: ChildId, length: Duration, topic: Str? = none) {
   now = @now - @started
-  _ = @parent.send(now, id, "hello", deadline: now + length)
+  _ = @parent.send(now, id, "hello", deadline: now + length, topic)
   @parent_due = @now
 }
 
@@ -142,7 +148,7 @@ pub fn Crowd.ids(self) -> Set<ChildId> { Set.of(List.filled_by(@children.size, i
 
 // The parent goes down for `length` once it has asked for a save, and is then restored from that.
 pub fn Crowd.restart_parent(edit self, length: Duration) {
-  @run_until(max(@now, @radio_free) + 1us)
+  @run_until(max(@now, @busy_until) + 1us)
   (save, taken) = @flash else panic("no save was asked for")
   @started = @now + length
   @parent = Parent.restore(save, @network, boot: 2, now: 0s, age: @started - taken)
