@@ -20,6 +20,7 @@ SPEC.md is a short brief. These are the readings that were chosen.
 12. A child that's told to leave does so in the end, wherever it is, unless it's given a schedule first.
 13. A child that has left uses no radio until it's given a schedule.
 14. No child is left out of a shared window time after time while its neighbors are served, whatever their ids.
+15. Once a child hears its parent again, an outage that's over doesn't keep it from its mail or its renewal. Its radio still stays off nearly always, even if its parent can't hear it.
 
 ## Other rules
 - Mail goes only from the parent to its children.
@@ -37,7 +38,8 @@ SPEC.md is a short brief. These are the readings that were chosen.
 - A child whose promise runs out while it's in line for a beacon may be reported lost a few steps later, each of which is due at once.
 - A schedule is refused unless its width is more than `transit`, and its lease more than twice `reply_wait`.
 - A call is refused, and changes nothing, if its time is earlier than the last call's. Times run from 0 to a thousand years.
-- After a poll with no reply, a child pauses for half to all of a limit, which doubles from `reply_wait` up to `longest_retry`. A reply starts the limit again. A new schedule, being told to leave, a beacon that names it, or any beacon while it's attached ends the pause. If one of the first three came while it was waiting for the reply, it pauses for a reply wait at most.
+- After a poll with no reply, a child pauses for half to all of a limit, which doubles from `reply_wait` up to `longest_retry`. A reply starts the limit again. A new schedule, being told to leave, a beacon that names it, one in a window that it has promised, or any beacon while it's attached ends the pause. If one of the first three came while it was waiting for the reply, it pauses for a reply wait at most.
+- A child's own beacon is one that names it, or left in a window that it has promised, even if it's lost or leaving. That brings the next limit down to two reply waits. If that was done less than 1,000 reply waits ago, with no reply since, it comes down only to half a period, or two reply waits if that's longer.
 - A child takes the time from a beacon that it overhears, as it would from its own. It ignores other children's polls and replies, and beacons from another run of the parent.
 - A child renews halfway through a lease by its own clock, but no later than three quarters of the way to when the promise could run out. It rests for a reply wait at least. Where that would leave the renewal less than a reply wait of the promise, it renews just soon enough to leave one, if it still can.
 - Unless a child is leaving, contact is lost when the last confirmed promise runs out, even if beacons still come or a new schedule is waiting to be confirmed. The child then promises no more windows until it has a reply. The same goes for a child that's attaching, once a lease has passed since its last reply.

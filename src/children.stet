@@ -236,12 +236,20 @@ spec fn Child.is_named_by(self, beacon: Beacon) -> Bool {
   @presence is not :gone and @contact?.boot == beacon.boot and beacon.pending.has(@device.id)
 }
 
+// Whether a frame is a beacon that names the child, or left in a window that it has promised.
+spec fn Child.is_own_beacon(self, frame: Frame) -> Bool {
+  frame is :beacon(beacon)
+    and @contact?.boot == beacon.boot
+    and (@is_named_by(beacon) or @has_promised(beacon.sent))
+}
+
 // Whether a frame is a beacon that's a reason to poll at once.
 spec fn Child.is_called_by(self, frame: Frame) -> Bool {
   frame is :beacon(beacon)
     and @presence is not :gone
     and @contact?.boot == beacon.boot
-    and (beacon.pending.has(@device.id) or (@schedule() is not none and @backoff.last is not none))
+    and (beacon.pending.has(@device.id)
+      or (@backoff.last is not none and (@schedule() is not none or @is_own_beacon(frame))))
 }
 
 // Whether an event is the handing over of `mail`.
@@ -394,6 +402,7 @@ pub fn Child.receive(edit self, now: Time, frame: Frame) fails Refusal {
     has_request = @schedule() != @wanted or @presence is :leaving
     @call is none
       and @backoff.last is none
+      and @backoff.restarted is none
       and if has_request or (@owes_acknowledgment and reply.more) or is_named_since {
         @next_call == now
       } else {
@@ -402,10 +411,18 @@ pub fn Child.receive(edit self, now: Time, frame: Frame) fails Refusal {
       }
   } else {
     @call == old @call
-      and @backoff.last == old @backoff.last
       and @contact?.is_lost == old @contact?.is_lost
       and @next_call
         == if succeeds and (old self).is_called_by(frame) { now } else { old @next_call }
+  }
+
+  // Its own beacon shortens its pauses, and no frame but that or its reply does.
+  claim if succeeds and (old self).is_own_beacon(frame) {
+    period = (@schedule() else @wanted).period
+    @backoff.has_shortened(now, @network.reply_wait, period, old @backoff)
+  } else {
+    identical(@backoff, old @backoff)
+      or (frame is :reply(reply) and (old self).is_answered_by(reply))
   }
 
   // If there's still time, it renews a whole reply wait before the promise could run out.
@@ -714,8 +731,15 @@ fn Child.hear_beacon(edit self, beacon: Beacon) {
   if is_named { @news.named_at = max(beacon.sent, @news.named_at else 0s) }
 
   // A beacon shows that the parent is in range, so it's also a good time to retry a renewal.
-  is_overdue = @backoff.is_retrying() and contact.agreed is not none
+  is_own = is_named or contact.promises.has_window_at(beacon.sent)
+  is_overdue = @backoff.is_retrying() and (is_own or contact.agreed is not none)
   if is_named or is_overdue { @next_call = @now }
+
+  // That try may fail too, in a crowd or for a save. Its neighbors' beacons don't count here, since
+  // it could overhear one in every wait.
+  if is_own {
+    @backoff.shorten(@now, @network.reply_wait, (@schedule() else @wanted).period)
+  }
 }
 
 fn Child.hear_reply(edit self, reply: Reply) {

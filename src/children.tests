@@ -297,12 +297,23 @@ test "a beacon that left just before contact was lost doesn't make the child pro
   expect poll_in(step) is some(poll) and poll.promise is none
 }
 
-test "only a beacon that names it ends the pause of a child that's lost" {
+test "outside its windows, only a beacon that names it ends the pause of a child that's lost" {
   var (child, now) = lost_child()
   pause = child.step(now)
   expect pause.radio is :off_until(_)
   expect hear(edit child, now, beacon(now, pending: each([], [2]))) == pause
   expect hear(edit child, now, beacon(now, pending: [2, 1])).frame is not none
+}
+
+test "a beacon in a window that it has promised starts the pauses of a lost child again" {
+  var (child, now) = lost_child()
+  while now < 620s {
+    (:on_until(next) | :off_until(next)) = child.step(now).radio
+    now = next
+  }
+
+  child.receive(620s, beacon(620s, pending: []))
+  expect pauses(edit child, 620s, count: 1)[0] <= 60ms
 }
 
 test "a child whose first promise is never confirmed stops making it after a lease" {

@@ -99,6 +99,12 @@ pub spec fn Promises.include(self, promise: Promise) -> Bool {
   }
 }
 
+pub fn Promises.has_window_at(self, time: Time) -> Bool {
+  claim result == @cover(time)
+
+  @all.any(promise => promise.next_window(time) is some(window) and window.start <= time)
+}
+
 pub fn Promises.add(edit self, promise: Promise) {
   claim every time: Time {
     @cover(time) == ((old self).cover(time) or promise.covers(time))

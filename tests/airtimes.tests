@@ -16,13 +16,13 @@ pub type Crowd {
   started: Time = 0s,  // The parent's clock reads 0 at this time, and it's down until then.
   pub readonly flash: (List<u8>, Time)? = none,  // The last save that it asked for, and when.
   pub readonly parent_due: Time? = none,
-  busy_until: Time = 0s,  // It isn't stepped while it's sending or writing.
+  busy_until: Time = 0s,     // It isn't stepped while it's sending or writing.
   pub write: Duration = 0s,  // How long a save takes.
   pub children: List<Child> = [],
   pub readonly steps: Agenda = Agenda(),  // When each child is next due.
   pub readonly listening: Set<ChildId> = Set(),
-  pub deaf: Set<ChildId> = Set(),     // Every frame to these children is lost.
-  pub unheard: Set<ChildId> = Set(),  // So is every frame from these.
+  pub deaf: Set<ChildId> = Set(),       // Every frame to these children is lost.
+  pub unheard: Set<ChildId> = Set(),    // So is every frame from these.
   pub readonly time_on: Duration = 0s,  // Of all the children's receivers together.
   air: Deque<Flight> = Deque(),
   pub readonly outcomes: List<Outcome> = [],
