@@ -76,6 +76,12 @@ pub fn Crowd.run_until(edit self, end: Time) {
   }
 }
 
+// The same, but nothing that's due at `end` has been done.
+pub fn Crowd.run_up_to(edit self, end: Time) {
+  @run_until(end - 1us)
+  @now = end
+}
+
 fn Crowd.land(edit self, flight: Flight) {
   if flight.frame is :poll(poll) {
     if @now < @started or @unheard.has(poll.child) { return }

@@ -1,6 +1,6 @@
 // A parent whose saves take too long to write for a frame to wait for them.
 
-import doze { Device, MessageId, Network, Schedule }
+import doze { Device, MessageId, Network, Outcome, Schedule }
 
 import ./airtimes { Crowd }
 
@@ -16,6 +16,30 @@ fn one_child(write: Duration, device: Device = sensor) -> Crowd {
 
 fn acknowledged_ids(crowd: Crowd) -> List<MessageId> {
   crowd.outcomes.filter(outcome => outcome.ending is :acknowledged).map(outcome => outcome.id)
+}
+
+test "mail that's sent just as each window opens gets through" {
+  var crowd = one_child(write: each(10ms, 100ms))
+  for minute in 1..=60 {
+    crowd.run_up_to(minute * 1m)
+    crowd.send_to(0, 10m)
+  }
+
+  crowd.run_until(71m)
+  expect crowd.acknowledged() == 60
+}
+
+test "one lost beacon costs one message" {
+  var crowd = one_child(write: each(10ms, 100ms))
+  for minute in 1..=60 {
+    crowd.run_until(minute * 1m + 30s)
+    crowd.send_to(0, 90s)
+    if minute == 1 { crowd.run_outage(2m - 1s, 2m + 1s) }
+  }
+
+  crowd.run_until(63m)
+  expect crowd.outcomes[0] == Outcome { id: 0, child: 0, ending: :expired, was_sent: false }
+  expect acknowledged_ids(crowd) == List.filled_by(59, at => at + 1)
 }
 
 test "updates on a topic get through after an outage" {
