@@ -1,6 +1,7 @@
 // A parent whose saves take too long to write for a frame to wait for them.
 
 import doze { Device, MessageId, Network, Outcome, Schedule }
+import random
 
 import ./airtimes { Crowd }
 
@@ -53,4 +54,68 @@ test "updates on a topic get through after an outage" {
   expect acknowledged_ids(crowd).filter(id => id >= 3) == List.filled_by(117, at => at + 3)
   handed = crowd.events.filter(((_, event)) => event is :mail(_, _))
   expect handed == acknowledged_ids(crowd).map(id => (u16(0), doze.Event.mail(id, "hello".bytes)))
+}
+
+const brisk = Schedule { period: 10s, width: 20ms, lease: 200s }
+
+// Each period's mail is sent at the same point in it, which is within a write or two of the
+// windows. It may follow an outage that has left the children lost, and pausing for many periods.
+test "slow saves cost no window its beacon, and shut no mail out" (seed: u16) {
+  set_time_limit(120s)
+  var rng = random.new(seed)
+  (size, spacing) = (1 + rng.below(6), [0s, 30ms, 300ms][rng.below(3)])
+  var crowd =
+    Crowd(network, 1ms, Device { ..sensor, longest_retry: 1m }, brisk, size, spacing, 15ms)
+  crowd.write = [4ms, 10ms, 100ms, 200ms][rng.below(4)]
+  phase = crowd.write * rng.between(-4, 4) / 2
+  topic: Str? = if rng.chance(0.5) { "heat" } else { none }
+  crowd.run_outage(5s, if rng.chance(0.5) { 5s } else { 595s })
+
+  var settled = 0
+  for round in 0..30 {
+    crowd.run_up_to(600s + round * brisk.period + phase)
+    for id in 0..size { crowd.send_to(u16(id), 10m, topic) }
+    crowd.run_until(605s + round * brisk.period)
+    if round == 9 { settled = crowd.transmissions.size }
+  }
+
+  beacons = crowd.transmissions[settled..].filter(sent => sent.frame is :beacon(_))
+  for id in 0..size { expect beacons.count(sent => sent.to.has(u16(id))) == 20 }
+
+  // An update that comes while its child is fetching the last one takes that one's place.
+  crowd.run_until(crowd.now + 2 * brisk.period)
+  for id in 0..size {
+    got = crowd.outcomes.count(outcome => outcome.child == id and outcome.ending is :acknowledged)
+    expect if topic is none { got == 30 } else { got >= 10 }
+  }
+}
+
+test "where windows leave no time for a write, no child's mail is shut out" {
+  set_time_limit(120s)
+  var crowd = Crowd(network, 1ms, sensor, brisk, size: 200, spacing: 50ms, apart: 15ms)
+  crowd.write = 100ms
+  for round in 1..=20 {
+    crowd.run_up_to(round * brisk.period)
+    for id in 0..4 { crowd.send_to(u16(id), 1m) }
+  }
+
+  crowd.run_until(crowd.now + 1m)
+  expect crowd.acknowledged() == 80 and not crowd.has_lost_anyone()
+}
+
+test "mail that comes faster than it can be saved shuts no other mail out" {
+  set_time_limit(120s)
+  var crowd = Crowd(network, 1ms, sensor, brisk, size: 1, spacing: 0s, apart: 0s)
+  crowd.write = 100ms
+  crowd.run_until(5s)
+  crowd.send_to(0, 1m)
+
+  // Each of these replaces the last, whether it's for this child or for one that isn't there.
+  child = u16(each(0, 1))
+  while crowd.now < 20s {
+    crowd.send_to(child, 1m, topic: "heat")
+    crowd.run_until(crowd.now + 1ms)
+  }
+
+  expect acknowledged_ids(crowd) == [0]
 }
