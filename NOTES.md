@@ -21,6 +21,7 @@ SPEC.md is a short brief. These are the readings that were chosen.
 13. A child that has left uses no radio until it's given a schedule.
 14. No child is left out of a shared window time after time while its neighbors are served, whatever their ids.
 15. Once a child hears its parent again, an outage that's over doesn't keep it from its mail or its renewal. Its radio still stays off nearly always, even if its parent can't hear it.
+16. Slow saves may delay mail, but never shut it out, for an app that does as README.md says. Rules 4 and 5 still hold for it.
 
 ## Other rules
 - Mail goes only from the parent to its children.
@@ -52,6 +53,8 @@ SPEC.md is a short brief. These are the readings that were chosen.
 - If a child restarts so fast that its first poll comes within two transits of the last reply to it, that poll is ignored, and the child attaches when it tries again.
 - A proposal replaces the last one for that child. Its being acknowledged means that it arrived, and not that the child agreed.
 - A step asks for a save exactly when a message or a proposal was accepted in this run since the last step, or it returns an outcome, or it sends one of them for the first time in this run. A save that's taken unasked doesn't change that.
+- Until a save that's owed is written, a `Saver` holds back each reply to a child for which a message has been sent for the first time, or has ended after it was sent. In the first case, a child that isn't attached gets the reply without its mail. A message counts as sent even if its reply was held back.
+- A `Saver` takes a write to last for its `write` and a transit, and keeps it clear of the end of a promise as it does of a window.
 - A save's age counts from the last call that wasn't refused, and restoring is such a call. Restored messages with no time left expire in the order of their ids, after the outcomes that were saved.
 - A poll acknowledges a message only if it names the run of the parent that last sent it.
 - A save is refused as damaged first, then for its boot, and then for a message that the network would refuse, even one with no time left. If there are several, it names one.

@@ -8,6 +8,7 @@ import ./src/frames
 import ./src/mailrooms
 import ./src/networks
 import ./src/parents
+import ./src/savers
 import ./src/schedules
 import ./src/wire
 
@@ -26,6 +27,7 @@ pub type ParentStep = parents.ParentStep
 pub type Transmission = parents.Transmission
 pub type Change = parents.Change
 pub type Unrestorable = parents.Unrestorable
+pub type Saver = savers.Saver
 pub type Outcome = mailrooms.Outcome
 pub type Ending = mailrooms.Ending
 

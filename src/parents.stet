@@ -1,7 +1,7 @@
 // The device that's always listening, and holds mail for its children.
 
 import ./agendas { Agenda }
-import ./clocks { Time }
+import ./clocks { Time, end_of_time }
 import ./frames { Beacon, Body, Boot, ChildId, Frame, MessageId, Poll, Reply }
 import ./lines { Line }
 import ./links { Link }
@@ -22,7 +22,8 @@ pub type Parent {
   agenda: Agenda = Agenda(),          // When each attached child next needs a beacon, or is lost.
   line: Line = Line(),                // Those for which that time has come.
   changes: List<Change> = [],
-  internal readonly has_new_mail: Bool = false,  // A message was accepted since the last step.
+  internal readonly has_new_mail: Bool = false,       // A message was accepted since the last step.
+  internal readonly was_first_sending: Bool = false,  // The last step sent one for the first time.
 }
   // No child that's waiting for a reply is forgotten.
   claim every child, link in @links {
@@ -190,7 +191,7 @@ spec fn Parent.owes_turn(self, now: Time) -> Bool {
 
 // Whether, of the windows that had had no beacon `before`, only those that are open now for the
 // children in `to` count as having had one.
-spec fn Parent.has_served(self, to: [ChildId], before: Parent) -> Bool {
+internal spec fn Parent.has_served(self, to: [ChildId], before: Parent) -> Bool {
   every child, link in @links {
     if to.has(child) {
       link.is_served_at(@now)
@@ -200,7 +201,7 @@ spec fn Parent.has_served(self, to: [ChildId], before: Parent) -> Bool {
   }
 }
 
-spec fn beacon_to(transmission: Transmission?) -> [ChildId] {
+internal spec fn beacon_to(transmission: Transmission?) -> [ChildId] {
   if transmission is some(sent) and sent.frame is :beacon(_) { sent.to } else { [] }
 }
 
@@ -531,10 +532,8 @@ pub fn Parent.step(edit self, now: Time) -> ParentStep fails Refusal {
   // It asks for a save exactly when it has one of these three reasons to.
   claim if succeeds {
     not @has_new_mail
-      and result.should_save
-        == (old @has_new_mail
-          or result.outcomes != []
-          or (old self).is_first_sending(result.transmission))
+      and @was_first_sending == (old self).is_first_sending(result.transmission)
+      and result.should_save == (old @has_new_mail or result.outcomes != [] or @was_first_sending)
   }
 
   @advance(now)
@@ -544,6 +543,7 @@ pub fn Parent.step(edit self, now: Time) -> ParentStep fails Refusal {
   var is_first_sending = false
   transmission = @beacon(gives_way: @is_turn_to_reply()) else @reply(edit is_first_sending)
   prove is_first_sending == (old self).is_first_sending(transmission)
+  @was_first_sending = is_first_sending
   @last_beacon = if transmission?.frame is some(:beacon(_)) {
     LastBeacon { sent: now }
   } else {
@@ -565,6 +565,22 @@ pub fn Parent.schedule_of(self, child: ChildId) -> Schedule? {
   @links.get(child)?.promise?.schedule
 }
 
+// Whether no child is owed a beacon from now until `end`.
+internal spec fn Parent.is_free_until(self, end: Duration) -> Bool {
+  every child: ChildId {
+    every time: Time {
+      if @now <= time < end { not @owes_beacon(child, time) }
+    }
+  }
+}
+
+// When a beacon is next due, or a promise runs out if that's sooner.
+internal fn Parent.next_window(self) -> Time? {
+  claim @is_free_until(result else end_of_time + 1us)
+
+  if @line.first() is none { @agenda.next_time() } else { @now }
+}
+
 // Whether the last step sent a beacon while `child` was waiting for a reply.
 fn Parent.has_passed_over(self, child: ChildId) -> Bool {
   beacon = @last_beacon else return false
@@ -582,8 +598,8 @@ fn Parent.is_turn_to_reply(self) -> Bool {
 }
 
 fn Parent.next_due(self) -> Time? {
-  if not @callers.is_empty() or @line.first() is not none { return @now }
-  soonest = try [@agenda.next_time(), @mailroom.next_deadline()].filter_map(time => time).min()
+  if not @callers.is_empty() { return @now }
+  soonest = try [@next_window(), @mailroom.next_deadline()].filter_map(time => time).min()
   max(soonest, @now)
 }
 

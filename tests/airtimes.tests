@@ -2,7 +2,7 @@
 // each of them, so these crowds have a simpler air: exact clocks, and nothing lost by chance.
 
 import doze {
-  Change, Child, ChildId, Device, Event, Frame, Network, Outcome, Parent, Schedule, Time,
+  Change, Child, ChildId, Device, Event, Frame, Network, Outcome, Parent, Saver, Schedule, Time,
   Transmission,
 }
 
@@ -16,8 +16,9 @@ pub type Crowd {
   started: Time = 0s,  // The parent's clock reads 0 at this time, and it's down until then.
   pub readonly flash: (List<u8>, Time)? = none,  // The last save that it asked for, and when.
   pub readonly parent_due: Time? = none,
-  busy_until: Time = 0s,     // It isn't stepped while it's sending or writing.
-  pub write: Duration = 0s,  // How long a save takes.
+  busy_until: Time = 0s,  // It isn't stepped while it's sending or writing.
+  write: Duration = 0s,   // How long a save takes.
+  saver: Saver? = none,
   pub children: List<Child> = [],
   pub readonly steps: Agenda = Agenda(),  // When each child is next due.
   pub readonly listening: Set<ChildId> = Set(),
@@ -112,20 +113,26 @@ pub fn Crowd.step_child(edit self, id: ChildId) {
 }
 
 fn Crowd.step_parent(edit self) {
-  step = @parent.step(@now - @started)
+  now = @now - @started
+  step = if edit @saver is some(saver) { saver.step(edit @parent, now) } else { @parent.step(now) }
   @parent_due = step.due.map(due => @started + due)
   if step.should_save { @flash = (@parent.save(), @now) }
   @outcomes.extend(step.outcomes)
   @changes.extend(step.changes)
-  if step.should_save and @write > 0s {
-    @busy_until = @now + @write
-    return
+  @busy_until = @now
+  if step.transmission is some(sent) {
+    @transmissions.push(sent)
+    @busy_until += @airtime
+    @air.push_back(Flight { arrives: @busy_until, frame: sent.frame, to: sent.to })
   }
 
-  sent = step.transmission else return
-  @transmissions.push(sent)
-  @busy_until = @now + @airtime
-  @air.push_back(Flight { arrives: @busy_until, frame: sent.frame, to: sent.to })
+  if step.should_save { @busy_until += @write }
+}
+
+// The parent is then stepped as README.md says for slow saves.
+pub fn Crowd.set_write(edit self, length: Duration) {
+  @write = length
+  @saver = Saver(write: length, wait: 1s)
 }
 
 // Sends a message to one child in each `stride`, with `length` to go.
@@ -158,6 +165,7 @@ pub fn Crowd.restart_parent(edit self, length: Duration) {
   (save, taken) = @flash else panic("no save was asked for")
   @started = @now + length
   @parent = Parent.restore(save, @network, boot: 2, now: 0s, age: @started - taken)
+  if @saver is not none { @set_write(@write) }
   @parent_due = @started
   @run_until(@started)
 }

@@ -11,7 +11,7 @@ const every_minute = Schedule { period: 1m, width: 20ms, lease: 24h }
 
 fn one_child(write: Duration, device: Device = sensor) -> Crowd {
   var crowd = Crowd(network, 1ms, device, every_minute, size: 1, spacing: 0s, apart: 0s)
-  crowd.write = write
+  crowd.set_write(write)
   crowd
 }
 
@@ -58,6 +58,14 @@ test "updates on a topic get through after an outage" {
 
 const brisk = Schedule { period: 10s, width: 20ms, lease: 200s }
 
+// Sends each child a message `phase` after the first window opens, and runs to half a period after.
+fn play_round(edit crowd: Crowd, round: Int, phase: Duration, topic: Str?) {
+  opens = 600s + round * brisk.period
+  crowd.run_up_to(opens + phase)
+  for id in 0..crowd.children.size { crowd.send_to(u16(id), 1h, topic) }
+  crowd.run_until(opens + brisk.period / 2)
+}
+
 // Each period's mail is sent at the same point in it, which is within a write or two of the
 // windows. It may follow an outage that has left the children lost, and pausing for many periods.
 test "slow saves cost no window its beacon, and shut no mail out" (seed: u16) {
@@ -66,19 +74,22 @@ test "slow saves cost no window its beacon, and shut no mail out" (seed: u16) {
   (size, spacing) = (1 + rng.below(6), [0s, 30ms, 300ms][rng.below(3)])
   var crowd =
     Crowd(network, 1ms, Device { ..sensor, longest_retry: 1m }, brisk, size, spacing, 15ms)
-  crowd.write = [4ms, 10ms, 100ms, 200ms][rng.below(4)]
-  phase = crowd.write * rng.between(-4, 4) / 2
+  write = [4ms, 10ms, 100ms, 200ms][rng.below(4)]
+  crowd.set_write(write)
+  phase = write * rng.between(-4, 4) / 2
   topic: Str? = if rng.chance(0.5) { "heat" } else { none }
   crowd.run_outage(5s, if rng.chance(0.5) { 5s } else { 595s })
 
-  var settled = 0
-  for round in 0..30 {
-    crowd.run_up_to(600s + round * brisk.period + phase)
-    for id in 0..size { crowd.send_to(u16(id), 10m, topic) }
-    crowd.run_until(605s + round * brisk.period)
-    if round == 9 { settled = crowd.transmissions.size }
+  // A lost child whose poll comes during a write has to try again, so they're given several tries.
+  var round = 0
+  while round == 0 or crowd.children.any(child => child.schedule() is none) {
+    expect round < 60
+    play_round(edit crowd, round, phase, topic)
+    round += 1
   }
 
+  (settled, rounds) = (crowd.transmissions.size, round + 20)
+  for later in round..rounds { play_round(edit crowd, later, phase, topic) }
   beacons = crowd.transmissions[settled..].filter(sent => sent.frame is :beacon(_))
   for id in 0..size { expect beacons.count(sent => sent.to.has(u16(id))) == 20 }
 
@@ -86,14 +97,14 @@ test "slow saves cost no window its beacon, and shut no mail out" (seed: u16) {
   crowd.run_until(crowd.now + 2 * brisk.period)
   for id in 0..size {
     got = crowd.outcomes.count(outcome => outcome.child == id and outcome.ending is :acknowledged)
-    expect if topic is none { got == 30 } else { got >= 10 }
+    expect if topic is none { got == rounds } else { got >= 10 }
   }
 }
 
 test "where windows leave no time for a write, no child's mail is shut out" {
   set_time_limit(120s)
   var crowd = Crowd(network, 1ms, sensor, brisk, size: 200, spacing: 50ms, apart: 15ms)
-  crowd.write = 100ms
+  crowd.set_write(100ms)
   for round in 1..=20 {
     crowd.run_up_to(round * brisk.period)
     for id in 0..4 { crowd.send_to(u16(id), 1m) }
@@ -106,7 +117,7 @@ test "where windows leave no time for a write, no child's mail is shut out" {
 test "mail that comes faster than it can be saved shuts no other mail out" {
   set_time_limit(120s)
   var crowd = Crowd(network, 1ms, sensor, brisk, size: 1, spacing: 0s, apart: 0s)
-  crowd.write = 100ms
+  crowd.set_write(100ms)
   crowd.run_until(5s)
   crowd.send_to(0, 1m)
 
