@@ -3,31 +3,42 @@
 // happen. But here the clocks may read anything, and a frame may take any time within its run.
 
 import ./children { Child }
-import ./clocks { Time }
+import ./clocks { Length, Time }
 import ./frames { Boot, ChildId, Frame, MessageId, Poll, Reply }
-import ./mailrooms { Outcome }
+import ./mailrooms { Ending, Outcome }
 import ./networks { Network }
 import ./parents { Parent }
+import ./savers { Saver }
 import ./schedules { Schedule }
 
 pub type History {
   parent: Parent,
-  saved: Parent,  // The parent as it was at its latest save.
+  saved: Parent,             // The parent as it was at its latest save.
+  saver: Saver? = none,      // If there's one, this run is stepped through it.
+  is_cut_off: Bool = false,  // A slow write has begun that this run won't finish.
   child: Child,
   polls: List<Poll> = [],        // All that the child has sent in this run.
   air: List<Frame> = [],         // All that the parent has sent in this run.
   handed: List<MessageId> = [],  // All that the child has been handed, in any run.
-  outcomes: List<Outcome> = [],  // All that any run has returned.
+  outcomes: List<Outcome> = [],  // All that any run has stored.
 }
   // No message is handed over twice.
   claim every id: MessageId { @handed.count(other => other == id) <= 1 }
 
   // Each message has had one outcome, or else is still held. That goes for the save too.
-  claim accounts_for(@parent, @outcomes) and accounts_for(@saved, @outcomes)
+  claim @is_cut_off or accounts_for(@parent, @outcomes + kept_by(@saver))
+  claim accounts_for(@saved, @outcomes)
 
   // The rest is why.
   claim can_be_told(@parent, @child, @handed) and can_be_told(@saved, @child, @handed)
-  claim @parent.has_new_mail or @parent.mailroom.has_ended_mail() or is_up_to_date(@saved, @parent)
+  claim if @saver is some(saver) {
+    @is_cut_off or knows_what_is_unsaved(saver, @parent, @saved, @outcomes)
+  } else {
+    not @is_cut_off
+      and (@parent.has_new_mail
+        or @parent.mailroom.has_ended_mail()
+        or is_up_to_date(@saved, @parent))
+  }
   claim if @parent.links.get(@child.device.id) is some(link) {
     link.serial < @child.polls_sent and every id in @handed {
       if @parent.mailroom.held(id) is some(waiting) {
@@ -107,19 +118,133 @@ spec fn is_up_to_date(saved: Parent, parent: Parent) -> Bool {
   }
 }
 
-// The parent's first run begins.
-pub fn History.new(network: Network, boot: Boot, take child: Child) -> History {
-  History { parent: Parent(network, boot), saved: Parent(network, boot), child }
+spec fn kept_by(saver: Saver?) -> [Outcome] {
+  if saver is some(slow) { slow.kept() } else { [] }
+}
+
+// Whether a saver has noted each child for which a sending, or the end of a message that was sent,
+// is missing from the save.
+spec fn knows_what_is_unsaved(
+  saver: Saver,
+  parent: Parent,
+  saved: Parent,
+  stored: [Outcome],
+) -> Bool {
+  (every id: MessageId {
+    if parent.mailroom.held(id) is some(waiting) and waiting.sent_in == parent.boot {
+      saver.owes_sending(waiting.message.child)
+        or (saved.mailroom.held(id) is some(was)
+          and was.message.child == waiting.message.child
+          and was.sent_in == parent.boot)
+    }
+  })
+    and has_ended_the_rest(parent, saved)
+    and saved.mailroom.next_id <= parent.mailroom.next_id
+    and every outcome in parent.mailroom.reported() {
+      stored.count(other => other.id == outcome.id) > 0
+        or not outcome.was_sent
+        or saver.owes_end(outcome.child)
+    }
+}
+
+// Whether each message that the save has as sent is still held as that, or else has an outcome.
+spec fn has_ended_the_rest(parent: Parent, saved: Parent) -> Bool {
+  every id: MessageId {
+    if saved.mailroom.held(id) is some(was) and was.sent_in is not none {
+      if parent.mailroom.held(id) is some(waiting) {
+        waiting.message.child == was.message.child and waiting.sent_in is not none
+      } else {
+        has_ended_somehow(parent, id, was.message.child)
+      }
+    }
+  }
+}
+
+// Whether `parent` has sent nothing since `before`, and each message that's gone has its outcome.
+spec fn has_only_waited(parent: Parent, before: Parent) -> Bool {
+  parent.boot == before.boot
+    and parent.mailroom.next_id >= before.mailroom.next_id
+    and parent.mailroom.reported() == before.mailroom.reported()
+    and (every outcome: Outcome {
+      if before.mailroom.has_outcome(outcome) { parent.mailroom.has_outcome(outcome) }
+    })
+    and every id: MessageId {
+      match (before.mailroom.held(id), parent.mailroom.held(id)) {
+        (some(was), some(waiting)) => waiting == was
+        (some(was), none) => was.sent_in is none or has_ended_somehow(parent, id, was.message.child)
+        (none, some(waiting)) => id >= before.mailroom.next_id and waiting.sent_in is none
+        (none, none) => true
+      }
+    }
+}
+
+proof fn waiting_needs_no_note(
+  saver: Saver?,
+  parent: Parent,
+  before: Parent,
+  saved: Parent,
+  stored: [Outcome],
+) {
+  require has_only_waited(parent, before)
+
+  claim if saver is some(slow) and knows_what_is_unsaved(slow, before, saved, stored) {
+    knows_what_is_unsaved(slow, parent, saved, stored)
+  }
+}
+
+spec fn has_ended_somehow(parent: Parent, id: MessageId, child: ChildId) -> Bool {
+  has_ended(parent, id, child, :acknowledged)
+    or has_ended(parent, id, child, :replaced)
+    or has_ended(parent, id, child, :expired)
+}
+
+spec fn has_ended(parent: Parent, id: MessageId, child: ChildId, ending: Ending) -> Bool {
+  parent.mailroom.has_outcome(Outcome { id, child, ending, was_sent: true })
+}
+
+// Whether a step has changed a waiting message only by sending it, to a child that has called in
+// this run.
+spec fn has_only_sent(parent: Parent, before: Parent) -> Bool {
+  every id: MessageId {
+    if parent.mailroom.held(id) is some(waiting) {
+      before.mailroom.held(id) is some(was)
+        and waiting.message == was.message
+        and (waiting.sent_in == was.sent_in
+          or (waiting.sent_in == parent.boot and before.links.has(was.message.child)))
+    }
+  }
+}
+
+// The parent's first run begins. A run whose saves are slow has a `Saver`'s write and wait.
+pub fn History.new(
+  network: Network,
+  boot: Boot,
+  take child: Child,
+  slow: (Length, Time)? = none,
+) -> History {
+  saver = slow.map(((write, wait)) => Saver(write, wait))
+  History { parent: Parent(network, boot), saved: Parent(network, boot), saver, child }
 }
 
 // The parent loses power, between any two calls. That takes longer than a frame lives.
-pub fn History.restart(edit self, network: Network, boot: Boot, now: Time, age: Time) {
+pub fn History.restart(
+  edit self,
+  network: Network,
+  boot: Boot,
+  now: Time,
+  age: Time,
+  slow: (Length, Time)? = none,
+) {
   @parent = Parent.restore(@saved.save(), network, boot, now, age)
+  @saver = slow.map(((write, wait)) => Saver(write, wait))
+  @is_cut_off = false
   @polls.clear()
   @air.clear()
 }
 
-pub fn History.save_unasked(edit self) { @saved = @parent }
+pub fn History.save_unasked(edit self) {
+  if @saver is none { @saved = @parent }
+}
 
 pub fn History.send(
   edit self,
@@ -130,10 +255,12 @@ pub fn History.send(
   topic: Str?,
 ) {
   _ = @parent.send(now, child, payload, deadline, topic)
+  proof waiting_needs_no_note(@saver, @parent, old @parent, @saved, @outcomes)
 }
 
 pub fn History.propose(edit self, now: Time, child: ChildId, schedule: Schedule, deadline: Time) {
   _ = @parent.propose(now, child, schedule, deadline)
+  proof waiting_needs_no_note(@saver, @parent, old @parent, @saved, @outcomes)
 }
 
 pub fn History.reschedule(edit self, schedule: Schedule) { @child.reschedule(schedule) }
@@ -141,17 +268,10 @@ pub fn History.reschedule(edit self, schedule: Schedule) { @child.reschedule(sch
 pub fn History.leave(edit self) { @child.leave() }
 
 pub fn History.step_parent(edit self, now: Time) {
+  if @saver is not none { return }
   step = @parent.step(now)
 
-  // It changes a waiting message only by sending it, to a child that has called in this run.
-  prove every id: MessageId {
-    if @parent.mailroom.held(id) is some(waiting) {
-      (old @parent).mailroom.held(id) is some(was)
-        and waiting.message == was.message
-        and (waiting.sent_in == was.sent_in
-          or (waiting.sent_in == @parent.boot and (old @parent).links.has(was.message.child)))
-    }
-  }
+  prove has_only_sent(@parent, old @parent)
 
   // A step that asks for no save has ended no message.
   prove every id: MessageId {
@@ -185,6 +305,76 @@ pub fn History.step_parent(edit self, now: Time) {
   if step.transmission is some(sent) { @air.push(sent.frame) }
 }
 
+// Here the frame leaves before the save is stored, so it may reach the child though that never is.
+pub fn History.step_saver(edit self, now: Time, is_stored: Bool) {
+  if @is_cut_off { return }
+  edit saver = @saver else return
+  step = saver.step(edit @parent, now)
+  prove has_only_sent(@parent, old @parent)
+  prove can_be_told(@parent, @child, @handed)
+  prove has_ended_the_rest(@parent, @saved)
+  prove accounts_for(@parent, @outcomes + step.outcomes + saver.kept())
+  prove if step.transmission?.frame is some(:reply(reply)) and @child.is_answered_by(reply) {
+    (old @parent).links.get(reply.child)?.serial == reply.serial
+      and every id in @handed { @parent.mailroom.held(id) is none }
+  }
+
+  prove if step.transmission?.frame is some(:reply(reply)) and reply.mail is some(mail) {
+    @parent.mailroom.held(mail.id) is some(waiting)
+      and waiting.message.child == reply.child
+      and waiting.sent_in == reply.boot
+      and mail.id < @parent.mailroom.next_id
+  }
+
+  prove if step.transmission?.frame is some(:reply(reply)) and @child.is_answered_by(reply) {
+    is_ready_for(@parent, reply, @handed)
+  }
+
+  prove every frame in @air {
+    if frame is :reply(reply) and @child.is_answered_by(reply) {
+      is_ready_for(@parent, reply, @handed)
+    }
+  }
+
+  // A reply that it lets through relies on nothing that's missing from the save.
+  prove if step.transmission?.frame is some(:reply(reply)) and reply.mail is some(mail) {
+    @saved.mailroom.held(mail.id) is some(was)
+      and was.message.child == reply.child
+      and was.sent_in == reply.boot
+  }
+
+  prove every id in @handed {
+    if @saved.mailroom.held(id) is not none and @parent.mailroom.held(id) is none {
+      has_ended_somehow(@parent, id, @child.device.id)
+        and @outcomes.count(outcome => outcome.id == id) == 0
+    }
+  }
+
+  prove every outcome: Outcome {
+    if step.transmission?.frame is some(:reply(reply))
+        and outcome.child == reply.child
+        and outcome.was_sent
+        and @parent.mailroom.has_outcome(outcome) {
+      @outcomes.count(other => other.id == outcome.id) > 0
+    }
+  }
+
+  prove every id in @handed {
+    if step.transmission?.frame is some(:reply(reply)) and @child.is_answered_by(reply) {
+      @saved.mailroom.held(id) is none
+    }
+  }
+
+  if step.transmission is some(sent) { @air.push(sent.frame) }
+  if not step.should_save { return }
+  if is_stored {
+    @saved = @parent
+    @outcomes.extend(step.outcomes)
+  } else {
+    @is_cut_off = true
+  }
+}
+
 pub fn History.step_child(edit self, now: Time) {
   if @child.step(now).frame is some(:poll(poll)) { @polls.push(poll) }
 }
@@ -192,11 +382,13 @@ pub fn History.step_child(edit self, now: Time) {
 // Another child's poll, whatever it says, reaches the parent.
 pub fn History.hear_neighbor(edit self, now: Time, poll: Poll) {
   if poll.child != @child.device.id { @parent.receive(now, :poll(poll)) }
+  proof waiting_needs_no_note(@saver, @parent, old @parent, @saved, @outcomes)
 }
 
 pub fn History.land_at_parent(edit self, now: Time, index: Size) {
   poll = @polls.get(index) else return
   @parent.receive(now, :poll(poll))
+  proof waiting_needs_no_note(@saver, @parent, old @parent, @saved, @outcomes)
 }
 
 pub fn History.land_at_child(edit self, now: Time, index: Size) {

@@ -17,3 +17,20 @@ test "a message is handed over in one run of a history, and acknowledged in the 
   expect history.handed == [0]
   expect history.outcomes == [Outcome { id: 0, child: 1, ending: :acknowledged, was_sent: true }]
 }
+
+test "with a saver, a message is handed over only once its sending has been stored" {
+  network = Network { transit: 5ms, reply_wait: 30ms, parent_ppm: 20 }
+  child =
+    Child(network, Device { id: 1, ppm: 100 }, Schedule { period: 1m, width: 20ms, lease: 1h })
+  var history = History(network, boot: 1, child, slow: (100ms, 1s))
+  history.send(0s, 1, "hello", deadline: 1h, topic: none)
+  is_stored = each(true, false)
+  for index in 0..2 {
+    now = 1s + index * 1ms
+    history.step_child(now)
+    history.land_at_parent(now, index)
+    history.step_saver(now, is_stored)
+    history.land_at_child(now, index)
+    expect history.air.size > 0 and history.handed.size == if is_stored { index } else { 0 }
+  }
+}

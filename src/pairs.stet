@@ -7,6 +7,7 @@ import ./clocks { Sync, Time, Tolerance }
 import ./frames { ChildId, Frame, Poll }
 import ./links { Link }
 import ./parents { Parent }
+import ./savers { Saver }
 import ./schedules { Schedule }
 
 // What the two clocks read at one instant.
@@ -220,6 +221,11 @@ pub fn Pair.leave(edit self) { @child.leave() }
 
 pub fn Pair.step_parent(edit self) {
   sent = @parent.step(@now.parent).transmission else return
+  @air.push(SentFrame { frame: sent.frame, left: @now.parent })
+}
+
+pub fn Pair.step_saver(edit self, edit saver: Saver) {
+  sent = saver.step(edit @parent, @now.parent).transmission else return
   @air.push(SentFrame { frame: sent.frame, left: @now.parent })
 }
 

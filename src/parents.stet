@@ -312,13 +312,14 @@ spec fn Parent.is_first_sending(self, transmission: Transmission?) -> Bool {
   sending_in(transmission) is :sending(_, id) and @mailroom.held(id)?.sent_in != @boot
 }
 
-// Whether a reply's mail is a waiting message for that child, whole, and sure to come in time. A
-// goodbye fetches none.
+// Whether a reply's mail is a waiting message for that child, whole, marked as sent in this run,
+// and sure to come in time. A goodbye fetches none.
 spec fn Parent.may_carry(self, reply: Reply) -> Bool {
   mail = reply.mail else return true
   @mailroom.held(mail.id)?.message is some(message)
     and message.child == reply.child
     and message.body == mail.body
+    and @mailroom.held(mail.id)?.sent_in == reply.boot
     and reply.sent + @network.transit < message.deadline
     and not @has_seen_off(reply.child)
 }
@@ -522,6 +523,7 @@ pub fn Parent.step(edit self, now: Time) -> ParentStep fails Refusal {
   claim if succeeds {
     @mailroom.reported() == (old @mailroom).reported() + result.outcomes
       and @mailroom.is_settled(now)
+      and not @mailroom.has_ended_mail()
       and @mailroom.follows(old @mailroom, now, sending_in(result.transmission))
   }
 

@@ -4,7 +4,7 @@
 import random
 
 import ./clocks { Length, Time, end_of_time }
-import ./frames { ChildId, Reply }
+import ./frames { ChildId, MessageId, Reply }
 import ./mailrooms { Outcome }
 import ./networks { Refusal }
 import ./parents { Parent, ParentStep, Transmission, beacon_to }
@@ -53,7 +53,40 @@ pub fn Saver.step(edit self, edit parent: Parent, now: Time) -> ParentStep fails
     }
   }
 
-  var step = parent.step(now)
+  // A reply leaves only if the save has the end of each message that was sent to its child, and the
+  // sending of any that it carries.
+  claim if succeeds and result.transmission?.frame is some(:reply(reply)) {
+    not (old self).owes_end(reply.child) and every outcome in parent.mailroom.reported() {
+      if outcome.child == reply.child and outcome.was_sent {
+        any told in (old parent).mailroom.reported() { told == outcome }
+      }
+    }
+  }
+
+  claim if succeeds
+      and result.transmission?.frame is some(:reply(reply))
+      and reply.mail is some(mail) {
+    not (old self).owes_sending(reply.child)
+      and (old parent).mailroom.held(mail.id)?.sent_in == parent.boot
+  }
+
+  // Until it asks for a save, it forgets none of those.
+  claim if succeeds and not result.should_save { @has_noted(parent, old self, old parent) }
+
+  // It keeps each outcome until the step that asks for a save, which returns all that it has kept.
+  claim if succeeds {
+    if result.should_save { @owed is none } else { result.outcomes == [] }
+  }
+
+  claim every id: MessageId {
+    if succeeds {
+      times_ended = parent.mailroom.times_reported(id) - (old parent).mailroom.times_reported(id)
+      times_in(result.outcomes, id) + times_in(@kept(), id)
+        == times_in((old self).kept(), id) + times_ended
+    }
+  }
+
+  step = parent.step(now)
   busy = parent.network.transit + @write
   if step.should_save and @owed is none {
     // A fixed wait would hide the same windows each time from mail that's sent on a schedule.
@@ -78,12 +111,52 @@ pub fn Saver.step(edit self, edit parent: Parent, now: Time) -> ParentStep fails
   ParentStep { transmission, outcomes, changes: step.changes, due: step.due, should_save: true }
 }
 
+internal spec fn Saver.owes_sending(self, child: ChildId) -> Bool {
+  @owed is some(owed) and owed.sent_to.has(child)
+}
+
+internal spec fn Saver.owes_end(self, child: ChildId) -> Bool {
+  @owed is some(owed) and owed.ended_for.has(child)
+}
+
+// Whether it owes all that it did `before`, and each sending and end since the parent was
+// `earlier`.
+spec fn Saver.has_noted(self, parent: Parent, before: Saver, earlier: Parent) -> Bool {
+  (every child: ChildId {
+    (@owes_sending(child) or not before.owes_sending(child))
+      and (@owes_end(child) or not before.owes_end(child))
+  })
+    and (every id: MessageId {
+      if parent.mailroom.held(id) is some(waiting) and waiting.sent_in == parent.boot {
+        @owes_sending(waiting.message.child) or earlier.mailroom.held(id)?.sent_in == parent.boot
+      }
+    })
+    and every outcome in parent.mailroom.reported() {
+      if outcome.was_sent and not @owes_end(outcome.child) {
+        any told in earlier.mailroom.reported() { told == outcome }
+      }
+    }
+}
+
+internal spec fn Saver.kept(self) -> [Outcome] {
+  if @owed is some(owed) { owed.outcomes } else { [] }
+}
+
+spec fn times_in(outcomes: [Outcome], id: MessageId) -> Int {
+  outcomes.count(outcome => outcome.id == id)
+}
+
 // Whether a wait for a gap that began at `start` is over by `time`.
 spec fn Saver.is_over(self, start: Time, time: Time) -> Bool {
   time >= min(start + @wait, end_of_time)
 }
 
 fn Owed.add(edit self, step: ParentStep, is_first_sending: Bool) {
+  claim every child in old @ended_for { @ended_for.has(child) }
+  claim every outcome in step.outcomes {
+    if outcome.was_sent { @ended_for.has(outcome.child) }
+  }
+
   @outcomes.extend(step.outcomes)
   for outcome in step.outcomes {
     if outcome.was_sent { @ended_for.add(outcome.child) }
@@ -97,6 +170,11 @@ fn Owed.add(edit self, step: ParentStep, is_first_sending: Bool) {
 // A restored parent could hand a message over again if its sending wasn't saved. So could one that
 // hadn't saved its end, if a reply had made the child forget that it has it.
 fn Owed.let_through(self, transmission: Transmission?, parent: Parent) -> Transmission? {
+  claim if result?.frame is some(:reply(reply)) {
+    not @ended_for.has(reply.child)
+      and (reply.mail is none or (result == transmission and not @sent_to.has(reply.child)))
+  }
+
   sent = try transmission
   :reply(reply) = sent.frame else return sent
   if @ended_for.has(reply.child) { return none }

@@ -13,6 +13,7 @@ pub type Crowd {
   airtime: Duration,  // How long a frame takes to arrive, and keeps the parent's radio busy.
   pub readonly now: Time = 0s,
   pub readonly parent: Parent,
+  boot: u32 = 1,
   started: Time = 0s,  // The parent's clock reads 0 at this time, and it's down until then.
   pub readonly flash: (List<u8>, Time)? = none,  // The last save that it asked for, and when.
   pub readonly parent_due: Time? = none,
@@ -164,7 +165,8 @@ pub fn Crowd.restart_parent(edit self, length: Duration) {
   @run_until(max(@now, @busy_until) + 1us)
   (save, taken) = @flash else panic("no save was asked for")
   @started = @now + length
-  @parent = Parent.restore(save, @network, boot: 2, now: 0s, age: @started - taken)
+  @boot += 1
+  @parent = Parent.restore(save, @network, @boot, now: 0s, age: @started - taken)
   if @saver is not none { @set_write(@write) }
   @parent_due = @started
   @run_until(@started)

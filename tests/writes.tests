@@ -130,3 +130,33 @@ test "mail that comes faster than it can be saved shuts no other mail out" {
 
   expect acknowledged_ids(crowd) == [0]
 }
+
+// The parent restarts during the children's calls, when it often owes a save.
+test "with slow saves, restarts repeat no message, and each ends once and truly" (seed: u16) {
+  set_time_limit(120s)
+  var rng = random.new(seed)
+  schedule = Schedule { ..brisk, period: 1s }
+  var crowd = Crowd(network, 1ms, Device { ..sensor, patience: 2 }, schedule, 3, 30ms, apart: 15ms)
+  crowd.set_write([10ms, 100ms][rng.below(2)])
+  crowd.send_to(0, 1m)
+  for round in 1..=20 {
+    crowd.run_until(round * 10s - rng.below(200) * 1ms)
+    for _ in 0..rng.below(6) {
+      topic: Str? = if rng.chance(0.5) { "heat" } else { none }
+      crowd.send_to(u16(rng.below(3)), [300ms, 1m][rng.below(2)], topic)
+    }
+
+    crowd.run_until(crowd.now + rng.below(1000) * 1ms)
+    crowd.restart_parent(10ms)
+  }
+
+  crowd.run_until(crowd.now + 2m)
+  ids = crowd.outcomes.map(outcome => outcome.id).sorted()
+  expect ids == List.filled_by(ids.size, id => id) and crowd.acknowledged() > 0
+  expect crowd.parent.save().size == doze.Parent(network, boot: 1).save().size
+  for outcome in crowd.outcomes {
+    handed = crowd.events.count(((_, event)) => event is :mail(id, _) and id == outcome.id)
+    expect if outcome.ending is :acknowledged { handed == 1 } else { handed <= 1 }
+    expect outcome.was_sent or handed == 0
+  }
+}
