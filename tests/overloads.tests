@@ -1,6 +1,8 @@
 // A parent whose radio is never idle.
 
 import doze { Device, Network, Schedule }
+import sim
+import tasks
 
 import ./airtimes { Crowd }
 
@@ -32,4 +34,25 @@ test "mail gets through among 500 children whose windows fill each second" {
   var crowd = full_crowd(network, 2ms, Schedule { period: 1s, width: 20ms, lease: 1h }, apart: 40ms)
   crowd.run_until(1m)
   expect deliver(edit crowd, stride: 10, length: 30s) == 50
+}
+
+// It's none if making it panics.
+fn slow_network(reply_wait: Duration) -> Network? {
+  sim.allow_panics(1)
+  tasks.isolated(() => Network { transit: 60ms, reply_wait, parent_ppm: 20 }) catch _ { none }
+}
+
+test "a reply wait of four transits or less is refused" {
+  reply_wait = each(120ms, 150ms, 181ms, 240ms, 240ms + 1us, 241ms)
+  expect (slow_network(reply_wait) is none) == (reply_wait <= 240ms)
+}
+
+test "on any reply wait that's accepted, 200 children on a slow radio attach and get their mail" {
+  set_time_limit(120s)
+  network = slow_network(each(150ms, 181ms, 241ms)) else return
+  schedule = Schedule { period: 10s, width: 240ms, lease: 1h }
+  device = Device { id: 0, ppm: 100 }
+  var crowd = Crowd(network, each(50ms, 60ms), device, schedule, 200, spacing: 50ms, apart: 1s)
+  crowd.run_until(10m)
+  expect deliver(edit crowd, stride: 1, length: 5m) == 200
 }
