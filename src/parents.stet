@@ -416,6 +416,15 @@ pub fn Parent.receive(edit self, now: Time, frame: Frame) fails Refusal {
 
   claim @has_timed_replies(none, old self)
 
+  // A caller can still be answered after the frame that's being sent and one beacon.
+  claim if succeeds
+      and frame is :poll(poll)
+      and (old self).is_fresh(now, poll)
+      and poll.listens_for == @network.reply_wait
+      and now + 3 * @network.transit <= end_of_time {
+    @owes_reply(poll.child, now + 2 * @network.transit)
+  }
+
   // A goodbye is reported just if its child was attached, and nothing else is reported as one.
   claim if succeeds
       and frame is :poll(poll)
