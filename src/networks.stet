@@ -12,12 +12,13 @@ pub data Network {
   // The longest that a frame takes, from the `now` at which one side's `step` returns it to the
   // `now` at which the other's `receive` is given it. It may be lost, doubled or overtaken.
   transit: Time,
-  // How long a child waits for a reply. What's left after two transits is the parent's to use.
+  // How long a child waits for a reply. The poll and the reply may take a transit each. So may the
+  // frame that the parent is sending when the poll comes, and a beacon that goes before the reply.
   reply_wait: Length,
   parent_ppm: Ppm,
   // The most bytes that the radio takes at once. IEEE 802.15.4 leaves 116 with short addresses.
   max_frame: FrameSize = 116,
-} where reply_wait > 2 * transit
+} where reply_wait > 4 * transit
 
 // The most bytes in one message.
 pub fn Network.max_payload(self) -> Size { @max_frame - wire.reply_header_size }

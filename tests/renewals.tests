@@ -12,8 +12,8 @@ fn expect_no_lapse(world: World) {
 }
 
 test "a child stays attached on the shortest lease" {
-  network = Network { transit: 5ms, reply_wait: 11ms, parent_ppm: 20 }
-  var world = World.of(1, network, sensor, [Schedule { period: 1s, width: 20ms, lease: 23ms }])
+  network = Network { transit: 5ms, reply_wait: 21ms, parent_ppm: 20 }
+  var world = World.of(1, network, sensor, [Schedule { period: 1s, width: 20ms, lease: 43ms }])
   world.run(10s)
   expect_no_lapse(world)
 }
@@ -34,7 +34,7 @@ test "a child stays attached however little its lease leaves for a renewal" (
   wait: Spare,
   lease: Spare,
 ) {
-  reply_wait = 10ms * (100 + wait) / 100
+  reply_wait = 20ms * (100 + wait) / 100
   network = Network { transit: 5ms, reply_wait, parent_ppm: parent.ppm }
   schedule = Schedule { period: 1s, width: 20ms, lease: 2 * reply_wait * (100 + lease) / 100 }
   var world = World.of(seed, network, Device { id: 0, ppm: child.ppm, jitter: 35us }, [schedule])
