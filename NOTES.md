@@ -2,8 +2,8 @@
 
 ## Open questions
 SPEC.md is a short brief. These are the readings that were chosen.
-- **How soon can a child leave if its goodbye isn't answered?** Once every promise that it has sent has run out, confirmed or not. Its parent may still hold it to one, so rules 1 and 2 allow no sooner. Out of range, that can take a lease, or its horizon if that's shorter.
-- **What does a child report if its leaving is canceled too late to stop the goodbye?** If it gets the reply, `lost` and then `attached`, since it has no schedule in between. Its parent reports `left` and then `attached`.
+- **May a slow save cost a beacon if windows leave no gap for it?** Yes, since the parent isn't stepped during a write. It's written at a random time, so that no window is hidden time after time.
+- **What of a topic that's updated faster than a save can be written and its child can ask again?** Its updates don't get through. Rules 4 and 5 need each sending saved first, so README.md tells the app to leave time between them.
 
 ## Rules that must always hold
 1. The parent transmits to a child only while that child has promised to listen, whichever save it was restored from.
@@ -62,6 +62,8 @@ SPEC.md is a short brief. These are the readings that were chosen.
 - A call for missed windows never promises less than is already agreed.
 - A call for missed windows is the renewal, made early. If it goes unanswered, the child pauses as after any other, and the old time to renew doesn't cut that short.
 - A goodbye is a call that promises nothing, and it's retried like any other until the child has left. A child that has ever called sends at least one, and waits for its reply, even if it's lost or was never attached.
+- A child whose goodbye isn't answered leaves once every promise that it has sent has run out, confirmed or not.
+- If a leaving is canceled too late to stop the goodbye, and the child gets the reply, it reports `lost` and then `attached`. Its parent reports `left` and then `attached`.
 - A child that's leaving keeps its schedule until it has left, or a reply shows that its parent holds none. It reports no `lost`, even one that was due before it was told. If its leaving is canceled, it reports that `lost` then.
 - The reply to a call that a child made before it was told to leave counts as usual, so it may still report `attached` or `rescheduled`, or be handed a message or a proposal.
 - Any schedule that cancels a leaving, or brings a child back, counts as a new one. A child that comes back still knows what mail it has had, and its pauses start again from `reply_wait`.
