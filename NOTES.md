@@ -2,6 +2,7 @@
 
 ## Open questions
 SPEC.md is a short brief. These are the readings that were chosen.
+- **When does a child hear its parent again, for rule 15?** When it gets a reply, or its own beacon from the run that it knows. One that has no windows left, or whose parent has restarted, comes back at its next retry.
 - **May a slow save cost a beacon if windows leave no gap for it?** Yes, since the parent isn't stepped during a write. It's written at a random time, so that no window is hidden time after time.
 - **What of a topic that's updated faster than a save can be written and its child can ask again?** Its updates don't get through. Rules 4 and 5 need each sending saved first, so README.md tells the app to leave time between them.
 
