@@ -20,6 +20,8 @@ pub type Crowd {
   busy_until: Time = 0s,  // It isn't stepped while it's sending or writing.
   write: Duration = 0s,   // How long a save takes.
   saver: Saver? = none,
+  writes_until: Time = 0s,
+  pub is_deaf_in_writes: Bool = false,  // If so, a poll that comes during a write is lost.
   pub children: List<Child> = [],
   pub readonly steps: Agenda = Agenda(),  // When each child is next due.
   pub readonly listening: Set<ChildId> = Set(),
@@ -87,6 +89,7 @@ pub fn Crowd.run_up_to(edit self, end: Time) {
 fn Crowd.land(edit self, flight: Flight) {
   if flight.frame is :poll(poll) {
     if @now < @started or @unheard.has(poll.child) { return }
+    if @is_deaf_in_writes and @now < @writes_until { return }
     @parent.receive(@now - @started, flight.frame)
     @parent_due = @now
     return
@@ -127,7 +130,9 @@ fn Crowd.step_parent(edit self) {
     @air.push_back(Flight { arrives: @busy_until, frame: sent.frame, to: sent.to })
   }
 
-  if step.should_save { @busy_until += @write }
+  if not step.should_save { return }
+  @busy_until += @write
+  @writes_until = @busy_until
 }
 
 // The parent is then stepped as README.md says for slow saves.

@@ -12,6 +12,7 @@ const every_minute = Schedule { period: 1m, width: 20ms, lease: 24h }
 fn one_child(write: Duration, device: Device = sensor) -> Crowd {
   var crowd = Crowd(network, 1ms, device, every_minute, size: 1, spacing: 0s, apart: 0s)
   crowd.set_write(write)
+  crowd.is_deaf_in_writes = each(false, true)
   crowd
 }
 
@@ -76,6 +77,7 @@ test "slow saves cost no window its beacon, and shut no mail out" (seed: u16) {
     Crowd(network, 1ms, Device { ..sensor, longest_retry: 1m }, brisk, size, spacing, 15ms)
   write = [4ms, 10ms, 100ms, 200ms][rng.below(4)]
   crowd.set_write(write)
+  crowd.is_deaf_in_writes = each(false, true)
   phase = write * rng.between(-4, 4) / 2
   topic: Str? = if rng.chance(0.5) { "heat" } else { none }
   crowd.run_outage(5s, if rng.chance(0.5) { 5s } else { 595s })
@@ -97,7 +99,11 @@ test "slow saves cost no window its beacon, and shut no mail out" (seed: u16) {
   crowd.run_until(crowd.now + 2 * brisk.period)
   for id in 0..size {
     got = crowd.outcomes.count(outcome => outcome.child == id and outcome.ending is :acknowledged)
-    expect if topic is none { got == rounds } else { got >= 10 }
+    handed = crowd.events.count(((child, event)) => child == id and event is :mail(_, _))
+    expect if topic is none { got == rounds } else { handed >= 10 }
+
+    // An update whose acknowledgment was lost in a write ends as replaced.
+    expect got >= 10 or crowd.is_deaf_in_writes
   }
 }
 
@@ -138,6 +144,7 @@ test "with slow saves, restarts repeat no message, and each ends once and truly"
   schedule = Schedule { ..brisk, period: 1s }
   var crowd = Crowd(network, 1ms, Device { ..sensor, patience: 2 }, schedule, 3, 30ms, apart: 15ms)
   crowd.set_write([10ms, 100ms][rng.below(2)])
+  crowd.is_deaf_in_writes = each(false, true)
   crowd.send_to(0, 1m)
   for round in 1..=20 {
     crowd.run_until(round * 10s - rng.below(200) * 1ms)
