@@ -63,7 +63,7 @@ fn act(edit world: World, action: Action) {
   }
 }
 
-// Rule 6. Once frames get through, every child is attached on the schedule that it wants, every
+// Rule 10. Once frames get through, every child is attached on the schedule that it wants, every
 // message has ended, and a new one is acknowledged by the child's next window. By rule 12, one
 // that was told to leave has done so, and it's brought back first.
 fn expect_recovery(edit world: World) {

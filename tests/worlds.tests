@@ -446,7 +446,7 @@ fn World.step_child(edit self, id: ChildId) {
     // A child that has lost contact promises nothing until it has a reply.
     expect poll.promise is none or node.last_answered >= node.last_lost
 
-    // Rule 10. It promises nothing past its horizon.
+    // Rule 7. It promises nothing past its horizon.
     if poll.promise is some(promise) and poll.boot is some(boot) {
       reach = promise.until - node.heard_up_to[boot]
       expect is_within_horizon(@network, node.device, promise.schedule, reach)
@@ -481,7 +481,7 @@ fn World.step_child(edit self, id: ChildId) {
   for event in step.events { @handle(id, event) }
 }
 
-// Rule 13. A child leaves only when it's told to, once, in place of being lost, and is then silent.
+// Rule 12. A child leaves only when it's told to, once, in place of being lost, and is then silent.
 fn Node.check_leaving(edit self, step: doze.ChildStep) {
   expect @presence is :staying or not step.events.has(:lost)
   expect @presence is not :gone or step.events == []
