@@ -124,7 +124,7 @@ const every_minute = Schedule { period: 1m, width: 20ms, lease: 10m, offset: 5s 
 
 // Has the parent hear a promise, in a poll that wants no reply.
 fn promise(edit parent: Parent, now: Time, child: ChildId, schedule: Schedule, until: Time) {
-  quiet = Poll { ..poll(child, now.ms()), listens_for: 0s }
+  quiet = Poll { ..poll(child, now.ms()), listens_for: 0s, boot: parent.boot }
   parent.receive(now, :poll(Poll { ..quiet, promise: Promise { schedule, until } }))
 }
 
@@ -280,6 +280,66 @@ test "the smallest frames hold fewer names and a shorter message, and no step is
   expect late.due == 5s + 1ms
 }
 
+const on_the_minute = Schedule { period: 1m, width: 20ms, lease: 1h }
+
+// The parent hears a promise at 1 s, and is stepped then.
+fn attach(edit parent: Parent, child: ChildId, until: Time, schedule: Schedule = on_the_minute) {
+  promise(edit parent, 1s, child, schedule, until)
+  expect parent.step(1s).changes == [:attached(child, schedule)]
+}
+
+test "on a coarse clock, a window that isn't a tick wider than a transit may get no beacon" {
+  var parent = Parent(Network { ..network, transit: 15ms, reply_wait: 90ms }, boot)
+  width = each(20ms, 25ms)
+  attach(edit parent, 1, until: 1h, Schedule { ..on_the_minute, width, offset: 3ms })
+  for now in [60s, 60.01s, 60.02s, 60.03s] {
+    is_sent = width == 25ms and now == 60.01s
+    expect parent.step(now).transmission
+      == if is_sent { beacon(now, [1], pending: []) } else { none }
+  }
+}
+
+fn names_in(step: ParentStep) -> List<ChildId> {
+  if step.transmission?.frame is some(:beacon(sent)) { sent.pending } else { [] }
+}
+
+fn ids_below(end: Size) -> List<ChildId> { List.filled_by(end, id => u16(id)) }
+
+// Children 0 to 30 have mail, and the beacon at 60 s had no room for the last of them.
+fn parent_that_left_one_out(last_promise_ends: Time) -> Parent {
+  var parent = Parent(Network { ..network, max_frame: 73 }, boot)
+  for child in ids_below(31) {
+    attach(edit parent, child, until: if child == 30 { last_promise_ends } else { 1h })
+    _ = parent.send(1s, child, "hello", deadline: 1h)
+  }
+
+  expect names_in(parent.step(60s)) == ids_below(30)
+  parent
+}
+
+test "a child that was left out of a beacon is named first in its next window" {
+  var parent = parent_that_left_one_out(last_promise_ends: 1h)
+  _ = parent.step(61s)
+  expect names_in(parent.step(120s)) == [30] + ids_below(29)
+}
+
+test "turns start again when the parent is restored" {
+  var parent = parent_that_left_one_out(last_promise_ends: 1h)
+  _ = parent.step(61s)
+  parent = Parent.restore(parent.save(), parent.network, boot + 1, now: 62s, age: 1s)
+  for child in ids_below(31) { promise(edit parent, 62s, child, on_the_minute, until: 1h) }
+  _ = parent.step(62s)
+  expect names_in(parent.step(120s)) == ids_below(30)
+}
+
+test "a child whose promise runs out while it's in line is reported lost a step later" {
+  var parent = parent_that_left_one_out(last_promise_ends: 60.02s)
+  first = parent.step(61s)
+  expect first.changes == [] and first.due == 61s
+  second = parent.step(61s)
+  expect second.changes == [:lost(30)] and second.due == 120s
+}
+
 test "a proposal replaces no message, whatever that one's topic" {
   var parent = Parent(network, boot)
   _ = parent.send(0s, 1, "hello", deadline: 1h, topic: each("schedule", ""))
@@ -403,4 +463,13 @@ test "a child that left and came back is lost like any other" {
   _ = exchange(edit parent, 0s, goodbye(1, 0))
   promise(edit parent, 1s, 1, every_minute, until: 2s)
   expect parent.step(2s).changes == [:attached(1, every_minute), :lost(1)]
+}
+
+test "a goodbye that comes after the promise's end, but before a step, is reported as one" {
+  var parent = Parent(network, boot)
+  attach(edit parent, 1, until: 30s)
+  step = exchange(edit parent, 31s, goodbye(1, 1001))
+  expect step.changes == [:left(1)]
+  expect reply_in(step) == Reply { child: 1, serial: 1001, boot, sent: 31s }
+  expect parent.step(1h).changes == []
 }

@@ -10,9 +10,10 @@ fn call(serial: Size) -> Poll {
 }
 
 // Child 1 has a window on each whole minute. With its frame, a write takes 105 ms.
-fn attached(wait: Time = 10s) -> (Saver, Parent) {
+fn attached(wait: Time = 10s, until: Time = promise.until) -> (Saver, Parent) {
   var parent = Parent(network, boot: 1)
-  parent.receive(1s, :poll(Poll { ..call(0), listens_for: 0s }))
+  quiet = Poll { ..call(0), listens_for: 0s, promise: Promise { ..promise, until } }
+  parent.receive(1s, :poll(quiet))
   (Saver(write: 100ms, wait), parent)
 }
 
@@ -35,6 +36,18 @@ test "a write that would run into a window waits for its beacon, and so do its o
   expect first.outcomes + second.outcomes == outcomes
 }
 
+test "a write keeps clear of the end of a promise, as it does of a window" {
+  var (saver, parent) = attached(until: 30s)
+  _ = saver.step(edit parent, 1s)
+  (now, fits) = each((29.895s, true), (29.896s, false))
+  _ = parent.send(now, 2, "hello", deadline: 1h)
+  first = saver.step(edit parent, now)
+  expect first.should_save == fits and first.due == 30s
+
+  second = saver.step(edit parent, 30s)
+  expect second.should_save != fits and second.changes == [:lost(1)]
+}
+
 test "a message goes out only once its sending is saved, and writes leave time between them" {
   var (saver, parent) = attached()
   id = parent.send(2s, 1, "hello", deadline: 1h)
@@ -55,6 +68,21 @@ test "until then, a child that isn't attached is answered without it" {
   for _ in 0..2 { _ = parent.send(2s, 1, "hello", deadline: 1h) }
   expect answer(edit saver, edit parent, 2s, Poll { ..call(1), promise: none })
     == Reply { child: 1, serial: 1, boot: 1, sent: 2s }
+}
+
+test "a message counts as sent though its reply was held back" {
+  var (saver, parent) = attached()
+  _ = saver.step(edit parent, 1s)
+  _ = parent.send(2s, 1, "19 C", deadline: 1h, topic: "heat")
+  _ = saver.step(edit parent, 2s)
+  parent.receive(3s, :poll(call(1)))
+  held_back = saver.step(edit parent, 3s)
+  expect held_back.should_save and held_back.transmission is none
+
+  _ = parent.send(4s, 1, "21 C", deadline: 1h, topic: "heat")
+  step = saver.step(edit parent, 4s)
+  expect step.should_save
+  expect step.outcomes == [Outcome { id: 0, child: 1, ending: :replaced, was_sent: true }]
 }
 
 test "a child gets no reply until its acknowledgment is saved" {

@@ -34,6 +34,17 @@ test "restored mail keeps its ids and topics, and the time that it had left less
   expect next.should_save and next.due == 17m + 5s
 }
 
+test "saved outcomes come first, and then mail with no time left expires in the order of its ids" {
+  var parent = Parent(network, boot: 1)
+  for deadline in [3m, 2m] { _ = parent.send(0s, 1, "blink", deadline) }
+  for deadline in [1h, 1m] { _ = parent.send(0s, 1, "21 C", deadline, topic: "heat") }
+  parent = Parent.restore(parent.save(), network, boot: 2, now: 0s, age: 5m)
+  outcomes = parent.step(0s).outcomes
+  expect outcomes.map(outcome => (outcome.id, outcome.ending))
+    == [(2, :replaced), (0, :expired), (1, :expired), (3, :expired)]
+  expect outcomes.all(outcome => outcome.child == 1 and not outcome.was_sent)
+}
+
 fn expect_damaged(save: [u8]) {
   expect Parent.restore(save, network, boot: 2, now: 0s, age: 0s) fails :damaged
 }
@@ -69,6 +80,15 @@ test "a save is refused by a network that would refuse its mail" {
   expect Parent.restore(save, slow, 2, 0s, age) fails :refused(1, :narrow_window)
   patient = Network { ..network, reply_wait: 30m }
   expect Parent.restore(save, patient, 2, 0s, age) fails :refused(1, :short_lease)
+}
+
+test "a save is refused as damaged first, then for its boot, and then for its mail" {
+  var parent = Parent(network, boot: 1)
+  _ = parent.send(0s, 1, "x".repeat(83), deadline: 1h)
+  (save, small) = (parent.save(), Network { ..network, max_frame: 115 })
+  expect Parent.restore(save[..save.size - 1], small, boot: 1, 0s, 0s) fails :damaged
+  expect Parent.restore(save, small, boot: 1, 0s, 0s) fails :same_boot
+  expect Parent.restore(save, small, boot: 2, 0s, 0s) fails :refused(0, :too_large(82))
 }
 
 test "a save with 100,000 messages restores them all" {
