@@ -22,8 +22,10 @@ pub type Parent {
   agenda: Agenda = Agenda(),          // When each attached child next needs a beacon, or is lost.
   line: Line = Line(),                // Those for which that time has come.
   changes: List<Change> = [],
-  internal readonly has_new_mail: Bool = false,       // A message was accepted since the last step.
-  internal readonly was_first_sending: Bool = false,  // The last step sent one for the first time.
+  internal readonly has_new_mail: Bool = false,  // A message was accepted since the last step.
+  // The last step's reply had a message that this run hadn't sent before. That's a reason to save,
+  // and for a `Saver` to hold the reply back.
+  internal readonly was_first_sending: Bool = false,
 }
   // No child that's waiting for a reply is forgotten.
   claim every child, link in @links {
@@ -68,7 +70,8 @@ pub data ParentStep {
   changes: List<Change>,
   // When to step again, if no other call comes first. It's now if there's more to send.
   due: Time?,
-  // If so, store `save()` together with these outcomes, before the frame is sent.
+  // If so, store `save()` together with these outcomes. Do that before the frame is sent if this is
+  // a `Parent`'s step, and after it if it's a `Saver`'s.
   should_save: Bool,
 }
 
@@ -548,13 +551,12 @@ pub fn Parent.step(edit self, now: Time) -> ParentStep fails Refusal {
   }
 
   @advance(now)
+  @was_first_sending = false
 
   // A missed beacon costs a whole period, and a missed reply only a retry, so a beacon goes first
   // unless that would make a child wait through two.
-  var is_first_sending = false
-  transmission = @beacon(gives_way: @is_turn_to_reply()) else @reply(edit is_first_sending)
-  prove is_first_sending == (old self).is_first_sending(transmission)
-  @was_first_sending = is_first_sending
+  transmission = @beacon(gives_way: @is_turn_to_reply()) else @reply()
+  prove @was_first_sending == (old self).is_first_sending(transmission)
   @last_beacon = if transmission?.frame is some(:beacon(_)) {
     LastBeacon { sent: now }
   } else {
@@ -567,7 +569,7 @@ pub fn Parent.step(edit self, now: Time) -> ParentStep fails Refusal {
 
   outcomes = @mailroom.take_outcomes()
   changes = replace(edit @changes, [])
-  should_save = replace(edit @has_new_mail, false) or not outcomes.is_empty() or is_first_sending
+  should_save = replace(edit @has_new_mail, false) or not outcomes.is_empty() or @was_first_sending
   ParentStep { transmission, outcomes, changes, due: @next_due(), should_save }
 }
 
@@ -746,10 +748,9 @@ fn Parent.beacon(edit self, gives_way: Bool) -> Transmission? {
   Transmission { to, frame: :beacon(Beacon { boot: @boot, sent: @now, pending }) }
 }
 
-// Answers the earliest caller that's still waiting. It sets `is_first_sending` if the reply has a
-// message that this run hasn't sent before.
-fn Parent.reply(edit self, edit is_first_sending: Bool) -> Transmission? {
-  claim is_first_sending == (old is_first_sending or (old self).is_first_sending(result))
+// Answers the earliest caller that's still waiting.
+fn Parent.reply(edit self) -> Transmission? {
+  claim @was_first_sending == (old @was_first_sending or (old self).is_first_sending(result))
   claim @now == old @now and @keeps_to(old self, @now) and @mailroom.is_level_with(old @mailroom)
   claim if (old @mailroom).is_in_time(@now) {
     @mailroom.is_in_time(@now) and @mailroom.follows(old @mailroom, @now, sending_in(result))
@@ -783,7 +784,7 @@ fn Parent.reply(edit self, edit is_first_sending: Bool) -> Transmission? {
     var reply = Reply { child, serial: @links[child].serial, boot: @boot, sent: @now }
     arrival = @now + @network.transit
     if not @links[child].has_left and @mailroom.next_for(child, arrival) is some(id) {
-      if @mailroom.sent_in(id) != @boot { is_first_sending = true }
+      if @mailroom.sent_in(id) != @boot { @was_first_sending = true }
       reply.mail = @mailroom.dispatch(@boot, id)
       reply.more = @mailroom.next_for(child, arrival, from: id + 1) is not none
     }
