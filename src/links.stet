@@ -92,8 +92,9 @@ pub fn Link.next_due(self, now: Time, transit: Time) -> Time? {
   promise.next_chance(max(now, @served_until), transit)?.start else promise.until
 }
 
-// Whether a beacon that leaves now is sure to arrive in a window that hasn't had one yet.
-pub fn Link.take_turn_for_beacon(edit self, now: Time, transit: Time) -> Bool {
+// Whether a beacon that leaves now is sure to arrive in a window that hasn't had one yet. If so,
+// that window is used up.
+pub fn Link.use_window(edit self, now: Time, transit: Time) -> Bool {
   claim if result {
     every time: Time {
       if now <= time <= now + transit { @is_in_window(time) }
@@ -111,8 +112,8 @@ pub fn Link.take_turn_for_beacon(edit self, now: Time, transit: Time) -> Bool {
 }
 
 // Whether a reply that leaves now is sure to find the child waiting. A child sleeps once it has its
-// reply, so there's only one for each poll.
-pub fn Link.take_turn_to_reply(edit self, now: Time, transit: Time) -> Bool {
+// reply, so its wait is used up, and there's only one reply for each poll.
+pub fn Link.use_wait(edit self, now: Time, transit: Time) -> Bool {
   claim if result {
     every time: Time {
       if now <= time <= now + transit { (old self).awaits_reply(time) }

@@ -188,7 +188,7 @@ spec fn Parent.owes_beacon(self, child: ChildId, now: Time) -> Bool {
 }
 
 // Whether a child that waited through the last beacon can still be answered.
-spec fn Parent.owes_turn(self, now: Time) -> Bool {
+spec fn Parent.owes_reply_first(self, now: Time) -> Bool {
   any child, _ in @links { @has_passed_over(child) and @owes_reply(child, now) }
 }
 
@@ -214,7 +214,7 @@ spec fn named_in(transmission: Transmission?) -> [ChildId] {
 
 // Whether just the children in `named` have had a turn since `before`, and each of them had gone as
 // long without one as any child that was owed a beacon and isn't in `to`.
-spec fn Parent.has_taken_turns(self, to: [ChildId], named: [ChildId], before: Parent) -> Bool {
+spec fn Parent.has_named_in_turn(self, to: [ChildId], named: [ChildId], before: Parent) -> Bool {
   @line.turns >= before.line.turns and every child: ChildId {
     last_turn = before.line.last_turn(child)
     is_left_out = before.owes_beacon(child, @now) and not to.has(child)
@@ -441,7 +441,7 @@ pub fn Parent.receive(edit self, now: Time, frame: Frame) fails Refusal {
       == (old @changes).count(change => change is :left(_))
   }
 
-  // No poll wins or loses a turn.
+  // No poll changes who waited through the last beacon.
   claim every child: ChildId { @has_passed_over(child) == (old self).has_passed_over(child) }
 
   // A beacon for the old schedule doesn't count for the new one.
@@ -507,13 +507,15 @@ pub fn Parent.step(edit self, now: Time) -> ParentStep fails Refusal {
     }
   }
 
-  claim if succeeds and (old self).owes_turn(now) { result.transmission?.frame is some(:reply(_)) }
+  claim if succeeds and (old self).owes_reply_first(now) {
+    result.transmission?.frame is some(:reply(_))
+  }
 
   // Each promised window gets its beacon, from a caller that steps when it's told to. One that
   // gives way to such a reply is still due.
   claim every child: ChildId {
     if succeeds and (old self).owes_beacon(child, now) {
-      if (old self).owes_turn(now) {
+      if (old self).owes_reply_first(now) {
         @owes_beacon(child, now) and result.due == now
       } else {
         beacon_to(result.transmission).has(child) or @is_full_beacon(result.transmission)
@@ -527,7 +529,7 @@ pub fn Parent.step(edit self, now: Time) -> ParentStep fails Refusal {
 
   // A child that's left out of a beacon comes before all those that it named.
   claim if succeeds {
-    @has_taken_turns(beacon_to(result.transmission), named_in(result.transmission), old self)
+    @has_named_in_turn(beacon_to(result.transmission), named_in(result.transmission), old self)
   }
 
   // Every message ends exactly once, and the caller hears of it by its deadline.
@@ -555,7 +557,7 @@ pub fn Parent.step(edit self, now: Time) -> ParentStep fails Refusal {
 
   // A missed beacon costs a whole period, and a missed reply only a retry, so a beacon goes first
   // unless that would make a child wait through two.
-  transmission = @beacon(gives_way: @is_turn_to_reply()) else @reply()
+  transmission = @beacon(gives_way: @is_reply_first()) else @reply()
   prove @was_first_sending == (old self).is_first_sending(transmission)
   @last_beacon = if transmission?.frame is some(:beacon(_)) {
     LastBeacon { sent: now }
@@ -588,7 +590,7 @@ internal spec fn Parent.is_free_until(self, end: Duration) -> Bool {
 }
 
 // When a beacon is next due, or a promise runs out if that's sooner.
-internal fn Parent.next_window(self) -> Time? {
+internal fn Parent.next_beacon_or_promise_end(self) -> Time? {
   claim @is_free_until(result else end_of_time + 1us)
 
   if @line.first() is none { @agenda.next_time() } else { @now }
@@ -600,8 +602,8 @@ fn Parent.has_passed_over(self, child: ChildId) -> Bool {
   beacon.was_waiting.get(child) else (beacon.sent < (@links.get(child)?.awaits_reply_until else 0s))
 }
 
-fn Parent.is_turn_to_reply(self) -> Bool {
-  claim result == @owes_turn(@now)
+fn Parent.is_reply_first(self) -> Bool {
+  claim result == @owes_reply_first(@now)
 
   arrival = Time.of(@now + @network.transit) else return false
 
@@ -612,7 +614,8 @@ fn Parent.is_turn_to_reply(self) -> Bool {
 
 fn Parent.next_due(self) -> Time? {
   if not @callers.is_empty() { return @now }
-  soonest = try [@next_window(), @mailroom.next_deadline()].filter_map(time => time).min()
+  soonest =
+    try [@next_beacon_or_promise_end(), @mailroom.next_deadline()].filter_map(time => time).min()
   max(soonest, @now)
 }
 
@@ -669,7 +672,7 @@ fn Parent.hold(edit self, child: ChildId, promise: Promise?) {
 fn Parent.line_up(edit self) {
   claim @now == old @now and @keeps_to(old self, @now) and identical(@mailroom, old @mailroom)
   claim @has_served([], old self) and @has_timed_replies(none, old self)
-  claim @has_taken_turns([], [], old self)
+  claim @has_named_in_turn([], [], old self)
   claim every child: ChildId {
     @owes_reply(child, @now) == (old self).owes_reply(child, @now)
   }
@@ -681,7 +684,7 @@ fn Parent.line_up(edit self) {
   while @agenda.first_due(@now) is some(child) {
     invariant @now == old @now and @keeps_to(old self, @now) and identical(@mailroom, old @mailroom)
     invariant @has_served([], old self) and @has_timed_replies(none, old self)
-    invariant @has_taken_turns([], [], old self)
+    invariant @has_named_in_turn([], [], old self)
 
     if @links[child].promise is some(promise) and promise.until <= @now {
       @hold(child, none)
@@ -713,7 +716,7 @@ fn Parent.beacon(edit self, gives_way: Bool) -> Transmission? {
     }
   }
 
-  claim @has_taken_turns(beacon_to(result), named_in(result), old self)
+  claim @has_named_in_turn(beacon_to(result), named_in(result), old self)
   claim if gives_way { result is none }
 
   @line_up()
@@ -725,7 +728,7 @@ fn Parent.beacon(edit self, gives_way: Bool) -> Transmission? {
     invariant @now == old @now and @keeps_to(old self, @now) and identical(@mailroom, old @mailroom)
     invariant @has_served(to, old self) and pending.size <= @network.max_pending()
     invariant pending.size <= to.size and @has_timed_replies(none, old self)
-    invariant @has_taken_turns(to, pending, old self) and every named in pending { to.has(named) }
+    invariant @has_named_in_turn(to, pending, old self) and every named in pending { to.has(named) }
 
     // Each child that's taken is listening, and each that was owed a beacon is taken or still owed.
     invariant every served in to { (old self).can_reach(served, @now) }
@@ -736,7 +739,7 @@ fn Parent.beacon(edit self, gives_way: Bool) -> Transmission? {
     }
 
     edit link = @links[child]
-    is_served = link.take_turn_for_beacon(@now, transit)
+    is_served = link.use_window(@now, transit)
     is_named = is_served and @mailroom.next_for(child, @now + transit) is not none
     if is_served { to.push(child) }
     if is_named { pending.push(child) }
@@ -780,7 +783,7 @@ fn Parent.reply(edit self) -> Transmission? {
       @owes_reply(other, @now) == (old self).owes_reply(other, @now)
     }
 
-    if not @links[child].take_turn_to_reply(@now, @network.transit) { continue }
+    if not @links[child].use_wait(@now, @network.transit) { continue }
     var reply = Reply { child, serial: @links[child].serial, boot: @boot, sent: @now }
     arrival = @now + @network.transit
     if not @links[child].has_left and @mailroom.next_for(child, arrival) is some(id) {

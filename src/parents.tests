@@ -226,7 +226,7 @@ fn busy_parent() -> Parent {
   parent
 }
 
-test "beacons and replies take turns" {
+test "beacons and replies alternate while both are due" {
   var parent = busy_parent()
   for child in [4, 5] {
     parent.receive(10s, :poll(Poll { child: u16(child), serial: 0, listens_for: 30ms }))

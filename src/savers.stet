@@ -98,7 +98,7 @@ pub fn Saver.step(edit self, edit parent: Parent, now: Time) -> ParentStep fails
   edit owed = @owed else return step
   owed.add(step, parent.was_first_sending)
   transmission = owed.let_through(step.transmission, parent)
-  has_gap = parent.next_window().map(next => now + busy <= next) else true
+  has_gap = parent.next_beacon_or_promise_end().map(next => now + busy <= next) else true
   time_to_write = max(@rests_until, if has_gap { now } else { owed.latest })
   if now < time_to_write {
     due = min(step.due else time_to_write, time_to_write)

@@ -1,4 +1,4 @@
-// Which frame a parent sends at each step, against a plain model of the rule on taking turns.
+// Which frame a parent sends at each step, against a plain model of rule 9 in NOTES.md.
 
 import doze { ChildId, Network, Parent, Poll, Promise, Schedule, Time }
 import random
@@ -14,7 +14,7 @@ fn promise_of(child: ChildId) -> Promise? {
   }
 }
 
-type Turn = beacon(ChildId) | reply(ChildId) | silence
+type Choice = beacon(ChildId) | reply(ChildId) | silence
 
 type Model {
   calls: List<ChildId> = [],  // Oldest first.
@@ -33,7 +33,7 @@ fn Model.waits(self, child: ChildId, time: Time) -> Bool {
   time < (@waits_until.get(child) else 0s)
 }
 
-fn Model.step(edit self, now: Time) -> Turn {
+fn Model.step(edit self, now: Time) -> Choice {
   stretch = now / 2ms
   is_beacon_due = stretch % 5 < 4 and @served != stretch
   is_reply_first = @passed_over.any(child => @waits(child, now + network.transit))
@@ -54,7 +54,7 @@ fn Model.step(edit self, now: Time) -> Turn {
   :silence
 }
 
-fn turn_of(edit parent: Parent, now: Time) -> Turn {
+fn choice_of(edit parent: Parent, now: Time) -> Choice {
   sent = parent.step(now).transmission else return :silence
   expect sent.to.size == 1
   if sent.frame is :beacon(_) { :beacon(sent.to[0]) } else { :reply(sent.to[0]) }
@@ -79,7 +79,7 @@ test "neither beacons nor replies shut the other out" (seed: u16) {
       parent.receive(now, :poll(poll))
       model.hear(now, poll)
     } else {
-      expect turn_of(edit parent, now) == model.step(now)
+      expect choice_of(edit parent, now) == model.step(now)
     }
   }
 }
