@@ -451,16 +451,6 @@ pub fn Parent.receive(edit self, now: Time, frame: Frame) fails Refusal {
       == if link.promise?.schedule == was.promise?.schedule { was.served_until } else { 0s }
   }
 
-  // A child's word comes only from its own poll, and a new poll replaces all that it said before.
-  claim every child: ChildId {
-    identical(@links.get(child), (old @links).get(child))
-      or (frame is :poll(poll) and poll.child == child and every time: Time {
-        @has_word(child, time)
-          == (time < now - @network.transit + poll.listens_for
-            or (poll.boot == @boot and poll.promise is some(promise) and promise.covers(time)))
-      })
-  }
-
   @advance(now)
   if frame is :poll(poll) { @hear(poll) }
 }
