@@ -61,13 +61,13 @@ pub type Child {
   claim @next_call <= @now + max(@device.longest_retry, @wanted.lease / 2)
 
   // One that's leaving rests only between retries, and one that has left is held to nothing.
-  claim if @presence is :leaving and @backoff.last is none { @next_call <= @now }
+  claim if @presence is :leaving and @backoff.last_limit is none { @next_call <= @now }
   claim if @presence is :gone and @contact is some(contact) {
     contact.is_lost and contact.agreed is none and contact.promises == Promises()
   }
   claim if @presence is :gone { @call is none }
   claim not @events.has(:left) and (@polls_sent > 0 or @contact is none)
-  claim if @owes_acknowledgment { @call is none and @backoff.last is none }
+  claim if @owes_acknowledgment { @call is none and @backoff.last_limit is none }
 
 // A child is leaving from when it's told to, and gone from the step that reports `left`.
 type Presence = staying | leaving | gone
@@ -207,7 +207,7 @@ spec fn Child.last_time_to_renew(self) -> Duration? {
 // When, on its own clock, as many windows as its patience have surely closed since the frame that
 // it has its time from. It's none for a child that isn't attached, or is retrying a call.
 spec fn Child.end_of_patience(self) -> Duration? {
-  if @backoff.last is not none { return none }
+  if @backoff.last_limit is not none { return none }
   sync = (try @contact).sync
   sync.latest(try (try @schedule()).end_of_windows(sync.sent, try @device.patience))
 }
@@ -249,7 +249,7 @@ spec fn Child.is_called_by(self, frame: Frame) -> Bool {
     and @presence is not :gone
     and @contact?.boot == beacon.boot
     and (beacon.pending.has(@device.id)
-      or (@backoff.last is not none and (@schedule() is not none or @is_own_beacon(frame))))
+      or (@backoff.last_limit is not none and (@schedule() is not none or @is_own_beacon(frame))))
 }
 
 // Whether an event is the handing over of `mail`.
@@ -277,7 +277,8 @@ pub fn Child.reschedule(edit self, schedule: Schedule) fails Refusal {
   }
 
   claim identical(@contact, old @contact) and @call == old @call and @events == old @events
-  claim @backoff.last == old @backoff.last and @owes_acknowledgment == old @owes_acknowledgment
+  claim @backoff.last_limit == old @backoff.last_limit
+    and @owes_acknowledgment == old @owes_acknowledgment
   claim if (old self).is_within_horizons() { @is_within_horizons() }
 
   @network.check(schedule)
@@ -401,8 +402,8 @@ pub fn Child.receive(edit self, now: Time, frame: Frame) fails Refusal {
     is_named_since = reply.sent < (@news.named_at else 0s)
     has_request = @schedule() != @wanted or @presence is :leaving
     @call is none
-      and @backoff.last is none
-      and @backoff.restarted is none
+      and @backoff.last_limit is none
+      and @backoff.rewound_at is none
       and if has_request or (@owes_acknowledgment and reply.more) or is_named_since {
         @next_call == now
       } else {
@@ -578,7 +579,7 @@ pub fn Child.step(edit self, now: Time) -> ChildStep fails Refusal {
   // It pauses after a poll with no reply, but for a reply wait at most if it has news. It calls
   // when that's due and no sooner, and keeps its news until then.
   claim if @presence != old @presence {
-    @backoff.last is none
+    @backoff.last_limit is none
   } else if succeeds and old @call is some(call) and call.until <= now {
     pause = @next_call - now
     is_whole = @backoff.has_paused(pause, @network.reply_wait, old @backoff)
@@ -589,7 +590,7 @@ pub fn Child.step(edit self, now: Time) -> ChildStep fails Refusal {
         pause == @network.reply_wait or (is_whole and pause < @network.reply_wait)
       }
   } else {
-    @next_call == old @next_call and @backoff.last == old @backoff.last
+    @next_call == old @next_call and @backoff.last_limit == old @backoff.last_limit
   }
 
   claim if succeeds {
