@@ -1,5 +1,7 @@
 // A device that sleeps. Times here are on its own clock, unless they're in a frame or a promise.
 
+part children/leaving, children/patience, children/renewals
+
 import random
 
 import ./backoffs { Backoff }
@@ -115,8 +117,6 @@ pub fn Child.new(network: Network, device: Device, schedule: Schedule) -> Child 
   Child { network, device, wanted: schedule, backoff: Backoff(device.id, device.longest_retry) }
 }
 
-internal spec fn Child.has_left(self) -> Bool { @presence is :gone }
-
 // Whether the child holds itself to listening at `parent_time`.
 internal spec fn Child.has_promised(self, parent_time: Time) -> Bool {
   @contact is some(contact) and contact.promises.cover(parent_time)
@@ -190,48 +190,6 @@ spec fn Child.is_wait_for(self, wait: Duration, length: Time) -> Bool {
   tolerance.has_outlasted(wait, length) and not tolerance.has_outlasted(wait - 1us, length)
 }
 
-// Whether a promise is of the wanted schedule or the agreed one, and ends within a lease of the
-// latest that the parent's clock could read.
-spec fn Child.may_promise(self, promise: Promise, now: Time) -> Bool {
-  (promise.schedule == @wanted or promise.schedule == @schedule())
-    and @contact is some(contact)
-    and promise.until <= contact.sync.parent_at_most(now) + promise.schedule.lease
-}
-
-// The last moment at which the agreed promise surely has a reply wait left to run.
-spec fn Child.last_time_to_renew(self) -> Duration? {
-  contact = try @contact
-  contact.sync.earliest(try Time.of((try contact.agreed).until - @network.reply_wait))
-}
-
-// When, on its own clock, as many windows as its patience have surely closed since the frame that
-// it has its time from. It's none for a child that isn't attached, or is retrying a call.
-spec fn Child.end_of_patience(self) -> Duration? {
-  if @backoff.last_limit is not none { return none }
-  sync = (try @contact).sync
-  sync.latest(try (try @schedule()).end_of_windows(sync.sent, try @device.patience))
-}
-
-// Whether its patience has run out by `time`.
-spec fn Child.may_call_by(self, time: Duration) -> Bool {
-  @end_of_patience() is some(end) and end <= time
-}
-
-// Whether its patience ran out half a period or more before `time`.
-spec fn Child.must_call_by(self, time: Duration) -> Bool {
-  @schedule() is some(schedule) and @may_call_by(time - schedule.period / 2)
-}
-
-// Whether a leaving child has never called, or else has said goodbye, and its wait for a reply and
-// all of its promises are surely over by `time`.
-spec fn Child.is_free_to_go(self, time: Time) -> Bool {
-  if @presence is not :leaving { return false }
-  if @polls_sent == 0 { return true }
-  if @news.has_new_plan or (@call is some(call) and time < call.until) { return false }
-  contact = @contact else return true
-  contact.promises.have_ended(contact.sync.parent_at_least(time))
-}
-
 spec fn Child.is_named_by(self, beacon: Beacon) -> Bool {
   @presence is not :gone and @contact?.boot == beacon.boot and beacon.pending.has(@device.id)
 }
@@ -285,25 +243,6 @@ pub fn Child.reschedule(edit self, schedule: Schedule) fails Refusal {
   if schedule == @wanted and @presence is :staying { return }
   @wanted = schedule
   @presence = :staying
-  @next_call = @now
-  @news.has_new_plan = true
-}
-
-// Has the child say goodbye. It keeps its promises until that's answered or they've run out, and
-// then reports `left`. Call `step` next.
-pub fn Child.leave(edit self) {
-  claim if old @presence is :staying {
-    @presence is :leaving
-      and @next_call == @now
-      and @news == News { ..old @news, has_new_plan: true }
-  } else {
-    identical(self, old self)
-  }
-
-  claim identical(@contact, old @contact) and @call == old @call and @events == old @events
-
-  if @presence is not :staying { return }
-  @presence = :leaving
   @next_call = @now
   @news.has_new_plan = true
 }
@@ -675,37 +614,6 @@ pub fn Child.step(edit self, now: Time) -> ChildStep fails Refusal {
   ChildStep { events: @take_events(), frame, radio: @radio() }
 }
 
-// A child that's leaving holds a `lost` back, in case it's given a schedule before it has left.
-fn Child.take_events(edit self) -> List<Event> {
-  var events = replace(edit @events, [])
-  if @presence is :leaving and events.has(:lost) { @events.push(:lost) }
-  if @presence is not :staying { events.retain(event => event is not :lost) }
-  events
-}
-
-// When the parent can no longer hold a leaving child to anything. It's none while the child has
-// yet to say goodbye, or is waiting for a reply.
-fn Child.time_to_go(self) -> Duration? {
-  if @presence is not :leaving or @call is not none { return none }
-  if @news.has_new_plan and @polls_sent > 0 { return none }
-  contact = @contact else return @now
-  contact.promises.end().map(end => contact.sync.latest(end)) else @now
-}
-
-// It keeps its serials and what it has received, so that it can come back as a lost child would.
-fn Child.go(edit self) {
-  require @call is none
-
-  if edit @contact is some(contact) {
-    contact.agreed = none
-    contact.promises = Promises()
-    contact.is_lost = true
-  }
-
-  @backoff.reset()
-  @presence = :gone
-}
-
 fn Child.advance(edit self, now: Time) fails Refusal {
   if now < @now { fail :time_went_back }
   @now = now
@@ -777,20 +685,6 @@ fn Child.hear_reply(edit self, reply: Reply) {
   if is_done { @next_call += @time_to_renewal(call, contact) }
 }
 
-// Half of the promise that has just been confirmed. Jitter could seem to leave nothing of one that
-// was cut short, so the child rests for a reply wait at least, unless that would make it late.
-fn Child.time_to_renewal(self, call: Call, contact: Contact) -> Duration {
-  left = min(contact.sync.earliest(contact.lasts_until) - @now, @wanted.lease)
-
-  // On a very slow clock, half of a lease could be most of it on the parent's, or more than all.
-  half = if call.is_cut_short { left / 2 } else { min(@wanted.lease / 2, left * 3 / 4) }
-  rest = max(half, @network.reply_wait)
-
-  // Much of a short lease has gone by the time it's confirmed, and the renewal needs a reply too.
-  spare = contact.sync.earliest(max(contact.lasts_until - @network.reply_wait, 0s)) - @now
-  if spare > 0s { min(rest, spare) } else { rest }
-}
-
 // Hands mail over, unless it was handed over before. A parent sends it in the order of its ids.
 fn Child.open(edit self, mail: Mail) -> Bool {
   if @contact?.received is some(last) and mail.id <= last { return false }
@@ -800,26 +694,6 @@ fn Child.open(edit self, mail: Mail) -> Bool {
   })
 
   true
-}
-
-// Missed windows can bring the next call forward, but they cut no pause short.
-fn Child.time_to_call(self) -> Duration {
-  claim result == @next_call or (result < @next_call and @may_call_by(result))
-  claim not @must_call_by(result - 1us)
-
-  if @backoff.is_retrying() { return @next_call }
-  min(@next_call, @time_to_break_silence() else @next_call)
-}
-
-// When an attached child calls, if it doesn't take the time again first. Those that share an offset
-// all miss the same windows, so each draws its own moment in the half period after them.
-fn Child.time_to_break_silence(self) -> Duration? {
-  patience = try @device.patience
-  schedule = try @schedule()
-  sync = (try @contact).sync
-  closed = try schedule.end_of_windows(sync.sent, patience)
-  var rng = random.stream(@device.id, closed.micros())
-  sync.latest(closed) + rng.below(schedule.period.micros() / 2 + 1) * 1us
 }
 
 // The poll that's due, if there is one. The last message of a burst is acknowledged by a poll that
@@ -850,42 +724,6 @@ fn Child.poll(edit self) -> Poll? {
   boot = @contact?.boot
   received = @contact?.received
   Poll { child: @device.id, serial, listens_for, boot, received, promise, is_goodbye }
-}
-
-// A promise of the wanted schedule, or else of the agreed one, which keeps the child attached until
-// the reply gives it the time. A child that has lost contact makes none, and just asks for the
-// time.
-fn Child.renewal(self) -> Promise? {
-  contact = try @contact
-  if contact.is_lost { return none }
-  promise = @promise_of(@wanted, contact.sync) else @promise_of(try @schedule(), contact.sync)
-
-  // On a very poor clock, a promise from a fresher time can end sooner than the agreed one. A call
-  // that missed windows have brought forward mustn't cost the child that time.
-  is_shorter = (promise?.until else 0s) < (contact.agreed?.until else 0s)
-  if @now < @next_call and is_shorter { contact.agreed } else { promise }
-}
-
-// A promise for a whole lease, or up to the horizon if that's sooner. It's none if the sync is so
-// old that too little would be left.
-fn Child.promise_of(self, schedule: Schedule, sync: Sync) -> Promise? {
-  parent_now = sync.parent_at_most(@now)
-  reach = horizon(schedule.period, sync.tolerance, @network.reply_wait)
-  whole = Promise { schedule, until: lease_end(schedule, parent_now) }
-  until = sync.sent + reach
-  if whole.until <= until { return whole }
-
-  // A new schedule replaces what the parent holds, so it has to leave time to be renewed. The
-  // agreed one only has to arrive before it runs out. On a very slow clock, half of the horizon
-  // could be all of it on the parent's. Jitter is left out, or no sync might ever be recent enough.
-  age = @now - sync.heard
-  is_recent = age <= reach / 2 and sync.tolerance.stretch(age) <= reach * 2 / 3
-  is_running = schedule == @schedule() and parent_now + @network.transit < until
-  if is_recent or is_running { Promise { schedule, until } } else { none }
-}
-
-fn lease_end(schedule: Schedule, start: Duration) -> Time {
-  min(start + schedule.lease, end_of_time)
 }
 
 fn Child.radio(self) -> Radio {
