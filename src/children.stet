@@ -388,20 +388,8 @@ pub fn Child.step(edit self, now: Time) -> ChildStep fails Refusal {
   claim @contact?.received == old @contact?.received
 
   @advance(now)
-  if @presence is :staying and edit @contact is some(contact) {
-    contact.promises.drop_ended(contact.sync.parent_at_least(now))
-    if contact.sync.latest(contact.lasts_until) <= now {
-      contact.is_lost = true
-      if contact.agreed.take() is not none { @events.push(:lost) }
-    }
-  }
-
-  if @call is some(call) and call.until <= now {
-    @call = none
-    pause = @backoff.next_pause(@network.reply_wait)
-    @next_call = now + if @news == News {} { pause } else { min(pause, @network.reply_wait) }
-  }
-
+  if @presence is :staying { @end_old_promises() }
+  if @call is some(call) and call.until <= now { @give_up_call() }
   if @time_to_go() is some(time) and time <= now {
     @go()
     return ChildStep { events: @take_events() + [:left], frame: none, radio: @radio() }
@@ -409,6 +397,15 @@ pub fn Child.step(edit self, now: Time) -> ChildStep fails Refusal {
 
   frame = @poll().map(poll => Frame.poll(poll))
   ChildStep { events: @take_events(), frame, radio: @radio() }
+}
+
+// No reply has come, so the child pauses. With news to follow up, that's for a reply wait at most.
+fn Child.give_up_call(edit self) {
+  proved require @call is not none
+
+  @call = none
+  pause = @backoff.next_pause(@network.reply_wait)
+  @next_call = @now + if @news == News {} { pause } else { min(pause, @network.reply_wait) }
 }
 
 fn Child.advance(edit self, now: Time) fails Refusal {
@@ -435,9 +432,7 @@ fn Child.poll(edit self) -> Poll? {
   promise = if is_goodbye { none } else if is_calling { @renewal() } else { @contact?.agreed }
   listens_for = if is_calling { @network.reply_wait } else { 0s }
   if is_calling {
-    is_cut_short = @contact is some(contact)
-      and promise is some(made)
-      and made.until < lease_end(made.schedule, contact.sync.parent_at_most(@now))
+    is_cut_short = promise is some(made) and @is_cut_short(made)
     until = @now + @tolerance().outlast(listens_for)
     @call = Call { serial, promise, is_cut_short, until, sync: proof_only(@contact?.sync) }
     @news = News {}

@@ -1,4 +1,5 @@
-// What a child promises in each call, and when it calls to promise more.
+// What a child promises in each call, when it calls to promise more, and how it loses contact if
+// that isn't confirmed in time.
 
 part of children
 
@@ -48,6 +49,12 @@ fn Child.promise_of(self, schedule: Schedule, sync: Sync) -> Promise? {
   if is_recent or is_running { Promise { schedule, until } } else { none }
 }
 
+// Whether a promise that's made now is for less than a whole lease.
+fn Child.is_cut_short(self, promise: Promise) -> Bool {
+  contact = @contact else return false
+  promise.until < lease_end(promise.schedule, contact.sync.parent_at_most(@now))
+}
+
 fn lease_end(schedule: Schedule, start: Duration) -> Time {
   min(start + schedule.lease, end_of_time)
 }
@@ -64,4 +71,14 @@ fn Child.time_to_renewal(self, call: Call, contact: Contact) -> Duration {
   // Much of a short lease has gone by the time it's confirmed, and the renewal needs a reply too.
   spare = contact.sync.earliest(max(contact.lasts_until - @network.reply_wait, 0s)) - @now
   if spare > 0s { min(rest, spare) } else { rest }
+}
+
+// Drops the promises that have surely run out. Contact is lost with the last one to be confirmed.
+fn Child.end_old_promises(edit self) {
+  edit contact = @contact else return
+  contact.promises.drop_ended(contact.sync.parent_at_least(@now))
+  if contact.sync.latest(contact.lasts_until) <= @now {
+    contact.is_lost = true
+    if contact.agreed.take() is not none { @events.push(:lost) }
+  }
 }
