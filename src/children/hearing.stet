@@ -173,50 +173,77 @@ fn Child.hear_beacon(edit self, beacon: Beacon) {
 fn Child.hear_reply(edit self, reply: Reply) {
   call = @call else return
   if reply.child != @device.id or reply.serial != call.serial { return }
+  @end_call()
+
+  // These compare the reply with the old contact, so they come before that's replaced.
+  has_new_mail = @has_new_mail_in(reply)
+  contact = @contact_after(call, reply, has_new_mail)
+  change = change_between(@schedule(), contact.agreed?.schedule)
+  @contact = contact
+
+  // The change goes first, so that the app knows of a restart before it gets the new run's mail.
+  if change is some(event) { @events.push(event) }
+  if has_new_mail and reply.mail is some(mail) { @events.push(handing_over(mail)) }
+  @owes_acknowledgment = has_new_mail
+
+  // This goes by the new contact, since the child rests only once it has the schedule that it
+  // wants.
+  has_more = (has_new_mail and reply.more) or @news.has_overtaken(reply)
+  may_rest = @presence is :staying and @schedule() == @wanted and not has_more
+  if may_rest { @next_call = @now + @time_to_renewal(call, contact) }
+}
+
+// The call has been answered. The next is due at once, unless the child is then found free to rest.
+fn Child.end_call(edit self) {
   @call = none
   @next_call = @now
   @backoff.reset()
+}
 
-  // A parent that has restarted knows nothing of the child, and took no promise from its poll.
-  is_known = @contact?.boot == reply.boot
-  agreed = if is_known { call.promise } else { none }
-  if agreed is none and @schedule() is not none { @events.push(:lost) }
-  if not is_known { @contact = none }
+// A run of the parent sends mail in the order of its ids, so a lower one was handed over before.
+fn Child.has_new_mail_in(self, reply: Reply) -> Bool {
+  mail = reply.mail else return false
+  last = @contact?.received else return true
+  @contact?.boot != reply.boot or mail.id > last
+}
 
-  // The parent has heard the last poll, so it holds that promise and no other.
-  lasts_until = agreed?.until else lease_end(@wanted, reply.sent)
-  var contact = Contact { boot: reply.boot, sync: @sync_with(reply.sent), lasts_until, agreed }
-  if agreed is some(promise) {
-    contact.promises.add(promise)
-    match @schedule() {
-      none => @events.push(:attached(promise.schedule))
-      some(before) if before != promise.schedule => @events.push(:rescheduled(promise.schedule))
-      some(_) => {}
-    }
+// The parent has heard `call`, so it holds that promise and no other. If it has restarted, it took
+// no promise from the poll, and what the child had from its earlier run no longer counts.
+fn Child.contact_after(self, call: Call, reply: Reply, has_new_mail: Bool) -> Contact {
+  has_restarted = @contact?.boot != reply.boot
+  agreed = if has_restarted { none } else { call.promise }
+  received_before = if has_restarted { none } else { @contact?.received }
+  var promises = Promises()
+  if agreed is some(promise) { promises.add(promise) }
+  Contact {
+    boot: reply.boot,
+    sync: @sync_with(reply.sent),
+    lasts_until: agreed?.until else lease_end(@wanted, reply.sent),
+    agreed,
+    promises,
+    received: if has_new_mail { reply.mail?.id } else { received_before },
   }
+}
 
-  is_fresh = if reply.mail is some(mail) { @open(mail) } else { false }
-  contact.received = if is_fresh { reply.mail?.id } else { @contact?.received }
-  @contact = contact
-  @owes_acknowledgment = is_fresh
-  has_more = (is_fresh and reply.more) or @news.has_overtaken(reply)
-  is_done = @presence is :staying and @schedule() == @wanted and not has_more
-  if is_done { @next_call += @time_to_renewal(call, contact) }
+// What to report when the confirmed schedule goes from `before` to `after`.
+fn change_between(before: Schedule?, after: Schedule?) -> Event? {
+  match (before, after) {
+    (none, some(new)) => :attached(new)
+    (some(held), some(new)) if held != new => :rescheduled(new)
+    (some(_), none) => :lost
+    else => none
+  }
+}
+
+fn handing_over(mail: Mail) -> Event {
+  match mail.body {
+    :payload(bytes) => :mail(mail.id, bytes)
+    :proposal(schedule) => :proposed(schedule)
+  }
 }
 
 // Whether a beacon has told of mail that the parent may not have had when it sent `reply`.
 fn News.has_overtaken(self, reply: Reply) -> Bool { @named_at is some(sent) and sent > reply.sent }
-
-// Hands mail over, unless it was handed over before. A parent sends it in the order of its ids.
-fn Child.open(edit self, mail: Mail) -> Bool {
-  if @contact?.received is some(last) and mail.id <= last { return false }
-  @events.push(match mail.body {
-    :payload(bytes) => :mail(mail.id, bytes)
-    :proposal(schedule) => :proposed(schedule)
-  })
-
-  true
-}
 
 fn Child.sync_with(self, sent: Time) -> Sync { Sync { sent, heard: @now, tolerance: @tolerance() } }
 
