@@ -4,6 +4,9 @@ part of children
 
 // Takes a frame from the radio, whoever it was for. Call `step` next.
 pub fn Child.receive(edit self, now: Time, frame: Frame) fails Refusal {
+  // The frame, if the child takes it as the reply to its call.
+  spec own_reply = if succeeds { (old self).own_reply_in(frame) } else { none }
+
   claim fails == (now < old @now)
   claim if fails { identical(self, old self) }
 
@@ -16,7 +19,7 @@ pub fn Child.receive(edit self, now: Time, frame: Frame) fails Refusal {
   // The old schedule is honored until the reply to the last poll. That leaves the poll's promise,
   // unless the parent has restarted.
   claim every time: Time {
-    if succeeds and frame is :reply(reply) and (old self).is_answered_by(reply) {
+    if own_reply is some(reply) {
       @has_promised(time)
         == (old @contact?.boot == reply.boot
           and old @call?.promise is some(promise)
@@ -27,7 +30,7 @@ pub fn Child.receive(edit self, now: Time, frame: Frame) fails Refusal {
   }
 
   // That promise is the one that contact lasts by.
-  claim if succeeds and frame is :reply(reply) and (old self).is_answered_by(reply) {
+  claim if own_reply is some(reply) {
     @contact?.agreed == if old @contact?.boot == reply.boot { old @call?.promise } else { none }
   } else {
     @contact?.agreed == old @contact?.agreed
@@ -70,7 +73,7 @@ pub fn Child.receive(edit self, now: Time, frame: Frame) fails Refusal {
     or (frame is :reply(reply) and @contact?.boot == reply.boot)
 
   // It hands over all new mail that's in its reply, and counts nothing else as received.
-  claim if succeeds and frame is :reply(reply) and (old self).is_answered_by(reply) {
+  claim if own_reply is some(reply) {
     @contact?.boot == reply.boot
       and if reply.mail is some(mail) and (old self).is_new(reply.boot, mail.id) {
         @contact?.received == mail.id
@@ -85,14 +88,14 @@ pub fn Child.receive(edit self, now: Time, frame: Frame) fails Refusal {
   }
 
   // All new mail is owed an acknowledgment.
-  claim if succeeds and frame is :reply(reply) and (old self).is_answered_by(reply) {
+  claim if own_reply is some(reply) {
     @owes_acknowledgment == (reply.mail is some(mail) and (old self).is_new(reply.boot, mail.id))
   } else {
     @owes_acknowledgment == old @owes_acknowledgment
   }
 
   // Only its own reply ends a wait, or a loss of contact. Then it rests unless it has more to ask.
-  claim if succeeds and frame is :reply(reply) and (old self).is_answered_by(reply) {
+  claim if own_reply is some(reply) {
     is_named_since = reply.sent < (@news.named_at else 0s)
     has_request = @schedule() != @wanted or @presence is :leaving
     @call is none
@@ -116,12 +119,11 @@ pub fn Child.receive(edit self, now: Time, frame: Frame) fails Refusal {
     period = (@schedule() else @wanted).period
     @backoff.has_shortened(now, @network.reply_wait, period, old @backoff)
   } else {
-    identical(@backoff, old @backoff)
-      or (frame is :reply(reply) and (old self).is_answered_by(reply))
+    identical(@backoff, old @backoff) or own_reply is not none
   }
 
   // If there's still time, it renews a whole reply wait before the promise could run out.
-  claim if succeeds and frame is :reply(reply) and (old self).is_answered_by(reply) {
+  claim if own_reply is not none {
     if @last_time_to_renew() is some(last) and now < last { @next_call <= last }
   }
 
@@ -251,11 +253,14 @@ internal spec fn Child.is_answered_by(self, reply: Reply) -> Bool {
   reply.child == @device.id and @call?.serial == reply.serial
 }
 
+spec fn Child.own_reply_in(self, frame: Frame) -> Reply? {
+  if frame is :reply(reply) and @is_answered_by(reply) { reply } else { none }
+}
+
 // Whether a frame answers the last poll, but with an earlier time than the child had heard before
 // it polled. No parent sends one, since its clock never goes back.
 spec fn Child.is_backdated(self, frame: Frame) -> Bool {
-  frame is :reply(reply)
-    and @is_answered_by(reply)
+  @own_reply_in(frame) is some(reply)
     and @contact?.boot == reply.boot
     and @call is some(call)
     and call.sync is some(sync)
