@@ -13,8 +13,8 @@ import ./schedules { Schedule }
 // What the two clocks read at one instant.
 pub data Instant { parent: Time, child: Time }
 
-data SentPoll { poll: Poll, left: Instant }
-data SentFrame { frame: Frame, left: Time }
+data SentPoll { poll: Poll, departure: Instant }
+data SentFrame { frame: Frame, departure: Time }
 
 pub type Pair {
   parent: Parent,
@@ -37,13 +37,13 @@ pub type Pair {
     @polls.get(link.serial) is some(sent) and sent.accounts_for(link, @parent)
   }
   claim every serial, sent in @polls {
-    sent.poll.serial == serial and @past.has(sent.left) and sent.is_from(@child, @parent)
+    sent.poll.serial == serial and @past.has(sent.departure) and sent.is_from(@child, @parent)
   }
   claim every _, sent in @polls {
     sent.is_outdated(@parent) or sent.is_kept(@child, @parent, @now)
   }
   claim every sent in @air {
-    sent.left <= @now.parent and sent.is_from(@parent, @child.device.id)
+    sent.departure <= @now.parent and sent.is_from(@parent, @child.device.id)
   }
 
   // No reply is backdated, so the child's promises stay within the limit on drift.
@@ -51,11 +51,11 @@ pub type Pair {
   claim if @child.contact?.boot == @parent.boot
       and @child.call is some(call)
       and call.sync is some(sync) {
-        @polls.get(call.serial) is some(sent) and sync.sent <= sent.left.parent
+        @polls.get(call.serial) is some(sent) and sync.sent <= sent.departure.parent
       }
   claim every sent in @air {
     if sent.frame is :reply(reply) and reply.child == @child.device.id {
-      @polls.get(reply.serial) is some(asked) and asked.left.parent <= reply.sent
+      @polls.get(reply.serial) is some(asked) and asked.departure.parent <= reply.sent
     }
   }
 
@@ -76,14 +76,14 @@ proof fn waits_end_together(pair: Pair) {
   claim if pair.child.call is some(call)
       and call.until <= pair.now.child
       and pair.polls.get(call.serial) is some(sent) {
-    pair.now.parent - sent.left.parent >= sent.poll.listens_for
+    pair.now.parent - sent.departure.parent >= sent.poll.listens_for
   }
 
   call = pair.child.call else return
-  SentPoll { poll, left } = pair.polls.get(call.serial) else return
+  SentPoll { poll, departure } = pair.polls.get(call.serial) else return
   if pair.now.child < call.until { return }
-  sync = left.as_sync(tolerance_of(pair.child))
-  wait = call.until - left.child
+  sync = departure.as_sync(tolerance_of(pair.child))
+  wait = call.until - departure.child
   clocks.waits_are_covered(sync, pair.now.child, pair.now.parent, wait, poll.listens_for)
 }
 
@@ -125,10 +125,10 @@ spec fn may_sleep(child: Child, from: Time, wake: Duration) -> Bool {
 // Whether the parent holds the child to no more than this poll said.
 spec fn SentPoll.accounts_for(self, link: Link, parent: Parent) -> Bool {
   link.heard is some(heard)
-    and @left.parent <= heard
+    and @departure.parent <= heard
     and (link.promise is none or (@poll.boot == parent.boot and link.promise == @poll.promise))
     and every time: Time {
-      if link.awaits_reply(time) { time < @left.parent + @poll.listens_for }
+      if link.awaits_reply(time) { time < @departure.parent + @poll.listens_for }
     }
 }
 
@@ -138,7 +138,7 @@ spec fn SentPoll.is_from(self, child: Child, parent: Parent) -> Bool {
     and (@poll.boot != parent.boot or child.contact?.boot == parent.boot)
     and if child.call is some(call) and call.serial == @poll.serial {
       call.promise == @poll.promise
-        and tolerance_of(child).has_outlasted(call.until - @left.child, @poll.listens_for)
+        and tolerance_of(child).has_outlasted(call.until - @departure.child, @poll.listens_for)
     } else {
       true
     }
@@ -149,12 +149,12 @@ spec fn SentPoll.is_outdated(self, parent: Parent) -> Bool {
   parent.links.get(@poll.child) is some(link)
     and @poll.serial < link.serial
     and link.heard is some(heard)
-    and @left.parent <= heard
+    and @departure.parent <= heard
 }
 
 // Whether the child holds itself to all that's left of what this poll said.
 spec fn SentPoll.is_kept(self, child: Child, parent: Parent, now: Instant) -> Bool {
-  is_waiting = now.parent < @left.parent + @poll.listens_for
+  is_waiting = now.parent < @departure.parent + @poll.listens_for
     and not has_answered(parent, @poll.child, @poll.serial)
 
   @poll.serial >= (parent.links.get(@poll.child)?.serial else 0)
@@ -178,9 +178,9 @@ spec fn has_answered(parent: Parent, child: ChildId, serial: Size) -> Bool {
 
 spec fn SentFrame.is_from(self, parent: Parent, child: ChildId) -> Bool {
   match @frame {
-    :beacon(beacon) => beacon.boot == parent.boot and beacon.sent == @left
+    :beacon(beacon) => beacon.boot == parent.boot and beacon.sent == @departure
     :reply(reply) => reply.boot == parent.boot
-      and reply.sent == @left
+      and reply.sent == @departure
       and (reply.child != child or has_answered(parent, child, reply.serial))
     :poll(_) => true
   }
@@ -221,40 +221,40 @@ pub fn Pair.leave(edit self) { @child.leave() }
 
 pub fn Pair.step_parent(edit self) {
   sent = @parent.step(@now.parent).transmission else return
-  @air.push(SentFrame { frame: sent.frame, left: @now.parent })
+  @air.push(SentFrame { frame: sent.frame, departure: @now.parent })
 }
 
 pub fn Pair.step_saver(edit self, edit saver: Saver) {
   sent = saver.step(edit @parent, @now.parent).transmission else return
-  @air.push(SentFrame { frame: sent.frame, left: @now.parent })
+  @air.push(SentFrame { frame: sent.frame, departure: @now.parent })
 }
 
 pub fn Pair.step_child(edit self) {
   proof waits_end_together(self)
   step = @child.step(@now.child)
   @radio = step.radio
-  if step.frame is some(:poll(poll)) { @polls[poll.serial] = SentPoll { poll, left: @now } }
+  if step.frame is some(:poll(poll)) { @polls[poll.serial] = SentPoll { poll, departure: @now } }
 }
 
 // Another child's poll, whatever it says, reaches the parent, and this child may overhear it.
 pub fn Pair.hear_neighbor(edit self, poll: Poll) {
   if poll.child == @child.device.id { return }
   @parent.receive(@now.parent, :poll(poll))
-  @air.push(SentFrame { frame: :poll(poll), left: @now.parent })
+  @air.push(SentFrame { frame: :poll(poll), departure: @now.parent })
 }
 
 // A copy of one of the child's polls reaches the parent, unless it's been longer than a transit.
 pub fn Pair.land_at_parent(edit self, serial: Size) {
-  SentPoll { poll, left } = @polls.get(serial) else return
-  if @now.parent - left.parent > @parent.network.transit { return }
+  SentPoll { poll, departure } = @polls.get(serial) else return
+  if @now.parent - departure.parent > @parent.network.transit { return }
   @parent.receive(@now.parent, :poll(poll))
 }
 
 // The same for a frame that reaches the child, whoever it's for. The child is awake until its next
 // step.
 pub fn Pair.land_at_child(edit self, index: Size) {
-  SentFrame { frame, left } = @air.get(index) else return
-  if @now.parent - left > @parent.network.transit { return }
+  SentFrame { frame, departure } = @air.get(index) else return
+  if @now.parent - departure > @parent.network.transit { return }
   @radio = :on_until(@now.child)
   @child.receive(@now.child, frame)
 }

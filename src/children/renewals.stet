@@ -62,10 +62,10 @@ fn lease_end(schedule: Schedule, start: Duration) -> Time {
 // Half of the promise that has just been confirmed. Jitter could seem to leave nothing of one that
 // was cut short, so the child rests for a reply wait at least, unless that would make it late.
 fn Child.time_to_renewal(self, call: Call, contact: Contact) -> Duration {
-  left = min(contact.sync.earliest(contact.lasts_until) - @now, @wanted.lease)
+  remaining = min(contact.sync.earliest(contact.lasts_until) - @now, @wanted.lease)
 
   // On a very slow clock, half of a lease could be most of it on the parent's, or more than all.
-  half = if call.is_cut_short { left / 2 } else { min(@wanted.lease / 2, left * 3 / 4) }
+  half = if call.is_cut_short { remaining / 2 } else { min(@wanted.lease / 2, remaining * 3 / 4) }
   rest = max(half, @network.reply_wait)
 
   // Much of a short lease has gone by the time it's confirmed, and the renewal needs a reply too.
