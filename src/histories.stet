@@ -3,7 +3,7 @@
 // happen. But here the clocks may read anything, and a frame may take any time within its run.
 
 import ./children { Child }
-import ./clocks { Length, Time }
+import ./clocks { Time }
 import ./frames { Boot, ChildId, Frame, MessageId, Poll, Reply }
 import ./mailrooms { Ending, Outcome }
 import ./networks { Network }
@@ -118,9 +118,7 @@ spec fn is_up_to_date(saved: Parent, parent: Parent) -> Bool {
   }
 }
 
-spec fn kept_by(saver: Saver?) -> [Outcome] {
-  if saver is some(slow) { slow.kept() } else { [] }
-}
+spec fn kept_by(saver: Saver?) -> [Outcome] { saver?.kept() else [] }
 
 // Whether a saver has noted each child for which a sending, or the end of a message that was sent,
 // is missing from the save.
@@ -178,17 +176,12 @@ spec fn has_only_waited(parent: Parent, before: Parent) -> Bool {
     }
 }
 
-proof fn waiting_needs_no_note(
-  saver: Saver?,
-  parent: Parent,
-  before: Parent,
-  saved: Parent,
-  stored: [Outcome],
-) {
-  require has_only_waited(parent, before)
+// A saver needn't be told of what the parent does between steps.
+proof fn waiting_needs_no_note(before: History, parent: Parent) {
+  require has_only_waited(parent, before.parent)
 
-  claim if saver is some(slow) and knows_what_is_unsaved(slow, before, saved, stored) {
-    knows_what_is_unsaved(slow, parent, saved, stored)
+  claim if before.saver is some(saver) and not before.is_cut_off {
+    knows_what_is_unsaved(saver, parent, before.saved, before.outcomes)
   }
 }
 
@@ -215,14 +208,15 @@ spec fn has_only_sent(parent: Parent, before: Parent) -> Bool {
   }
 }
 
-// The parent's first run begins. A run whose saves are slow has a `Saver`'s write and wait.
+// The parent's first run begins. A run whose saves are slow has a new `Saver`.
 pub fn History.new(
   network: Network,
   boot: Boot,
   take child: Child,
-  slow: (Length, Time)? = none,
+  take saver: Saver? = none,
 ) -> History {
-  saver = slow.map(((write, wait)) => Saver(write, wait))
+  proved require saver?.owed is none
+
   History { parent: Parent(network, boot), saved: Parent(network, boot), saver, child }
 }
 
@@ -233,10 +227,12 @@ pub fn History.restart(
   boot: Boot,
   now: Time,
   age: Time,
-  slow: (Length, Time)? = none,
+  take saver: Saver? = none,
 ) {
+  proved require saver?.owed is none
+
   @parent = Parent.restore(@saved.save(), network, boot, now, age)
-  @saver = slow.map(((write, wait)) => Saver(write, wait))
+  @saver = saver
   @is_cut_off = false
   @polls.clear()
   @air.clear()
@@ -255,12 +251,12 @@ pub fn History.send(
   topic: Str?,
 ) {
   _ = @parent.send(now, child, payload, deadline, topic)
-  proof waiting_needs_no_note(@saver, @parent, old @parent, @saved, @outcomes)
+  proof waiting_needs_no_note(old self, @parent)
 }
 
 pub fn History.propose(edit self, now: Time, child: ChildId, schedule: Schedule, deadline: Time) {
   _ = @parent.propose(now, child, schedule, deadline)
-  proof waiting_needs_no_note(@saver, @parent, old @parent, @saved, @outcomes)
+  proof waiting_needs_no_note(old self, @parent)
 }
 
 pub fn History.reschedule(edit self, schedule: Schedule) { @child.reschedule(schedule) }
@@ -382,13 +378,13 @@ pub fn History.step_child(edit self, now: Time) {
 // Another child's poll, whatever it says, reaches the parent.
 pub fn History.hear_neighbor(edit self, now: Time, poll: Poll) {
   if poll.child != @child.device.id { @parent.receive(now, :poll(poll)) }
-  proof waiting_needs_no_note(@saver, @parent, old @parent, @saved, @outcomes)
+  proof waiting_needs_no_note(old self, @parent)
 }
 
 pub fn History.land_at_parent(edit self, now: Time, index: Size) {
   poll = @polls.get(index) else return
   @parent.receive(now, :poll(poll))
-  proof waiting_needs_no_note(@saver, @parent, old @parent, @saved, @outcomes)
+  proof waiting_needs_no_note(old self, @parent)
 }
 
 pub fn History.land_at_child(edit self, now: Time, index: Size) {

@@ -22,7 +22,7 @@ test "with a saver, a message is handed over only once its sending has been stor
   network = Network { transit: 5ms, reply_wait: 30ms, parent_ppm: 20 }
   child =
     Child(network, Device { id: 1, ppm: 100 }, Schedule { period: 1m, width: 20ms, lease: 1h })
-  var history = History(network, boot: 1, child, slow: (100ms, 1s))
+  var history = History(network, boot: 1, child, Saver(write: 100ms, wait: 1s))
   history.send(0s, 1, "hello", deadline: 1h, topic: none)
   is_stored = each(true, false)
   for index in 0..2 {
