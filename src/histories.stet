@@ -208,6 +208,100 @@ spec fn has_only_sent(parent: Parent, before: Parent) -> Bool {
   }
 }
 
+// Whether a step has kept every outcome, and given one to each sent message that's gone.
+spec fn has_lost_nothing(parent: Parent, before: Parent) -> Bool {
+  (every outcome: Outcome {
+    if before.mailroom.has_outcome(outcome) { parent.mailroom.has_outcome(outcome) }
+  })
+    and every id: MessageId {
+      if before.mailroom.held(id) is some(was) and was.sent_in is not none {
+        parent.mailroom.held(id) is not none or has_ended(parent, id, was.message.child, :expired)
+      }
+    }
+}
+
+// Whether a reply answers its child's last poll, and any mail in it is held as sent to that child.
+spec fn is_true_reply(reply: Reply, parent: Parent, before: Parent) -> Bool {
+  reply.boot == parent.boot
+    and before.links.get(reply.child)?.serial == reply.serial
+    and if reply.mail is some(mail) {
+      parent.mailroom.held(mail.id) is some(waiting)
+        and waiting.message.child == reply.child
+        and waiting.sent_in == reply.boot
+    } else {
+      true
+    }
+}
+
+// What the lemmas need of a step that sent `frame`, with a saver or without.
+spec fn has_stepped(parent: Parent, before: Parent, frame: Frame?) -> Bool {
+  parent.boot == before.boot
+    and parent.mailroom.next_id == before.mailroom.next_id
+    and has_only_sent(parent, before)
+    and if frame is some(:reply(reply)) { is_true_reply(reply, parent, before) } else { true }
+}
+
+// The parent is ready for the child to take its new reply, and still is for any earlier one.
+proof fn stepping_keeps_the_parent_ready(before: History, parent: Parent, frame: Frame?) {
+  require has_stepped(parent, before.parent, frame)
+
+  claim can_be_told(parent, before.child, before.handed)
+  claim if frame is some(:reply(reply)) and before.child.is_answered_by(reply) {
+    is_ready_for(parent, reply, before.handed)
+  }
+
+  claim every earlier in before.air {
+    if earlier is :reply(reply) and before.child.is_answered_by(reply) {
+      is_ready_for(parent, reply, before.handed)
+    }
+  }
+}
+
+// The last save is ready for any reply that a saver lets through, so the power may fail after it.
+proof fn holding_back_keeps_the_save_ready(before: History, parent: Parent, frame: Frame?) {
+  require has_stepped(parent, before.parent, frame), has_lost_nothing(parent, before.parent)
+  require before.saver is not none, not before.is_cut_off, not parent.mailroom.has_ended_mail()
+  require if frame is some(:reply(reply)) and before.saver is some(saver) {
+    saver.has_saved_ends_for(reply, parent, before.parent)
+      and saver.has_saved_sending_in(reply, parent, before.parent)
+  }
+
+  claim has_ended_the_rest(parent, before.saved)
+  claim if frame is some(:reply(reply)) and before.child.is_answered_by(reply) {
+    is_ready_for(before.saved, reply, before.handed)
+  }
+
+  stepping_keeps_the_parent_ready(before, parent, frame)
+
+  // If only the save holds a message that the child has, its outcome hasn't been stored.
+  prove has_ended_the_rest(parent, before.saved)
+  prove every id in before.handed {
+    if before.saved.mailroom.held(id) is not none and parent.mailroom.held(id) is none {
+      has_ended_somehow(parent, id, before.child.device.id)
+        and before.outcomes.count(outcome => outcome.id == id) == 0
+    }
+  }
+
+  // But a reply leaves only once all such outcomes have been, so there's no such message.
+  some(:reply(reply)) = frame else return
+  prove every outcome: Outcome {
+    if outcome.child == reply.child and outcome.was_sent and parent.mailroom.has_outcome(outcome) {
+      before.outcomes.count(other => other.id == outcome.id) > 0
+    }
+  }
+
+  prove every id in before.handed {
+    if before.child.is_answered_by(reply) { before.saved.mailroom.held(id) is none }
+  }
+
+  // The save also has the reply's own mail as sent.
+  prove if reply.mail is some(mail) {
+    before.saved.mailroom.held(mail.id) is some(was)
+      and was.message.child == reply.child
+      and was.sent_in == reply.boot
+  }
+}
+
 // The parent's first run begins. A run whose saves are slow has a new `Saver`.
 pub fn History.new(
   network: Network,
@@ -266,8 +360,7 @@ pub fn History.leave(edit self) { @child.leave() }
 pub fn History.step_parent(edit self, now: Time) {
   if @saver is not none { return }
   step = @parent.step(now)
-
-  prove has_only_sent(@parent, old @parent)
+  proof stepping_keeps_the_parent_ready(old self, @parent, step.transmission?.frame)
 
   // A step that asks for no save has ended no message.
   prove every id: MessageId {
@@ -278,17 +371,6 @@ pub fn History.step_parent(edit self, now: Time) {
 
   prove every id: MessageId {
     if not step.should_save { @parent.mailroom.held(id) == (old @parent).mailroom.held(id) }
-  }
-
-  // The parent is ready for the child to take its new reply, and still is for any earlier one.
-  prove if step.transmission?.frame is some(:reply(reply)) and @child.is_answered_by(reply) {
-    is_ready_for(@parent, reply, @handed)
-  }
-
-  prove every frame in @air {
-    if frame is :reply(reply) and @child.is_answered_by(reply) {
-      is_ready_for(@parent, reply, @handed)
-    }
   }
 
   if step.should_save { @saved = @parent }
@@ -306,60 +388,11 @@ pub fn History.step_saver(edit self, now: Time, is_stored: Bool) {
   if @is_cut_off { return }
   edit saver = @saver else return
   step = saver.step(edit @parent, now)
-  prove has_only_sent(@parent, old @parent)
-  prove can_be_told(@parent, @child, @handed)
-  prove has_ended_the_rest(@parent, @saved)
+  proof stepping_keeps_the_parent_ready(old self, @parent, step.transmission?.frame)
+  proof holding_back_keeps_the_save_ready(old self, @parent, step.transmission?.frame)
+
+  // Each outcome has been stored, is in this step, or is still with the saver.
   prove accounts_for(@parent, @outcomes + step.outcomes + saver.kept())
-  prove if step.transmission?.frame is some(:reply(reply)) and @child.is_answered_by(reply) {
-    (old @parent).links.get(reply.child)?.serial == reply.serial
-      and every id in @handed { @parent.mailroom.held(id) is none }
-  }
-
-  prove if step.transmission?.frame is some(:reply(reply)) and reply.mail is some(mail) {
-    @parent.mailroom.held(mail.id) is some(waiting)
-      and waiting.message.child == reply.child
-      and waiting.sent_in == reply.boot
-      and mail.id < @parent.mailroom.next_id
-  }
-
-  prove if step.transmission?.frame is some(:reply(reply)) and @child.is_answered_by(reply) {
-    is_ready_for(@parent, reply, @handed)
-  }
-
-  prove every frame in @air {
-    if frame is :reply(reply) and @child.is_answered_by(reply) {
-      is_ready_for(@parent, reply, @handed)
-    }
-  }
-
-  // A reply that it lets through relies on nothing that's missing from the save.
-  prove if step.transmission?.frame is some(:reply(reply)) and reply.mail is some(mail) {
-    @saved.mailroom.held(mail.id) is some(was)
-      and was.message.child == reply.child
-      and was.sent_in == reply.boot
-  }
-
-  prove every id in @handed {
-    if @saved.mailroom.held(id) is not none and @parent.mailroom.held(id) is none {
-      has_ended_somehow(@parent, id, @child.device.id)
-        and @outcomes.count(outcome => outcome.id == id) == 0
-    }
-  }
-
-  prove every outcome: Outcome {
-    if step.transmission?.frame is some(:reply(reply))
-        and outcome.child == reply.child
-        and outcome.was_sent
-        and @parent.mailroom.has_outcome(outcome) {
-      @outcomes.count(other => other.id == outcome.id) > 0
-    }
-  }
-
-  prove every id in @handed {
-    if step.transmission?.frame is some(:reply(reply)) and @child.is_answered_by(reply) {
-      @saved.mailroom.held(id) is none
-    }
-  }
 
   if step.transmission is some(sent) { @air.push(sent.frame) }
   if not step.should_save { return }

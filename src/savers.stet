@@ -53,21 +53,13 @@ pub fn Saver.step(edit self, edit parent: Parent, now: Time) -> ParentStep fails
     }
   }
 
-  // A reply leaves only if the save has the end of each message that was sent to its child, and the
-  // sending of any that it carries.
+  // A reply leaves only if no sending or end that it relies on is missing from the save.
   claim if succeeds and result.transmission?.frame is some(:reply(reply)) {
-    not (old self).owes_end(reply.child) and every outcome in parent.mailroom.reported() {
-      if outcome.child == reply.child and outcome.was_sent {
-        any told in (old parent).mailroom.reported() { told == outcome }
-      }
-    }
+    (old self).has_saved_ends_for(reply, parent, old parent)
   }
 
-  claim if succeeds
-      and result.transmission?.frame is some(:reply(reply))
-      and reply.mail is some(mail) {
-    not (old self).owes_sending(reply.child)
-      and (old parent).mailroom.held(mail.id)?.sent_in == parent.boot
+  claim if succeeds and result.transmission?.frame is some(:reply(reply)) {
+    (old self).has_saved_sending_in(reply, parent, old parent)
   }
 
   // Until it asks for a save, it forgets none of those.
@@ -117,6 +109,32 @@ internal spec fn Saver.owes_sending(self, child: ChildId) -> Bool {
 
 internal spec fn Saver.owes_end(self, child: ChildId) -> Bool {
   @owed is some(owed) and owed.ended_for.has(child)
+}
+
+// Whether the save has the end of each message that was sent to a reply's child, when a step has
+// taken the parent on from `earlier`.
+internal spec fn Saver.has_saved_ends_for(
+  self,
+  reply: Reply,
+  parent: Parent,
+  earlier: Parent,
+) -> Bool {
+  not @owes_end(reply.child) and every outcome in parent.mailroom.reported() {
+    if outcome.child == reply.child and outcome.was_sent {
+      any told in earlier.mailroom.reported() { told == outcome }
+    }
+  }
+}
+
+// The same for the sending of any message that the reply carries.
+internal spec fn Saver.has_saved_sending_in(
+  self,
+  reply: Reply,
+  parent: Parent,
+  earlier: Parent,
+) -> Bool {
+  mail = reply.mail else return true
+  not @owes_sending(reply.child) and earlier.mailroom.held(mail.id)?.sent_in == parent.boot
 }
 
 // Whether it owes all that it did `before`, and each sending and end since the parent was
