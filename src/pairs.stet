@@ -257,4 +257,8 @@ pub fn Pair.land_at_child(edit self, index: Size) {
   if @now.parent - departure > @parent.network.transit { return }
   @radio = :on_until(@now.child)
   @child.receive(@now.child, frame)
+
+  // A frame that's in time gives the child a true idea of the parent's clock.
+  spec sync = Sync { sent: departure, heard: @now.child, tolerance: tolerance_of(@child) }
+  prove sync.could_read(@now.child, @now.parent)
 }

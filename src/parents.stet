@@ -317,7 +317,7 @@ spec fn Parent.is_first_sending(self, transmission: Transmission?) -> Bool {
 
 // Whether a reply's mail is a waiting message for that child, whole, marked as sent in this run,
 // and sure to come in time. A goodbye fetches none.
-spec fn Parent.may_carry(self, reply: Reply) -> Bool {
+internal spec fn Parent.may_carry(self, reply: Reply) -> Bool {
   mail = reply.mail else return true
   @mailroom.held(mail.id)?.message is some(message)
     and message.child == reply.child

@@ -53,6 +53,13 @@ pub fn Saver.step(edit self, edit parent: Parent, now: Time) -> ParentStep fails
     }
   }
 
+  // It makes up no reply, and no mail.
+  claim if succeeds and result.transmission?.frame is some(:reply(reply)) {
+    reply.boot == parent.boot
+      and (old parent).links.get(reply.child)?.serial == reply.serial
+      and parent.may_carry(reply)
+  }
+
   // A reply leaves only if no sending or end that it relies on is missing from the save.
   claim if succeeds and result.transmission?.frame is some(:reply(reply)) {
     (old self).has_saved_ends_for(reply, parent, old parent)
