@@ -12,7 +12,7 @@ const sensor = Device { id: 0, ppm: 100, longest_retry: 1m }
 const restless = Schedule { period: 20ms, width: 6ms, lease: 1m }
 
 // The child that's being watched is number 0.
-fn crowd(seed: Int, schedule: Schedule, device: Device = sensor) -> World {
+fn beside_neighbor(seed: Int, schedule: Schedule, device: Device = sensor) -> World {
   var world = World.of(seed, network, device, [schedule, restless])
   world.run(1s)
   expect world.nodes[0].events == [:attached(schedule)]
@@ -21,7 +21,7 @@ fn crowd(seed: Int, schedule: Schedule, device: Device = sensor) -> World {
 
 test "a child that only overhears beacons stays attached, and polls only to renew" {
   schedule = Schedule { period: 1s, width: 20ms, lease: 1m, offset: 7ms }
-  var world = crowd(1, schedule)
+  var world = beside_neighbor(1, schedule)
   world.run(100s)
   node = world.nodes[0]
   expect node.overheard.beacons >= 100
@@ -32,7 +32,7 @@ test "a child that only overhears beacons stays attached, and polls only to rene
 test "a child that isn't heard is lost though it hears beacons, and then it sleeps" {
   set_time_limit(120s)
   schedule = Schedule { period: 1s, width: 20ms, lease: 10s }
-  var world = crowd(1, schedule)
+  var world = beside_neighbor(1, schedule)
   world.nodes[0].uplink_loss = 1.0
   world.run(10s)
   expect world.nodes[0].events == [:attached(schedule), :lost]
@@ -66,7 +66,7 @@ test "overheard beacons break no rule in any outage" (
   set_time_limit(120s)
   steady = Schedule { period: 1s, width: 20ms, lease: 20s }
   brisk = Schedule { period: 400ms, width: 20ms, lease: 1h }
-  var world = crowd(seed, steady, Device { ..sensor, ppm, longest_retry: 3s })
+  var world = beside_neighbor(seed, steady, Device { ..sensor, ppm, longest_retry: 3s })
   for spell in spells {
     world.nodes[0].uplink_loss = F64(spell.up) / 2.0
     world.nodes[0].downlink_loss = F64(spell.down) / 2.0
