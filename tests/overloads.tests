@@ -4,7 +4,7 @@ import doze { Device, Network, Schedule }
 import sim
 import tasks
 
-import ./airtimes { Crowd }
+import ./crowds { Crowd }
 
 // A window opens each time that the radio is free, and the children start `apart` from each other.
 fn full_crowd(network: Network, airtime: Duration, schedule: Schedule, apart: Duration) -> Crowd {

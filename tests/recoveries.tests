@@ -3,7 +3,7 @@
 import doze { Device, Network, Patience, Schedule }
 import random
 
-import ./airtimes { Crowd }
+import ./crowds { Crowd }
 
 const network = Network { transit: 5ms, reply_wait: 30ms, parent_ppm: 20 }
 const sensor = Device { id: 0, ppm: 100 }

@@ -3,7 +3,7 @@
 import doze { ChildId, Device, Network, Parent, Poll, Promise, Schedule, Time }
 import random
 
-import ./airtimes { Crowd }
+import ./crowds { Crowd }
 
 const network = Network { transit: 5ms, reply_wait: 30ms, parent_ppm: 20 }
 

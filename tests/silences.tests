@@ -2,7 +2,7 @@
 
 import doze { ChildId, Device, Network, Schedule }
 
-import ./airtimes { Crowd }
+import ./crowds { Crowd }
 import ./worlds { World }
 
 const network = Network { transit: 5ms, reply_wait: 30ms, parent_ppm: 20 }
