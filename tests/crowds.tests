@@ -7,6 +7,7 @@ import doze {
 }
 
 import ../src/agendas { Agenda }
+import ./fixtures { sensor }
 
 pub type Crowd {
   network: Network,
@@ -58,6 +59,11 @@ pub fn Crowd.new(
   }
 
   crowd
+}
+
+// Children that all have the same windows, on a radio whose frames take 3 ms.
+pub fn Crowd.in_one_window(size: Size, schedule: Schedule, model: Device = sensor) -> Crowd {
+  Crowd(fixtures.network, 3ms, model, schedule, size, spacing: 0s, apart: 15ms)
 }
 
 pub fn Crowd.run_until(edit self, end: Time) {

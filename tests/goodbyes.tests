@@ -4,9 +4,8 @@ import doze { ChildId, ChildStep, Device, MessageId, Network, Outcome, Schedule 
 
 import ../src/clocks { end_of_time }
 import ./crowds { Crowd }
+import ./fixtures { acknowledged, network, sensor }
 
-const network = Network { transit: 5ms, reply_wait: 30ms, parent_ppm: 20 }
-const sensor = Device { id: 0, ppm: 100 }
 const schedule = Schedule { period: 1m, width: 20ms, lease: 24h, offset: 30s }
 
 fn attached(size: Size = 1, device: Device = sensor) -> Crowd {
@@ -23,10 +22,6 @@ fn leave(edit crowd: Crowd, id: ChildId = 0) {
 }
 
 fn unsent(id: MessageId) -> Outcome { Outcome { id, child: 0, ending: :expired, was_sent: false } }
-
-fn acknowledged(id: MessageId, child: ChildId = 0) -> Outcome {
-  Outcome { id, child, ending: :acknowledged, was_sent: true }
-}
 
 // The only child has left by one exchange, after the two that attached it.
 fn expect_gone(crowd: Crowd) {

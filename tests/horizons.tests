@@ -4,6 +4,7 @@
 import doze { Change, Device, Event, Network, Schedule }
 import random
 
+import ./fixtures { network }
 import ./worlds { World }
 
 table Quality | ppm: Int {
@@ -30,9 +31,8 @@ fn any_schedule(edit rng: random.Rng) -> Schedule {
 }
 
 fn attached(seed: Int, parent: Quality, child: Quality, jitter: Jitter, first: Schedule) -> World {
-  network = Network { transit: 5ms, reply_wait: 30ms, parent_ppm: parent.ppm }
   device = Device { id: 0, ppm: child.ppm, jitter: jitter.length, longest_retry: 1s }
-  var world = World.of(seed, network, device, [first])
+  var world = World.of(seed, Network { ..network, parent_ppm: parent.ppm }, device, [first])
   world.run(1s)
   world
 }

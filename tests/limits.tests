@@ -2,7 +2,7 @@
 
 import doze { Child, Device, Frame, Network, Parent, Schedule, Time }
 
-const network = Network { transit: 5ms, reply_wait: 30ms, parent_ppm: 20 }
+import ./fixtures { network }
 
 // Passes frames both ways at one instant, until the parent has no more to send. Returns how many
 // messages were acknowledged.

@@ -3,16 +3,16 @@
 
 import doze { Device, Network, Schedule }
 
+import ./fixtures { network, sensor }
 import ./worlds { World }
 
-const network = Network { transit: 5ms, reply_wait: 30ms, parent_ppm: 20 }
-const sensor = Device { id: 0, ppm: 100, longest_retry: 1m }
+const eager_sensor = Device { ..sensor, longest_retry: 1m }
 
 // A beacon goes out for this neighbor during every reply wait and every window of any other child.
 const restless = Schedule { period: 20ms, width: 6ms, lease: 1m }
 
 // The child that's being watched is number 0.
-fn beside_neighbor(seed: Int, schedule: Schedule, device: Device = sensor) -> World {
+fn beside_neighbor(seed: Int, schedule: Schedule, device: Device = eager_sensor) -> World {
   var world = World.of(seed, network, device, [schedule, restless])
   world.run(1s)
   expect world.nodes[0].events == [:attached(schedule)]

@@ -2,10 +2,9 @@
 
 import doze { Device, Network, Schedule }
 
+import ./fixtures { network, sensor }
 import ./worlds { World }
 
-const network = Network { transit: 5ms, reply_wait: 30ms, parent_ppm: 20 }
-const sensor = Device { id: 0, ppm: 100 }
 const every_second = Schedule { period: 1s, width: 20ms, lease: 1h }
 const every_minute = Schedule { period: 1m, width: 20ms, lease: 24h }
 const every_hour = Schedule { period: 1h, width: 20ms, lease: 24h }

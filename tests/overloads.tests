@@ -5,11 +5,11 @@ import sim
 import tasks
 
 import ./crowds { Crowd }
+import ./fixtures { sensor }
 
 // A window opens each time that the radio is free, and the children start `apart` from each other.
 fn full_crowd(network: Network, airtime: Duration, schedule: Schedule, apart: Duration) -> Crowd {
-  device = Device { id: 0, ppm: 100 }
-  Crowd(network, airtime, device, schedule, schedule.period / airtime, spacing: airtime, apart)
+  Crowd(network, airtime, sensor, schedule, schedule.period / airtime, spacing: airtime, apart)
 }
 
 // Sends a message to one child in each `stride`, and returns how many were acknowledged.
@@ -30,8 +30,8 @@ test "200 children on a slow radio all get their mail, though their windows fill
 
 test "mail gets through among 500 children whose windows fill each second" {
   set_time_limit(120s)
-  network = Network { transit: 5ms, reply_wait: 30ms, parent_ppm: 20 }
-  var crowd = full_crowd(network, 2ms, Schedule { period: 1s, width: 20ms, lease: 1h }, apart: 40ms)
+  var crowd =
+    full_crowd(fixtures.network, 2ms, Schedule { period: 1s, width: 20ms, lease: 1h }, apart: 40ms)
   crowd.run_until(1m)
   expect deliver(edit crowd, stride: 10, length: 30s) == 50
 }
@@ -51,8 +51,7 @@ test "on any reply wait that's accepted, 200 children on a slow radio attach and
   set_time_limit(120s)
   network = slow_network(each(150ms, 181ms, 241ms)) else return
   schedule = Schedule { period: 10s, width: 240ms, lease: 1h }
-  device = Device { id: 0, ppm: 100 }
-  var crowd = Crowd(network, each(50ms, 60ms), device, schedule, 200, spacing: 50ms, apart: 1s)
+  var crowd = Crowd(network, each(50ms, 60ms), sensor, schedule, 200, spacing: 50ms, apart: 1s)
   crowd.run_until(10m)
   expect deliver(edit crowd, stride: 1, length: 5m) == 200
 }

@@ -3,7 +3,7 @@
 import doze { ChildId, Network, Parent, Poll, Promise, Schedule, Time }
 import random
 
-const network = Network { transit: 5ms, reply_wait: 30ms, parent_ppm: 20 }
+import ./fixtures { network }
 
 // Children 0 to 3 have windows, which leave a beacon 2 ms each, and so 8 ms in every 10.
 fn promise_of(child: ChildId) -> Promise? {

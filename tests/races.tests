@@ -4,11 +4,11 @@
 import doze { Child, Device, Frame, Network, Parent, Schedule, Time }
 import random
 
+import ./fixtures { network, sensor }
 import ./worlds { World }
 
 // The parent's clock is exact, so that a window opens at each whole second of true time.
-const network = Network { transit: 5ms, reply_wait: 30ms, parent_ppm: 0 }
-const sensor = Device { id: 0, ppm: 100 }
+const exact_network = Network { ..network, parent_ppm: 0 }
 const every_second = Schedule { period: 1s, width: 20ms, lease: 1m }
 
 type Lead = Int where 1 <= it <= 8  // In milliseconds.
@@ -18,7 +18,7 @@ test "mail comes in its next window, whenever the child's own calls fall" (
   call_to_mail: Lead,
   mail_to_window: Lead,
 ) {
-  var world = World.of(seed, network, sensor, [every_second])
+  var world = World.of(seed, exact_network, sensor, [every_second])
   world.run(1s - (call_to_mail + mail_to_window) * 1ms)
   for round in 1..=50 {
     world.reschedule(0, Schedule { ..every_second, lease: 1m + round * 1s })
@@ -34,14 +34,14 @@ fn poll_from(edit child: Child, now: Time) -> Frame { child.step(now).frame else
 fn frame_from(edit parent: Parent, now: Time) -> Frame? { parent.step(now).transmission?.frame }
 
 test "a reply to a poll from before a child's restart confirms nothing after it" {
-  var parent = Parent(network, boot: 1), child = Child(network, sensor, every_second)
+  var parent = Parent(exact_network, boot: 1), child = Child(exact_network, sensor, every_second)
   parent.receive(100ms, poll_from(edit child, 100ms))
   child.receive(100ms, frame_from(edit parent, 100ms) else panic("no reply"))
   parent.receive(100ms, poll_from(edit child, 100ms))
 
   // The child restarts on another schedule, and the parent is slow to answer that second poll.
   moved = Schedule { ..every_second, offset: 500ms }
-  child = Child(network, sensor, moved)
+  child = Child(exact_network, sensor, moved)
   stale = frame_from(edit parent, each(109ms, 110ms)) else panic("no reply")
   parent.receive(110ms, poll_from(edit child, 110ms))
   if frame_from(edit parent, 110ms) is some(reply) { child.receive(110ms, reply) }
@@ -55,7 +55,7 @@ test "a reply to a poll from before a child's restart confirms nothing after it"
 type Restart = Int where 6 <= it <= 31
 
 test "the rules hold however soon and however often a child restarts" (seed: u16, length: Restart) {
-  var world = World.of(seed, network, sensor, [every_second]), rng = random.new(seed)
+  var world = World.of(seed, exact_network, sensor, [every_second]), rng = random.new(seed)
   world.is_parent_sluggish = each(true, false)
   world.nodes[0].uplink_loss = each(0.0, 0.3)
   for _ in 0..500 {

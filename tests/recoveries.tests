@@ -4,19 +4,13 @@ import doze { Device, Network, Patience, Schedule }
 import random
 
 import ./crowds { Crowd }
+import ./fixtures { network, sensor }
 
-const network = Network { transit: 5ms, reply_wait: 30ms, parent_ppm: 20 }
-const sensor = Device { id: 0, ppm: 100 }
 const hourly = Schedule { period: 1m, width: 20ms, lease: 1h }
-
-// They share one window.
-fn crowd_of(size: Size, device: Device = sensor, schedule: Schedule = hourly) -> Crowd {
-  Crowd(network, 3ms, device, schedule, size, spacing: 0s, apart: 15ms)
-}
 
 test "200 children renew and get their mail within a few periods of an outage" {
   set_time_limit(120s)
-  var crowd = crowd_of(200)
+  var crowd = Crowd.in_one_window(200, hourly)
   crowd.run_outage(29m + 30s, 39m + 30s)
   has_mail = each(true, false)
   if has_mail { crowd.send(stride: 1, length: 10m) }
@@ -37,7 +31,7 @@ test "no child of a crowd is lost after an outage, with a patience or without" {
     (400, none, 5m + 30s, false),
   )
 
-  var crowd = crowd_of(size, Device { ..sensor, patience })
+  var crowd = Crowd.in_one_window(size, hourly, Device { ..sensor, patience })
   crowd.run_outage(start, start + 10m)
   if has_mail { crowd.send(stride: 1, length: 10m) }
   crowd.run_until(2h)
@@ -52,7 +46,7 @@ test "once children hear their parent, no outage that's over keeps them from it"
   period = [1s, 10s, 1m][rng.below(3)]
   schedule = Schedule { period, width: 20ms, lease: 20 * period }
   device = Device { ..sensor, patience: if rng.chance(0.5) { 3 } else { none } }
-  var crowd = crowd_of(1 + rng.below(60), device, schedule)
+  var crowd = Crowd.in_one_window(1 + rng.below(60), schedule, device)
   crowd.children[0].reschedule(Schedule { ..schedule, lease: 24h })
   crowd.run_until(5 * period + period / 2)
 
@@ -79,7 +73,7 @@ test "once children hear their parent, no outage that's over keeps them from it"
 test "a child that isn't heard spends little on calls, however many beacons it hears" {
   set_time_limit(120s)
   period = each(200ms, 1s, 10s, 1m)
-  var crowd = crowd_of(2, sensor, Schedule { ..hourly, period })
+  var crowd = Crowd.in_one_window(2, Schedule { ..hourly, period })
   crowd.children[1].reschedule(Schedule { ..hourly, period: 20ms, width: 6ms })
   crowd.run_until(1s)
   crowd.send_to(0, 1h)

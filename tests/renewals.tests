@@ -2,9 +2,8 @@
 
 import doze { Child, Device, Event, Network, Parent, Schedule }
 
+import ./fixtures { sensor }
 import ./worlds { World }
-
-const sensor = Device { id: 0, ppm: 100 }
 
 fn expect_no_lapse(world: World) {
   node = world.nodes[0]

@@ -4,7 +4,8 @@ import doze {
   Child, Device, Event, Frame, MessageId, Network, Outcome, Parent, Poll, Promise, Schedule, Time,
 }
 
-const network = Network { transit: 5ms, reply_wait: 30ms, parent_ppm: 20 }
+import ./fixtures { acknowledged, network }
+
 const every_minute = Schedule { period: 1m, width: 20ms, lease: 1h }
 
 // Two messages and a proposal have waited for a minute, with no child in range.
@@ -201,10 +202,6 @@ fn Bench.restart(edit self) {
   expect @parent.schedule_of(1) is none and @step_parent() is none
 }
 
-fn acknowledged(id: MessageId) -> Outcome {
-  Outcome { id, child: 1, ending: :acknowledged, was_sent: true }
-}
-
 test "a message is handed over once through two restarts, whichever of its frames was lost" {
   var bench = Bench()
   is_reply_lost = each(false, true)
@@ -216,7 +213,7 @@ test "a message is handed over once through two restarts, whichever of its frame
   bench.restart()
 
   for _ in 0..3 { bench.exchange() }
-  expect bench.outcomes == [acknowledged(0), acknowledged(1)]
+  expect bench.outcomes == [acknowledged(0, child: 1), acknowledged(1, child: 1)]
   expect bench.sent == if is_reply_lost { [0, 1] } else { [1] }
   expect bench.events.filter(event => event is :mail(_, _))
     == [:mail(0, "first".bytes), :mail(1, "second".bytes)]
@@ -233,7 +230,7 @@ test "a message that one run failed to deliver and the next did is acknowledged 
   }
 
   bench.exchange()
-  expect bench.outcomes == [acknowledged(id)] and bench.sent == []
+  expect bench.outcomes == [acknowledged(id, child: 1)] and bench.sent == []
   expect bench.events == [:lost, :mail(id, "hello".bytes)]
 }
 
@@ -242,7 +239,7 @@ test "after an older save, an old message's acknowledgment doesn't end a new one
   kept = bench.parent.save()
   expect bench.send(1, "old") == 0
   for _ in 0..2 { bench.exchange() }
-  expect bench.outcomes == [acknowledged(0)]
+  expect bench.outcomes == [acknowledged(0, child: 1)]
 
   bench.flash = kept
   bench.restart()
@@ -253,5 +250,6 @@ test "after an older save, an old message's acknowledgment doesn't end a new one
   expect bench.events == [:mail(0, "old".bytes), :lost, :mail(0, "new".bytes)]
 
   bench.exchange()
-  expect bench.outcomes == [acknowledged(0)] and bench.events[3..] == [:attached(every_minute)]
+  expect bench.outcomes == [acknowledged(0, child: 1)]
+    and bench.events[3..] == [:attached(every_minute)]
 }

@@ -3,10 +3,10 @@
 import doze { ChildId, Device, Network, Schedule }
 
 import ./crowds { Crowd }
+import ./fixtures { network, sensor }
 import ./worlds { World }
 
-const network = Network { transit: 5ms, reply_wait: 30ms, parent_ppm: 20 }
-const sensor = Device { id: 0, ppm: 100, patience: 3 }
+const impatient = Device { ..sensor, patience: 3 }
 
 // Each child was sent a message with ten minutes to go, and the parent was then down for 30 s.
 fn restored_crowd(device: Device, size: Size, spacing: Duration) -> Crowd {
@@ -19,13 +19,13 @@ fn restored_crowd(device: Device, size: Size, spacing: Duration) -> Crowd {
 }
 
 test "50 children get their mail within four minutes of a restore" {
-  var crowd = restored_crowd(sensor, size: 50, spacing: 1m / 50)
+  var crowd = restored_crowd(impatient, size: 50, spacing: 1m / 50)
   crowd.run_until(crowd.now + 4m)
   expect crowd.acknowledged() == 50
 }
 
 test "with no patience, their mail expires unsent" {
-  var crowd = restored_crowd(Device { ..sensor, patience: none }, size: 50, spacing: 1m / 50)
+  var crowd = restored_crowd(sensor, size: 50, spacing: 1m / 50)
   crowd.run_until(20m + 500ms - 1us)
   expect crowd.outcomes == []
   crowd.run_until(20m + 500ms + 1us)
@@ -34,7 +34,7 @@ test "with no patience, their mail expires unsent" {
 
 test "1,000 children that share an offset don't swamp a restored parent" {
   set_time_limit(120s)
-  var crowd = restored_crowd(sensor, size: 1000, spacing: 0s)
+  var crowd = restored_crowd(impatient, size: 1000, spacing: 0s)
   crowd.run_until(crowd.now + 4m)
   expect crowd.acknowledged() == 1000
 
@@ -65,7 +65,7 @@ const on_the_half = Schedule { period: 1m, width: 20ms, lease: 1h, offset: 30s }
 
 // One child attached in the first second, and then heard nothing until `end`.
 fn deaf_until(end: Duration, uplink_loss: F64 = 0.0) -> World {
-  var world = World.of(1, network, sensor, [on_the_half])
+  var world = World.of(1, network, impatient, [on_the_half])
   world.run(1s)
   world.nodes[0].uplink_loss = uplink_loss
   world.nodes[0].downlink_loss = 1.0
@@ -112,7 +112,7 @@ fn expect_same_polls(seed: Int, device: Device, schedules: [Schedule], periods: 
 }
 
 test "in two days with nothing lost, a child sends just the polls that it would with no patience" {
-  expect_same_polls(1, sensor, [on_the_half], periods: 48 * 60)
+  expect_same_polls(1, impatient, [on_the_half], periods: 48 * 60)
 }
 
 // Each child overhears beacons that left just before its own, and may arrive after it.

@@ -9,6 +9,7 @@ import doze {
 import random
 
 import ../src/clocks { end_of_time }
+import ./fixtures
 import ./oscillators { Oscillator }
 
 pub const longest_retry = 20s
@@ -96,7 +97,7 @@ pub fn World.new(
   schedules: [Schedule],
   patience: doze.Patience? = none,
 ) -> World {
-  network = Network { transit: 5ms, reply_wait: 30ms, parent_ppm: ppm / 2 }
+  network = Network { ..fixtures.network, parent_ppm: ppm / 2 }
   World.of(seed, network, Device { id: 0, ppm, jitter: 35us, longest_retry, patience }, schedules)
 }
 

@@ -4,9 +4,8 @@ import doze { Device, MessageId, Network, Outcome, Schedule }
 import random
 
 import ./crowds { Crowd }
+import ./fixtures { network, sensor }
 
-const network = Network { transit: 5ms, reply_wait: 30ms, parent_ppm: 20 }
-const sensor = Device { id: 0, ppm: 100 }
 const every_minute = Schedule { period: 1m, width: 20ms, lease: 24h }
 
 fn one_child(write: Duration, device: Device = sensor) -> Crowd {
