@@ -147,15 +147,15 @@ pub fn Crowd.set_write(edit self, length: Duration) {
   @saver = Saver(write: length, wait: 1s)
 }
 
-// Sends a message to one child in each `stride`, with `length` to go.
-pub fn Crowd.send(edit self, stride: Int, length: Duration) {
+// Sends a message to one child in each `stride`.
+pub fn Crowd.send(edit self, stride: Int, expires_in: Duration) {
   expect @children.all(child => child.schedule() is not none)
-  for id in 0..@children.size by stride { @send_to(u16(id), length) }
+  for id in 0..@children.size by stride { @send_to(u16(id), expires_in) }
 }
 
-pub fn Crowd.send_to(edit self, id: ChildId, length: Duration, topic: Str? = none) {
+pub fn Crowd.send_to(edit self, id: ChildId, expires_in: Duration, topic: Str? = none) {
   now = @now - @started
-  _ = @parent.send(now, id, "hello", deadline: now + length, topic)
+  _ = @parent.send(now, id, "hello", deadline: now + expires_in, topic)
   @parent_due = @now
 }
 

@@ -59,9 +59,9 @@ test "a child in range stays attached and gets its mail, on any clock" (
     world.run(200ms)
 
     // The parent's clock may run at half speed.
-    patience = schedule.period + 60ms
-    _ = world.send(0, patience)
-    world.run(2 * patience + rng.below(schedule.period.micros()) * 1us)
+    expires_in = schedule.period + 60ms
+    _ = world.send(0, expires_in)
+    world.run(2 * expires_in + rng.below(schedule.period.micros()) * 1us)
     world.change_temperature()
   }
 
@@ -95,7 +95,7 @@ test "a child that hears nothing is lost once on each side, and then sleeps, on 
 
   world.nodes[0].uplink_loss = 0.0
   world.nodes[0].downlink_loss = 0.0
-  id = world.send(0, patience: 4s)
+  id = world.send(0, expires_in: 4s)
   world.run(8s)
   expect world.letters[id].outcome?.ending == :acknowledged
   expect world.nodes[0].child.schedule() == schedule and world.schedule_at_parent(0) == schedule

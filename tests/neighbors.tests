@@ -45,7 +45,7 @@ test "a child that isn't heard is lost though it hears beacons, and then it slee
   expect world.nodes[0].time_on - before.time_on < 11 * 32ms
 
   world.nodes[0].uplink_loss = 0.0
-  id = world.send(0, patience: 61s)
+  id = world.send(0, expires_in: 61s)
   world.run(61s)
   expect world.letters[id].outcome?.ending == :acknowledged
   expect world.nodes[0].child.schedule() == schedule
@@ -74,13 +74,13 @@ test "overheard beacons break no rule in any outage" (
       world.reschedule(0, if is_brisk { brisk } else { steady })
     }
 
-    _ = world.send(0, patience: 2s)
+    _ = world.send(0, expires_in: 2s)
     world.run(100ms * spell.tenths)
   }
 
   world.nodes[0].uplink_loss = 0.0
   world.nodes[0].downlink_loss = 0.0
-  id = world.send(0, patience: 5s)
+  id = world.send(0, expires_in: 5s)
   world.run(5s)
   expect world.letters[id].outcome?.ending == :acknowledged
   expect world.nodes[0].child.schedule() == world.nodes[0].wanted

@@ -23,7 +23,7 @@ fn set_loss(edit world: World, up: F64, down: F64) {
 
 fn expect_recovery(edit world: World) {
   set_loss(edit world, up: 0.0, down: 0.0)
-  id = world.send(0, patience: 16m)
+  id = world.send(0, expires_in: 16m)
   world.run(16m)
   expect world.letters[id].outcome?.ending == :acknowledged
 
@@ -142,7 +142,7 @@ test "a child with a very poor clock stays attached, and gets its mail" {
   schedule = Schedule { period: 2s, width: 20ms, lease: 20s }
   var world = attached(schedule, Device { ..sensor, ppm: 20_000 })
   for _ in 0..60 {
-    _ = world.send(0, patience: 2.1s)
+    _ = world.send(0, expires_in: 2.1s)
     world.run(1m)
   }
 
@@ -203,7 +203,7 @@ test "no outage widens a window past the limit" (ppm: PoorPpm, first: Choice, sp
   }
 
   set_loss(edit world, up: 0.0, down: 0.0)
-  id = world.send(0, patience: 9s)
+  id = world.send(0, expires_in: 9s)
   world.run(9s)
   expect world.letters[id].outcome?.ending == :acknowledged
   expect world.nodes[0].child.schedule() == world.nodes[0].wanted
@@ -226,7 +226,7 @@ test "a child in range is never lost, whatever it asks for and when" (
     }
 
     world.reschedule(0, schedule)
-    _ = world.send(0, patience: schedule.period + 60ms)
+    _ = world.send(0, expires_in: schedule.period + 60ms)
     world.run(schedule.period + 60ms + schedule.period * sevenths / 7)
   }
 

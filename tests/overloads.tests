@@ -13,9 +13,9 @@ fn full_crowd(network: Network, airtime: Duration, schedule: Schedule, apart: Du
 }
 
 // Sends a message to one child in each `stride`, and returns how many were acknowledged.
-fn deliver(edit crowd: Crowd, stride: Int, length: Duration) -> Int {
-  crowd.send(stride, length)
-  crowd.run_until(crowd.now + length)
+fn deliver(edit crowd: Crowd, stride: Int, expires_in: Duration) -> Int {
+  crowd.send(stride, expires_in)
+  crowd.run_until(crowd.now + expires_in)
   crowd.acknowledged()
 }
 
@@ -25,7 +25,7 @@ test "200 children on a slow radio all get their mail, though their windows fill
   var crowd =
     full_crowd(network, 50ms, Schedule { period: 10s, width: 240ms, lease: 1h }, apart: 1s)
   crowd.run_until(10m)
-  expect deliver(edit crowd, stride: 1, length: 5m) == 200
+  expect deliver(edit crowd, stride: 1, expires_in: 5m) == 200
 }
 
 test "mail gets through among 500 children whose windows fill each second" {
@@ -33,7 +33,7 @@ test "mail gets through among 500 children whose windows fill each second" {
   var crowd =
     full_crowd(fixtures.network, 2ms, Schedule { period: 1s, width: 20ms, lease: 1h }, apart: 40ms)
   crowd.run_until(1m)
-  expect deliver(edit crowd, stride: 10, length: 30s) == 50
+  expect deliver(edit crowd, stride: 10, expires_in: 30s) == 50
 }
 
 // It's none if making it panics.
@@ -53,5 +53,5 @@ test "on any reply wait that's accepted, 200 children on a slow radio attach and
   schedule = Schedule { period: 10s, width: 240ms, lease: 1h }
   var crowd = Crowd(network, each(50ms, 60ms), sensor, schedule, 200, spacing: 50ms, apart: 1s)
   crowd.run_until(10m)
-  expect deliver(edit crowd, stride: 1, length: 5m) == 200
+  expect deliver(edit crowd, stride: 1, expires_in: 5m) == 200
 }

@@ -23,7 +23,7 @@ test "mail comes in its next window, whenever the child's own calls fall" (
   for round in 1..=50 {
     world.reschedule(0, Schedule { ..every_second, lease: 1m + round * 1s })
     world.run(call_to_mail * 1ms)
-    id = world.send(0, patience: 100ms)
+    id = world.send(0, expires_in: 100ms)
     world.run(1s - call_to_mail * 1ms)
     expect world.letters[id].outcome?.ending == :acknowledged
   }
@@ -66,7 +66,7 @@ test "the rules hold however soon and however often a child restarts" (seed: u16
   world.is_parent_sluggish = false
   world.nodes[0].uplink_loss = 0.0
   world.run(200ms)
-  id = world.send(0, patience: 1.1s)
+  id = world.send(0, expires_in: 1.1s)
   world.run(1.1s)
   expect world.letters[id].outcome?.ending == :acknowledged
 }

@@ -13,7 +13,7 @@ test "200 children renew and get their mail within a few periods of an outage" {
   var crowd = Crowd.in_one_window(200, hourly)
   crowd.run_outage(29m + 30s, 39m + 30s)
   has_mail = each(true, false)
-  if has_mail { crowd.send(stride: 1, length: 10m) }
+  if has_mail { crowd.send(stride: 1, expires_in: 10m) }
   crowd.run_until(43m)
   expect crowd.acknowledged() == if has_mail { 200 } else { 0 }
 
@@ -33,7 +33,7 @@ test "no child of a crowd is lost after an outage, with a patience or without" {
 
   var crowd = Crowd.in_one_window(size, hourly, Device { ..sensor, patience })
   crowd.run_outage(start, start + 10m)
-  if has_mail { crowd.send(stride: 1, length: 10m) }
+  if has_mail { crowd.send(stride: 1, expires_in: 10m) }
   crowd.run_until(2h)
   expect not crowd.has_lost_anyone()
 }

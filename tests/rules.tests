@@ -44,8 +44,8 @@ table length(pause: Pause) -> Duration {
 
 fn act(edit world: World, action: Action) {
   match action {
-    :send(child, patience, has_topic) => {
-      _ = world.send(child, length(patience), if has_topic { "heat" } else { none })
+    :send(child, expires_in, has_topic) => {
+      _ = world.send(child, length(expires_in), if has_topic { "heat" } else { none })
     }
     :propose(child, choice) => _ = world.propose(child, 20s, schedules[choice])
     :reschedule(child, choice) => world.reschedule(child, schedules[choice])
@@ -200,7 +200,7 @@ test "a child leaves within a lease, whatever is lost" (
 test "a sensor's radio is on for under a thousandth of the day, and mail still reaches it" {
   var world = World(1, ppm: 100, [Schedule { period: 1m, width: 20ms, lease: 1h }])
   for _ in 0..24 {
-    _ = world.send(0, patience: 61s)
+    _ = world.send(0, expires_in: 61s)
     world.run(1h)
   }
 
@@ -216,7 +216,7 @@ test "a child that misses every beacon is lost only at the limit on drift, and g
   world.run(silence)
   expect world.nodes[0].events.has(:lost) == (silence > 10_000s)
   world.nodes[0].downlink_loss = 0.0
-  id = world.send(0, patience: 61s)
+  id = world.send(0, expires_in: 61s)
   world.run(61s)
   expect world.letters[id].outcome?.ending == :acknowledged
 }

@@ -13,7 +13,7 @@ test "300 children in one window each get a message a minute" {
   var crowd = Crowd.in_one_window(300, every_minute)
   crowd.run_until(5m + 30s)
   for _ in 0..60 {
-    crowd.send(stride: 1, length: 10m)
+    crowd.send(stride: 1, expires_in: 10m)
     crowd.run_until(crowd.now + 1m)
   }
 
@@ -29,7 +29,7 @@ test "neighbors that are out of range with mail waiting don't shut a child out" 
   crowd.deaf = crowd.ids()
   crowd.deaf.swap_remove(u16(stays))
   crowd.unheard = crowd.deaf
-  crowd.send(stride: 1, length: 1h)
+  crowd.send(stride: 1, expires_in: 1h)
   crowd.run_until(8m + 30s)
   expect crowd.outcomes.map(outcome => (Int(outcome.child), outcome.ending))
     == [(stays, :acknowledged)]

@@ -13,7 +13,7 @@ fn restored_crowd(device: Device, size: Size, spacing: Duration) -> Crowd {
   schedule = Schedule { period: 1m, width: 20ms, lease: 24h }
   var crowd = Crowd(network, 3ms, device, schedule, size, spacing, apart: 100ms)
   crowd.run_until(10m + 500ms)
-  crowd.send(stride: 1, length: 10m)
+  crowd.send(stride: 1, expires_in: 10m)
   crowd.restart_parent(30s)
   crowd
 }
@@ -55,7 +55,7 @@ test "200 children whose windows fill the period get their mail after a restore,
   schedule = Schedule { period: 10s, width: 240ms, lease: 1h }
   var crowd = Crowd(slow, 50ms, device, schedule, size: 200, spacing: 50ms, apart: 1s)
   crowd.run_until(10m)
-  crowd.send(stride: 1, length: 5m)
+  crowd.send(stride: 1, expires_in: 5m)
   crowd.restart_parent(5s)
   crowd.run_until(25m)
   expect crowd.acknowledged() == 200 and crowd.polls.all(((time, _)) => time < 20m)

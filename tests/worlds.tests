@@ -128,20 +128,25 @@ fn extreme(edit rng: random.Rng, low: Int, high: Int) -> Int {
   [low, high, rng.between(low, high)][rng.below(3)]
 }
 
-pub fn World.send(edit self, child: ChildId, patience: Duration, topic: Text? = none) -> MessageId {
+pub fn World.send(
+  edit self,
+  child: ChildId,
+  expires_in: Duration,
+  topic: Text? = none,
+) -> MessageId {
   now = @clock.read(@now)
-  letter = Letter { child, text: "{@boot}/{@letters.size}", deadline: now + patience, topic }
+  letter = Letter { child, text: "{@boot}/{@letters.size}", deadline: now + expires_in, topic }
   @post(letter, @parent.send(now, child, letter.text, letter.deadline, topic))
 }
 
 pub fn World.propose(
   edit self,
   child: ChildId,
-  patience: Duration,
+  expires_in: Duration,
   schedule: Schedule,
 ) -> MessageId {
   now = @clock.read(@now)
-  letter = Letter { child, text: "{schedule}", deadline: now + patience, topic: "(proposal)" }
+  letter = Letter { child, text: "{schedule}", deadline: now + expires_in, topic: "(proposal)" }
   @post(letter, @parent.propose(now, child, schedule, letter.deadline))
 }
 
