@@ -80,8 +80,7 @@ test "a child that hears nothing is lost once on each side, and then sleeps, on 
   var rng = random.new(seed)
   schedule = Schedule { ..any_schedule(edit rng), lease: 24h }
   var world = attached(seed, parent, child, :tiny, schedule)
-  world.nodes[0].uplink_loss = if is_heard { 0.0 } else { 1.0 }
-  world.nodes[0].downlink_loss = 1.0
+  world.set_loss(0, up: if is_heard { 0.0 } else { 1.0 }, down: 1.0)
 
   // The best of these clocks has a horizon of 625 periods.
   world.run(schedule.period * 700)
@@ -93,10 +92,5 @@ test "a child that hears nothing is lost once on each side, and then sleeps, on 
   world.run(1m)
   expect world.nodes[0].time_on - before.time_on < 1m / 5
 
-  world.nodes[0].uplink_loss = 0.0
-  world.nodes[0].downlink_loss = 0.0
-  id = world.send(0, expires_in: 4s)
-  world.run(8s)
-  expect world.letters[id].outcome?.ending == :acknowledged
-  expect world.nodes[0].child.schedule() == schedule and world.schedule_at_parent(0) == schedule
+  world.expect_recovery(expires_in: 4s, wait: 8s)
 }

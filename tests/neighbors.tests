@@ -33,7 +33,7 @@ test "a child that isn't heard is lost though it hears beacons, and then it slee
   set_time_limit(120s)
   schedule = Schedule { period: 1s, width: 20ms, lease: 10s }
   var world = beside_neighbor(1, schedule)
-  world.nodes[0].uplink_loss = 1.0
+  world.set_loss(0, up: 1.0, down: 0.0)
   world.run(10s)
   expect world.nodes[0].events == [:attached(schedule), :lost]
 
@@ -44,11 +44,7 @@ test "a child that isn't heard is lost though it hears beacons, and then it slee
   expect world.nodes[0].overheard.beacons > before.overheard.beacons
   expect world.nodes[0].time_on - before.time_on < 11 * 32ms
 
-  world.nodes[0].uplink_loss = 0.0
-  id = world.send(0, expires_in: 61s)
-  world.run(61s)
-  expect world.letters[id].outcome?.ending == :acknowledged
-  expect world.nodes[0].child.schedule() == schedule
+  world.expect_recovery(expires_in: 61s)
 }
 
 // Drift reaches the limit in 12 to 80 periods, so that most promises are cut short.
@@ -68,8 +64,7 @@ test "overheard beacons break no rule in any outage" (
   brisk = Schedule { period: 400ms, width: 20ms, lease: 1h }
   var world = beside_neighbor(seed, steady, Device { ..sensor, ppm, longest_retry: 3s })
   for spell in spells {
-    world.nodes[0].uplink_loss = F64(spell.up) / 2.0
-    world.nodes[0].downlink_loss = F64(spell.down) / 2.0
+    world.set_loss(0, up: F64(spell.up) / 2.0, down: F64(spell.down) / 2.0)
     if spell.is_brisk is some(is_brisk) {
       world.reschedule(0, if is_brisk { brisk } else { steady })
     }
@@ -78,10 +73,5 @@ test "overheard beacons break no rule in any outage" (
     world.run(100ms * spell.tenths)
   }
 
-  world.nodes[0].uplink_loss = 0.0
-  world.nodes[0].downlink_loss = 0.0
-  id = world.send(0, expires_in: 5s)
-  world.run(5s)
-  expect world.letters[id].outcome?.ending == :acknowledged
-  expect world.nodes[0].child.schedule() == world.nodes[0].wanted
+  world.expect_recovery(expires_in: 5s)
 }

@@ -9,6 +9,9 @@ const every_second = Schedule { period: 1s, width: 20ms, lease: 1h }
 const every_minute = Schedule { period: 1m, width: 20ms, lease: 24h }
 const every_hour = Schedule { period: 1h, width: 20ms, lease: 24h }
 
+// A lost child calls again within its longest pause, which is 15 minutes.
+const time_to_recover = 16m
+
 fn attached(schedule: Schedule, device: Device = sensor) -> World {
   var world = World.of(1, network, device, [schedule])
   world.run(1s)
@@ -16,47 +19,32 @@ fn attached(schedule: Schedule, device: Device = sensor) -> World {
   world
 }
 
-fn set_loss(edit world: World, up: F64, down: F64) {
-  world.nodes[0].uplink_loss = up
-  world.nodes[0].downlink_loss = down
-}
-
-fn expect_recovery(edit world: World) {
-  set_loss(edit world, up: 0.0, down: 0.0)
-  id = world.send(0, expires_in: 16m)
-  world.run(16m)
-  expect world.letters[id].outcome?.ending == :acknowledged
-
-  wanted = world.nodes[0].wanted
-  expect world.nodes[0].child.schedule() == wanted and world.schedule_at_parent(0) == wanted
-}
-
 test "a child on a long lease sleeps through two days of silence, whether or not it's heard" {
   var world = attached(every_minute)
-  set_loss(edit world, up: each(1.0, 0.0), down: 1.0)
+  world.set_loss(0, up: each(1.0, 0.0), down: 1.0)
   world.run(48h)
   expect world.nodes[0].time_on < 400s
   expect world.nodes[0].events == [:attached(every_minute), :lost]
   expect world.nodes[0].changes == [:attached(0, every_minute), :lost(0)]
-  expect_recovery(edit world)
+  world.expect_recovery(time_to_recover)
 }
 
 test "a child that wakes every second sleeps through a three-hour outage" {
   var world = attached(every_second)
-  set_loss(edit world, up: 1.0, down: 1.0)
+  world.set_loss(0, up: 1.0, down: 1.0)
   world.run(3h)
   expect world.nodes[0].time_on < 20s
-  expect_recovery(edit world)
+  world.expect_recovery(time_to_recover)
 }
 
 test "a child that asks for a short period during an outage still sleeps" {
   var world = attached(every_hour)
-  set_loss(edit world, up: 1.0, down: 1.0)
+  world.set_loss(0, up: 1.0, down: 1.0)
   world.run(10h)
   world.reschedule(0, every_second)
   world.run(38h)
   expect world.nodes[0].time_on < 1200s
-  expect_recovery(edit world)
+  world.expect_recovery(time_to_recover)
 }
 
 test "a child in range stays attached on its long lease, and seldom polls" {
@@ -71,14 +59,14 @@ test "a child in range stays attached on its long lease, and seldom polls" {
 test "a lease that's too short for much drift runs its whole length" {
   schedule = Schedule { ..every_minute, lease: 1h }
   var world = attached(schedule)
-  set_loss(edit world, up: 1.0, down: 1.0)
+  world.set_loss(0, up: 1.0, down: 1.0)
   world.run(1h - 2s)
   expect world.nodes[0].child.schedule() == schedule and world.schedule_at_parent(0) == schedule
   world.run(2s)
   expect world.nodes[0].child.schedule() is none and world.schedule_at_parent(0) is none
   world.run(47h)
   expect 100s < world.nodes[0].time_on < 115s
-  expect_recovery(edit world)
+  world.expect_recovery(time_to_recover)
 }
 
 // Drift passes the limit within ten periods.
@@ -86,7 +74,7 @@ const poor_sensor = Device { ..sensor, ppm: 2600 }
 
 test "a child with a poor clock is lost after ten periods, and sleeps through two days" {
   var world = attached(every_minute, poor_sensor)
-  set_loss(edit world, up: each(1.0, 0.0), down: 1.0)
+  world.set_loss(0, up: each(1.0, 0.0), down: 1.0)
   world.run(9m)
   expect world.nodes[0].child.schedule() == every_minute
   expect world.schedule_at_parent(0) == every_minute
@@ -96,25 +84,25 @@ test "a child with a poor clock is lost after ten periods, and sleeps through tw
   expect world.nodes[0].time_on < 60s
   expect world.nodes[0].events == [:attached(every_minute), :lost]
   expect world.nodes[0].changes == [:attached(0, every_minute), :lost(0)]
-  expect_recovery(edit world)
+  world.expect_recovery(time_to_recover)
 }
 
 test "a child with a very poor clock that wakes every second sleeps through three hours" {
   var world = attached(every_second, Device { ..sensor, ppm: 20_000 })
-  set_loss(edit world, up: 1.0, down: 1.0)
+  world.set_loss(0, up: 1.0, down: 1.0)
   world.run(3h)
   expect world.nodes[0].time_on < 10s
-  expect_recovery(edit world)
+  world.expect_recovery(time_to_recover)
 }
 
 test "a child with a poor clock that asks for a short period during an outage still sleeps" {
   var world = attached(every_hour, poor_sensor)
-  set_loss(edit world, up: 1.0, down: 1.0)
+  world.set_loss(0, up: 1.0, down: 1.0)
   world.run(2h)
   world.reschedule(0, every_second)
   world.run(46h)
   expect world.nodes[0].time_on < 1200s
-  expect_recovery(edit world)
+  world.expect_recovery(time_to_recover)
 }
 
 test "a child in range with a poor clock keeps its long lease, and renews every five periods" {
@@ -128,14 +116,14 @@ test "a child in range with a poor clock keeps its long lease, and renews every 
 test "a poor clock's lease that's within its horizon runs its whole length" {
   schedule = Schedule { ..every_minute, lease: 5m }
   var world = attached(schedule, poor_sensor)
-  set_loss(edit world, up: 1.0, down: 1.0)
+  world.set_loss(0, up: 1.0, down: 1.0)
   world.run(5m - 2s)
   expect world.nodes[0].child.schedule() == schedule and world.schedule_at_parent(0) == schedule
   world.run(4s)
   expect world.nodes[0].child.schedule() is none and world.schedule_at_parent(0) is none
   world.run(48h - 5m - 2s)
   expect 20s < world.nodes[0].time_on < 24s
-  expect_recovery(edit world)
+  world.expect_recovery(time_to_recover)
 }
 
 test "a child with a very poor clock stays attached, and gets its mail" {
@@ -197,16 +185,12 @@ test "no outage widens a window past the limit" (ppm: PoorPpm, first: Choice, sp
   set_time_limit(120s)
   var world = attached(first.schedule(), Device { ..sensor, ppm, longest_retry: 3s })
   for spell in spells {
-    set_loss(edit world, spell.weather.up, spell.weather.down)
+    world.set_loss(0, spell.weather.up, spell.weather.down)
     if spell.request is some(choice) { world.reschedule(0, choice.schedule()) }
     world.run(world.nodes[0].wanted.period * spell.half_periods / 2)
   }
 
-  set_loss(edit world, up: 0.0, down: 0.0)
-  id = world.send(0, expires_in: 9s)
-  world.run(9s)
-  expect world.letters[id].outcome?.ending == :acknowledged
-  expect world.nodes[0].child.schedule() == world.nodes[0].wanted
+  world.expect_recovery(expires_in: 9s)
 }
 
 test "a child in range is never lost, whatever it asks for and when" (

@@ -57,16 +57,14 @@ type Restart = Int where 6 <= it <= 31
 test "the rules hold however soon and however often a child restarts" (seed: u16, length: Restart) {
   var world = World.of(seed, exact_network, sensor, [every_second]), rng = random.new(seed)
   world.is_parent_sluggish = each(true, false)
-  world.nodes[0].uplink_loss = each(0.0, 0.3)
+  world.set_loss(0, up: each(0.0, 0.3), down: 0.0)
   for _ in 0..500 {
     world.restart_child(0, length * 1ms)
     world.run(length * 1ms + rng.below(40_000) * 1us)
   }
 
   world.is_parent_sluggish = false
-  world.nodes[0].uplink_loss = 0.0
+  world.set_loss(0, up: 0.0, down: 0.0)
   world.run(200ms)
-  id = world.send(0, expires_in: 1.1s)
-  world.run(1.1s)
-  expect world.letters[id].outcome?.ending == :acknowledged
+  world.expect_recovery(expires_in: 1.1s)
 }

@@ -50,10 +50,7 @@ fn act(edit world: World, action: Action) {
     :propose(child, choice) => _ = world.propose(child, 20s, schedules[choice])
     :reschedule(child, choice) => world.reschedule(child, schedules[choice])
     :leave(child) => world.leave(child)
-    :weather(child, up, down) => {
-      world.nodes[child].uplink_loss = share(up)
-      world.nodes[child].downlink_loss = share(down)
-    }
+    :weather(child, up, down) => { world.set_loss(child, up: share(up), down: share(down)) }
     :change_temperature => world.change_temperature()
     :sluggish(is_sluggish) => world.is_parent_sluggish = is_sluggish
     :restart_child(child) => world.restart_child(child)
@@ -66,7 +63,7 @@ fn act(edit world: World, action: Action) {
 // Rule 10. Once frames get through, every child is attached on the schedule that it wants, every
 // message has ended, and a new one is acknowledged by the child's next window. By rule 12, one
 // that was told to leave has done so, and it's brought back first.
-fn expect_recovery(edit world: World) {
+fn expect_all_to_recover(edit world: World) {
   world.is_parent_sluggish = false
   for child in 0..4 {
     act(edit world, :weather(u16(child), :none_lost, :none_lost))
@@ -102,7 +99,7 @@ test "the rules hold whatever happens" (seed: u16, patience: Four?, script: List
     world.run(length(pause))
   }
 
-  expect_recovery(edit world)
+  expect_all_to_recover(edit world)
 }
 
 test "the rules hold for a busy hour in bad weather" {
@@ -121,7 +118,7 @@ test "the rules hold for a busy hour in bad weather" {
     world.run(3s)
   }
 
-  expect_recovery(edit world)
+  expect_all_to_recover(edit world)
   for ending in doze.Ending.all {
     expect world.letters.any(letter => letter.outcome?.ending == ending)
   }
@@ -151,7 +148,7 @@ test "the rules hold when the parent keeps restarting in the middle of its mail"
   }
 
   expect falls_back or world.letters.count(letter => letter.outcome?.ending == :acknowledged) > 50
-  expect_recovery(edit world)
+  expect_all_to_recover(edit world)
 }
 
 test "the rules hold when children keep leaving and coming back in the middle of their calls" (
@@ -177,7 +174,7 @@ test "the rules hold when children keep leaving and coming back in the middle of
   }
 
   expect world.nodes.any(node => node.events.has(:left))
-  expect_recovery(edit world)
+  expect_all_to_recover(edit world)
 }
 
 test "a child leaves within a lease, whatever is lost" (
@@ -211,12 +208,9 @@ test "a sensor's radio is on for under a thousandth of the day, and mail still r
 test "a child that misses every beacon is lost only at the limit on drift, and gets mail after" {
   var world = World(each(1..9), ppm: 100, [Schedule { period: 1m, width: 20ms, lease: 48h }])
   world.run(1s)
-  world.nodes[0].downlink_loss = 1.0
+  world.set_loss(0, up: 0.0, down: 1.0)
   silence = each(2h + 45m, 23h)  // Drift reaches the limit in 10,000 seconds.
   world.run(silence)
   expect world.nodes[0].events.has(:lost) == (silence > 10_000s)
-  world.nodes[0].downlink_loss = 0.0
-  id = world.send(0, expires_in: 61s)
-  world.run(61s)
-  expect world.letters[id].outcome?.ending == :acknowledged
+  world.expect_recovery(expires_in: 61s)
 }

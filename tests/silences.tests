@@ -67,10 +67,9 @@ const on_the_half = Schedule { period: 1m, width: 20ms, lease: 1h, offset: 30s }
 fn deaf_until(end: Duration, uplink_loss: F64 = 0.0) -> World {
   var world = World.of(1, network, impatient, [on_the_half])
   world.run(1s)
-  world.nodes[0].uplink_loss = uplink_loss
-  world.nodes[0].downlink_loss = 1.0
+  world.set_loss(0, up: uplink_loss, down: 1.0)
   world.run(end - 1s)
-  world.nodes[0].downlink_loss = 0.0
+  world.set_loss(0, up: uplink_loss, down: 0.0)
   world
 }
 

@@ -42,8 +42,8 @@ pub type Node {
   clock: Oscillator,
   radio: Radio = :off_until(0s),
   pub readonly wanted: Schedule,
-  pub uplink_loss: F64 = 0.0,
-  pub downlink_loss: F64 = 0.0,
+  uplink_loss: F64 = 0.0,
+  downlink_loss: F64 = 0.0,
   pub readonly time_on: Duration = 0s,
   pub readonly events: List<Event> = [],    // All that the child has reported.
   pub readonly changes: List<Change> = [],  // All that the parent has reported of it.
@@ -177,6 +177,24 @@ pub fn World.leave(edit self, id: ChildId) {
   }
 
   @step_child(id)
+}
+
+// The shares of a child's frames that are lost on their way to the parent, and from it.
+pub fn World.set_loss(edit self, id: ChildId, up: F64, down: F64) {
+  @nodes[id].uplink_loss = up
+  @nodes[id].downlink_loss = down
+}
+
+// Child 0 comes back in range, acknowledges a message in time, and is attached as it wants. The
+// world runs for `expires_in`, unless a slow parent clock needs a longer `wait`.
+pub fn World.expect_recovery(edit self, expires_in: Duration, wait: Duration? = none) {
+  @set_loss(0, up: 0.0, down: 0.0)
+  id = @send(0, expires_in)
+  @run(wait else expires_in)
+  expect @letters[id].outcome?.ending == :acknowledged
+
+  wanted = @nodes[0].wanted
+  expect @nodes[0].child.schedule() == wanted and @schedule_at_parent(0) == wanted
 }
 
 pub fn World.schedule_at_parent(self, id: ChildId) -> Schedule? { @parent.schedule_of(id) }
