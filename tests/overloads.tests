@@ -36,20 +36,24 @@ test "mail gets through among 500 children whose windows fill each second" {
   expect deliver(edit crowd, stride: 10, expires_in: 30s) == 50
 }
 
-// It's none if making it panics.
-fn slow_network(reply_wait: Duration) -> Network? {
+// Whether making a network with a transit of 60 ms and this reply wait panics.
+fn is_refused(reply_wait: Duration) -> Bool {
   sim.allow_panics(1)
-  tasks.isolated(() => Network { transit: 60ms, reply_wait, parent_ppm: 20 }) catch _ { none }
+  _ = tasks.isolated(() => Network { transit: 60ms, reply_wait, parent_ppm: 20 }) catch _ {
+    return true
+  }
+
+  false
 }
 
 test "a reply wait of four transits or less is refused" {
   reply_wait = each(120ms, 150ms, 181ms, 240ms, 240ms + 1us, 241ms)
-  expect (slow_network(reply_wait) is none) == (reply_wait <= 240ms)
+  expect is_refused(reply_wait) == (reply_wait <= 240ms)
 }
 
-test "on any reply wait that's accepted, 200 children on a slow radio attach and get their mail" {
+test "with a reply wait of just over four transits, 200 children attach and get their mail" {
   set_time_limit(120s)
-  network = slow_network(each(150ms, 181ms, 241ms)) else return
+  network = Network { transit: 60ms, reply_wait: 241ms, parent_ppm: 20 }
   schedule = Schedule { period: 10s, width: 240ms, lease: 1h }
   var crowd = Crowd(network, each(50ms, 60ms), sensor, schedule, 200, spacing: 50ms, apart: 1s)
   crowd.run_until(10m)
