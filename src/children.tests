@@ -34,6 +34,37 @@ fn attached_child(hardware: Device = device, schedule: Schedule = every_minute) 
   child
 }
 
+fn due_after(step: ChildStep) -> Duration {
+  (:on_until(due) | :off_until(due)) = step.radio
+  due
+}
+
+// What a child did while it heard nothing.
+data Silence {
+  now: Time,  // When it was last stepped.
+  polls: List<Poll> = [],
+  events: List<(Time, Event)> = [],
+  radio_on: List<(Time, Duration)> = [],  // When each stretch of listening started and ended.
+}
+
+// Steps a child that hears nothing whenever it asks, up to the first step that `is_last` picks.
+fn silence_through(edit child: Child, from: Time, is_last: fn(Time, ChildStep) -> Bool) -> Silence {
+  var log = Silence { now: from }
+  loop {
+    step = child.step(log.now)
+    for event in step.events { log.events.push((log.now, event)) }
+    if poll_in(step) is some(poll) { log.polls.push(poll) }
+    if step.radio is :on_until(end) { log.radio_on.push((log.now, end)) }
+    if is_last(log.now, step) { return log }
+    log.now = due_after(step)
+  }
+}
+
+// The same, up to the first poll that it sends at `until` or later.
+fn silence(edit child: Child, from: Time, until: Time) -> Silence {
+  silence_through(edit child, from, (now, step) => now >= until and step.frame is not none)
+}
+
 test "a child asks for the time, makes a promise, and sleeps once that's confirmed" {
   var child = Child(network, device, every_minute)
   hello = child.step(0s)
@@ -169,17 +200,8 @@ test "the old schedule is honored beside the new one, until that's confirmed" {
   expect poll_in(child.step(1s))?.promise?.schedule == later
 
   // No reply comes, so the parent could be following either.
-  var now = 1s, heard = List<Int>()
-  while now < 100s {
-    step = child.step(now)
-    (:on_until(next) | :off_until(next)) = step.radio
-    if step.radio is :on_until(_) {
-      heard.extend([20, 50, 80].filter(at => now <= at * 1s < next))
-    }
-
-    now = next
-  }
-
+  log = silence_through(edit child, 1s, (_, step) => due_after(step) >= 100s)
+  heard = log.radio_on.flat_map(((start, end)) => [20, 50, 80].filter(at => start <= at * 1s < end))
   expect heard == [20, 50, 80] and child.schedule() == every_minute
 
   serial = poll_in(hear(edit child, 110s, beacon(110s, pending: [1])))?.serial else panic("no poll")
@@ -210,22 +232,6 @@ test "a proposal is passed on, and changes nothing by itself" {
   proposal = Mail { id: 0, body: :proposal(later) }
   step = hear(edit child, 20s, :reply(Reply { ..reply(20s, 2), mail: proposal }))
   expect step.events == [:proposed(later)] and poll_in(step)?.promise?.schedule == every_minute
-}
-
-data Silence { now: Time, last_poll: Poll?, events: List<(Time, Event)>, radio_on: Duration }
-
-// Steps a child that hears nothing, up to the first poll that it sends at `until` or later.
-fn silence(edit child: Child, from: Time, until: Time) -> Silence {
-  var log = Silence { now: from, last_poll: none, events: [], radio_on: 0s }
-  loop {
-    step = child.step(log.now)
-    for event in step.events { log.events.push((log.now, event)) }
-    log.last_poll = poll_in(step)
-    if log.now >= until and log.last_poll is not none { return log }
-    (:on_until(next) | :off_until(next)) = step.radio
-    if step.radio is :on_until(_) { log.radio_on += next - log.now }
-    log.now = next
-  }
 }
 
 test "a beacon brings a retry forward" {
@@ -274,20 +280,15 @@ test "a child is lost when its lease runs out, and then sleeps nearly always" {
   expect first_hour.events == [(10m + 5ms, :lost)] and child.schedule() is none
 
   year = silence(edit child, first_hour.now, until: 24h * 365)
-  expect year.last_poll?.promise is none
-  expect year.radio_on < 30ms * (24h * 365 / 7.5m)
+  expect year.polls.last()?.promise is none
+  expect year.radio_on.sum(((start, end)) => end - start) < 30ms * (24h * 365 / 7.5m)
 }
 
 // The child has had no reply since its renewal fell due, and has just reported that it's lost.
 fn lost_child() -> (Child, Time) {
   var child = attached_child()
-  var now = 0s
-  loop {
-    step = child.step(now)
-    if step.events == [:lost] { return (child, now) }
-    (:on_until(next) | :off_until(next)) = step.radio
-    now = next
-  }
+  log = silence_through(edit child, 0s, (_, step) => step.events == [:lost])
+  (child, log.now)
 }
 
 test "a beacon that left just before contact was lost doesn't make the child promise again" {
@@ -307,11 +308,7 @@ test "outside its windows, only a beacon that names it ends the pause of a child
 
 test "a beacon in a window that it has promised starts the pauses of a lost child again" {
   var (child, now) = lost_child()
-  while now < 620s {
-    (:on_until(next) | :off_until(next)) = child.step(now).radio
-    now = next
-  }
-
+  _ = silence_through(edit child, now, (_, step) => due_after(step) >= 620s)
   child.receive(620s, beacon(620s, pending: []))
   expect pauses(edit child, 620s, count: 1)[0] <= 60ms
 }
@@ -321,10 +318,10 @@ test "a child whose first promise is never confirmed stops making it after a lea
   _ = child.step(0s)
   _ = hear(edit child, 0s, :reply(reply(0s, 0)))
   trying = silence(edit child, 0s, until: 10m - 2s)
-  expect trying.last_poll?.promise is not none
+  expect trying.polls.last()?.promise is not none
 
   given_up = silence(edit child, trying.now, until: 10m)
-  expect given_up.last_poll?.promise is none and trying.events + given_up.events == []
+  expect given_up.polls.last()?.promise is none and trying.events + given_up.events == []
   _ = silence(edit child, given_up.now, until: 21m)
   expect child.contact?.promises == Promises()
 }
@@ -333,8 +330,8 @@ test "a lost child attaches again, and still knows what it has received" {
   var child = attached_child()
   _ = hear(edit child, 20s, beacon(20s, pending: [1]))
   _ = hear(edit child, 20s, :reply(Reply { ..reply(20s, 2), mail: letter(4) }))
-  Silence { now, last_poll, .. } = silence(edit child, 20s, until: 24h)
-  hello = last_poll else panic("no poll")
+  Silence { now, polls, .. } = silence(edit child, 20s, until: 24h)
+  hello = polls.last() else panic("no poll")
   expect hello.boot == boot and hello.received == 4
 
   offer = hear(edit child, now, :reply(reply(now, hello.serial)))
@@ -388,7 +385,8 @@ test "a promise stops at the horizon, and is renewed halfway there" {
   expect child.schedule() == all_day
   renewal = silence(edit child, 0s, until: 0s)
   expect 749s < renewal.now < 750s
-  expect renewal.last_poll?.promise == Promise { schedule: all_day, until: ahead + drifter_horizon }
+  expect renewal.polls.last()?.promise
+    == Promise { schedule: all_day, until: ahead + drifter_horizon }
   expect silence(edit child, renewal.now, until: 1h).events
     == [(drifter_horizon + 1.5s - 1us, :lost)]
 }
@@ -397,7 +395,7 @@ test "a lease that fits is promised whole, and only a renewal that doesn't is cu
   var child = attached_child(drifter, Schedule { ..every_minute, lease: 24m })
   expect child.contact?.agreed?.until == ahead + 5ms + 24m
   renewal = silence(edit child, 0s, until: 0s)
-  expect renewal.now == 12m and renewal.last_poll?.promise?.until == ahead + drifter_horizon
+  expect renewal.now == 12m and renewal.polls.last()?.promise?.until == ahead + drifter_horizon
 }
 
 test "an overtaken beacon sets the time only if that leaves each promise within its horizon" {
@@ -503,8 +501,8 @@ test "a beacon from another run of the parent doesn't start the count again" {
 
 test "a call for missed windows is an ordinary renewal, whose reply starts the count again" {
   var child = attached_child(impatient)
-  Silence { now, last_poll, .. } = silence(edit child, 0s, until: 0s)
-  expect last_poll?.promise == Promise { ..first_promise, until: first_promise.until + now }
+  Silence { now, polls, .. } = silence(edit child, 0s, until: 0s)
+  expect polls.last()?.promise == Promise { ..first_promise, until: first_promise.until + now }
   answered = hear(edit child, now, :reply(reply(now, 2)))
   expect answered.events == [] and answered.frame is none
   expect 200.02s <= next_call(edit child, now) <= 230.02s
@@ -540,7 +538,7 @@ test "a call for missed windows promises no less than is agreed, however poor th
   expect poll_in(child.step(120ms))?.promise == agreed
   child.receive(120ms, :reply(reply(80ms, 2)))
   call = silence(edit child, 120ms, until: 0s)
-  expect 159ms <= call.now <= 164ms and call.last_poll?.promise == agreed
+  expect 159ms <= call.now <= 164ms and call.polls.last()?.promise == agreed
 }
 
 const at_rest = ChildStep { events: [], frame: none, radio: :off_until(end_of_time) }
@@ -574,8 +572,8 @@ test "a child leaves when its goodbye is answered, and then ignores frames" {
 
 test "a child that's told to leave during a call says goodbye once that's answered or over" {
   var child = attached_child()
-  Silence { now, last_poll, .. } = silence(edit child, 0s, until: 7m)
-  serial = last_poll?.serial else panic("no poll")
+  Silence { now, polls, .. } = silence(edit child, 0s, until: 7m)
+  serial = polls.last()?.serial else panic("no poll")
   child.leave()
   expect child.step(now).frame is none
   if each(true, false) {
@@ -588,14 +586,9 @@ test "a child that's told to leave during a call says goodbye once that's answer
 
 // Steps a leaving child that hears nothing, and returns when it left.
 fn leave_unheard(edit child: Child, from: Time) -> Time {
-  var now = from
-  loop {
-    step = child.step(now)
-    if step == parting { return now }
-    expect step.events == [] and poll_in(step)?.is_goodbye != false
-    (:on_until(next) | :off_until(next)) = step.radio
-    now = next
-  }
+  log = silence_through(edit child, from, (_, step) => step == parting)
+  expect log.events == [(log.now, :left)] and log.polls.all(poll => poll.is_goodbye)
+  log.now
 }
 
 test "a child whose goodbyes go unanswered leaves just when it would have been lost" {
