@@ -65,7 +65,7 @@ test "a child in range stays attached and gets its mail, on any clock" (
     world.change_temperature()
   }
 
-  expect world.letters.all(letter => letter.outcome?.ending == :acknowledged)
+  expect world.ledger.letters.all(letter => letter.outcome?.ending == :acknowledged)
   expect world.nodes[0].events.filter(event => event is not :mail(_, _)) == events
   expect world.nodes[0].changes == changes
 }

@@ -134,7 +134,7 @@ test "a child with a very poor clock stays attached, and gets its mail" {
     world.run(1m)
   }
 
-  expect world.letters.all(letter => letter.outcome?.ending == :acknowledged)
+  expect world.ledger.letters.all(letter => letter.outcome?.ending == :acknowledged)
   expect world.nodes[0].changes == [:attached(0, schedule)] and not world.nodes[0].events.has(:lost)
 }
 
@@ -214,7 +214,7 @@ test "a child in range is never lost, whatever it asks for and when" (
     world.run(schedule.period + 60ms + schedule.period * sevenths / 7)
   }
 
-  expect world.letters.all(letter => letter.outcome?.ending == :acknowledged)
+  expect world.ledger.letters.all(letter => letter.outcome?.ending == :acknowledged)
   expect world.nodes[0].events.filter(event => event is not :mail(_, _)) == events
   expect world.nodes[0].changes == changes
 }

@@ -25,7 +25,7 @@ test "mail comes in its next window, whenever the child's own calls fall" (
     world.run(call_to_mail * 1ms)
     id = world.send(0, expires_in: 100ms)
     world.run(1s - call_to_mail * 1ms)
-    expect world.letters[id].outcome?.ending == :acknowledged
+    expect world.ledger.letters[id].outcome?.ending == :acknowledged
   }
 }
 

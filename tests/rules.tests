@@ -70,7 +70,7 @@ fn expect_all_to_recover(edit world: World) {
   }
 
   world.run(longest_retry + 20s)
-  expect world.letters.all(letter => letter.outcome is not none)
+  expect world.ledger.letters.all(letter => letter.outcome is not none)
 
   for child in 0..4 {
     if world.nodes[child].presence is :staying { continue }
@@ -87,7 +87,9 @@ fn expect_all_to_recover(edit world: World) {
   sent =
     [0, 1, 2, 3].map(child => world.send(u16(child), world.nodes[child].wanted.period * 11 / 10))
   world.run(12s)
-  for id in sent { expect world.letters[id].outcome?.ending == :acknowledged }
+  for id in sent {
+    expect world.ledger.letters[id].outcome?.ending == :acknowledged
+  }
 }
 
 test "the rules hold whatever happens" (seed: u16, patience: Four?, script: List<(Action, Pause)>) {
@@ -120,7 +122,7 @@ test "the rules hold for a busy hour in bad weather" {
 
   expect_all_to_recover(edit world)
   for ending in doze.Ending.all {
-    expect world.letters.any(letter => letter.outcome?.ending == ending)
+    expect world.ledger.letters.any(letter => letter.outcome?.ending == ending)
   }
 
   for node in world.nodes {
@@ -147,7 +149,8 @@ test "the rules hold when the parent keeps restarting in the middle of its mail"
     world.restore_parent(lost: if falls_back and rng.chance(0.2) { 1 } else { 0 })
   }
 
-  expect falls_back or world.letters.count(letter => letter.outcome?.ending == :acknowledged) > 50
+  expect falls_back
+    or world.ledger.letters.count(letter => letter.outcome?.ending == :acknowledged) > 50
   expect_all_to_recover(edit world)
 }
 
@@ -201,7 +204,7 @@ test "a sensor's radio is on for under a thousandth of the day, and mail still r
     world.run(1h)
   }
 
-  expect world.letters.all(letter => letter.outcome?.ending == :acknowledged)
+  expect world.ledger.letters.all(letter => letter.outcome?.ending == :acknowledged)
   expect world.nodes[0].time_on < 24h / 1000
 }
 

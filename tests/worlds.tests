@@ -10,6 +10,7 @@ import random
 
 import ../src/clocks { end_of_time }
 import ./fixtures
+import ./ledgers { Ledger, Letter }
 import ./oscillators { Oscillator }
 
 pub const longest_retry = 20s
@@ -28,9 +29,8 @@ pub type World {
   pub is_parent_saved: Bool = false,     // If so, it's saved whenever it asks.
   pub nodes: List<Node> = [],
   air: List<Flight> = [],
-  pub readonly letters: List<Letter> = [],  // By id, for this run and those that led to it.
-  saves: List<Stored> = [],                 // The last few, oldest first.
-  sent: Set<MessageId> = Set(),             // The messages that this run has sent.
+  pub readonly ledger: Ledger = Ledger(),
+  saves: List<Stored> = [],  // The last few, oldest first.
 }
 
 // A save, when it was taken in true time and by the parent's clock, and the letters as they were.
@@ -54,7 +54,6 @@ pub type Node {
   confirmed: Promise? = none,  // The promise in the last poll that the child had a reply to.
   is_owed_nothing: Bool = false,  // It has restarted, and the parent hasn't heard from it since.
   was_quick: Bool = false,  // It restarted so soon that its first poll could be an old one's copy.
-  last_handed: MessageId? = none,
   last_answered: Int = 0,  // When it last had a reply, in true time.
   last_lost: Int = 0,  // When it last lost contact.
   promised: List<Schedule> = [],  // Each schedule that has been in one of its polls.
@@ -76,16 +75,6 @@ fn Overheard.add(edit self, frame: Frame) {
     :poll(_) => @polls += 1
     :reply(_) => @replies += 1
   }
-}
-
-pub data Letter {
-  child: ChildId,
-  text: Text,
-  deadline: Duration,
-  topic: Text?,
-  was_sent: Bool = false,
-  was_handed: Bool = false,
-  outcome: Outcome? = none,
 }
 
 // A copy of a frame on its way to one child, or else to the parent.
@@ -135,7 +124,13 @@ pub fn World.send(
   topic: Text? = none,
 ) -> MessageId {
   now = @clock.read(@now)
-  letter = Letter { child, text: "{@boot}/{@letters.size}", deadline: now + expires_in, topic }
+  letter = Letter {
+    child,
+    text: "{@boot}/{@ledger.letters.size}",
+    deadline: now + expires_in,
+    topic,
+  }
+
   @post(letter, @parent.send(now, child, letter.text, letter.deadline, topic))
 }
 
@@ -151,8 +146,7 @@ pub fn World.propose(
 }
 
 fn World.post(edit self, letter: Letter, id: MessageId) -> MessageId {
-  expect id == @letters.size
-  @letters.push(letter)
+  @ledger.post(letter, id)
   @step_parent(has_new_mail: true)
   id
 }
@@ -191,7 +185,7 @@ pub fn World.expect_recovery(edit self, expires_in: Duration, wait: Duration? = 
   @set_loss(0, up: 0.0, down: 0.0)
   id = @send(0, expires_in)
   @run(wait else expires_in)
-  expect @letters[id].outcome?.ending == :acknowledged
+  expect @ledger.letters[id].outcome?.ending == :acknowledged
 
   wanted = @nodes[0].wanted
   expect @nodes[0].child.schedule() == wanted and @schedule_at_parent(0) == wanted
@@ -202,7 +196,7 @@ pub fn World.schedule_at_parent(self, id: ChildId) -> Schedule? { @parent.schedu
 // The parent starts afresh, as if its flash had been wiped.
 pub fn World.restart_parent(edit self) {
   @saves.clear()
-  @fall_back([])
+  @ledger.fall_back([])
   @start_run(Parent(@network, @boot + 1))
 }
 
@@ -211,22 +205,11 @@ pub fn World.restore_parent(edit self, lost: Size = 0) {
   if lost >= @saves.size { return @restart_parent() }
   @saves.truncate(@saves.size - lost)
   save = @saves[@saves.size - 1]
-  if lost > 0 { @fall_back(save.letters) }
+  if lost > 0 { @ledger.fall_back(save.letters) }
   age = (@now - save.taken) * 1us
-  for id, letter in save.letters { @letters[id].deadline = letter.deadline - save.read - age }
+  @ledger.carry_over(save.letters, then: save.read + age)
   @start_run(Parent.restore(save.bytes, @network, @boot + 1, now: 0s, age))
   @step_parent()
-}
-
-// Outcomes may now come again, and so may mail. What had reached a child still has.
-fn World.fall_back(edit self, letters: [Letter]) {
-  @letters.truncate(letters.size)
-  for id, letter in letters {
-    @letters[id].outcome = letter.outcome
-    @letters[id].was_sent = letter.was_sent
-  }
-
-  for edit node in @nodes { node.last_handed = none }
 }
 
 // A restart takes longer than a frame lives, so none is left in the air.
@@ -237,7 +220,7 @@ fn World.start_run(edit self, take parent: Parent) {
   @past_clocks.push(@clock)
   @clock = Oscillator(@now, start: 0s, tick: 1us)
   @parent_due = none
-  @sent.clear()
+  @ledger.note_parent_restart()
   for edit node in @nodes {
     node.held = none
     node.confirmed = none
@@ -251,6 +234,7 @@ pub fn World.restart_child(edit self, id: ChildId, length: Duration = 100ms) {
   clock = Oscillator(@now, start: 0s, tick: 30us)
   child = Child(@network, device, wanted)
   radio = Radio.off_until(length)
+  @ledger.note_child_restart(id)
   @nodes[id] = Node {
     child,
     device,
@@ -399,21 +383,10 @@ fn World.wake_parent(edit self, time: Int) {
 fn World.step_parent(edit self, has_new_mail: Bool = false) {
   now = @clock.read(@now)
   step = @parent.step(now)
-  for outcome in step.outcomes { @record(outcome, now) }
-
-  // Rule 4. Nothing outlives its deadline.
-  expect @letters.all(letter => letter.outcome is not none or now < letter.deadline)
-
-  var is_first_sending = false
-  if step.transmission?.frame is some(:reply(reply)) and reply.mail is some(mail) {
-    is_first_sending = @sent.add(mail.id)
-    @letters[mail.id].was_sent = true
-  }
-
-  expect step.should_save == (has_new_mail or step.outcomes != [] or is_first_sending)
+  @ledger.check_step(step, now, has_new_mail)
   if step.should_save and @is_parent_saved {
     if @saves.size == kept_saves { @saves.remove(0) }
-    @saves.push(Stored { bytes: @parent.save(), taken: @now, read: now, letters: @letters })
+    @saves.push(Stored { bytes: @parent.save(), taken: @now, read: now, letters: @ledger.letters })
   }
 
   for change in step.changes {
@@ -432,23 +405,6 @@ fn World.step_parent(edit self, has_new_mail: Bool = false) {
 
   @parent_due = none
   if step.due is some(due) { @wake_parent(max(@clock.reaches(due), @now)) }
-}
-
-// Rules 4 and 5. Each message ends once, and for a true reason.
-fn World.record(edit self, outcome: Outcome, now: Duration) {
-  letter = @letters[outcome.id]
-  expect letter.outcome is none and letter.child == outcome.child
-  expect outcome.was_sent == letter.was_sent
-  expect match outcome.ending {
-    :acknowledged => letter.was_handed
-    :expired => letter.deadline <= now
-    :replaced => letter.topic is not none
-      and @letters[outcome.id + 1..].any(
-        later => later.child == letter.child and later.topic == letter.topic
-      )
-  }
-
-  @letters[outcome.id].outcome = outcome
 }
 
 fn World.step_child(edit self, id: ChildId) {
@@ -568,10 +524,10 @@ fn drift_over(network: Network, device: Device, span: Duration) -> Duration {
 
 fn World.handle(edit self, id: ChildId, event: Event) {
   match event {
-    :mail(message, bytes) => @hand_over(id, message, bytes)
+    :mail(message, bytes) => @ledger.check_handing(id, message, bytes, @clock.read(@now))
     :proposed(schedule) => {
       message = @nodes[id].last_poll?.received else panic("a proposal wasn't acknowledged")
-      @hand_over(id, message, "{schedule}")
+      @ledger.check_handing(id, message, "{schedule}", @clock.read(@now))
       @reschedule(id, schedule)
     }
     // Rule 3. A schedule is confirmed only if the parent has heard it from this run of the child.
@@ -580,14 +536,4 @@ fn World.handle(edit self, id: ChildId, event: Event) {
     }
     :lost | :left => {}
   }
-}
-
-// Rule 5. A child gets its own messages, whole, in order, in time, and once each.
-fn World.hand_over(edit self, id: ChildId, message: MessageId, bytes: [u8]) {
-  edit letter = @letters[message]
-  expect letter.was_sent and letter.child == id and bytes == letter.text.bytes
-  expect message > (@nodes[id].last_handed else -1) and @clock.read(@now) < letter.deadline
-  expect letter.outcome is none or letter.outcome?.was_sent == true
-  letter.was_handed = true
-  @nodes[id].last_handed = message
 }
