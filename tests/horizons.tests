@@ -66,8 +66,8 @@ test "a child in range stays attached and gets its mail, on any clock" (
   }
 
   expect world.ledger.letters.all(letter => letter.outcome?.ending == :acknowledged)
-  expect world.nodes[0].events.filter(event => event is not :mail(_, _)) == events
-  expect world.nodes[0].changes == changes
+  expect world.nodes[0].log.events.filter(event => event is not :mail(_, _)) == events
+  expect world.nodes[0].log.changes == changes
 }
 
 test "a child that hears nothing is lost once on each side, and then sleeps, on any clock" (
@@ -85,12 +85,12 @@ test "a child that hears nothing is lost once on each side, and then sleeps, on 
   // The best of these clocks has a horizon of 625 periods.
   world.run(schedule.period * 700)
   before = world.nodes[0]
-  expect before.events == [:attached(schedule), :lost]
-  expect before.changes == [:attached(0, schedule), :lost(0)]
+  expect before.log.events == [:attached(schedule), :lost]
+  expect before.log.changes == [:attached(0, schedule), :lost(0)]
 
   // It waits for three reply waits at most, after a pause of half a second at least.
   world.run(1m)
-  expect world.nodes[0].time_on - before.time_on < 1m / 5
+  expect world.nodes[0].log.time_on - before.log.time_on < 1m / 5
 
   world.expect_recovery(expires_in: 4s, wait: 8s)
 }

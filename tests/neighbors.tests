@@ -15,7 +15,7 @@ const restless = Schedule { period: 20ms, width: 6ms, lease: 1m }
 fn beside_neighbor(seed: Int, schedule: Schedule, device: Device = eager_sensor) -> World {
   var world = World.of(seed, network, device, [schedule, restless])
   world.run(1s)
-  expect world.nodes[0].events == [:attached(schedule)]
+  expect world.nodes[0].log.events == [:attached(schedule)]
   world
 }
 
@@ -24,9 +24,9 @@ test "a child that only overhears beacons stays attached, and polls only to rene
   var world = beside_neighbor(1, schedule)
   world.run(100s)
   node = world.nodes[0]
-  expect node.overheard.beacons >= 100
-  expect node.events == [:attached(schedule)] and node.changes == [:attached(0, schedule)]
-  expect node.last_poll?.serial == 4  // Two polls attach it, and it renews every 30 seconds.
+  expect node.log.overheard.beacons >= 100
+  expect node.log.events == [:attached(schedule)] and node.log.changes == [:attached(0, schedule)]
+  expect node.log.last_poll?.serial == 4  // Two polls attach it, and it renews every 30 seconds.
 }
 
 test "a child that isn't heard is lost though it hears beacons, and then it sleeps" {
@@ -35,14 +35,14 @@ test "a child that isn't heard is lost though it hears beacons, and then it slee
   var world = beside_neighbor(1, schedule)
   world.set_loss(0, up: 1.0, down: 0.0)
   world.run(10s)
-  expect world.nodes[0].events == [:attached(schedule), :lost]
+  expect world.nodes[0].log.events == [:attached(schedule), :lost]
 
   // By now its last unanswered promise has run out too, and its pauses are 30 seconds at least.
   world.run(1m)
   before = world.nodes[0]
   world.run(5m)
-  expect world.nodes[0].overheard.beacons > before.overheard.beacons
-  expect world.nodes[0].time_on - before.time_on < 11 * 32ms
+  expect world.nodes[0].log.overheard.beacons > before.log.overheard.beacons
+  expect world.nodes[0].log.time_on - before.log.time_on < 11 * 32ms
 
   world.expect_recovery(expires_in: 61s)
 }

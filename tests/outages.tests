@@ -23,9 +23,9 @@ test "a child on a long lease sleeps through two days of silence, whether or not
   var world = attached(every_minute)
   world.set_loss(0, up: each(1.0, 0.0), down: 1.0)
   world.run(48h)
-  expect world.nodes[0].time_on < 400s
-  expect world.nodes[0].events == [:attached(every_minute), :lost]
-  expect world.nodes[0].changes == [:attached(0, every_minute), :lost(0)]
+  expect world.nodes[0].log.time_on < 400s
+  expect world.nodes[0].log.events == [:attached(every_minute), :lost]
+  expect world.nodes[0].log.changes == [:attached(0, every_minute), :lost(0)]
   world.expect_recovery(time_to_recover)
 }
 
@@ -33,7 +33,7 @@ test "a child that wakes every second sleeps through a three-hour outage" {
   var world = attached(every_second)
   world.set_loss(0, up: 1.0, down: 1.0)
   world.run(3h)
-  expect world.nodes[0].time_on < 20s
+  expect world.nodes[0].log.time_on < 20s
   world.expect_recovery(time_to_recover)
 }
 
@@ -43,7 +43,7 @@ test "a child that asks for a short period during an outage still sleeps" {
   world.run(10h)
   world.reschedule(0, every_second)
   world.run(38h)
-  expect world.nodes[0].time_on < 1200s
+  expect world.nodes[0].log.time_on < 1200s
   world.expect_recovery(time_to_recover)
 }
 
@@ -51,9 +51,10 @@ test "a child in range stays attached on its long lease, and seldom polls" {
   var world = attached(every_minute)
   world.run(48h)
   node = world.nodes[0]
-  expect node.events == [:attached(every_minute)] and node.changes == [:attached(0, every_minute)]
-  expect node.last_poll is some(poll) and poll.serial + 1 < 100
-  expect node.time_on < 120s
+  expect node.log.events == [:attached(every_minute)]
+    and node.log.changes == [:attached(0, every_minute)]
+  expect node.log.last_poll is some(poll) and poll.serial + 1 < 100
+  expect node.log.time_on < 120s
 }
 
 test "a lease that's too short for much drift runs its whole length" {
@@ -65,7 +66,7 @@ test "a lease that's too short for much drift runs its whole length" {
   world.run(2s)
   expect world.nodes[0].child.schedule() is none and world.schedule_at_parent(0) is none
   world.run(47h)
-  expect 100s < world.nodes[0].time_on < 115s
+  expect 100s < world.nodes[0].log.time_on < 115s
   world.expect_recovery(time_to_recover)
 }
 
@@ -81,9 +82,9 @@ test "a child with a poor clock is lost after ten periods, and sleeps through tw
   world.run(2m - 1s)
   expect world.nodes[0].child.schedule() is none and world.schedule_at_parent(0) is none
   world.run(48h - 11m + 1s)
-  expect world.nodes[0].time_on < 60s
-  expect world.nodes[0].events == [:attached(every_minute), :lost]
-  expect world.nodes[0].changes == [:attached(0, every_minute), :lost(0)]
+  expect world.nodes[0].log.time_on < 60s
+  expect world.nodes[0].log.events == [:attached(every_minute), :lost]
+  expect world.nodes[0].log.changes == [:attached(0, every_minute), :lost(0)]
   world.expect_recovery(time_to_recover)
 }
 
@@ -91,7 +92,7 @@ test "a child with a very poor clock that wakes every second sleeps through thre
   var world = attached(every_second, Device { ..sensor, ppm: 20_000 })
   world.set_loss(0, up: 1.0, down: 1.0)
   world.run(3h)
-  expect world.nodes[0].time_on < 10s
+  expect world.nodes[0].log.time_on < 10s
   world.expect_recovery(time_to_recover)
 }
 
@@ -101,7 +102,7 @@ test "a child with a poor clock that asks for a short period during an outage st
   world.run(2h)
   world.reschedule(0, every_second)
   world.run(46h)
-  expect world.nodes[0].time_on < 1200s
+  expect world.nodes[0].log.time_on < 1200s
   world.expect_recovery(time_to_recover)
 }
 
@@ -109,8 +110,9 @@ test "a child in range with a poor clock keeps its long lease, and renews every 
   var world = attached(every_minute, poor_sensor)
   world.run(48h)
   node = world.nodes[0]
-  expect node.events == [:attached(every_minute)] and node.changes == [:attached(0, every_minute)]
-  expect node.last_poll is some(poll) and 500 <= poll.serial + 1 <= 700
+  expect node.log.events == [:attached(every_minute)]
+    and node.log.changes == [:attached(0, every_minute)]
+  expect node.log.last_poll is some(poll) and 500 <= poll.serial + 1 <= 700
 }
 
 test "a poor clock's lease that's within its horizon runs its whole length" {
@@ -122,7 +124,7 @@ test "a poor clock's lease that's within its horizon runs its whole length" {
   world.run(4s)
   expect world.nodes[0].child.schedule() is none and world.schedule_at_parent(0) is none
   world.run(48h - 5m - 2s)
-  expect 20s < world.nodes[0].time_on < 24s
+  expect 20s < world.nodes[0].log.time_on < 24s
   world.expect_recovery(time_to_recover)
 }
 
@@ -135,7 +137,8 @@ test "a child with a very poor clock stays attached, and gets its mail" {
   }
 
   expect world.ledger.letters.all(letter => letter.outcome?.ending == :acknowledged)
-  expect world.nodes[0].changes == [:attached(0, schedule)] and not world.nodes[0].events.has(:lost)
+  expect world.nodes[0].log.changes == [:attached(0, schedule)]
+    and not world.nodes[0].log.events.has(:lost)
 }
 
 test "a child in range renews in time, even on the worst clocks that are allowed" {
@@ -144,8 +147,8 @@ test "a child in range renews in time, even on the worst clocks that are allowed
   device = Device { ..sensor, ppm }
   var world = World.of(each(1..9), Network { ..network, parent_ppm }, device, [schedule])
   world.run(5m)
-  expect world.nodes[0].events == [:attached(schedule)]
-  expect world.nodes[0].changes == [:attached(0, schedule)]
+  expect world.nodes[0].log.events == [:attached(schedule)]
+  expect world.nodes[0].log.changes == [:attached(0, schedule)]
 }
 
 // Drift reaches the limit in 8 to 80 periods, so some of these children are excepted.
@@ -215,13 +218,13 @@ test "a child in range is never lost, whatever it asks for and when" (
   }
 
   expect world.ledger.letters.all(letter => letter.outcome?.ending == :acknowledged)
-  expect world.nodes[0].events.filter(event => event is not :mail(_, _)) == events
-  expect world.nodes[0].changes == changes
+  expect world.nodes[0].log.events.filter(event => event is not :mail(_, _)) == events
+  expect world.nodes[0].log.changes == changes
 }
 
 test "a child whose jitter is longer than it may promise stays attached" {
   var world = attached(every_second, Device { ..sensor, ppm: 2000, jitter: 15s })
   world.run(1m)
-  expect world.nodes[0].events == [:attached(every_second)]
-  expect world.nodes[0].changes == [:attached(0, every_second)]
+  expect world.nodes[0].log.events == [:attached(every_second)]
+  expect world.nodes[0].log.changes == [:attached(0, every_second)]
 }

@@ -7,7 +7,8 @@ import ./worlds { World }
 
 fn expect_no_lapse(world: World) {
   node = world.nodes[0]
-  expect node.events == [:attached(node.wanted)] and node.changes == [:attached(0, node.wanted)]
+  expect node.log.events == [:attached(node.wanted)]
+    and node.log.changes == [:attached(0, node.wanted)]
 }
 
 test "a child stays attached on the shortest lease" {

@@ -126,7 +126,7 @@ test "the rules hold for a busy hour in bad weather" {
   }
 
   for node in world.nodes {
-    Overheard { beacons, polls, replies } = node.overheard
+    Overheard { beacons, polls, replies } = node.log.overheard
     expect beacons > 0 and polls > 0 and replies > 0
   }
 }
@@ -176,7 +176,7 @@ test "the rules hold when children keep leaving and coming back in the middle of
     }
   }
 
-  expect world.nodes.any(node => node.events.has(:left))
+  expect world.nodes.any(node => node.log.events.has(:left))
   expect_all_to_recover(edit world)
 }
 
@@ -205,7 +205,7 @@ test "a sensor's radio is on for under a thousandth of the day, and mail still r
   }
 
   expect world.ledger.letters.all(letter => letter.outcome?.ending == :acknowledged)
-  expect world.nodes[0].time_on < 24h / 1000
+  expect world.nodes[0].log.time_on < 24h / 1000
 }
 
 test "a child that misses every beacon is lost only at the limit on drift, and gets mail after" {
@@ -214,6 +214,6 @@ test "a child that misses every beacon is lost only at the limit on drift, and g
   world.set_loss(0, up: 0.0, down: 1.0)
   silence = each(2h + 45m, 23h)  // Drift reaches the limit in 10,000 seconds.
   world.run(silence)
-  expect world.nodes[0].events.has(:lost) == (silence > 10_000s)
+  expect world.nodes[0].log.events.has(:lost) == (silence > 10_000s)
   world.expect_recovery(expires_in: 61s)
 }

@@ -74,7 +74,9 @@ fn deaf_until(end: Duration, uplink_loss: F64 = 0.0) -> World {
 }
 
 // It takes two to attach.
-fn polls(world: World) -> Int { (world.nodes[0].last_poll?.serial else panic("no poll")) + 1 }
+fn polls(world: World) -> Int {
+  (world.nodes[0].log.last_poll?.serial else panic("no poll")) + 1
+}
 
 test "two lost beacons cost no call" {
   var world = deaf_until(91s)
@@ -88,15 +90,15 @@ test "a third costs one, and neither side reports anything" {
   world.run(181s - 150.01s)
   expect polls(world) == 3
   world.run(25m)
-  expect polls(world) == 3 and world.nodes[0].events == [:attached(on_the_half)]
-  expect world.nodes[0].changes == [:attached(0, on_the_half)]
+  expect polls(world) == 3 and world.nodes[0].log.events == [:attached(on_the_half)]
+  expect world.nodes[0].log.changes == [:attached(0, on_the_half)]
 }
 
 test "a child with a patience is lost no sooner, and sleeps through two days of silence" {
   length = each(1h - 1s, 1h + 1s, 48h + 1s)
   world = deaf_until(length, uplink_loss: 1.0)
-  expect world.nodes[0].events.has(:lost) == (length > 1h)
-  expect polls(world) < 300 and world.nodes[0].time_on < 130s
+  expect world.nodes[0].log.events.has(:lost) == (length > 1h)
+  expect polls(world) < 300 and world.nodes[0].log.time_on < 130s
 }
 
 // The World also checks that no step asks for a save.
@@ -106,7 +108,8 @@ fn expect_same_polls(seed: Int, device: Device, schedules: [Schedule], periods: 
   for _ in 0..periods {
     world.run(schedules[0].period)
     without.run(schedules[0].period)
-    expect world.nodes.map(node => node.last_poll) == without.nodes.map(node => node.last_poll)
+    expect world.nodes.map(node => node.log.last_poll)
+      == without.nodes.map(node => node.log.last_poll)
   }
 }
 

@@ -44,12 +44,7 @@ pub type Node {
   pub readonly wanted: Schedule,
   uplink_loss: F64 = 0.0,
   downlink_loss: F64 = 0.0,
-  pub readonly time_on: Duration = 0s,
-  pub readonly events: List<Event> = [],    // All that the child has reported.
-  pub readonly changes: List<Change> = [],  // All that the parent has reported of it.
-  pub readonly last_poll: Poll? = none,
-  pub readonly overheard: Overheard = Overheard {},
-  answered: Set<Size> = Set(),  // The serials of the polls that it has had replies to.
+  pub readonly log: NodeLog = NodeLog {},
   held: Poll? = none,  // The newest poll that the parent has heard.
   confirmed: Promise? = none,  // The promise in the last poll that the child had a reply to.
   is_owed_nothing: Bool = false,  // It has restarted, and the parent hasn't heard from it since.
@@ -57,7 +52,6 @@ pub type Node {
   last_answered: Int = 0,  // When it last had a reply, in true time.
   last_lost: Int = 0,  // When it last lost contact.
   promised: List<Schedule> = [],  // Each schedule that has been in one of its polls.
-  wait_for_reply: Radio? = none,  // How it set the radio for the last poll that wanted a reply.
   named_at: Duration? = none,  // When a beacon left whose news of mail it has yet to follow up.
   heard_up_to: Map<u32, Duration> = Map(),  // By boot, the latest time that a frame has told it.
   has_request: Bool = false,  // It has yet to call about the schedule that it wants, or to leave.
@@ -65,6 +59,17 @@ pub type Node {
 }
 
 pub type Presence = staying | leaving | gone
+
+// What a child has done since it last started.
+pub data NodeLog {
+  time_on: Duration = 0s,
+  events: List<Event> = [],    // All that the child has reported.
+  changes: List<Change> = [],  // All that the parent has reported of it.
+  last_poll: Poll? = none,
+  wait_for_reply: Radio? = none,  // How it set the radio for the last poll that wanted a reply.
+  answered: Set<Size> = Set(),    // The serials of the polls that it has had replies to.
+  overheard: Overheard = Overheard {},
+}
 
 // How many frames a child has heard that weren't for it.
 pub data Overheard { beacons: Int = 0, polls: Int = 0, replies: Int = 0 }
@@ -167,7 +172,7 @@ pub fn World.leave(edit self, id: ChildId) {
   node.child.leave()
   if node.presence is :staying {
     node.presence = :leaving
-    node.has_request = node.last_poll is not none
+    node.has_request = node.log.last_poll is not none
   }
 
   @step_child(id)
@@ -280,7 +285,7 @@ fn World.pass_time(edit self, until: Int) {
   (first, last) = (@clock.read(@now), @clock.read(until - 1))
   for edit node in @nodes {
     if node.is_listening() {
-      node.time_on += (until - @now) * 1us
+      node.log.time_on += (until - @now) * 1us
       continue
     }
 
@@ -314,7 +319,7 @@ fn World.launch(edit self, frame: Frame, to: ChildId?, is_addressed: Bool, loss:
   expect bytes.size <= @network.max_frame
   if @rng.chance(loss) { return }
   slowest = @network.transit.micros() * 1_000_000 / (1_000_000 + @network.parent_ppm) - 1
-  changes = to.map(id => @nodes[id].changes.size) else 0
+  changes = to.map(id => @nodes[id].log.changes.size) else 0
   for _ in 0..(if @rng.chance(0.1) { 2 } else { 1 }) {
     arrives = @now + extreme(edit @rng, 1, slowest)
     @air.push(Flight { arrives, to, is_addressed, bytes, changes })
@@ -326,7 +331,7 @@ fn World.land(edit self, flight: Flight) {
   id = flight.to else {
     :poll(poll) = frame else panic("children send only polls")
     edit node = @nodes[poll.child]
-    is_from_this_run = node.last_poll is not none
+    is_from_this_run = node.log.last_poll is not none
     if is_from_this_run and poll.serial > (node.held?.serial else -1) {
       node.held = poll
       if poll.serial > 0 or not node.was_quick { node.is_owed_nothing = false }
@@ -342,9 +347,9 @@ fn World.land(edit self, flight: Flight) {
     // Rule 1, where the frame lands. A child may sleep through a second copy of a reply, or through
     // a beacon that was overtaken by the confirmation of its new schedule.
     is_stale = if frame is :reply(reply) {
-      node.answered.has(reply.serial)
+      node.log.answered.has(reply.serial)
     } else {
-      flight.changes != node.changes.size
+      flight.changes != node.log.changes.size
     }
 
     expect not flight.is_addressed or is_stale or node.is_owed_nothing
@@ -352,18 +357,20 @@ fn World.land(edit self, flight: Flight) {
   }
 
   if not flight.is_addressed {
-    node.overheard.add(frame)
+    node.log.overheard.add(frame)
   } else if frame is :reply(reply)
-      and node.last_poll is some(poll)
+      and node.log.last_poll is some(poll)
       and poll.serial == reply.serial {
-    if node.answered.add(reply.serial) { node.last_answered = @now }
+    if node.log.answered.add(reply.serial) { node.last_answered = @now }
     node.confirmed = if poll.boot == @boot { poll.promise } else { none }
     if node.confirmed?.schedule == node.wanted and node.presence is :staying {
       node.has_request = false
     }
 
     if node.named_at is some(named) and named <= reply.sent { node.named_at = none }
-  } else if frame is :beacon(beacon) and beacon.pending.has(id) and node.last_poll?.boot == @boot {
+  } else if frame is :beacon(beacon)
+      and beacon.pending.has(id)
+      and node.log.last_poll?.boot == @boot {
     node.named_at = max(beacon.sent, node.named_at else 0s)
   }
 
@@ -391,7 +398,7 @@ fn World.step_parent(edit self, has_new_mail: Bool = false) {
 
   for change in step.changes {
     (:attached(id, _) | :rescheduled(id, _) | :lost(id) | :left(id)) = change
-    @nodes[id].changes.push(change)
+    @nodes[id].log.changes.push(change)
   }
 
   if step.transmission is some(transmission) {
@@ -413,7 +420,7 @@ fn World.step_child(edit self, id: ChildId) {
   was_attached = node.child.schedule() is not none
   step = node.child.step(now)
   node.radio = step.radio
-  node.events.extend(step.events)
+  node.log.events.extend(step.events)
   expect node.due() > @now
 
   // A loss that a reply told of dates from that reply, though a leaving may have held it back.
@@ -432,24 +439,24 @@ fn World.step_child(edit self, id: ChildId) {
       expect is_within_horizon(@network, node.device, promise.schedule, reach)
     }
 
-    node.last_poll = poll
+    node.log.last_poll = poll
     if poll.promise is some(promise) { _ = node.promised.push_unique(promise.schedule) }
     if poll.listens_for > 0s {
-      node.wait_for_reply = step.radio
+      node.log.wait_for_reply = step.radio
       node.named_at = none
       node.has_request = false
     }
   }
 
   // Rule 8. A child that has something to ask puts it off for a reply wait at most.
-  if (node.named_at is not none or node.has_request) and step.radio != node.wait_for_reply {
+  if (node.named_at is not none or node.has_request) and step.radio != node.log.wait_for_reply {
     (:on_until(due) | :off_until(due)) = step.radio
     expect due - now <= @network.reply_wait
   }
 
   // Rule 7. A child listens only for a reply, or for a window that's within the limit on drift.
-  if step.radio is :on_until(end) and step.radio != node.wait_for_reply {
-    time = (@past_clocks.get(node.last_poll?.boot else @boot) else @clock).read(@now)
+  if step.radio is :on_until(end) and step.radio != node.log.wait_for_reply {
+    time = (@past_clocks.get(node.log.last_poll?.boot else @boot) else @clock).read(@now)
     expect node.promised.any(kept => may_listen(@network, node.device, kept, time, end - now))
   }
 
@@ -526,7 +533,7 @@ fn World.handle(edit self, id: ChildId, event: Event) {
   match event {
     :mail(message, bytes) => @ledger.check_handing(id, message, bytes, @clock.read(@now))
     :proposed(schedule) => {
-      message = @nodes[id].last_poll?.received else panic("a proposal wasn't acknowledged")
+      message = @nodes[id].log.last_poll?.received else panic("a proposal wasn't acknowledged")
       @ledger.check_handing(id, message, "{schedule}", @clock.read(@now))
       @reschedule(id, schedule)
     }
