@@ -11,6 +11,7 @@ import random
 import ../src/clocks { end_of_time }
 import ./fixtures
 import ./ledgers { Ledger, Letter }
+import ./monitors { PromiseMonitor, is_promised }
 import ./oscillators { Oscillator }
 
 pub const longest_retry = 20s
@@ -45,10 +46,7 @@ pub type Node {
   uplink_loss: F64 = 0.0,
   downlink_loss: F64 = 0.0,
   pub readonly log: NodeLog = NodeLog {},
-  held: Poll? = none,  // The newest poll that the parent has heard.
-  confirmed: Promise? = none,  // The promise in the last poll that the child had a reply to.
-  is_owed_nothing: Bool = false,  // It has restarted, and the parent hasn't heard from it since.
-  was_quick: Bool = false,  // It restarted so soon that its first poll could be an old one's copy.
+  promises: PromiseMonitor = PromiseMonitor(),
   last_answered: Int = 0,  // When it last had a reply, in true time.
   last_lost: Int = 0,  // When it last lost contact.
   promised: List<Schedule> = [],  // Each schedule that has been in one of its polls.
@@ -227,8 +225,7 @@ fn World.start_run(edit self, take parent: Parent) {
   @parent_due = none
   @ledger.note_parent_restart()
   for edit node in @nodes {
-    node.held = none
-    node.confirmed = none
+    node.promises.note_parent_restart()
     node.named_at = none
   }
 }
@@ -239,6 +236,7 @@ pub fn World.restart_child(edit self, id: ChildId, length: Duration = 100ms) {
   clock = Oscillator(@now, start: 0s, tick: 30us)
   child = Child(@network, device, wanted)
   radio = Radio.off_until(length)
+  was_quick = length <= @network.reply_wait + @network.transit
   @ledger.note_child_restart(id)
   @nodes[id] = Node {
     child,
@@ -248,8 +246,7 @@ pub fn World.restart_child(edit self, id: ChildId, length: Duration = 100ms) {
     wanted,
     uplink_loss,
     downlink_loss,
-    is_owed_nothing: true,
-    was_quick: length <= @network.reply_wait + @network.transit,
+    promises: PromiseMonitor.after_child_restart(was_quick),
   }
 }
 
@@ -278,31 +275,18 @@ fn Node.due(self) -> Int {
 
 fn Node.is_listening(self) -> Bool { @radio is :on_until(_) }
 
-// Rules 2 and 3. No child sleeps through any of a window that the parent holds it to, or any of the
-// schedule that it last had confirmed.
 fn World.pass_time(edit self, until: Int) {
   if until == @now { return }
   (first, last) = (@clock.read(@now), @clock.read(until - 1))
   for edit node in @nodes {
     if node.is_listening() {
       node.log.time_on += (until - @now) * 1us
-      continue
+    } else {
+      node.promises.check_sleep(@boot, first, last)
     }
-
-    held = if node.held?.boot == @boot { node.held?.promise } else { none }
-    if held is some(promise) { expect not is_promised(promise, first, last) }
-    if node.confirmed is some(promise) { expect not is_promised(promise, first, last) }
   }
 
   @now = until
-}
-
-// Whether a promise takes in any moment from `first` to `last`.
-fn is_promised(promise: Promise, first: Duration, last: Duration) -> Bool {
-  Schedule { period, width, offset, .. } = promise.schedule
-  opened = offset + (first - offset).round_down(period)
-  soonest = if first < opened + width { first } else { opened + period }
-  soonest <= last and soonest < promise.until
 }
 
 // Sends a frame to the children that it's for, and to all the others but its sender.
@@ -332,11 +316,7 @@ fn World.land(edit self, flight: Flight) {
     :poll(poll) = frame else panic("children send only polls")
     edit node = @nodes[poll.child]
     is_from_this_run = node.log.last_poll is not none
-    if is_from_this_run and poll.serial > (node.held?.serial else -1) {
-      node.held = poll
-      if poll.serial > 0 or not node.was_quick { node.is_owed_nothing = false }
-    }
-
+    if is_from_this_run { node.promises.note_parent_heard(poll) }
     @parent.receive(@clock.read(@now), frame)
     @wake_parent(@now)
     return
@@ -352,7 +332,7 @@ fn World.land(edit self, flight: Flight) {
       flight.changes != node.log.changes.size
     }
 
-    expect not flight.is_addressed or is_stale or node.is_owed_nothing
+    if flight.is_addressed and not is_stale { node.promises.check_frame(is_listening: false) }
     return
   }
 
@@ -362,10 +342,9 @@ fn World.land(edit self, flight: Flight) {
       and node.log.last_poll is some(poll)
       and poll.serial == reply.serial {
     if node.log.answered.add(reply.serial) { node.last_answered = @now }
-    node.confirmed = if poll.boot == @boot { poll.promise } else { none }
-    if node.confirmed?.schedule == node.wanted and node.presence is :staying {
-      node.has_request = false
-    }
+    confirmed = if poll.boot == @boot { poll.promise } else { none }
+    node.promises.note_reply(confirmed)
+    if confirmed?.schedule == node.wanted and node.presence is :staying { node.has_request = false }
 
     if node.named_at is some(named) and named <= reply.sent { node.named_at = none }
   } else if frame is :beacon(beacon)
@@ -403,9 +382,7 @@ fn World.step_parent(edit self, has_new_mail: Bool = false) {
 
   if step.transmission is some(transmission) {
     // Rule 1, where the frame leaves.
-    for id in transmission.to {
-      expect @nodes[id].is_listening() or @nodes[id].is_owed_nothing
-    }
+    for id in transmission.to { @nodes[id].promises.check_frame(@nodes[id].is_listening()) }
 
     @broadcast(transmission.frame, transmission.to)
   }
@@ -537,10 +514,7 @@ fn World.handle(edit self, id: ChildId, event: Event) {
       @ledger.check_handing(id, message, "{schedule}", @clock.read(@now))
       @reschedule(id, schedule)
     }
-    // Rule 3. A schedule is confirmed only if the parent has heard it from this run of the child.
-    :attached(schedule) | :rescheduled(schedule) => {
-      expect @nodes[id].held?.promise?.schedule == schedule
-    }
+    :attached(schedule) | :rescheduled(schedule) => @nodes[id].promises.check_confirmation(schedule)
     :lost | :left => {}
   }
 }
