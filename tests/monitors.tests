@@ -1,7 +1,7 @@
 // Each monitor checks a rule or two in NOTES.md for one child of a World, and keeps just what that
 // takes. Its `note_` methods tell it what happened, and its `check_` methods hold the rules.
 
-import doze { Boot, Poll, Promise, Schedule }
+import doze { Beacon, Boot, Device, Network, Poll, Promise, Reply, Schedule }
 
 // Rules 1 to 3. The parent transmits only when the child has promised to listen, and the child
 // does.
@@ -50,9 +50,123 @@ pub fn PromiseMonitor.check_confirmation(self, schedule: Schedule) {
 }
 
 // Whether a promise takes in any moment from `first` to `last`.
-pub fn is_promised(promise: Promise, first: Duration, last: Duration) -> Bool {
+fn is_promised(promise: Promise, first: Duration, last: Duration) -> Bool {
   Schedule { period, width, offset, .. } = promise.schedule
   opened = offset + (first - offset).round_down(period)
   soonest = if first < opened + width { first } else { opened + period }
   soonest <= last and soonest < promise.until
+}
+
+// A child that has lost contact promises nothing until it has a reply, which rule 6 relies on. The
+// times are true ones.
+pub type ContactMonitor { last_answered: Int = 0, last_lost: Int = 0 }
+
+pub fn ContactMonitor.new() -> ContactMonitor { ContactMonitor {} }
+
+pub fn ContactMonitor.note_reply(edit self, now: Int) { @last_answered = now }
+
+// A loss that a reply told of dates from that reply, though a leaving may have held it back.
+pub fn ContactMonitor.note_loss(edit self, now: Int, was_attached: Bool) {
+  @last_lost = if was_attached { now } else { @last_answered }
+}
+
+pub fn ContactMonitor.check_poll(self, poll: Poll) {
+  expect poll.promise is none or @last_answered >= @last_lost
+}
+
+// Rule 7. Drift widens no window past the limit.
+pub type DriftMonitor {
+  network: Network,
+  device: Device,
+  promised: List<Schedule> = [],  // Each schedule that has been in one of the child's polls.
+  heard_up_to: Map<Boot, Duration> = Map(),  // The latest time that a frame has told it.
+}
+
+pub fn DriftMonitor.new(network: Network, device: Device) -> DriftMonitor {
+  DriftMonitor { network, device }
+}
+
+pub fn DriftMonitor.note_time(edit self, boot: Boot, sent: Duration) {
+  @heard_up_to[boot] = max(sent, @heard_up_to.get(boot) else 0s)
+}
+
+pub fn DriftMonitor.note_poll(edit self, poll: Poll) {
+  if poll.promise is some(promise) { _ = @promised.push_unique(promise.schedule) }
+}
+
+// The child promises nothing past its horizon.
+pub fn DriftMonitor.check_poll(self, poll: Poll) {
+  if poll.promise is some(promise) and poll.boot is some(boot) {
+    expect @is_within_horizon(promise.schedule, promise.until - @heard_up_to[boot])
+  }
+}
+
+// Unless it's waiting for a reply, the child listens only for a window that's within the limit.
+pub fn DriftMonitor.check_listening(self, parent_time: Duration, length: Duration) {
+  expect @promised.any(schedule => @may_listen(schedule, parent_time, length))
+}
+
+// Whether a schedule accounts for listening for `length`, from when the parent's clock reads
+// `time`.
+fn DriftMonitor.may_listen(self, schedule: Schedule, time: Duration, length: Duration) -> Bool {
+  allowance = @network.transit + 2 * @device.jitter
+  by_grace = @drift_over(@grace(schedule))
+  if by_grace > schedule.period / 20 {
+    return length <= schedule.width + by_grace + allowance + 3us  // Each end is rounded outward.
+  }
+
+  widening = schedule.period / 20 + allowance
+
+  // The widening is on the child's clock, so a little more of the parent's may pass.
+  reach = widening * 11 / 10
+  length <= schedule.width + widening
+    and is_promised(Promise { schedule, until: time + reach }, time - reach, time + reach)
+}
+
+fn DriftMonitor.is_within_horizon(self, schedule: Schedule, reach: Duration) -> Bool {
+  reach <= @grace(schedule) or @drift_over(reach) <= schedule.period / 20
+}
+
+// How long after a child has heard its parent drift may pass the limit.
+fn DriftMonitor.grace(self, schedule: Schedule) -> Duration {
+  max(10 * schedule.period, 20 * @network.reply_wait)
+}
+
+// How much drift widens a window that comes `span` after the child heard its parent.
+fn DriftMonitor.drift_over(self, span: Duration) -> Duration {
+  (child, parent) = (F64(@device.ppm) / 1e6, F64(@network.parent_ppm) / 1e6)
+  spread = (1.0 + child) / (1.0 - parent) - (1.0 - child) / (1.0 + parent)
+  ((spread * F64(span.micros())).ceil().to_int() else panic("too much drift")) * 1us
+}
+
+// Rule 8. A child that has something to ask calls promptly.
+pub type CallMonitor {
+  reply_wait: Duration,
+  named_at: Duration? = none,  // When a beacon left whose news of mail it has yet to follow up.
+  has_request: Bool = false,   // It has yet to call about the schedule that it wants, or to leave.
+}
+
+pub fn CallMonitor.new(reply_wait: Duration) -> CallMonitor { CallMonitor { reply_wait } }
+
+pub fn CallMonitor.note_request(edit self, is_pending: Bool) { @has_request = is_pending }
+
+pub fn CallMonitor.note_named(edit self, beacon: Beacon) {
+  @named_at = max(beacon.sent, @named_at else 0s)
+}
+
+// The parent has restarted or the child has left, so there's no mail for it to follow up.
+pub fn CallMonitor.forget_beacons(edit self) { @named_at = none }
+
+pub fn CallMonitor.note_call(edit self) {
+  @named_at = none
+  @has_request = false
+}
+
+pub fn CallMonitor.note_reply(edit self, reply: Reply) {
+  if @named_at is some(named) and named <= reply.sent { @named_at = none }
+}
+
+// Unless it's waiting for a reply, the child puts its call off for a reply wait at most.
+pub fn CallMonitor.check_delay(self, delay: Duration) {
+  if @named_at is not none or @has_request { expect delay <= @reply_wait }
 }

@@ -11,7 +11,7 @@ import random
 import ../src/clocks { end_of_time }
 import ./fixtures
 import ./ledgers { Ledger, Letter }
-import ./monitors { PromiseMonitor, is_promised }
+import ./monitors { CallMonitor, ContactMonitor, DriftMonitor, PromiseMonitor }
 import ./oscillators { Oscillator }
 
 pub const longest_retry = 20s
@@ -47,13 +47,16 @@ pub type Node {
   downlink_loss: F64 = 0.0,
   pub readonly log: NodeLog = NodeLog {},
   promises: PromiseMonitor = PromiseMonitor(),
-  last_answered: Int = 0,  // When it last had a reply, in true time.
-  last_lost: Int = 0,  // When it last lost contact.
-  promised: List<Schedule> = [],  // Each schedule that has been in one of its polls.
-  named_at: Duration? = none,  // When a beacon left whose news of mail it has yet to follow up.
-  heard_up_to: Map<u32, Duration> = Map(),  // By boot, the latest time that a frame has told it.
-  has_request: Bool = false,  // It has yet to call about the schedule that it wants, or to leave.
+  contact: ContactMonitor = ContactMonitor(),
+  drift: DriftMonitor,
+  calls: CallMonitor,
   pub readonly presence: Presence = :staying,
+}
+
+fn Node.new(network: Network, device: Device, wanted: Schedule, clock: Oscillator) -> Node {
+  child = Child(network, device, wanted)
+  (drift, calls) = (DriftMonitor(network, device), CallMonitor(network.reply_wait))
+  Node { child, device, wanted, clock, drift, calls }
 }
 
 pub type Presence = staying | leaving | gone
@@ -99,7 +102,7 @@ pub fn World.of(seed: Int, network: Network, model: Device, schedules: [Schedule
   for id, wanted in schedules {
     device = Device { ..model, id: u16(id) }
     clock = Oscillator(0, start: world.rng.below(1000) * 1s, tick: 30us)
-    world.nodes.push(Node { child: Child(network, device, wanted), device, clock, wanted })
+    world.nodes.push(Node(network, device, wanted, clock))
   }
 
   world.change_temperature()
@@ -157,7 +160,7 @@ fn World.post(edit self, letter: Letter, id: MessageId) -> MessageId {
 pub fn World.reschedule(edit self, id: ChildId, schedule: Schedule) {
   @nodes[id].child.reschedule(schedule)
   if schedule != @nodes[id].wanted or @nodes[id].presence is not :staying {
-    @nodes[id].has_request = true
+    @nodes[id].calls.note_request(is_pending: true)
   }
 
   @nodes[id].wanted = schedule
@@ -170,7 +173,7 @@ pub fn World.leave(edit self, id: ChildId) {
   node.child.leave()
   if node.presence is :staying {
     node.presence = :leaving
-    node.has_request = node.log.last_poll is not none
+    node.calls.note_request(is_pending: node.log.last_poll is not none)
   }
 
   @step_child(id)
@@ -226,7 +229,7 @@ fn World.start_run(edit self, take parent: Parent) {
   @ledger.note_parent_restart()
   for edit node in @nodes {
     node.promises.note_parent_restart()
-    node.named_at = none
+    node.calls.forget_beacons()
   }
 }
 
@@ -234,16 +237,11 @@ fn World.start_run(edit self, take parent: Parent) {
 pub fn World.restart_child(edit self, id: ChildId, length: Duration = 100ms) {
   Node { device, wanted, uplink_loss, downlink_loss, .. } = @nodes[id]
   clock = Oscillator(@now, start: 0s, tick: 30us)
-  child = Child(@network, device, wanted)
-  radio = Radio.off_until(length)
   was_quick = length <= @network.reply_wait + @network.transit
   @ledger.note_child_restart(id)
   @nodes[id] = Node {
-    child,
-    device,
-    clock,
-    radio,
-    wanted,
+    ..Node(@network, device, wanted, clock),
+    radio: :off_until(length),
     uplink_loss,
     downlink_loss,
     promises: PromiseMonitor.after_child_restart(was_quick),
@@ -341,20 +339,22 @@ fn World.land(edit self, flight: Flight) {
   } else if frame is :reply(reply)
       and node.log.last_poll is some(poll)
       and poll.serial == reply.serial {
-    if node.log.answered.add(reply.serial) { node.last_answered = @now }
+    if node.log.answered.add(reply.serial) { node.contact.note_reply(@now) }
     confirmed = if poll.boot == @boot { poll.promise } else { none }
     node.promises.note_reply(confirmed)
-    if confirmed?.schedule == node.wanted and node.presence is :staying { node.has_request = false }
+    if confirmed?.schedule == node.wanted and node.presence is :staying {
+      node.calls.note_request(is_pending: false)
+    }
 
-    if node.named_at is some(named) and named <= reply.sent { node.named_at = none }
+    node.calls.note_reply(reply)
   } else if frame is :beacon(beacon)
       and beacon.pending.has(id)
       and node.log.last_poll?.boot == @boot {
-    node.named_at = max(beacon.sent, node.named_at else 0s)
+    node.calls.note_named(beacon)
   }
 
   if frame is :beacon(Beacon { sent, .. }) | :reply(Reply { sent, .. }) {
-    node.heard_up_to[@boot] = max(sent, node.heard_up_to.get(@boot) else 0s)
+    node.drift.note_time(@boot, sent)
   }
 
   node.child.receive(node.clock.read(@now), frame)
@@ -400,41 +400,24 @@ fn World.step_child(edit self, id: ChildId) {
   node.log.events.extend(step.events)
   expect node.due() > @now
 
-  // A loss that a reply told of dates from that reply, though a leaving may have held it back.
-  if step.events.has(:lost) {
-    node.last_lost = if was_attached { @now } else { node.last_answered }
-  }
-
+  if step.events.has(:lost) { node.contact.note_loss(@now, was_attached) }
   node.check_leaving(step)
   if step.frame is some(:poll(poll)) {
-    // A child that has lost contact promises nothing until it has a reply.
-    expect poll.promise is none or node.last_answered >= node.last_lost
-
-    // Rule 7. It promises nothing past its horizon.
-    if poll.promise is some(promise) and poll.boot is some(boot) {
-      reach = promise.until - node.heard_up_to[boot]
-      expect is_within_horizon(@network, node.device, promise.schedule, reach)
-    }
-
+    node.contact.check_poll(poll)
+    node.drift.check_poll(poll)
     node.log.last_poll = poll
-    if poll.promise is some(promise) { _ = node.promised.push_unique(promise.schedule) }
+    node.drift.note_poll(poll)
     if poll.listens_for > 0s {
       node.log.wait_for_reply = step.radio
-      node.named_at = none
-      node.has_request = false
+      node.calls.note_call()
     }
   }
 
-  // Rule 8. A child that has something to ask puts it off for a reply wait at most.
-  if (node.named_at is not none or node.has_request) and step.radio != node.log.wait_for_reply {
+  if step.radio != node.log.wait_for_reply {
     (:on_until(due) | :off_until(due)) = step.radio
-    expect due - now <= @network.reply_wait
-  }
-
-  // Rule 7. A child listens only for a reply, or for a window that's within the limit on drift.
-  if step.radio is :on_until(end) and step.radio != node.log.wait_for_reply {
+    node.calls.check_delay(due - now)
     time = (@past_clocks.get(node.log.last_poll?.boot else @boot) else @clock).read(@now)
-    expect node.promised.any(kept => may_listen(@network, node.device, kept, time, end - now))
+    if node.is_listening() { node.drift.check_listening(time, due - now) }
   }
 
   if step.frame is some(frame) {
@@ -452,7 +435,7 @@ fn Node.check_leaving(edit self, step: doze.ChildStep) {
   if step.events.has(:left) {
     expect @presence is :leaving and step.events.find(:left) == step.events.size - 1
     @presence = :gone
-    @named_at = none
+    @calls.forget_beacons()
   }
 
   if step.frame is some(:poll(poll)) { expect poll.is_goodbye == (@presence is :leaving) }
@@ -460,50 +443,6 @@ fn Node.check_leaving(edit self, step: doze.ChildStep) {
     expect step.frame is none and step.radio == :off_until(end_of_time)
     expect @child.schedule() is none
   }
-}
-
-// Whether a schedule accounts for listening for `length`, from when the parent's clock reads
-// `time`.
-fn may_listen(
-  network: Network,
-  device: Device,
-  schedule: Schedule,
-  time: Duration,
-  length: Duration,
-) -> Bool {
-  allowance = network.transit + 2 * device.jitter
-  by_grace = drift_over(network, device, grace(network, schedule))
-  if by_grace > schedule.period / 20 {
-    return length <= schedule.width + by_grace + allowance + 3us  // Each end is rounded outward.
-  }
-
-  widening = schedule.period / 20 + allowance
-
-  // The widening is on the child's clock, so a little more of the parent's may pass.
-  reach = widening * 11 / 10
-  length <= schedule.width + widening
-    and is_promised(Promise { schedule, until: time + reach }, time - reach, time + reach)
-}
-
-fn is_within_horizon(
-  network: Network,
-  device: Device,
-  schedule: Schedule,
-  reach: Duration,
-) -> Bool {
-  reach <= grace(network, schedule) or drift_over(network, device, reach) <= schedule.period / 20
-}
-
-// How long after a child has heard its parent drift may pass the limit.
-fn grace(network: Network, schedule: Schedule) -> Duration {
-  max(10 * schedule.period, 20 * network.reply_wait)
-}
-
-// How much drift widens a window that comes `span` after the child heard its parent.
-fn drift_over(network: Network, device: Device, span: Duration) -> Duration {
-  (child, parent) = (F64(device.ppm) / 1e6, F64(network.parent_ppm) / 1e6)
-  spread = (1.0 + child) / (1.0 - parent) - (1.0 - child) / (1.0 + parent)
-  ((spread * F64(span.micros())).ceil().to_int() else panic("too much drift")) * 1us
 }
 
 fn World.handle(edit self, id: ChildId, event: Event) {
