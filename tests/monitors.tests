@@ -1,7 +1,9 @@
 // Each monitor checks a rule or two in NOTES.md for one child of a World, and keeps just what that
 // takes. Its `note_` methods tell it what happened, and its `check_` methods hold the rules.
 
-import doze { Beacon, Boot, Device, Network, Poll, Promise, Reply, Schedule }
+import doze { Beacon, Boot, ChildStep, Device, Network, Poll, Promise, Reply, Schedule }
+
+import ../src/clocks { end_of_time }
 
 // Rules 1 to 3. The parent transmits only when the child has promised to listen, and the child
 // does.
@@ -169,4 +171,32 @@ pub fn CallMonitor.note_reply(edit self, reply: Reply) {
 // Unless it's waiting for a reply, the child puts its call off for a reply wait at most.
 pub fn CallMonitor.check_delay(self, delay: Duration) {
   if @named_at is not none or @has_request { expect delay <= @reply_wait }
+}
+
+// Rule 12. A child leaves only when it's told to, once, in place of being lost, and is then silent.
+pub type LeavingMonitor { pub readonly presence: Presence = :staying }
+
+pub type Presence = staying | leaving | gone
+
+pub fn LeavingMonitor.new() -> LeavingMonitor { LeavingMonitor {} }
+
+pub fn LeavingMonitor.note_told_to_leave(edit self) {
+  if @presence is :staying { @presence = :leaving }
+}
+
+pub fn LeavingMonitor.note_schedule(edit self) { @presence = :staying }
+
+pub fn LeavingMonitor.check_step(edit self, step: ChildStep, schedule: Schedule?) {
+  expect @presence is :staying or not step.events.has(:lost)
+  expect @presence is not :gone or step.events == []
+  if step.events.has(:left) {
+    expect @presence is :leaving and step.events.find(:left) == step.events.size - 1
+    @presence = :gone
+  }
+
+  if step.frame is some(:poll(poll)) { expect poll.is_goodbye == (@presence is :leaving) }
+  if @presence is :gone {
+    expect step.frame is none and step.radio == :off_until(end_of_time)
+    expect schedule is none
+  }
 }

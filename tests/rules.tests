@@ -3,7 +3,8 @@
 import doze { Schedule }
 import random
 
-import ./worlds { Overheard, World, longest_retry }
+import ./nodes { Overheard }
+import ./worlds { World, longest_retry }
 
 // Two share their windows, one never sleeps, and one has a lease that's shorter than its period.
 const schedules: List<Schedule> = [
@@ -73,8 +74,9 @@ fn expect_all_to_recover(edit world: World) {
   expect world.ledger.letters.all(letter => letter.outcome is not none)
 
   for child in 0..4 {
-    if world.nodes[child].presence is :staying { continue }
-    expect world.nodes[child].presence is :gone and world.schedule_at_parent(u16(child)) is none
+    if world.nodes[child].is_staying() { continue }
+    expect world.nodes[child].leaving.presence is :gone
+      and world.schedule_at_parent(u16(child)) is none
     world.reschedule(u16(child), world.nodes[child].wanted)
     world.run(1s)
   }
@@ -194,7 +196,7 @@ test "a child leaves within a lease, whatever is lost" (
   act(edit world, :send(child, :long, false))
   world.leave(child)
   world.run(schedules[child].lease + 100ms)  // Drift and the last wait for a reply add a little.
-  expect world.nodes[child].presence is :gone and world.schedule_at_parent(child) is none
+  expect world.nodes[child].leaving.presence is :gone and world.schedule_at_parent(child) is none
 }
 
 test "a sensor's radio is on for under a thousandth of the day, and mail still reaches it" {

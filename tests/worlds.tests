@@ -1,6 +1,7 @@
 // A parent, its children and the air between them, seen in true time. It uses only what the package
-// makes public, and checks the rules in NOTES.md as it runs. As on a real radio, a frame reaches
-// every child that's listening, whoever it's for.
+// makes public. As on a real radio, a frame reaches every child that's listening, whoever it's for.
+// This file moves frames and time. The rules in NOTES.md are checked as it does, in ledgers.tests
+// and monitors.tests.
 
 import doze {
   Beacon, Change, Child, ChildId, Device, Event, Frame, MessageId, Network, Outcome, Parent, Poll,
@@ -11,7 +12,7 @@ import random
 import ../src/clocks { end_of_time }
 import ./fixtures
 import ./ledgers { Ledger, Letter }
-import ./monitors { CallMonitor, ContactMonitor, DriftMonitor, PromiseMonitor }
+import ./nodes { Loss, Node }
 import ./oscillators { Oscillator }
 
 pub const longest_retry = 20s
@@ -28,7 +29,7 @@ pub type World {
   parent_due: Int? = none,
   pub is_parent_sluggish: Bool = false,  // If so, it steps up to 30 ms late.
   pub is_parent_saved: Bool = false,     // If so, it's saved whenever it asks.
-  pub nodes: List<Node> = [],
+  pub readonly nodes: List<Node> = [],
   air: List<Flight> = [],
   pub readonly ledger: Ledger = Ledger(),
   saves: List<Stored> = [],  // The last few, oldest first.
@@ -37,54 +38,14 @@ pub type World {
 // A save, when it was taken in true time and by the parent's clock, and the letters as they were.
 data Stored { bytes: List<u8>, taken: Int, read: Duration, letters: List<Letter> }
 
-pub type Node {
-  pub readonly child: Child,
-  device: Device,
-  clock: Oscillator,
-  radio: Radio = :off_until(0s),
-  pub readonly wanted: Schedule,
-  uplink_loss: F64 = 0.0,
-  downlink_loss: F64 = 0.0,
-  pub readonly log: NodeLog = NodeLog {},
-  promises: PromiseMonitor = PromiseMonitor(),
-  contact: ContactMonitor = ContactMonitor(),
-  drift: DriftMonitor,
-  calls: CallMonitor,
-  pub readonly presence: Presence = :staying,
-}
-
-fn Node.new(network: Network, device: Device, wanted: Schedule, clock: Oscillator) -> Node {
-  child = Child(network, device, wanted)
-  (drift, calls) = (DriftMonitor(network, device), CallMonitor(network.reply_wait))
-  Node { child, device, wanted, clock, drift, calls }
-}
-
-pub type Presence = staying | leaving | gone
-
-// What a child has done since it last started.
-pub data NodeLog {
-  time_on: Duration = 0s,
-  events: List<Event> = [],    // All that the child has reported.
-  changes: List<Change> = [],  // All that the parent has reported of it.
-  last_poll: Poll? = none,
-  wait_for_reply: Radio? = none,  // How it set the radio for the last poll that wanted a reply.
-  answered: Set<Size> = Set(),    // The serials of the polls that it has had replies to.
-  overheard: Overheard = Overheard {},
-}
-
-// How many frames a child has heard that weren't for it.
-pub data Overheard { beacons: Int = 0, polls: Int = 0, replies: Int = 0 }
-
-fn Overheard.add(edit self, frame: Frame) {
-  match frame {
-    :beacon(_) => @beacons += 1
-    :poll(_) => @polls += 1
-    :reply(_) => @replies += 1
-  }
-}
-
 // A copy of a frame on its way to one child, or else to the parent.
-data Flight { arrives: Int, to: ChildId?, is_addressed: Bool, bytes: List<u8>, changes: Int }
+data Flight {
+  arrives: Int,
+  to: ChildId?,
+  is_addressed: Bool,
+  bytes: List<u8>,
+  changes_at_departure: Int,
+}
 
 pub fn World.new(
   seed: Int,
@@ -158,31 +119,17 @@ fn World.post(edit self, letter: Letter, id: MessageId) -> MessageId {
 }
 
 pub fn World.reschedule(edit self, id: ChildId, schedule: Schedule) {
-  @nodes[id].child.reschedule(schedule)
-  if schedule != @nodes[id].wanted or @nodes[id].presence is not :staying {
-    @nodes[id].calls.note_request(is_pending: true)
-  }
-
-  @nodes[id].wanted = schedule
-  @nodes[id].presence = :staying
+  @nodes[id].reschedule(schedule)
   @step_child(id)
 }
 
 pub fn World.leave(edit self, id: ChildId) {
-  edit node = @nodes[id]
-  node.child.leave()
-  if node.presence is :staying {
-    node.presence = :leaving
-    node.calls.note_request(is_pending: node.log.last_poll is not none)
-  }
-
+  @nodes[id].leave()
   @step_child(id)
 }
 
-// The shares of a child's frames that are lost on their way to the parent, and from it.
 pub fn World.set_loss(edit self, id: ChildId, up: F64, down: F64) {
-  @nodes[id].uplink_loss = up
-  @nodes[id].downlink_loss = down
+  @nodes[id].loss = Loss { up, down }
 }
 
 // Child 0 comes back in range, acknowledges a message in time, and is attached as it wants. The
@@ -227,25 +174,13 @@ fn World.start_run(edit self, take parent: Parent) {
   @clock = Oscillator(@now, start: 0s, tick: 1us)
   @parent_due = none
   @ledger.note_parent_restart()
-  for edit node in @nodes {
-    node.promises.note_parent_restart()
-    node.calls.forget_beacons()
-  }
+  for edit node in @nodes { node.note_parent_restart() }
 }
 
 // The parent may go on answering the child's last poll while it restarts, and after.
 pub fn World.restart_child(edit self, id: ChildId, length: Duration = 100ms) {
-  Node { device, wanted, uplink_loss, downlink_loss, .. } = @nodes[id]
-  clock = Oscillator(@now, start: 0s, tick: 30us)
-  was_quick = length <= @network.reply_wait + @network.transit
+  @nodes[id].restart(@network, @now, length)
   @ledger.note_child_restart(id)
-  @nodes[id] = Node {
-    ..Node(@network, device, wanted, clock),
-    radio: :off_until(length),
-    uplink_loss,
-    downlink_loss,
-    promises: PromiseMonitor.after_child_restart(was_quick),
-  }
 }
 
 pub fn World.run(edit self, length: Duration) {
@@ -266,13 +201,6 @@ pub fn World.run(edit self, length: Duration) {
   }
 }
 
-fn Node.due(self) -> Int {
-  (:on_until(time) | :off_until(time)) = @radio
-  if time == end_of_time { Int.max_value() } else { @clock.reaches(time) }
-}
-
-fn Node.is_listening(self) -> Bool { @radio is :on_until(_) }
-
 fn World.pass_time(edit self, until: Int) {
   if until == @now { return }
   (first, last) = (@clock.read(@now), @clock.read(until - 1))
@@ -292,7 +220,7 @@ fn World.broadcast(edit self, frame: Frame, addressed: [ChildId]) {
   for index in 0..@nodes.size {
     id = u16(index)
     if frame is :poll(poll) and poll.child == id { continue }
-    @launch(frame, id, addressed.has(id), @nodes[id].downlink_loss)
+    @launch(frame, id, addressed.has(id), @nodes[id].loss.down)
   }
 }
 
@@ -304,61 +232,25 @@ fn World.launch(edit self, frame: Frame, to: ChildId?, is_addressed: Bool, loss:
   changes = to.map(id => @nodes[id].log.changes.size) else 0
   for _ in 0..(if @rng.chance(0.1) { 2 } else { 1 }) {
     arrives = @now + extreme(edit @rng, 1, slowest)
-    @air.push(Flight { arrives, to, is_addressed, bytes, changes })
+    @air.push(Flight { arrives, to, is_addressed, bytes, changes_at_departure: changes })
   }
 }
 
 fn World.land(edit self, flight: Flight) {
   frame = doze.decode(flight.bytes)
-  id = flight.to else {
-    :poll(poll) = frame else panic("children send only polls")
-    edit node = @nodes[poll.child]
-    is_from_this_run = node.log.last_poll is not none
-    if is_from_this_run { node.promises.note_parent_heard(poll) }
-    @parent.receive(@clock.read(@now), frame)
-    @wake_parent(@now)
-    return
-  }
-
+  id = flight.to else return @land_at_parent(frame)
   edit node = @nodes[id]
-  if not node.is_listening() {
-    // Rule 1, where the frame lands. A child may sleep through a second copy of a reply, or through
-    // a beacon that was overtaken by the confirmation of its new schedule.
-    is_stale = if frame is :reply(reply) {
-      node.log.answered.has(reply.serial)
-    } else {
-      flight.changes != node.log.changes.size
-    }
-
-    if flight.is_addressed and not is_stale { node.promises.check_frame(is_listening: false) }
-    return
-  }
-
-  if not flight.is_addressed {
-    node.log.overheard.add(frame)
-  } else if frame is :reply(reply)
-      and node.log.last_poll is some(poll)
-      and poll.serial == reply.serial {
-    if node.log.answered.add(reply.serial) { node.contact.note_reply(@now) }
-    confirmed = if poll.boot == @boot { poll.promise } else { none }
-    node.promises.note_reply(confirmed)
-    if confirmed?.schedule == node.wanted and node.presence is :staying {
-      node.calls.note_request(is_pending: false)
-    }
-
-    node.calls.note_reply(reply)
-  } else if frame is :beacon(beacon)
-      and beacon.pending.has(id)
-      and node.log.last_poll?.boot == @boot {
-    node.calls.note_named(beacon)
-  }
-
-  if frame is :beacon(Beacon { sent, .. }) | :reply(Reply { sent, .. }) {
-    node.drift.note_time(@boot, sent)
-  }
-
-  node.child.receive(node.clock.read(@now), frame)
+  if flight.is_addressed { node.check_arrival(frame, flight.changes_at_departure) }
+  if not node.is_listening() { return }
+  node.receive(@now, @boot, frame, flight.is_addressed)
   @step_child(id)
+}
+
+fn World.land_at_parent(edit self, frame: Frame) {
+  :poll(poll) = frame else panic("children send only polls")
+  @nodes[poll.child].note_parent_heard(poll)
+  @parent.receive(@clock.read(@now), frame)
+  @wake_parent(@now)
 }
 
 fn World.wake_parent(edit self, time: Int) {
@@ -381,9 +273,7 @@ fn World.step_parent(edit self, has_new_mail: Bool = false) {
   }
 
   if step.transmission is some(transmission) {
-    // Rule 1, where the frame leaves.
-    for id in transmission.to { @nodes[id].promises.check_frame(@nodes[id].is_listening()) }
-
+    for id in transmission.to { @nodes[id].check_departure() }
     @broadcast(transmission.frame, transmission.to)
   }
 
@@ -393,58 +283,18 @@ fn World.step_parent(edit self, has_new_mail: Bool = false) {
 
 fn World.step_child(edit self, id: ChildId) {
   edit node = @nodes[id]
-  now = node.clock.read(@now)
-  was_attached = node.child.schedule() is not none
-  step = node.child.step(now)
-  node.radio = step.radio
-  node.log.events.extend(step.events)
-  expect node.due() > @now
-
-  if step.events.has(:lost) { node.contact.note_loss(@now, was_attached) }
-  node.check_leaving(step)
-  if step.frame is some(:poll(poll)) {
-    node.contact.check_poll(poll)
-    node.drift.check_poll(poll)
-    node.log.last_poll = poll
-    node.drift.note_poll(poll)
-    if poll.listens_for > 0s {
-      node.log.wait_for_reply = step.radio
-      node.calls.note_call()
-    }
-  }
-
-  if step.radio != node.log.wait_for_reply {
-    (:on_until(due) | :off_until(due)) = step.radio
-    node.calls.check_delay(due - now)
-    time = (@past_clocks.get(node.log.last_poll?.boot else @boot) else @clock).read(@now)
-    if node.is_listening() { node.drift.check_listening(time, due - now) }
-  }
-
+  step = node.step(@now)
+  parent_clock = @past_clocks.get(node.log.last_poll?.boot else @boot) else @clock
+  node.check_step(step, @now, parent_clock.read(@now))
   if step.frame is some(frame) {
-    @launch(frame, none, is_addressed: true, loss: @nodes[id].uplink_loss)
+    @launch(frame, none, is_addressed: true, loss: @nodes[id].loss.up)
     @broadcast(frame, addressed: [])
   }
 
   for event in step.events { @handle(id, event) }
 }
 
-// Rule 12. A child leaves only when it's told to, once, in place of being lost, and is then silent.
-fn Node.check_leaving(edit self, step: doze.ChildStep) {
-  expect @presence is :staying or not step.events.has(:lost)
-  expect @presence is not :gone or step.events == []
-  if step.events.has(:left) {
-    expect @presence is :leaving and step.events.find(:left) == step.events.size - 1
-    @presence = :gone
-    @calls.forget_beacons()
-  }
-
-  if step.frame is some(:poll(poll)) { expect poll.is_goodbye == (@presence is :leaving) }
-  if @presence is :gone {
-    expect step.frame is none and step.radio == :off_until(end_of_time)
-    expect @child.schedule() is none
-  }
-}
-
+// Plays the child's app, which takes its mail and agrees to every proposal.
 fn World.handle(edit self, id: ChildId, event: Event) {
   match event {
     :mail(message, bytes) => @ledger.check_handing(id, message, bytes, @clock.read(@now))
@@ -453,7 +303,6 @@ fn World.handle(edit self, id: ChildId, event: Event) {
       @ledger.check_handing(id, message, "{schedule}", @clock.read(@now))
       @reschedule(id, schedule)
     }
-    :attached(schedule) | :rescheduled(schedule) => @nodes[id].promises.check_confirmation(schedule)
-    :lost | :left => {}
+    :attached(_) | :rescheduled(_) | :lost | :left => {}
   }
 }
