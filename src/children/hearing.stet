@@ -175,24 +175,25 @@ fn Child.hear_beacon(edit self, beacon: Beacon) {
 fn Child.hear_reply(edit self, reply: Reply) {
   call = @call else return
   if reply.child != @device.id or reply.serial != call.serial { return }
+
+  // This comes first, since a child can't owe an acknowledgment while it's in a call.
   @end_call()
-
-  // These compare the reply with the old contact, so they come before that's replaced.
   has_new_mail = @has_new_mail_in(reply)
-  contact = @contact_after(call, reply, has_new_mail)
-  change = change_between(@schedule(), contact.agreed?.schedule)
-  @contact = contact
-
-  // The change goes first, so that the app knows of a restart before it gets the new run's mail.
-  if change is some(event) { @events.push(event) }
-  if has_new_mail and reply.mail is some(mail) { @events.push(handing_over(mail)) }
   @owes_acknowledgment = has_new_mail
+  contact = @contact_after(call, reply, has_new_mail)
+  confirmed = contact.agreed?.schedule
 
-  // This goes by the new contact, since the child rests only once it has the schedule that it
-  // wants.
+  // A change goes before mail, so that the app hears of a restart before it gets the new run's
+  // mail.
+  if change_between(@schedule(), confirmed) is some(change) { @events.push(change) }
+  if has_new_mail and reply.mail is some(mail) { @events.push(handing_over(mail)) }
+
   has_more = (has_new_mail and reply.more) or @news.has_overtaken(reply)
-  may_rest = @presence is :staying and @schedule() == @wanted and not has_more
+  may_rest = @presence is :staying and confirmed == @wanted and not has_more
   if may_rest { @next_call = @now + @time_to_renewal(call, contact) }
+
+  // This comes last, since a restart, a change and new mail are all found from the old contact.
+  @contact = contact
 }
 
 // The call has been answered. The next is due at once, unless the child is then found free to rest.
