@@ -21,26 +21,25 @@ The tests refer to these by number.
 ## Other rules
 
 ### Mail
-- Mail goes only from the parent to its children. It's held for any id, attached or not, and there's no limit on how much waits.
+- Mail is held for any id, attached or not.
 - Delivered means acknowledged. A message whose acknowledgment isn't back by its deadline is expired, and the outcome says that it was sent, and so may have arrived.
 - A child gets its messages oldest first. A replacement goes to the back of its queue, and a message with no topic is never replaced.
 - A message isn't sent if it could arrive at its deadline or later, but it still replaces the earlier one on its topic. One whose deadline has already passed is accepted, and expires at the next step.
 - Mail that's given after a window's beacon waits for the next window, or for the child's next poll if that's sooner.
 - A poll acknowledges a message only if it names the run of the parent that last sent it.
 - A proposal replaces the last one for that child. Its being acknowledged means that it arrived, and not that the child agreed.
-- A payload can have `max_frame` less 33 bytes, which is 83 by default. `max_frame` is at least 73.
 
 ### Beacons and replies
-- A beacon names as many children as fit, which is 51 by default. The rest get another if the window has time left.
-- Only being named uses up a child's turn, since a child with no mail takes no room in a beacon. Those that have never been named go first, by id. Turns aren't saved, so they start again when the parent does.
-- A beacon gives way to a child that waited through the last one even if that child polls again, until a step finds nobody that can be answered. A child that only began to wait after the beacon left, even in the same microsecond, didn't wait through it.
+- A full beacon is followed by another if the window has time left. Children that have gone longest without being named go first, and the others' mail waits for a later window. Only being named uses up a child's turn, since a child with no mail takes no room in a beacon. Those that have never been named go before the rest, by id. Turns aren't saved, so they start again when the parent does.
+- When a beacon and a reply are both due, the beacon goes first, unless the last frame was a beacon and a child that waited through it can still be answered. Then the earliest caller gets its reply. The beacon goes at the next step if it can still arrive in its window, and serves every other window that has opened by then.
+- A child can still be answered for `reply_wait` less two transits after its poll comes, and gets no reply after that. One that waited through the last beacon still counts if it polls again, until a step finds nobody that can be answered. A child that only began to wait after the beacon left, even in the same microsecond, didn't wait through it.
 - A child takes the time from a beacon that it overhears, as it would from its own. It ignores other children's polls and replies, and beacons from another run of the parent.
 
 ### Schedules and promises
 - The child decides its schedule. The parent can propose one, but it attaches any child that makes a promise, and confirms whichever schedule that is for.
-- A schedule is refused unless its width is more than `transit`, and its lease more than twice `reply_wait`.
-- A method is refused, and changes nothing, if its time is earlier than the last one that was given. Times run from 0 to a thousand years.
-- A child renews halfway through a lease by its own clock, but no later than three quarters of the way to when the promise could run out. It rests for a reply wait at least. Where that would leave the renewal less than a reply wait of the promise, it renews just soon enough to leave one, if it still can.
+- A method is refused, and changes nothing, if its time is earlier than the last one that was given.
+- A lease that reaches past the horizon is reported on both sides as it was asked for, though the promise ends at the horizon, and is renewed halfway there.
+- Otherwise a child renews halfway through a lease by its own clock, but no later than three quarters of the way to when the promise could run out. In either case, it rests for a reply wait at least. Where that would leave the renewal less than a reply wait of the promise, it renews just soon enough to leave one, if it still can.
 - A new schedule whose lease has to be cut short is promised only in the first half of its horizon by the child's clock, and only while drift can't have taken the parent's clock past two thirds of it. After that, the child renews the agreed schedule first, and promises the new one once a reply has given it the time. So a parent that hears a child but can't reach it may report the new schedule, and later the old one again.
 - At the end of a long silence, a poll leaves out a promise that could run out on its way. If it's answered, both sides report `lost`, and then `attached`.
 - If a poor clock is also too coarse to renew within its horizon, the horizon wins. A child in range can be lost if its clock really ticks more coarsely than about a quarter of its horizon, on the parent's clock. A `jitter` that's only declared that large does no such harm.
@@ -49,12 +48,14 @@ The tests refer to these by number.
 - After a call with no reply, a child pauses for half to all of a limit, which doubles from `reply_wait` up to `longest_retry`, and starts again at a reply. Its *own* beacon is one that names it or left in a window that it has promised, even if it's lost or leaving.
   - A new schedule, being told to leave, its own beacon, or any beacon while it's attached ends the pause. If one of the first two, or a beacon that names it, came while it was waiting for the reply, it pauses for a reply wait at most.
   - Its own beacon also brings the next limit down to two reply waits. If that was done less than 1,000 reply waits ago, with no reply since, the limit comes down only to half a period, or two reply waits if that's longer.
-- A call for missed windows is the renewal, made early, and never promises less than is agreed. If it goes unanswered, the old time to renew cuts no pause short. The half period in which it's made is on the child's clock, and a window that opened just as a frame left isn't counted as missed after that frame.
+- A call for missed windows is the renewal, made early, so nobody reports anything if only beacons were lost. It never promises less than is agreed. If it goes unanswered, the old time to renew cuts no pause short. The half period in which it's made is on the child's clock, and a window that opened just as a frame left isn't counted as missed after that frame.
 - Unless a child is leaving, contact is lost when the last confirmed promise runs out, even if beacons still come or a new schedule is waiting to be confirmed. The child then promises no more windows until it has a reply. The same goes for a child that's attaching, once a lease has passed since its last reply.
 - A parent reports `lost` at the step that finds that a child's promise has run out. If the child is in line for a beacon, that may be a few steps later, each of which is due at once. A goodbye that comes before that step is reported as `left` instead, even if the promise had run out.
 
 ### Leaving
 - A goodbye is a call that promises nothing, and it's retried until the child has left. A child that has ever called sends at least one, and waits for its reply, even if it's lost or was never attached. If none is answered, it leaves once every promise that it has sent has run out, confirmed or not.
+- A goodbye acknowledges the last message that the child got, and fetches no more. The parent reports `left` only if the child was attached, and sends it no more beacons. A parent from before this package had goodbyes can't decode one, and reports `lost`.
+- A child that has left has no schedule, and ignores frames.
 - A child that's leaving keeps its schedule until it has left, or a reply shows that its parent holds none. The reply to an earlier call may still have it report `attached` or `rescheduled`, or hand it a message or a proposal. It reports no `lost`, even one that was due before it was told, unless its leaving is canceled.
 - Any schedule that cancels a leaving, or brings a child back, counts as a new one. A child that comes back still knows what mail it has had, and its pauses start again from `reply_wait`.
 - If a leaving is canceled too late to stop the goodbye, and the child gets the reply, it reports `lost` and then `attached`. Its parent reports `left` and then `attached`.
@@ -63,7 +64,7 @@ The tests refer to these by number.
 - A child finds out that its parent has restarted when its next call is answered.
 - A child that restarts before its acknowledgment is heard gets that message again. It also forgets its promises, so it may sleep through beacons until it has attached again.
 - If a child restarts so fast that its first poll comes within two transits of the last reply to it, that poll is ignored, and the child attaches when it tries again.
-- A save's age counts from the last time that the parent was given and didn't refuse, which may be that of its own restore. Restored messages with no time left expire in the order of their ids, after the outcomes that were saved.
-- A save is refused as damaged first, then for its boot, and then for a message that the network would refuse, even one with no time left. If there are several, it names one.
+- A time that the parent refused doesn't count toward a save's age, and the time that it was restored with does. Restored messages with no time left expire in the order of their ids, after the outcomes that were saved.
+- A save is refused as damaged first, then for its boot, and then for a message that the network would refuse. If there are several, it names one.
 - Until a save that's owed is written, a `Saver` holds back each reply to a child for which a message has been sent for the first time, or has ended after it was sent. In the first case, a child that isn't attached gets the reply without its mail. A message counts as sent even if its reply was held back.
-- A `Saver` takes a write to last for its `write` and a transit, and keeps it clear of the end of a promise as it does of a window. If windows leave no gap for it, a write costs beacons, since the parent isn't stepped during one.
+- A `Saver` takes a write to last for its `write` and a transit, and keeps it clear of the end of a promise as it does of a window. It leaves as long between two writes as one takes. If windows leave no gap, a write costs beacons, since the parent isn't stepped during one.
