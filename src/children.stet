@@ -1,4 +1,5 @@
 // A device that sleeps. Times here are on its own clock, unless they're in a frame or a promise.
+// This file has its state and its step, and each part has one of its other jobs.
 
 part children/hearing, children/leaving, children/patience, children/renewals
 

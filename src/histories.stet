@@ -45,10 +45,10 @@ pub type History {
   claim @is_cut_off or accounts_for(@parent, @outcomes + kept_by(@saver))
   claim accounts_for(@saved, @outcomes)
 
-  // The rest support those. The child can acknowledge all that it has, to either of them.
+  // The rest support those. The child can acknowledge all that it has, before a restart or after.
   claim can_be_told(@parent, @child, @handed) and can_be_told(@saved, @child, @handed)
 
-  // The save lacks nothing that the parent, or its saver, doesn't know to be unsaved.
+  // If the save is behind, the parent or its saver knows that.
   claim if @saver is some(saver) {
     @is_cut_off or knows_what_is_unsaved(saver, @parent, @saved, @outcomes)
   } else {

@@ -183,8 +183,7 @@ fn Child.hear_reply(edit self, reply: Reply) {
   contact = @contact_after(call, reply, has_new_mail)
   confirmed = contact.agreed?.schedule
 
-  // A change goes before mail, so that the app hears of a restart before it gets the new run's
-  // mail.
+  // A change goes before mail, so that the app hears of a restart before the new run's message.
   if change_between(@schedule(), confirmed) is some(change) { @events.push(change) }
   if has_new_mail and reply.mail is some(mail) { @events.push(handing_over(mail)) }
 
