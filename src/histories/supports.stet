@@ -190,8 +190,6 @@ proof fn holding_back_keeps_the_save_ready(before: History, parent: Parent, fram
     is_ready_for(before.saved, reply, before.handed)
   }
 
-  stepping_keeps_the_parent_ready(before, parent, frame)
-
   // If only the save holds a message that the child has, its outcome hasn't been stored.
   prove has_ended_the_rest(parent, before.saved)
   prove every id in before.handed {
@@ -207,10 +205,6 @@ proof fn holding_back_keeps_the_save_ready(before: History, parent: Parent, fram
     if outcome.child == reply.child and outcome.was_sent and parent.mailroom.has_outcome(outcome) {
       before.outcomes.count(other => other.id == outcome.id) > 0
     }
-  }
-
-  prove every id in before.handed {
-    if before.child.is_answered_by(reply) { before.saved.mailroom.held(id) is none }
   }
 
   // The save also has the reply's own mail as sent.
